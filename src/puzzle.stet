@@ -1,0 +1,14 @@
+// What the designer gives, and the walls that answer it.
+import ./grid { Cell, Grid }
+import ./shape { Pose }
+
+pub data Waypoint { mark: Char, cell: Cell }
+
+// One kind of wall, and how many of it may be used.
+pub data Shape { name: Text, count: Int, poses: List<Pose> }
+
+// The route has the waypoints in the order that they're visited.
+pub data Puzzle { grid: Grid, route: List<Waypoint>, stock: List<Shape> }
+
+// `shape` is a position in the stock, and `pose` is a position in that shape's poses.
+pub data Wall { shape: Size, pose: Size, corner: Cell }
