@@ -12,3 +12,5 @@ pub data Puzzle { grid: Grid, route: List<Waypoint>, stock: List<Shape> }
 
 // `shape` is a position in the stock, and `pose` is a position in that shape's poses.
 pub data Wall { shape: Size, pose: Size, corner: Cell }
+
+pub inline fn Puzzle.pose_of(self, wall: Wall) -> [Cell] { @stock[wall.shape].poses[wall.pose] }
