@@ -24,6 +24,18 @@ pub fn Flood.distance(edit self, open: Bitboard, from: Cell, to: Cell) -> Int? {
   @waves[last].steps
 }
 
+// Calls visit with each wave of a flood, from the one that reaches `to` back to the first.
+pub inline fn Flood.each_wave_back(
+  edit self,
+  open: Bitboard,
+  from: Cell,
+  to: Cell,
+  visit: fn(Wave),
+) {
+  last = flood(open, from, to, edit @marks, edit @waves) else panic("there's no way through")
+  for wave in reverse @waves[..last + 1] { visit(wave) }
+}
+
 // Lists the waves in order of their steps, and returns the position of the one that reaches `to`.
 fn flood(open: Bitboard, from: Cell, to: Cell, edit dry: [u64], edit waves: [Wave]) -> Int? {
   start = open.locate(from)
