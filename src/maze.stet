@@ -1,0 +1,68 @@
+// The layout that a search is working on, which is quick to change and to measure.
+import ./bitboard { Bitboard }
+import ./flood { Flood }
+import ./puzzle { Puzzle, Wall }
+
+// Its walls are always in stock and on free ground, but they may cut off a waypoint.
+pub type Maze {
+  pub readonly walls: List<Wall>,
+  pub readonly spare: List<Int>,  // For each shape, how many are still in stock.
+  pub readonly open: Bitboard,
+  buildable: Bitboard,  // The open squares of the bare map, apart from the waypoints.
+  flood: Flood,
+}
+
+pub fn Maze.new(puzzle: Puzzle) -> Maze {
+  open = Bitboard.of(puzzle.grid)
+  var buildable = open
+  for stop in puzzle.route {
+    if buildable.has(stop.cell) { buildable.flip(stop.cell) }
+  }
+
+  spare = puzzle.stock.map(shape => shape.count)
+  Maze { walls: [], spare, open, buildable, flood: Flood(puzzle.grid) }
+}
+
+// Returns false if the wall is out of stock or doesn't fit.
+pub fn Maze.add(edit self, puzzle: Puzzle, wall: Wall) -> Bool {
+  if @spare[wall.shape] == 0 or not @has_room_for(puzzle, wall) { return false }
+  @spare[wall.shape] -= 1
+  @walls.push(wall)
+  @flip(puzzle, wall)
+  true
+}
+
+// Puts a wall back in stock. The last wall takes its place in the list.
+pub fn Maze.remove(edit self, puzzle: Puzzle, index: Int) -> Wall {
+  wall = @walls.swap_remove(index)
+  @spare[wall.shape] += 1
+  @flip(puzzle, wall)
+  wall
+}
+
+// Adds a wall that's known to fit.
+pub fn Maze.restore(edit self, puzzle: Puzzle, wall: Wall) {
+  if not @add(puzzle, wall) { panic("a wall no longer fits where it stood") }
+}
+
+// Returns none if a waypoint is cut off.
+pub fn Maze.score(edit self, puzzle: Puzzle) -> Int? {
+  var total = 0
+  for next in 1..puzzle.route.size {
+    total += try @flood.distance(@open, puzzle.route[next - 1].cell, puzzle.route[next].cell)
+  }
+
+  total
+}
+
+fn Maze.has_room_for(self, puzzle: Puzzle, wall: Wall) -> Bool {
+  puzzle.pose_of(wall).all(offset => {
+    cell = wall.corner.plus(offset)
+    is_on_map = 0 <= cell.x < puzzle.grid.width and 0 <= cell.y < puzzle.grid.height()
+    is_on_map and @open.has(cell) and @buildable.has(cell)
+  })
+}
+
+fn Maze.flip(edit self, puzzle: Puzzle, wall: Wall) {
+  for offset in puzzle.pose_of(wall) { @open.flip(wall.corner.plus(offset)) }
+}
