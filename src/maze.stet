@@ -2,6 +2,7 @@
 import ./bitboard { Bitboard }
 import ./flood { Flood }
 import ./puzzle { Puzzle, Wall }
+import ./referee { Layout }
 
 // Its walls are always in stock and on free ground, but they may cut off a waypoint.
 pub type Maze {
@@ -65,4 +66,23 @@ fn Maze.has_room_for(self, puzzle: Puzzle, wall: Wall) -> Bool {
 
 fn Maze.flip(edit self, puzzle: Puzzle, wall: Wall) {
   for offset in puzzle.pose_of(wall) { @open.flip(wall.corner.plus(offset)) }
+}
+
+// Returns how much the score would fall without each wall, if all the others stayed.
+pub fn contributions(puzzle: Puzzle, layout: Layout) -> List<Int> {
+  var maze = Maze.of(puzzle, layout)
+  layout.walls.map(wall => layout.score - maze.score_without(puzzle, wall))
+}
+
+fn Maze.of(puzzle: Puzzle, layout: Layout) -> Maze {
+  var maze = Maze(puzzle)
+  for wall in layout.walls { maze.restore(puzzle, wall) }
+  maze
+}
+
+fn Maze.score_without(edit self, puzzle: Puzzle, wall: Wall) -> Int {
+  @flip(puzzle, wall)
+  score = @score(puzzle) else panic("taking a wall away cut off a waypoint")
+  @flip(puzzle, wall)
+  score
 }

@@ -86,3 +86,14 @@ pub fn random_wall(edit rng: random.Rng, puzzle: Puzzle) -> Wall {
   pose = rng.below(puzzle.stock[shape].poses.size)
   wall_at(shape, pose, rng.between(-1, puzzle.grid.width), rng.between(-1, puzzle.grid.rows.size))
 }
+
+// Returns walls that obey the rules, unless the bare map doesn't.
+pub fn random_walls(edit rng: random.Rng, puzzle: Puzzle) -> List<Wall> {
+  var walls = List<Wall>()
+  for _ in 0..20 {
+    walls.push(random_wall(edit rng, puzzle))
+    if score(puzzle, walls) is none { _ = walls.pop() }
+  }
+
+  walls
+}

@@ -60,9 +60,9 @@ fn sections_of(text: Str) -> List<Section> {
   sections
 }
 
-// Small letters and `*` are left out, since the report draws the walls and the route with them.
+// The report labels walls with small letters, and a slash could start a comment.
 fn is_mark(symbol: Char) -> Bool {
-  symbol is not 'a'..='z' | '*' | '/' and not symbol.is_space() and not symbol.is_unsafe_to_print()
+  symbol is not 'a'..='z' | '/' and not symbol.is_space() and not symbol.is_unsafe_to_print()
 }
 
 fn read_map(section: Section) -> (Grid, Map<Char, Cell>) {

@@ -14,3 +14,7 @@ pub data Puzzle { grid: Grid, route: List<Waypoint>, stock: List<Shape> }
 pub data Wall { shape: Size, pose: Size, corner: Cell }
 
 pub inline fn Puzzle.pose_of(self, wall: Wall) -> [Cell] { @stock[wall.shape].poses[wall.pose] }
+
+pub fn Puzzle.cells_of(self, wall: Wall) -> List<Cell> {
+  @pose_of(wall).map(offset => wall.corner.plus(offset))
+}

@@ -1,0 +1,75 @@
+// Draws a maze, and lists what each of its walls contributes.
+import unicode
+import ./grid { Cell }
+import ./maze { contributions }
+import ./puzzle { Puzzle }
+import ./referee { Layout }
+
+pub fn report(puzzle: Puzzle, layout: Layout, bare_score: Int) -> Text {
+  var text = "{drawing(puzzle, layout)}\n"
+  text.add("Score: {layout.score} ({bare_score} with no walls)\n")
+  text.add("Legs: {legs(puzzle, layout).join(", ")}\n")
+  if not puzzle.stock.is_empty() { text.add("Used: {stock_used(puzzle, layout).join(", ")}\n") }
+  if not layout.walls.is_empty() { text.add("\n{wall_table(puzzle, layout)}") }
+  text
+}
+
+// How to draw open ground, for each set of the sides by which the route leaves it.
+const tracks: List<Text> = [
+  " · ", "─╴ ", " ╶─", "───", " ╵ ", "─┘ ", " └─", "─┴─",
+  " ╷ ", "─┐ ", " ┌─", "─┬─", " │ ", "─┤ ", " ├─", "─┼─",
+]
+
+// Returns the bit for the side of a cell that its neighbor is on: left, right, top or bottom.
+fn side(cell: Cell, neighbor: Cell) -> u8 {
+  if neighbor.x < cell.x { return 1 }
+  if neighbor.x > cell.x { return 2 }
+  if neighbor.y < cell.y { 4 } else { 8 }
+}
+
+fn drawing(puzzle: Puzzle, layout: Layout) -> Text {
+  var sides = puzzle.grid.rows.map(row => List.filled(row.size, u8(0)))
+  for leg in layout.legs {
+    for step in 1..leg.size {
+      (from, to) = (leg[step - 1], leg[step])
+      sides[from.y][from.x] |= side(from, to)
+      sides[to.y][to.x] |= side(to, from)
+    }
+  }
+
+  var squares = puzzle.grid.rows.map(row => List<Text>.filled(row.size, "███"))
+  puzzle.grid.each_open(cell => { squares[cell.y][cell.x] = tracks[sides[cell.y][cell.x]] })
+  for stop in puzzle.route { squares[stop.cell.y][stop.cell.x] = "({stop.mark})" }
+  for index, wall in layout.walls {
+    for cell in puzzle.cells_of(wall) { squares[cell.y][cell.x] = "▒{label(index)}▒" }
+  }
+
+  squares.map(row => row.join("").trim_end() + "\n").join("")
+}
+
+// The letters start again after z.
+fn label(index: Size) -> Char { Char(u8(index % 26) + 'a') }
+
+fn legs(puzzle: Puzzle, layout: Layout) -> List<Text> {
+  List.filled_by(layout.legs.size, leg => {
+    "{puzzle.route[leg].mark} to {puzzle.route[leg + 1].mark} is {layout.legs[leg].size - 1}"
+  })
+}
+
+fn stock_used(puzzle: Puzzle, layout: Layout) -> List<Text> {
+  List.filled_by(puzzle.stock.size, index => {
+    shape = puzzle.stock[index]
+    "{layout.walls.count(wall => wall.shape == index)} of {shape.count} {shape.name}"
+  })
+}
+
+fn wall_table(puzzle: Puzzle, layout: Layout) -> Text {
+  var rows: List<List<Text>> = [["Wall", "Shape", "Adds", "Squares (column,row)"]]
+  for index, steps in contributions(puzzle, layout) {
+    wall = layout.walls[index]
+    squares = puzzle.cells_of(wall).map(cell => "{cell.x + 1},{cell.y + 1}")
+    rows.push(["{label(index)}", puzzle.stock[wall.shape].name, "{steps}", squares.join(" ")])
+  }
+
+  unicode.format_table(rows, [:left, :left, :right])
+}
