@@ -1,0 +1,139 @@
+// One chain of simulated annealing. Each trial changes a wall or two and floods the result. A
+// change that loses steps is sometimes kept, less often as the temperature falls.
+import random
+import ./flood { Flood }
+import ./grid { Cell }
+import ./maze { Maze }
+import ./puzzle { Puzzle, Wall }
+import ./routes { Routes }
+
+// How many placements a move looks through for one that cuts across all of a leg's shortest routes.
+const aim_attempts = 4
+
+// How many placements a move looks through for one that fits.
+const fit_attempts = 8
+
+table Move | weight: Int {
+  add      | 1  // Take a wall from stock, and aim it at the routes.
+  remove   | 1  // Put a wall back in stock.
+  jump     | 5  // Lift a wall, and aim it at the routes.
+  nudge    | 7  // Lift a wall, and put it down close by.
+  exchange | 2  // Have two walls trade places.
+}
+
+const weighted_moves: List<Move> = Move.all.flat_map(move => List.filled(move.weight, move))
+
+// Walls, and what the search says that they score.
+pub data Proposal { walls: List<Wall>, score: Int }
+
+pub type Chain {
+  maze: Maze,
+  pub readonly score: Int,
+  pub readonly best: Proposal,
+  routes: List<Routes>,  // For each leg, as of the last trial that was kept.
+  flood: Flood,
+  rng: random.Rng,
+  lifted: List<Wall>,  // The walls that this trial has taken away.
+}
+
+// The bare map mustn't cut off a waypoint.
+pub fn Chain.new(puzzle: Puzzle, take rng: random.Rng) -> Chain {
+  var maze = Maze(puzzle)
+  score = maze.score(puzzle) else panic("the bare map cuts off a waypoint")
+  routes = List.filled(puzzle.route.size - 1, Routes(maze.open))
+  best = Proposal { walls: [], score }
+  var chain = Chain { maze, score, best, routes, flood: Flood(puzzle.grid), rng, lifted: [] }
+  chain.trace_routes(puzzle)
+  chain
+}
+
+pub fn Chain.run_trial(edit self, puzzle: Puzzle, temperature: F64) {
+  wall_count = @maze.walls.size
+  @lifted.clear()
+  move = weighted_moves[@rng.below(weighted_moves.size)]
+  if @make(puzzle, move) and @maze.score(puzzle) is some(score) and @accepts(score, temperature) {
+    @score = score
+    @trace_routes(puzzle)
+    if score > @best.score { @best = Proposal { walls: @maze.walls, score } }
+    return
+  }
+
+  // A move lifts walls before it adds any, so the new ones are last.
+  while @maze.walls.size > wall_count - @lifted.size {
+    _ = @maze.remove(puzzle, @maze.walls.size - 1)
+  }
+
+  for wall in @lifted { @maze.restore(puzzle, wall) }
+}
+
+fn Chain.accepts(edit self, score: Int, temperature: F64) -> Bool {
+  score >= @score or @rng.float() < (F64(score - @score) / temperature).exp()
+}
+
+fn Chain.trace_routes(edit self, puzzle: Puzzle) {
+  for leg in 0..@routes.size {
+    @routes[leg].trace(edit @flood, @maze.open, puzzle.route[leg].cell, puzzle.route[leg + 1].cell)
+  }
+}
+
+// Returns false if the move couldn't be finished, which may leave it half made.
+fn Chain.make(edit self, puzzle: Puzzle, move: Move) -> Bool {
+  match move {
+    :add => {
+      if puzzle.stock.is_empty() { return false }
+      shape = @rng.below(puzzle.stock.size)
+      @maze.spare[shape] > 0 and @place_across_routes(puzzle, shape)
+    }
+    :remove => @lift(puzzle) is not none
+    :jump => @lift(puzzle) is some(wall) and @place_across_routes(puzzle, wall.shape)
+    :nudge => @lift(puzzle) is some(wall) and @place_near(puzzle, wall.shape, wall, 1)
+    :exchange => {
+      first = @lift(puzzle) else return false
+      second = @lift(puzzle) else return false
+      first.shape != second.shape
+        and @place_near(puzzle, first.shape, second, 0)
+        and @place_near(puzzle, second.shape, first, 0)
+    }
+  }
+}
+
+fn Chain.lift(edit self, puzzle: Puzzle) -> Wall? {
+  if @maze.walls.is_empty() { return none }
+  wall = @maze.remove(puzzle, @rng.below(@maze.walls.size))
+  @lifted.push(wall)
+  wall
+}
+
+// Prefers a placement that cuts all of a leg's shortest routes. It settles for one that cuts only
+// some, since on open ground it takes several walls to cut them all.
+fn Chain.place_across_routes(edit self, puzzle: Puzzle, shape: Size) -> Bool {
+  for attempt in 0..aim_attempts + fit_attempts {
+    leg = @rng.below(@routes.size)
+    target = @routes[leg].random_cell(@maze.open, edit @rng)
+    if not @maze.add(puzzle, wall_over(puzzle, shape, target, edit @rng)) { continue }
+    if attempt >= aim_attempts or @routes[leg].are_all_cut(@maze.open) { return true }
+    _ = @maze.remove(puzzle, @maze.walls.size - 1)
+  }
+
+  false
+}
+
+// Places a wall within `reach` squares of where another one stood.
+fn Chain.place_near(edit self, puzzle: Puzzle, shape: Size, lifted: Wall, reach: Size) -> Bool {
+  pose = puzzle.pose_of(lifted)
+  for _ in 0..fit_attempts {
+    shift = Cell { x: @rng.between(-reach, reach), y: @rng.between(-reach, reach) }
+    target = lifted.corner.plus(pose[@rng.below(pose.size)]).plus(shift)
+    wall = wall_over(puzzle, shape, target, edit @rng)
+    if wall != lifted and @maze.add(puzzle, wall) { return true }
+  }
+
+  false
+}
+
+// Returns a random way to lay the shape so that it covers the target.
+fn wall_over(puzzle: Puzzle, shape: Size, target: Cell, edit rng: random.Rng) -> Wall {
+  poses = puzzle.stock[shape].poses
+  pose = rng.below(poses.size)
+  Wall { shape, pose, corner: target.minus(poses[pose][rng.below(poses[pose].size)]) }
+}

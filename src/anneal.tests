@@ -1,0 +1,35 @@
+import ./model
+import ./parse { parse }
+
+test "after every trial the layout is legal, its score is exact and the best hasn't fallen" (
+  seed: u64,
+  is_hot: Bool,
+) {
+  var rng = random.new(seed)
+  puzzle = model.random_puzzle(edit rng, 6, 5)
+  var highest = model.score(puzzle, []) else return
+  var chain = Chain(puzzle, rng)
+  for _ in 0..40 {
+    chain.run_trial(puzzle, if is_hot { 10.0 } else { 0.5 })
+    highest = max(highest, chain.score)
+    expect model.score(puzzle, chain.maze.walls) == chain.score
+    expect chain.best.score == highest
+  }
+
+  expect model.score(puzzle, chain.best.walls) == highest
+}
+
+test "aiming favors the few squares that every shortest route crosses" {
+  puzzle = parse(
+    "map\nS...#....\n....#....\n.........\n....#....\n....#...L\n\nroute S L\n\nwall dot 1\n#"
+  )
+  var chain = Chain(puzzle, random.new(1)), in_the_gap = 0
+  for _ in 0..1000 {
+    if not chain.place_across_routes(puzzle, 0) { continue }
+    Cell { x, y } = chain.maze.remove(puzzle, 0).corner
+    if y == 2 and 3 <= x <= 5 { in_the_gap += 1 }
+  }
+
+  // They're 3 of the 39 free squares.
+  expect in_the_gap > 500
+}
