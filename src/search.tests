@@ -1,0 +1,56 @@
+import ./model
+import ./parse { parse }
+import ./puzzle { Wall }
+import ./referee { judge }
+
+fn finished_search(puzzle: Puzzle, trials: Size, seed: Int) -> Layout {
+  var search = Search(puzzle, judge(puzzle, []), trials, seed)
+  while not search.is_done() {
+    before = search.best.layout.score
+    search.run_round(puzzle)
+    expect search.best.layout.score >= before
+    expect search.chains.all(chain => chain.best.score <= search.best.layout.score)
+  }
+
+  search.best.layout
+}
+
+// Tries every way to add some of the choices to the walls.
+fn highest_score(puzzle: Puzzle, walls: [Wall], choices: [Wall]) -> Int? {
+  var highest = try model.score(puzzle, walls)
+  for index, wall in choices {
+    if walls.count(other => other.shape == wall.shape) == puzzle.stock[wall.shape].count {
+      continue
+    }
+
+    if highest_score(puzzle, walls + [wall], choices[index + 1..]) is some(score) {
+      highest = max(highest, score)
+    }
+  }
+
+  highest
+}
+
+test "it finds the highest score there is on small puzzles" {
+  map = each("S....\n..1..\n.....\n....L", "S.#..\n....1\n.....\nL....", "..1..\n.S.L.\n.....")
+  puzzle = parse("map\n{map}\n\nroute S 1 L\n\nwall dot 2\n#\n\nwall corner 1\n##\n#.")
+  var choices = List<Wall>()
+  for index, shape in puzzle.stock {
+    for pose in 0..shape.poses.size {
+      for at in 0..20 { choices.push(model.wall_at(index, pose, at % 5, at / 5)) }
+    }
+  }
+
+  expect highest_score(puzzle, [], choices) == finished_search(puzzle, 20_000, 1).score
+}
+
+test "the model agrees with what it saves" (seed: Int, trials: u8) {
+  var rng = random.new(seed)
+  puzzle = model.random_puzzle(edit rng, 6, 5)
+  layout = finished_search(puzzle, trials, seed) catch :cut_off(_) { return }
+  expect model.score(puzzle, layout.walls) == layout.score
+}
+
+test "no trial is lost in the sharing" (total: Size) {
+  expect List.filled_by(round_count, round => share(total, round_count, round)).sum() == total
+}
