@@ -1,6 +1,7 @@
 // The layout that a search is working on, which is quick to change and to measure.
 import ./bitboard { Bitboard }
 import ./flood { Flood }
+import ./packed { Packed }
 import ./puzzle { Puzzle, Wall }
 import ./referee { Layout }
 
@@ -10,6 +11,7 @@ pub type Maze {
   pub readonly spare: List<Int>,  // For each shape, how many are still in stock.
   pub readonly open: Bitboard,
   buildable: Bitboard,  // The open squares of the bare map, apart from the waypoints.
+  packed: Packed?,      // The same squares as `open`, if the map is small enough.
   flood: Flood,
 }
 
@@ -21,7 +23,14 @@ pub fn Maze.new(puzzle: Puzzle) -> Maze {
   }
 
   spare = puzzle.stock.map(shape => shape.count)
-  Maze { walls: [], spare, open, buildable, flood: Flood(puzzle.grid) }
+  Maze {
+    walls: [],
+    spare,
+    open,
+    buildable,
+    packed: Packed.of(puzzle.grid),
+    flood: Flood(puzzle.grid),
+  }
 }
 
 // Returns false if the wall is out of stock or doesn't fit.
@@ -50,7 +59,14 @@ pub fn Maze.restore(edit self, puzzle: Puzzle, wall: Wall) {
 pub fn Maze.score(edit self, puzzle: Puzzle) -> Int? {
   var total = 0
   for next in 1..puzzle.route.size {
-    total += try @flood.distance(@open, puzzle.route[next - 1].cell, puzzle.route[next].cell)
+    (from, to) = (puzzle.route[next - 1].cell, puzzle.route[next].cell)
+    distance = if @packed is some(packed) {
+      packed.distance(from, to)
+    } else {
+      @flood.distance(@open, from, to)
+    }
+
+    total += try distance
   }
 
   total
@@ -65,7 +81,11 @@ fn Maze.has_room_for(self, puzzle: Puzzle, wall: Wall) -> Bool {
 }
 
 fn Maze.flip(edit self, puzzle: Puzzle, wall: Wall) {
-  for offset in puzzle.pose_of(wall) { @open.flip(wall.corner.plus(offset)) }
+  for offset in puzzle.pose_of(wall) {
+    cell = wall.corner.plus(offset)
+    @open.flip(cell)
+    if edit @packed is some(packed) { packed.flip(cell) }
+  }
 }
 
 // Returns how much the score would fall without each wall, if all the others stayed.
