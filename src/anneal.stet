@@ -16,9 +16,10 @@ const fit_attempts = 8
 table Move | weight: Int {
   add      | 1  // Take a wall from stock, and aim it at the routes.
   remove   | 1  // Put a wall back in stock.
-  jump     | 5  // Lift a wall, and aim it at the routes.
-  nudge    | 7  // Lift a wall, and put it down close by.
-  exchange | 2  // Have two walls trade places.
+  jump     | 8  // Lift a wall, and aim it at the routes.
+  nudge    | 6  // Lift a wall, and put it down close by.
+  extend   | 3  // Put a spare or lifted wall beside another, to lengthen a barrier.
+  exchange | 1  // Have two walls trade places.
 }
 
 const weighted_moves: List<Move> = Move.all.flat_map(move => List.filled(move.weight, move))
@@ -66,6 +67,9 @@ pub fn Chain.run_trial(edit self, puzzle: Puzzle, temperature: F64) {
   for wall in @lifted { @maze.restore(puzzle, wall) }
 }
 
+// Carries on from another chain's layout, with this one's own random numbers.
+pub fn Chain.adopt(edit self, take leader: Chain) { self = Chain { ..leader, rng: @rng } }
+
 fn Chain.accepts(edit self, score: Int, temperature: F64) -> Bool {
   score >= @score or @rng.float() < (F64(score - @score) / temperature).exp()
 }
@@ -87,6 +91,13 @@ fn Chain.make(edit self, puzzle: Puzzle, move: Move) -> Bool {
     :remove => @lift(puzzle) is not none
     :jump => @lift(puzzle) is some(wall) and @place_across_routes(puzzle, wall.shape)
     :nudge => @lift(puzzle) is some(wall) and @place_near(puzzle, wall.shape, wall, 1)
+    :extend => {
+      if @maze.walls.is_empty() { return false }
+      barrier = @maze.walls[@rng.below(@maze.walls.size)]
+      shape = @rng.below(puzzle.stock.size)
+      if @maze.spare[shape] > 0 { return @place_near(puzzle, shape, barrier, 1) }
+      @lift(puzzle) is some(wall) and @place_near(puzzle, wall.shape, barrier, 1)
+    }
     :exchange => {
       first = @lift(puzzle) else return false
       second = @lift(puzzle) else return false
@@ -107,25 +118,28 @@ fn Chain.lift(edit self, puzzle: Puzzle) -> Wall? {
 // Prefers a placement that cuts all of a leg's shortest routes. It settles for one that cuts only
 // some, since on open ground it takes several walls to cut them all.
 fn Chain.place_across_routes(edit self, puzzle: Puzzle, shape: Size) -> Bool {
-  for attempt in 0..aim_attempts + fit_attempts {
+  // In a corridor, a wall that cuts every route often cuts off the waypoint too, and it's the other
+  // placements that prepare the next detour. Always insisting scored a third less on open maps.
+  strict_attempts = if @rng.chance(0.5) { aim_attempts } else { 0 }
+  for attempt in 0..strict_attempts + fit_attempts {
     leg = @rng.below(@routes.size)
     target = @routes[leg].random_cell(@maze.open, edit @rng)
     if not @maze.add(puzzle, wall_over(puzzle, shape, target, edit @rng)) { continue }
-    if attempt >= aim_attempts or @routes[leg].are_all_cut(@maze.open) { return true }
+    if attempt >= strict_attempts or @routes[leg].are_all_cut(@maze.open) { return true }
     _ = @maze.remove(puzzle, @maze.walls.size - 1)
   }
 
   false
 }
 
-// Places a wall within `reach` squares of where another one stood.
-fn Chain.place_near(edit self, puzzle: Puzzle, shape: Size, lifted: Wall, reach: Size) -> Bool {
-  pose = puzzle.pose_of(lifted)
+// Places a wall within `reach` squares of another, which may have been lifted.
+fn Chain.place_near(edit self, puzzle: Puzzle, shape: Size, other: Wall, reach: Size) -> Bool {
+  pose = puzzle.pose_of(other)
   for _ in 0..fit_attempts {
     shift = Cell { x: @rng.between(-reach, reach), y: @rng.between(-reach, reach) }
-    target = lifted.corner.plus(pose[@rng.below(pose.size)]).plus(shift)
+    target = other.corner.plus(pose[@rng.below(pose.size)]).plus(shift)
     wall = wall_over(puzzle, shape, target, edit @rng)
-    if wall != lifted and @maze.add(puzzle, wall) { return true }
+    if wall != other and @maze.add(puzzle, wall) { return true }
   }
 
   false

@@ -10,9 +10,9 @@ import ./search { Search }
 
 // Places walls from a limited stock to make the route through a maze as long as it can.
 data Options {
-  file: cli.File?,           // the puzzle, or standard input if there's none
-  trials: Size = 4_000_000,  // how many changes to try
-  seed: Int = 1,             // another seed gives another search
+  file: cli.File?,            // the puzzle, or standard input if there's none
+  trials: Size = 10_000_000,  // how many changes to try
+  seed: Int = 1,              // another seed gives another search
 }
 
 Options is cli.Cli {

@@ -6,11 +6,15 @@ import ./puzzle { Puzzle }
 import ./referee { Layout }
 
 // This is fixed, so that a seed gives the same maze on any number of cores.
-const chain_count = 4
+const chain_count = 8
 pub const round_count = 100
 
-const first_heat = 0.03
-const last_heat = 0.002
+// The temperature in the first and last rounds, as a share of the score per wall. Measuring it that
+// way lets one schedule suit maps and stocks of any size.
+const first_heat = 0.6
+const last_heat = 0.06
+
+const rounds_between_culls = 2
 
 pub type Search {
   chains: List<Chain>,
@@ -33,13 +37,20 @@ pub fn Search.run_round(edit self, puzzle: Puzzle) {
   trials = share(@trials, round_count, @rounds_done)
   heat = first_heat * (last_heat / first_heat).pow(F64(@rounds_done) / F64(round_count - 1))
   @chains.parallel_each((index, edit chain) => {
-    for _ in 0..share(trials, chain_count, index) {
-      chain.run_trial(puzzle, heat * F64(chain.score))
-    }
+    temperature = heat * F64(chain.best.score) / F64(chain.best.walls.size + 1)
+    for _ in 0..share(trials, chain_count, index) { chain.run_trial(puzzle, temperature) }
   })
 
   for chain in @chains { @best.offer(puzzle, chain.best) }
   @rounds_done += 1
+  if @rounds_done % rounds_between_culls == 0 { cull(edit @chains) }
+}
+
+// The chain that's furthest behind gives up its layout for the leader's.
+fn cull(edit chains: [Chain]) {
+  last = chains.find_min_by(chain => chain.score) else panic("there are no chains")
+  leader = chains.find_max_by(chain => chain.score) else panic("there are no chains")
+  if last != leader { chains[last].adopt(chains[leader]) }
 }
 
 // Splits a total as evenly as it can be, and returns one of the parts.
