@@ -1,5 +1,6 @@
 // The best layout that the search has saved.
 import ./anneal { Proposal }
+import ./maze { needed_walls }
 import ./puzzle { Puzzle }
 import ./referee { Layout, judge }
 
@@ -7,12 +8,30 @@ pub type Best { pub readonly layout: Layout }
 
 pub fn Best.new(take layout: Layout) -> Best { Best { layout } }
 
-// Saves a proposal if it scores more. One that the referee disputes can only come from a bug.
+// Saves a proposal if it scores more.
 pub fn Best.offer(edit self, puzzle: Puzzle, proposal: Proposal) {
   claim @layout.score == max(old @layout.score, proposal.score)
 
-  if proposal.score <= @layout.score { return }
+  if proposal.score > @layout.score { @layout = confirm(puzzle, proposal) }
+}
+
+// Puts the walls that add nothing back in stock, and the rest in reading order.
+pub fn Best.tidy(edit self, puzzle: Puzzle) {
+  claim @layout.score == old @layout.score
+
+  walls = needed_walls(puzzle, @layout).sorted_by(wall => {
+    first = wall.corner.plus(puzzle.pose_of(wall)[0])
+    (first.y, first.x)
+  })
+
+  @layout = confirm(puzzle, Proposal { walls, score: @layout.score })
+}
+
+// A proposal that the referee disputes can only come from a bug.
+fn confirm(puzzle: Puzzle, proposal: Proposal) -> Layout {
+  claim result.score == proposal.score
+
   layout = judge(puzzle, proposal.walls) catch _ { panic("the search broke a rule") }
   if layout.score != proposal.score { panic("the search got a score wrong") }
-  @layout = layout
+  layout
 }

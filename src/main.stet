@@ -33,6 +33,7 @@ fn solve(options: Options) -> Text {
   bare = bare_layout(puzzle)
   var search = Search(puzzle, bare, options.trials, options.seed)
   while not search.is_done() { search.run_round(puzzle) }
+  search.finish(puzzle)
   report(puzzle, search.best.layout, bare.score)
 }
 

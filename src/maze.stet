@@ -94,6 +94,17 @@ pub fn contributions(puzzle: Puzzle, layout: Layout) -> List<Int> {
   layout.walls.map(wall => layout.score - maze.score_without(puzzle, wall))
 }
 
+// Drops walls one at a time while the score stays the same, and returns the rest. One pass is
+// enough, since dropping a wall never makes another matter less.
+pub fn needed_walls(puzzle: Puzzle, layout: Layout) -> List<Wall> {
+  var maze = Maze.of(puzzle, layout)
+  for index, wall in reverse layout.walls {
+    if maze.score_without(puzzle, wall) == layout.score { _ = maze.remove(puzzle, index) }
+  }
+
+  maze.walls
+}
+
 fn Maze.of(puzzle: Puzzle, layout: Layout) -> Maze {
   var maze = Maze(puzzle)
   for wall in layout.walls { maze.restore(puzzle, wall) }

@@ -46,6 +46,12 @@ pub fn Search.run_round(edit self, puzzle: Puzzle) {
   if @rounds_done % rounds_between_culls == 0 { cull(edit @chains) }
 }
 
+pub fn Search.finish(edit self, puzzle: Puzzle) {
+  claim @best.layout.score >= old @best.layout.score
+
+  @best.tidy(puzzle)
+}
+
 // The chain that's furthest behind gives up its layout for the leader's.
 fn cull(edit chains: [Chain]) {
   last = chains.find_min_by(chain => chain.score) else panic("there are no chains")

@@ -12,6 +12,7 @@ fn finished_search(puzzle: Puzzle, trials: Size, seed: Int) -> Layout {
     expect search.chains.all(chain => chain.best.score <= search.best.layout.score)
   }
 
+  search.finish(puzzle)
   search.best.layout
 }
 
@@ -44,11 +45,15 @@ test "it finds the highest score there is on small puzzles" {
   expect highest_score(puzzle, [], choices) == finished_search(puzzle, 20_000, 1).score
 }
 
-test "the model agrees with what it saves" (seed: Int, trials: u8) {
+test "the model agrees with what it saves, and every wall matters" (seed: Int, trials: u8) {
   var rng = random.new(seed)
   puzzle = model.random_puzzle(edit rng, 6, 5)
   layout = finished_search(puzzle, trials, seed) catch :cut_off(_) { return }
   expect model.score(puzzle, layout.walls) == layout.score
+  for index in 0..layout.walls.size {
+    others = layout.walls[..index] + layout.walls[index + 1..]
+    expect model.score(puzzle, others) is some(lower) and lower < layout.score
+  }
 }
 
 test "no trial is lost in the sharing" (total: Size) {
