@@ -1,7 +1,9 @@
 // detour [PUZZLE] [--trials N] [--seed N]
 import cli
 import io
+import sockets
 import system
+import unix
 import ./parse { Mistake, parse }
 import ./puzzle { Puzzle }
 import ./referee { Layout, judge }
@@ -27,20 +29,47 @@ fn bare_layout(puzzle: Puzzle) -> Layout {
   }
 }
 
-fn solve(options: Options) -> Text {
+// Returns the signal that stopped the search early, if one did.
+fn run_search(puzzle: Puzzle, edit search: Search) -> unix.SignalKind? {
+  shows_progress = Terminal.is_terminal(:error)
+  sockets.receive_signals([:int, :term], signals => {
+    while not search.is_done() {
+      if signals.next(wait: 0s) is some(signal) { return some(signal) }
+      before = search.best.layout.score
+      search.run_batch(puzzle)
+      score = search.best.layout.score
+      if shows_progress and score > before {
+        io.print_error("{score} after {search.trials_done.with_commas()} trials")
+      }
+    }
+
+    none
+  })
+}
+
+fn solve(options: Options) -> u8 {
   input = io.reader_or_stdin(options.file?.path()).read_all()
   puzzle = parse(input.utf8() else fail Mistake { line: none, message: "the puzzle isn't UTF-8" })
   bare = bare_layout(puzzle)
+
   var search = Search(puzzle, bare, options.trials, options.seed)
-  while not search.is_done() { search.run_round(puzzle) }
+  interruption = run_search(puzzle, edit search)
   search.finish(puzzle)
-  report(puzzle, search.best.layout, bare.score)
+
+  text = report(puzzle, search.best.layout, bare.score)
+  io.write_stdout(text) catch e { return io.report(3, "detour: output was lost: {e}") }
+  if interruption is some(signal) {
+    io.print_error("detour: stopped after {search.trials_done.with_commas()} trials")
+    Signals.exit_with_signal(signal)
+  }
+
+  0
 }
 
 fn main() -> u8 {
   options = cli.read<Options>("detour") catch e { return cli.report(e) }
-  text = solve(options) catch e {
-    return match e {
+  solve(options) catch e {
+    match e {
       Mistake(mistake) => {
         place = if mistake.line is some(number) { "line {number}: " } else { "" }
         io.report(1, "detour: {system.unquoted_line(place + mistake.message)}")
@@ -48,7 +77,4 @@ fn main() -> u8 {
       io.Error(reason) => io.report(2, "detour: {reason}")
     }
   }
-
-  io.write_stdout(text) catch e { return io.report(3, "detour: output was lost: {e}") }
-  0
 }

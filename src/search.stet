@@ -7,7 +7,7 @@ import ./referee { Layout }
 
 // This is fixed, so that a seed gives the same maze on any number of cores.
 const chain_count = 8
-pub const round_count = 100
+const round_count = 100
 
 // The temperature in the first and last rounds, as a share of the score per wall. Measuring it that
 // way lets one schedule suit maps and stocks of any size.
@@ -16,40 +16,66 @@ const last_heat = 0.06
 
 const rounds_between_culls = 2
 
+// A batch floods at most about this many squares for each chain, so that it's over in a moment.
+const squares_per_batch = 50_000_000
+
 pub type Search {
   chains: List<Chain>,
   trials: Size,
-  pub readonly rounds_done: Size,
+  rounds_done: Size = 0,
+  done_this_round: Size = 0,
+  pub readonly trials_done: Size = 0,
   pub readonly best: Best,
 }
 
 // `bare` is the layout with no walls.
 pub fn Search.new(puzzle: Puzzle, bare: Layout, trials: Size, seed: Int) -> Search {
   chains = List.filled_by(chain_count, index => Chain(puzzle, random.stream(seed, index)))
-  Search { chains, trials, rounds_done: 0, best: Best(bare) }
+  Search { chains, trials, best: Best(bare) }
 }
 
-pub fn Search.is_done(self) -> Bool { @rounds_done >= round_count }
+pub fn Search.is_done(self) -> Bool { @trials_done == @trials }
 
-pub fn Search.run_round(edit self, puzzle: Puzzle) {
+// Runs the rest of a round, or on a large map a part of it.
+pub fn Search.run_batch(edit self, puzzle: Puzzle) {
+  require not @is_done()
   claim @best.layout.score >= old @best.layout.score
 
-  trials = share(@trials, round_count, @rounds_done)
+  squares_per_trial = puzzle.grid.width * puzzle.grid.height() * (puzzle.route.size - 1)
+  @run_at_most(puzzle, chain_count * squares_per_batch.ceil_div(squares_per_trial))
+}
+
+fn Search.run_at_most(edit self, puzzle: Puzzle, limit: Size) {
+  left_in_round = share(@trials, round_count, @rounds_done) - @done_this_round
+  trials = min(left_in_round, limit)
   heat = first_heat * (last_heat / first_heat).pow(F64(@rounds_done) / F64(round_count - 1))
   @chains.parallel_each((index, edit chain) => {
-    temperature = heat * F64(chain.best.score) / F64(chain.best.walls.size + 1)
-    for _ in 0..share(trials, chain_count, index) { chain.run_trial(puzzle, temperature) }
+    for _ in 0..share(trials, chain_count, index) {
+      chain.run_trial(puzzle, heat * F64(chain.best.score) / F64(chain.best.walls.size + 1))
+    }
   })
 
-  for chain in @chains { @best.offer(puzzle, chain.best) }
+  @trials_done += trials
+  @done_this_round += trials
+  if trials < left_in_round { return }
+
+  @save_best(puzzle)
   @rounds_done += 1
+  @done_this_round = 0
   if @rounds_done % rounds_between_culls == 0 { cull(edit @chains) }
 }
 
+// Readies the best layout for printing, whether or not all of the trials have run.
 pub fn Search.finish(edit self, puzzle: Puzzle) {
   claim @best.layout.score >= old @best.layout.score
 
+  @save_best(puzzle)
   @best.tidy(puzzle)
+}
+
+fn Search.save_best(edit self, puzzle: Puzzle) {
+  leader = @chains.max_by(chain => chain.best.score) else panic("there are no chains")
+  @best.offer(puzzle, leader.best)
 }
 
 // The chain that's furthest behind gives up its layout for the leader's.

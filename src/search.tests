@@ -7,7 +7,7 @@ fn finished_search(puzzle: Puzzle, trials: Size, seed: Int) -> Layout {
   var search = Search(puzzle, judge(puzzle, []), trials, seed)
   while not search.is_done() {
     before = search.best.layout.score
-    search.run_round(puzzle)
+    search.run_batch(puzzle)
     expect search.best.layout.score >= before
     expect search.chains.all(chain => chain.best.score <= search.best.layout.score)
   }
@@ -66,4 +66,23 @@ test "a cull copies the leader to the chain that's furthest behind, and to no ot
   for _ in 0..200 { chains[1].run_trial(puzzle, 0.01) }
   cull(edit chains)
   expect chains.map(chain => chain.score) == [4, 4, 2]
+}
+
+const field = "map\nS.....\n......\n...1..\n.....L\n\nroute S 1 L\n\nwall bar 3\n##"
+
+test "the size of a batch doesn't change the maze" {
+  puzzle = parse(field)
+  var search = Search(puzzle, judge(puzzle, []), 3_210, 5)
+  while not search.is_done() { search.run_at_most(puzzle, chain_count) }
+  search.finish(puzzle)
+  expect search.best.layout == finished_search(puzzle, 3_210, 5)
+}
+
+test "stopping partway through a round keeps what it has found" {
+  puzzle = parse(field)
+  var search = Search(puzzle, judge(puzzle, []), 1_000_000, 5)
+  search.run_at_most(puzzle, 800)
+  search.finish(puzzle)
+  expect search.rounds_done == 0 and search.best.layout.score > 8
+  expect search.chains.map(chain => chain.best.score).max() == search.best.layout.score
 }
