@@ -24,9 +24,11 @@ pub fn shortest_walk(grid: Grid, from: Cell, to: Cell) -> Walk? {
   walk.reversed()
 }
 
+// In this order, a walk keeps as high on the map as it can whichever way it goes, so a leg that
+// doubles back is drawn on the same line.
 fn neighbors(cell: Cell) -> [Cell; 4] {
   Cell { x, y } = cell
-  [Cell { x: x - 1, y }, Cell { x: x + 1, y }, Cell { x, y: y - 1 }, Cell { x, y: y + 1 }]
+  [Cell { x, y: y - 1 }, Cell { x: x - 1, y }, Cell { x: x + 1, y }, Cell { x, y: y + 1 }]
 }
 
 fn distances_from(grid: Grid, from: Cell) -> Distances {
