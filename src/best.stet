@@ -2,22 +2,25 @@
 import ./anneal { Proposal }
 import ./maze { needed_walls }
 import ./puzzle { Puzzle }
-import ./referee { Layout, judge }
+import ./referee { Layout, is_fair, judge }
 
 pub type Best { pub readonly layout: Layout }
+  // The saved best score never falls.
+  claim every method { @layout.score >= old @layout.score }
 
 pub fn Best.new(take layout: Layout) -> Best { Best { layout } }
 
 // Saves a proposal if it scores more.
 pub fn Best.offer(edit self, puzzle: Puzzle, proposal: Proposal) {
   claim @layout.score == max(old @layout.score, proposal.score)
+  claim if is_fair(puzzle, old @layout) { is_fair(puzzle, @layout) }
 
   if proposal.score > @layout.score { @layout = confirm(puzzle, proposal) }
 }
 
 // Puts the walls that add nothing back in stock, and the rest in reading order.
 pub fn Best.tidy(edit self, puzzle: Puzzle) {
-  claim @layout.score == old @layout.score
+  claim @layout.score == old @layout.score and is_fair(puzzle, @layout)
 
   walls = needed_walls(puzzle, @layout).sorted_by(wall => {
     first = wall.corner.plus(puzzle.pose_of(wall)[0])
@@ -29,7 +32,7 @@ pub fn Best.tidy(edit self, puzzle: Puzzle) {
 
 // A proposal that the referee disputes can only come from a bug.
 fn confirm(puzzle: Puzzle, proposal: Proposal) -> Layout {
-  claim result.score == proposal.score
+  claim result.score == proposal.score and is_fair(puzzle, result)
 
   layout = judge(puzzle, proposal.walls) catch _ { panic("the search broke a rule") }
   if layout.score != proposal.score { panic("the search got a score wrong") }

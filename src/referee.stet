@@ -1,7 +1,8 @@
 // Decides whether walls obey the rules, and what they score. The search only proposes layouts, and
 // nothing is saved or printed until it has been through here.
-import ./grid { Grid }
+import ./grid { Cell, Grid }
 import ./puzzle { Puzzle, Wall }
+import ./rules
 import ./walk { Walk, shortest_walk }
 
 // `cut_off` holds the position in the route of the first waypoint that can't be reached.
@@ -12,23 +13,47 @@ pub type Layout {
   pub readonly walls: List<Wall>,
   pub readonly legs: List<Walk>,
   pub readonly score: Int,
+  grid: Grid,
+}
+
+// The layout obeys every rule, and its score is the length of the shortest route.
+pub spec fn is_fair(puzzle: Puzzle, layout: Layout) -> Bool {
+  rules.keeps_to_stock(puzzle, layout.walls)
+    and rules.stand_on_open_ground(puzzle, layout.walls)
+    and rules.is_map_with_walls(layout.grid, puzzle, layout.walls)
+    and layout.legs.size == max(puzzle.route.size - 1, 0)
+    and are_shortest_legs(puzzle, layout.grid, layout.legs)
+    and layout.score == layout.legs.sum(leg => leg.size - 1)
+}
+
+spec fn are_shortest_legs(puzzle: Puzzle, grid: Grid, legs: [Walk]) -> Bool {
+  every i in 0..legs.size {
+    i + 1 < puzzle.route.size
+      and rules.is_shortest_walk(grid, legs[i], puzzle.route[i].cell, puzzle.route[i + 1].cell)
+  }
 }
 
 pub fn judge(puzzle: Puzzle, walls: [Wall]) -> Layout {
+  claim if succeeds { result.walls == walls and is_fair(puzzle, result) }
+
   if not is_in_stock(puzzle, walls) { fail Foul.out_of_stock }
   grid = build(puzzle, walls) else fail Foul.misplaced
   if not puzzle.route.all(stop => grid.is_open(stop.cell)) { fail Foul.misplaced }
 
   var legs = List<Walk>()
   for next in 1..puzzle.route.size {
+    invariant legs.size == next - 1 and are_shortest_legs(puzzle, grid, legs)
+
     leg = shortest_walk(grid, puzzle.route[next - 1].cell, puzzle.route[next].cell)
     legs.push(leg else fail Foul.cut_off(next))
   }
 
-  Layout { walls, score: legs.sum(leg => leg.size - 1), legs }
+  Layout { walls, score: legs.sum(leg => leg.size - 1), legs, grid }
 }
 
 fn is_in_stock(puzzle: Puzzle, walls: [Wall]) -> Bool {
+  claim result == rules.keeps_to_stock(puzzle, walls)
+
   for index, shape in puzzle.stock {
     if walls.count(wall => wall.shape == index) > shape.count { return false }
   }
@@ -38,14 +63,45 @@ fn is_in_stock(puzzle: Puzzle, walls: [Wall]) -> Bool {
 
 // Returns the map with the walls on it, or none if one of them isn't wholly on open ground.
 fn build(puzzle: Puzzle, walls: [Wall]) -> Grid? {
+  claim if result is some(built) { rules.is_map_with_walls(built, puzzle, walls) }
+  claim if result is not none { rules.stand_on_open_ground(puzzle, walls) }
+
   var grid = puzzle.grid
-  for wall in walls {
-    for offset in puzzle.pose_of(wall) {
-      cell = wall.corner.plus(offset)
-      if not grid.is_open(cell) { return none }
-      grid.rows[cell.y][cell.x] = false
+  for at, wall in walls {
+    invariant rules.is_map_with_walls(grid, puzzle, walls[..at])
+    invariant every i in 0..at {
+      every cell: Cell {
+        if rules.covers(puzzle, walls[i], cell) { rules.is_left_open(puzzle, walls[..i], cell) }
+      }
     }
+
+    if not close(edit grid, puzzle.pose_of(wall), wall.corner) { return none }
   }
 
   grid
+}
+
+// Closes one wall's squares. Returns false if it comes to one that isn't open.
+fn close(edit grid: Grid, offsets: [Cell], corner: Cell) -> Bool {
+  claim if result { is_closed_at(grid, old grid, offsets, corner) }
+
+  for at, offset in offsets {
+    invariant is_closed_at(grid, old grid, offsets[..at], corner)
+
+    cell = corner.plus(offset)
+    if not grid.is_open(cell) { return false }
+    grid.rows[cell.y][cell.x] = false
+  }
+
+  true
+}
+
+spec fn is_closed_at(grid: Grid, before: Grid, offsets: [Cell], corner: Cell) -> Bool {
+  every cell: Cell {
+    if rules.is_among(offsets, corner, cell) {
+      rules.is_ground(before, cell) and not rules.is_ground(grid, cell)
+    } else {
+      rules.is_ground(before, cell) == rules.is_ground(grid, cell)
+    }
+  }
 }

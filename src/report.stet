@@ -3,9 +3,11 @@ import unicode
 import ./grid { Cell }
 import ./maze { contributions }
 import ./puzzle { Puzzle }
-import ./referee { Layout }
+import ./referee { Layout, is_fair }
 
 pub fn report(puzzle: Puzzle, layout: Layout, bare_score: Int) -> Text {
+  proved require is_fair(puzzle, layout)
+
   var text = "{drawing(puzzle, layout)}\n"
   text.add("Score: {layout.score} ({bare_score} with no walls)\n")
   text.add("Legs: {legs(puzzle, layout).join(", ")}\n")

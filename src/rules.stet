@@ -1,5 +1,6 @@
 // The rules of the game, as the claims state them. None of this runs.
 import ./grid { Cell, Grid }
+import ./puzzle { Puzzle, Wall }
 
 pub spec fn is_ground(grid: Grid, cell: Cell) -> Bool {
   0 <= cell.y < grid.rows.size
@@ -23,4 +24,42 @@ pub spec fn is_shortest_walk(grid: Grid, cells: [Cell], from: Cell, to: Cell) ->
   is_walk(grid, cells, from, to) and every other: List<Cell> {
     if is_walk(grid, other, from, to) { other.size >= cells.size }
   }
+}
+
+pub spec fn is_stocked(puzzle: Puzzle, wall: Wall) -> Bool {
+  wall.shape < puzzle.stock.size and wall.pose < puzzle.stock[wall.shape].poses.size
+}
+
+pub spec fn keeps_to_stock(puzzle: Puzzle, walls: [Wall]) -> Bool {
+  every wall in walls { is_stocked(puzzle, wall) } and every index in 0..puzzle.stock.size {
+    walls.count(wall => wall.shape == index) <= puzzle.stock[index].count
+  }
+}
+
+pub spec fn covers(puzzle: Puzzle, wall: Wall, cell: Cell) -> Bool {
+  is_stocked(puzzle, wall)
+    and is_among(puzzle.stock[wall.shape].poses[wall.pose], wall.corner, cell)
+}
+
+pub spec fn is_among(offsets: [Cell], corner: Cell, cell: Cell) -> Bool {
+  any offset in offsets {
+    corner.x + offset.x == cell.x and corner.y + offset.y == cell.y
+  }
+}
+
+pub spec fn is_left_open(puzzle: Puzzle, walls: [Wall], cell: Cell) -> Bool {
+  is_ground(puzzle.grid, cell) and every wall in walls { not covers(puzzle, wall, cell) }
+}
+
+// No wall is off the map, on a rock or on an earlier wall.
+pub spec fn stand_on_open_ground(puzzle: Puzzle, walls: [Wall]) -> Bool {
+  every i in 0..walls.size {
+    every cell: Cell {
+      if covers(puzzle, walls[i], cell) { is_left_open(puzzle, walls[..i], cell) }
+    }
+  }
+}
+
+pub spec fn is_map_with_walls(grid: Grid, puzzle: Puzzle, walls: [Wall]) -> Bool {
+  every cell: Cell { is_ground(grid, cell) == is_left_open(puzzle, walls, cell) }
 }

@@ -3,7 +3,7 @@ import random
 import ./anneal { Chain }
 import ./best { Best }
 import ./puzzle { Puzzle }
-import ./referee { Layout }
+import ./referee { Layout, is_fair }
 
 // This is fixed, so that a seed gives the same maze on any number of cores.
 const chain_count = 8
@@ -68,6 +68,8 @@ fn Search.run_at_most(edit self, puzzle: Puzzle, limit: Size) {
 // Readies the best layout for printing, whether or not all of the trials have run.
 pub fn Search.finish(edit self, puzzle: Puzzle) {
   claim @best.layout.score >= old @best.layout.score
+  claim every chain in @chains { @best.layout.score >= chain.best.score }
+  claim is_fair(puzzle, @best.layout)
 
   @save_best(puzzle)
   @best.tidy(puzzle)
