@@ -67,14 +67,7 @@ fn build(puzzle: Puzzle, walls: [Wall]) -> Grid? {
   claim if result is not none { rules.stand_on_open_ground(puzzle, walls) }
 
   var grid = puzzle.grid
-  for at, wall in walls {
-    invariant rules.is_map_with_walls(grid, puzzle, walls[..at])
-    invariant every i in 0..at {
-      every cell: Cell {
-        if rules.covers(puzzle, walls[i], cell) { rules.is_left_open(puzzle, walls[..i], cell) }
-      }
-    }
-
+  for wall in walls {
     if not close(edit grid, puzzle.pose_of(wall), wall.corner) { return none }
   }
 
@@ -85,9 +78,7 @@ fn build(puzzle: Puzzle, walls: [Wall]) -> Grid? {
 fn close(edit grid: Grid, offsets: [Cell], corner: Cell) -> Bool {
   claim if result { is_closed_at(grid, old grid, offsets, corner) }
 
-  for at, offset in offsets {
-    invariant is_closed_at(grid, old grid, offsets[..at], corner)
-
+  for offset in offsets {
     cell = corner.plus(offset)
     if not grid.is_open(cell) { return false }
     grid.rows[cell.y][cell.x] = false

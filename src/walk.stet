@@ -78,12 +78,6 @@ fn are_lower_bounds(grid: Grid, distances: Distances, from: Cell) -> Bool {
     }
 
     for x in 0..row.size {
-      invariant every cell: Cell {
-        if is_ground(grid, cell) and cell.y == y and cell.x < x {
-          rises_gently_from(grid, distances, cell)
-        }
-      }
-
       if not bounds_neighbors(grid, distances, Cell { x, y }) { return false }
     }
   }
@@ -141,6 +135,5 @@ proof fn no_walk_is_quicker(
 
   if steps > 0 {
     no_walk_is_quicker(grid, distances, cells, from, to, steps - 1)
-    prove rises_gently_from(grid, distances, cells[steps - 1])
   }
 }
