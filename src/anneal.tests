@@ -33,3 +33,15 @@ test "aiming favors the few squares that every shortest route crosses" {
   // They're 3 of the 39 free squares.
   expect in_the_gap > 500
 }
+
+test "scores are exact on a map that's too wide to pack" {
+  dots = ".".repeat(128)
+  puzzle = parse("map\nS{dots}L\n.{dots}.\n.{dots}.\n\nroute S L\n\nwall bar 9\n##")
+  var chain = Chain(puzzle, random.new(1))
+  for _ in 0..200 {
+    chain.run_trial(puzzle, 0.5)
+    expect model.score(puzzle, chain.maze.walls) == chain.score
+  }
+
+  expect chain.best.score > 129
+}
