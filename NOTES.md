@@ -16,3 +16,12 @@
 ## Other rules that a user would notice
 - Marchers may cross any waypoint at any time, but it only counts when its turn has come.
 - A shape's squares needn't touch. A shape that fits nowhere is left in stock, and isn't an error.
+- A map that cuts off a waypoint before any wall is placed is refused.
+- The final maze has no wall that adds nothing, so some stock may be left over.
+- Walls are lettered in reading order, starting again after z. Columns and rows count from 1.
+- The same puzzle, seed and number of trials give the same maze, on any number of cores.
+- A trial counts even if its wall finds nowhere to fit.
+- Cooling is spread over the trials that were asked for. So a longer run is a different search, and
+  can end lower than a shorter one. Rule 5 is about one run.
+- Each new best score is shown on standard error, but only if that's a terminal.
+- After SIGINT or SIGTERM it prints its report, and then ends by that signal.

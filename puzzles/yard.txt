@@ -1,0 +1,15 @@
+map
+S....#.
+.......
+..#..1.
+.......
+L......
+
+route S 1 L
+
+wall stone 2
+#
+
+wall corner 1
+##
+#.
