@@ -9,7 +9,6 @@
 //
 // A square's four neighbors are then in just two words. A taller map is cut into bands of 64 rows.
 // There's an empty border around the map, so a step never has to test for an edge.
-import hint
 import ./grid { Cell, Grid }
 
 const band_height = 64
@@ -61,7 +60,6 @@ pub inline fn Bitboard.spread(self, word: Int, bits: u64, visit: fn(Int, u64)) {
   visit(word + 1, bits | (bits <<% 1))  // right and down
   visit(word - 1, bits | (bits >> 1))   // left and up
   if bits & (1 | (1 << last_row)) != 0 {
-    hint.cold_path()
     if bits >> last_row != 0 { visit(word + @stride - last_row, 1) }
     if bits & 1 != 0 { visit(word - @stride + last_row, 1 << last_row) }
   }
