@@ -1,5 +1,6 @@
 import ./model
 import ./parse { parse }
+import ./plain
 
 test "after every trial the layout is legal, its score is exact and the best hasn't fallen" (
   seed: u64,
@@ -44,4 +45,28 @@ test "scores are exact on a map that's too wide to pack" {
   }
 
   expect chain.best.score > 129
+}
+
+fn expect_plain_agrees(puzzle: Puzzle, rng: random.Rng, temperature: F64, trials: Size) {
+  if model.score(puzzle, []) is none { return }
+  var chain = Chain(puzzle, rng), slow = plain.Chain(puzzle, rng)
+  for _ in 0..trials {
+    chain.run_trial(puzzle, temperature)
+    slow.run_trial(temperature)
+    expect chain.maze.walls == slow.walls and chain.score == slow.score
+  }
+}
+
+test "it makes the same choices as the plain chain" (seed: u64, is_hot: Bool) {
+  var rng = random.new(seed)
+  (width, height) = (rng.between(2, 8), rng.between(2, 6))
+  puzzle = model.random_puzzle(edit rng, width, height)
+  expect_plain_agrees(puzzle, rng, if is_hot { 4.0 } else { 0.5 }, 40)
+}
+
+test "it makes the same choices on long and tall maps" {
+  (width, height) = each((5, 70), (70, 5), (131, 4))
+  var rng = random.new(each(0..3))
+  puzzle = model.random_puzzle(edit rng, width, height)
+  expect_plain_agrees(puzzle, rng, 1.0, 60)
 }

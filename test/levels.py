@@ -1,0 +1,64 @@
+#!/usr/bin/env python3
+"""Checks that the built program prints the same reports that it did before it was tuned.
+
+To time the four levels in full instead, run `PROGRAM=tmp/main test/levels.py --time`.
+"""
+import hashlib
+import os
+import random
+import subprocess
+import sys
+import time
+
+USUAL = {"stone": "#", "plank": "##", "corner": "##\n#.", "fence": "####", "tee": "###\n.#."}
+ODD = {
+    "pair": "#.#", "block": "##\n##", "cup": "#.#\n###", "ring": "###\n#.#\n###", "beam": "#########",
+}
+
+
+def level(width, height, waypoints, walls, shapes=USUAL, rocks=0.1, laps=1):
+    rng = random.Random(1)
+    squares = ["#" if rng.random() < rocks else "." for _ in range(width * height)]
+    marks = ["S", *"123456789ABCDEFGHIJK"[:waypoints - 2], "L"]
+    for mark, at in zip(marks, rng.sample(range(len(squares)), waypoints)):
+        squares[at] = mark
+    rows = ["".join(squares[y * width:(y + 1) * width]) for y in range(height)]
+    stock = [f"wall {name} {walls // len(shapes)}\n{drawing}" for name, drawing in shapes.items()]
+    return "\n\n".join(["map\n" + "\n".join(rows), "route " + " ".join(marks * laps), *stock])
+
+
+def winding(side):
+    """One corridor, two squares wide, that fills the map."""
+    lap = ["." * side] * 2 + ["#" * (side - 2) + ".."] + ["." * side] * 2 + [".." + "#" * (side - 2)]
+    rows = "\n".join((lap * side)[:side // 3 * 3 - 1])
+    return f"map\nS{rows[1:-1]}L\n\nroute S L\n\nwall stone 40\n#"
+
+
+def check(name, puzzle, trials, digest):
+    start = time.monotonic()
+    command = [os.environ["PROGRAM"], "--trials", str(trials)]
+    report = subprocess.check_output(command, input=puzzle.encode())
+    found = hashlib.sha256(report).hexdigest()[:12]
+    print(f"{name}: {time.monotonic() - start:.3f} s")
+    assert found == digest, f"the report's digest is {found}"
+
+
+if sys.argv[1:] == ["--time"]:
+    check("20 by 15", level(20, 15, 4, 20), 10_000_000, "b0fc2590b174")
+    check("27 by 19", level(27, 19, 6, 40), 10_000_000, "775c0d8ea313")
+    check("64 by 64", level(64, 64, 5, 80), 2_000_000, "e8af5cab19d7")
+    check("128 by 128", level(128, 128, 5, 150), 200_000, "ffe345999bda")
+else:
+    check("20 by 15", level(20, 15, 4, 20), 1_000_000, "5f2503a3abc3")
+    check("27 by 19", level(27, 19, 6, 40), 1_000_000, "803643e77c15")
+    check("64 by 64", level(64, 64, 5, 80), 200_000, "6bbcd1902c7d")
+    check("128 by 128", level(128, 128, 5, 150), 20_000, "3ec30543736b")
+    check("tiny", level(4, 3, 2, 5), 1_000_000, "c318988106a4")
+    check("no rocks", level(40, 40, 3, 50, rocks=0), 100_000, "bad5238be673")
+    check("odd shapes", level(33, 24, 4, 30, shapes=ODD), 300_000, "ba21960cb574")
+    check("long route", level(24, 20, 12, 30, laps=3), 100_000, "791db3e212fc")
+    check("tall", level(12, 300, 4, 60), 30_000, "018a1942da9d")
+    check("wide", level(300, 12, 4, 60), 30_000, "2a2503a9ea68")
+    check("large", level(300, 300, 4, 100), 3_000, "608ea4c736c7")
+    check("winding", winding(120), 20_000, "be0c0a66bc33")
+    check("winding and large", winding(500), 1_000, "2756470f8814")
