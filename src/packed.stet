@@ -1,129 +1,208 @@
-// A quicker flood for maps of a game's usual size, which fit in a few registers.
+// A quicker flood for maps of a game's usual sizes, which takes each step on the whole map at once.
 //
 // Color the map like a chessboard. Every step changes color, so a flood only has to hold one color
-// at a time, and a row takes half as many bits as it has squares. The rows are dealt out to the
-// words like cards, so the rows above and below one are at the same bits of the words beside it.
-// Each row ends with a closed square, which keeps a step from spilling into another.
+// at a time, and a row takes half as many bits as it has squares. Each row has one lane of a
+// vector. The rows are dealt out to the vectors like cards, so the rows above and below one are in
+// the same lane of the vectors beside it. A wide row's bits are dealt out to two vectors in turn.
 import ./grid { Cell, Grid }
 
-// Each has a flood compiled for it. They're even, so a word's rows all start with the same color.
-const word_counts = [2, 4, 6, 8, 12, 16, 24, 32, 48, 64]
+// Each has a flood compiled for it. `deal` is how many rows share a lane. It's even, so a vector's
+// rows all start with the same color. `span` is how many vectors a row is spread over.
+table Frame | lanes: Size | deal: Size | span: Size {
+  tiny      | 8           | 2          | 1
+  small     | 16          | 2          | 1
+  medium    | 16          | 4          | 1
+  tall      | 16          | 8          | 1
+  wide      | 16          | 4          | 2
+  large     | 16          | 8          | 2
+}
 
-type RowBits = Int where 1 <= it < 64
+fn Frame.width(self) -> Int { 64 * @span }
 
-// `words` has the open squares of color 0 in `word_count` words, and then those of color 1.
-pub type Packed { row_bits: RowBits, word_count: Size, rows: List<Row>, words: List<u64> }
+fn Frame.height(self) -> Int { @lanes * @deal }
 
-type Row { word: Size, first_bit: Size }
+// `words` has the open squares of color 0, and then those of color 1. `rows` has each row's first
+// word among them.
+pub type Packed { frame: Frame, rows: List<u16>, words: List<u32> }
 
 // Returns none if the map is too large.
 pub fn Packed.of(grid: Grid) -> Packed? {
-  row_bits = try RowBits.of(grid.width / 2 + 1)
-  word_count = try word_counts.first_where(count => count * (64 / row_bits) >= grid.height())
-  rows = List.filled_by(grid.height(), y => Row {
-    word: y % word_count,
-    first_bit: y / word_count * row_bits,
+  frame = try Frame.all.first_where(it => grid.width <= it.width() and grid.height() <= it.height())
+  rows = List.filled_by(grid.height(), y => {
+    u16(y % frame.deal * frame.span * frame.lanes + y / frame.deal)
   })
 
-  var packed = Packed { row_bits, word_count, rows, words: List.filled(2 * word_count, u64(0)) }
+  var packed = Packed { frame, rows, words: List.filled(2 * frame.height() * frame.span, u32(0)) }
   grid.each_open(cell => packed.flip(cell))
   packed
 }
 
 pub inline fn Packed.flip(edit self, cell: Cell) {
-  row = @rows[cell.y]
-  @words[color(cell) * @word_count + row.word] ^= row.bit(cell)
+  square = @locate(cell)
+  @words[square.color * (@words.size >> 1) + square.word] ^= square.bit
 }
 
 // Returns the fewest steps between two open squares, or none if there's no way through.
 pub fn Packed.distance(self, from: Cell, to: Cell) -> Int? {
-  match @word_count {
-    2 => scalar_flood<2>(self, from, to)
-    4 => scalar_flood<4>(self, from, to)
-    6 => scalar_flood<6>(self, from, to)
-    8 => vector_flood<8>(self, from, to)
-    12 => vector_flood<12>(self, from, to)
-    16 => vector_flood<16>(self, from, to)
-    24 => vector_flood<24>(self, from, to)
-    32 => vector_flood<32>(self, from, to)
-    48 => vector_flood<48>(self, from, to)
-    64 => vector_flood<64>(self, from, to)
-    else => panic("no flood was compiled for this many words")
+  if from == to { return 0 }
+  (start, goal) = (@locate(from), @locate(to))
+  match @frame {
+    :tiny => flood<8, 2, 1>(@words, start, goal)
+    :small => flood<16, 2, 1>(@words, start, goal)
+    :medium => flood<16, 4, 1>(@words, start, goal)
+    :tall => flood<16, 8, 1>(@words, start, goal)
+    :wide => flood<16, 4, 2>(@words, start, goal)
+    :large => flood<16, 8, 2>(@words, start, goal)
   }
 }
 
-inline fn color(cell: Cell) -> Int { (cell.x ^ cell.y) & 1 }
+type Square { color: Int where 0 <= it <= 1, word: u32, bit: u32 }
 
-inline fn Row.bit(self, cell: Cell) -> u64 { u64(1) << (@first_bit + (cell.x >> 1)) }
-
-// With only a few words, moving them between a vector's lanes costs more than the vector saves.
-fn scalar_flood<n>(packed: Packed, from: Cell, to: Cell) -> Int? { flood<n>(packed, from, to) }
-
-simd fn vector_flood<n>(packed: Packed, from: Cell, to: Cell) -> Int? { flood<n>(packed, from, to) }
-
-inline fn flood<n>(packed: Packed, from: Cell, to: Cell) -> Int? {
-  var open = [[u64(0); n]; 2]
-  for k in 0..n {
-    (open[0][k], open[1][k]) = (packed.words[k], packed.words[n + k])
+inline fn Packed.locate(self, cell: Cell) -> Square {
+  half = cell.x >> 1
+  (vector, bit) = if @frame.span == 2 { (half & 1, half >> 1) } else { (0, half) }
+  Square {
+    color: (cell.x ^ cell.y) & 1,
+    word: u32(@rows[cell.y] + vector * @frame.lanes),
+    bit: u32(1) << bit,
   }
+}
 
-  goal = only<n>(packed, to)
+// Squares of one color.
+type Board<lanes, deal, span> = [[u32; lanes]; deal * span]
 
-  // `wet` has every square that a walk of exactly `steps` steps can end on.
-  var wet = only<n>(packed, from), steps = 0, last_count = 0
-  if from == to { return 0 }
-  if color(from) == 1 {
-    wet = step(wet, 1, open[0], packed.row_bits)
-    steps = 1
-  }
+// Floods from both ends until the two meet. Each holds every square that a walk of exactly its
+// number of steps can end on.
+simd fn flood<lanes, deal, span>(words: [u32], start: Square, goal: Square) -> Int? {
+  require words.size == 2 * lanes * deal * span
 
+  var outward = source<lanes, deal, span>(words, start)
+  var homeward = source<lanes, deal, span>(words, goal)
+  var steps = start.color + goal.color
   loop {
-    for _ in 0..4 {
-      if color(to) == 0 and overlap(wet, goal) { return steps }
-      wet = step(wet, 0, open[1], packed.row_bits)
-      if color(to) == 1 and overlap(wet, goal) { return steps + 1 }
-      wet = step(wet, 1, open[0], packed.row_bits)
-      steps += 2
+    for _ in 0..2 {
+      if advance<lanes, deal, span>(edit outward, edit homeward, edit steps, words) { return steps }
     }
 
-    // A walk can step back and forth, so `wet` never loses a square of this color. If it hasn't
-    // gained one, the flood is over.
-    var count = 0
-    for k in 0..n { count += wet[k].count_ones() }
-    if count == last_count { return none }
-    last_count = count
+    (outward_before, homeward_before) = (outward, homeward)
+    if advance<lanes, deal, span>(edit outward, edit homeward, edit steps, words) { return steps }
+
+    // A walk can step back and forth, so a flood never loses a square of this color. If it hasn't
+    // gained one, it has been everywhere that it can go. This loop is written out here because the
+    // compiler only makes an AVX-512 version of a function that has such a loop of its own.
+    var outward_gain = [u32(0); lanes], homeward_gain = [u32(0); lanes]
+    for k in 0..deal * span {
+      for lane in 0..lanes {
+        outward_gain[lane] |= outward[k][lane] ^ outward_before[k][lane]
+        homeward_gain[lane] |= homeward[k][lane] ^ homeward_before[k][lane]
+      }
+    }
+
+    if is_empty(outward_gain) or is_empty(homeward_gain) { return none }
   }
 }
 
-inline fn step<n>(wet: [u64; n], wet_color: Int, open: [u64; n], row_bits: RowBits) -> [u64; n] {
-  var next = [u64(0); n]
-  for k in 0..n {
-    above = if k == 0 { wet[n - 1] <<% row_bits } else { wet[k - 1] }
-    below = if k == n - 1 { wet[0] >> row_bits } else { wet[k + 1] }
+// Takes two steps from each end, unless the floods meet first. Returns true if they have met.
+inline fn advance<lanes, deal, span>(
+  edit outward: Board<lanes, deal, span>,
+  edit homeward: Board<lanes, deal, span>,
+  edit steps: Int,
+  words: [u32],
+) -> Bool {
+  require words.size == 2 * lanes * deal * span
 
-    // One neighbor in the row has the same bit, and the row's first color says where the other is.
-    beside = if k & 1 == wet_color { wet[k] >> 1 } else { wet[k] <<% 1 }
-    next[k] = (wet[k] | beside | above | below) & open[k]
+  if overlap(outward, homeward) { return true }
+  outward = step<lanes, deal, span>(outward, 0, words)
+  homeward = step<lanes, deal, span>(homeward, 0, words)
+  steps += 2
+  if overlap(outward, homeward) { return true }
+  outward = step<lanes, deal, span>(outward, 1, words)
+  homeward = step<lanes, deal, span>(homeward, 1, words)
+  steps += 2
+  false
+}
+
+// Starts a flood on color 0, which takes a step if the square is of the other.
+inline fn source<lanes, deal, span>(words: [u32], square: Square) -> Board<lanes, deal, span> {
+  require words.size == 2 * lanes * deal * span
+
+  // Indexing the board by the square's word would force it out of registers.
+  var wet = [[u32(0); lanes]; deal * span]
+  for k in 0..deal * span {
+    for lane in 0..lanes {
+      wet[k][lane] = if u32(k * lanes + lane) == square.word { square.bit } else { 0 }
+    }
+  }
+
+  var beside = step<lanes, deal, span>(wet, 1, words)
+  keep = u32.wrap(square.color - 1)
+  for k in 0..deal * span {
+    for lane in 0..lanes {
+      beside[k][lane] = (wet[k][lane] & keep) | (beside[k][lane] & ~keep)
+    }
+  }
+
+  beside
+}
+
+inline fn step<lanes, deal, span>(
+  wet: Board<lanes, deal, span>,
+  color: Int,
+  words: [u32],
+) -> Board<lanes, deal, span> {
+  require 0 <= color <= 1, words.size == 2 * lanes * deal * span
+
+  count = deal * span
+  var next = [[u32(0); lanes]; deal * span]
+  for k in 0..count {
+    (row, part) = (k / span, k % span)
+    for lane in 0..lanes {
+      above = if row > 0 {
+        wet[k - span][lane]
+      } else if lane > 0 {
+        wet[k + count - span][lane - 1]
+      } else {
+        0
+      }
+
+      below = if row < deal - 1 {
+        wet[k + span][lane]
+      } else if lane < lanes - 1 {
+        wet[part][lane + 1]
+      } else {
+        0
+      }
+
+      // One neighbor in the row has the same bit, and the row's first color says where the other
+      // is.
+      beside = if row & 1 == color {
+        if part < span - 1 { wet[k + 1][lane] } else { wet[k - part][lane] >> 1 }
+      } else {
+        if part > 0 { wet[k - 1][lane] } else { wet[k + span - 1][lane] <<% 1 }
+      }
+
+      open = words[((1 - color) * count + k) * lanes + lane]
+      next[k][lane] = (wet[k][lane] | beside | above | below) & open
+    }
   }
 
   next
 }
 
-inline fn only<n>(packed: Packed, cell: Cell) -> [u64; n] {
-  row = packed.rows[cell.y]
-  bit = row.bit(cell)
-
-  // Indexing the array by the row's word would force it out of registers.
-  var words = [u64(0); n]
-  for k in 0..n {
-    words[k] = if k == row.word { bit } else { 0 }
+inline fn overlap<lanes, count>(a: [[u32; lanes]; count], b: [[u32; lanes]; count]) -> Bool {
+  var both = [u32(0); lanes]
+  for k in 0..count {
+    for lane in 0..lanes { both[lane] |= a[k][lane] & b[k][lane] }
   }
 
-  words
+  not is_empty(both)
 }
 
-inline fn overlap<n>(a: [u64; n], b: [u64; n]) -> Bool {
-  var both: u64 = 0
-  for k in 0..n { both |= a[k] & b[k] }
-  both != 0
+inline fn is_empty<lanes>(vector: [u32; lanes]) -> Bool {
+  var mask: u32 = 0
+  for lane in 0..lanes {
+    mask |= if vector[lane] != 0 { u32(1) << lane } else { 0 }
+  }
+
+  mask == 0
 }

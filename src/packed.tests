@@ -23,21 +23,20 @@ test "it agrees with the model on small maps" (seed: u64) {
 }
 
 test "it agrees with the model when every word is full" {
-  (width, rows_per_word) = each((31, 4), (62, 2), (63, 2), (125, 1))
-  word_count = word_counts[each(0..word_counts.size)]
-  height = rows_per_word * word_count
+  frame = each(Frame.all)
+  (width, height) = (frame.width() - each(0, 1), frame.height())
   var rng = random.new(width * height)
   expect_model_agrees(edit rng, width, height)
 
   // A step that spilled from one row to another would be a shortcut.
   packed = Packed.of(open_grid(width, height)) else panic("the map should fit")
   (right, bottom) = (width - 1, height - 1)
-  expect packed.word_count == word_count
+  expect packed.frame == frame
   for (x, y) in [(0, 0), (right, 0), (0, bottom), (right, bottom)] {
     expect packed.distance(Cell { x, y }, Cell { x: right - x, y: bottom - y }) == right + bottom
   }
 }
 
 test "a map that's too wide or too tall is left to the other flood" {
-  expect Packed.of(open_grid(126, 1)) is none and Packed.of(open_grid(64, 65)) is none
+  expect Packed.of(open_grid(129, 1)) is none and Packed.of(open_grid(1, 129)) is none
 }
