@@ -1,11 +1,12 @@
 // One chain of simulated annealing. Each trial changes a wall or two and floods the result. A
 // change that loses steps is sometimes kept, less often as the temperature falls.
 import random
-import ./flood { Flood }
+import ./atlas { Spot, spot_of }
 import ./grid { Cell }
 import ./maze { Maze }
 import ./puzzle { Puzzle, Wall }
-import ./routes { Routes }
+import ./steps { Count }
+import ./survey { Survey }
 
 // How many placements a move looks through for one that cuts across all of a leg's shortest routes.
 const aim_attempts = 4
@@ -27,25 +28,21 @@ const weighted_moves: List<Move> = Move.all.flat_map(move => List.filled(move.we
 // Walls, and what the search says that they score.
 pub data Proposal { walls: List<Wall>, score: Int }
 
-pub type Chain {
+pub type Chain<T: Count> {
   maze: Maze,
   pub readonly score: Int,
   pub readonly best: Proposal,
-  routes: List<Routes>,  // For each leg, as of the last trial that was kept.
-  flood: Flood,
+  survey: Survey<T>,  // As of the last trial that was kept.
   rng: random.Rng,
   lifted: List<Wall>,  // The walls that this trial has taken away.
 }
 
 // The bare map mustn't cut off a waypoint.
-pub fn Chain.new(puzzle: Puzzle, take rng: random.Rng) -> Chain {
+pub fn Chain.new(puzzle: Puzzle, take rng: random.Rng) -> Chain<T> {
   var maze = Maze(puzzle)
   score = maze.score(puzzle) else panic("the bare map cuts off a waypoint")
-  routes = List.filled(puzzle.route.size - 1, Routes(maze.open))
   best = Proposal { walls: [], score }
-  var chain = Chain { maze, score, best, routes, flood: Flood(puzzle.grid), rng, lifted: [] }
-  chain.trace_routes(puzzle)
-  chain
+  Chain { maze, score, best, survey: Survey<T>.new(puzzle), rng, lifted: [] }
 }
 
 pub fn Chain.run_trial(edit self, puzzle: Puzzle, temperature: F64) {
@@ -54,7 +51,7 @@ pub fn Chain.run_trial(edit self, puzzle: Puzzle, temperature: F64) {
   move = weighted_moves[@rng.below(weighted_moves.size)]
   if @make(puzzle, move) and @maze.score(puzzle) is some(score) and @accepts(score, temperature) {
     @score = score
-    @trace_routes(puzzle)
+    @follow_move(puzzle, wall_count - @lifted.size)
     if score > @best.score { @best = Proposal { walls: @maze.walls, score } }
     return
   }
@@ -68,16 +65,24 @@ pub fn Chain.run_trial(edit self, puzzle: Puzzle, temperature: F64) {
 }
 
 // Carries on from another chain's layout, with this one's own random numbers.
-pub fn Chain.adopt(edit self, take leader: Chain) { self = Chain { ..leader, rng: @rng } }
+pub fn Chain.adopt(edit self, take leader: Chain<T>) { self = Chain { ..leader, rng: @rng } }
 
 fn Chain.accepts(edit self, score: Int, temperature: F64) -> Bool {
   score >= @score or @rng.float() < (F64(score - @score) / temperature).exp()
 }
 
-fn Chain.trace_routes(edit self, puzzle: Puzzle) {
-  for leg in 0..@routes.size {
-    @routes[leg].trace(edit @flood, @maze.open, puzzle.route[leg].cell, puzzle.route[leg + 1].cell)
-  }
+// The walls from `first_new` on are the ones that the move placed.
+fn Chain.follow_move(edit self, puzzle: Puzzle, first_new: Int) {
+  lifted = spots_of(puzzle, @lifted)
+  placed = spots_of(puzzle, @maze.walls[first_new..])
+  @survey.update(
+    lifted.filter(spot => not placed.has(spot)),
+    placed.filter(spot => not lifted.has(spot)),
+  )
+}
+
+fn spots_of(puzzle: Puzzle, walls: [Wall]) -> List<Spot> {
+  walls.flat_map(wall => puzzle.cells_of(wall)).map(cell => spot_of(cell, puzzle.grid.width + 1))
 }
 
 // Returns false if the move couldn't be finished, which may leave it half made.
@@ -122,10 +127,14 @@ fn Chain.place_across_routes(edit self, puzzle: Puzzle, shape: Size) -> Bool {
   // placements that prepare the next detour. Always insisting scored a third less on open maps.
   strict_attempts = if @rng.chance(0.5) { aim_attempts } else { 0 }
   for attempt in 0..strict_attempts + fit_attempts {
-    leg = @rng.below(@routes.size)
-    target = @routes[leg].random_cell(@maze.open, edit @rng)
-    if not @maze.add(puzzle, wall_over(puzzle, shape, target, edit @rng)) { continue }
-    if attempt >= strict_attempts or @routes[leg].are_all_cut(@maze.open) { return true }
+    leg = @rng.below(@survey.leg_count())
+    target = @survey.random_cell(leg, edit @rng)
+    wall = wall_over(puzzle, shape, target, edit @rng)
+    if not @maze.add(puzzle, wall) { continue }
+    if attempt >= strict_attempts or @survey.would_cut(leg, spots_of(puzzle, [wall])) {
+      return true
+    }
+
     _ = @maze.remove(puzzle, @maze.walls.size - 1)
   }
 

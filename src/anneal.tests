@@ -9,7 +9,7 @@ test "after every trial the layout is legal, its score is exact and the best has
   var rng = random.new(seed)
   puzzle = model.random_puzzle(edit rng, 6, 5)
   var highest = model.score(puzzle, []) else return
-  var chain = Chain(puzzle, rng)
+  var chain = Chain<u16>.new(puzzle, rng)
   for _ in 0..40 {
     chain.run_trial(puzzle, if is_hot { 10.0 } else { 0.5 })
     highest = max(highest, chain.score)
@@ -24,7 +24,7 @@ test "aiming favors the few squares that every shortest route crosses" {
   puzzle = parse(
     "map\nS...#....\n....#....\n.........\n....#....\n....#...L\n\nroute S L\n\nwall dot 1\n#"
   )
-  var chain = Chain(puzzle, random.new(1)), in_the_gap = 0
+  var chain = Chain<u16>.new(puzzle, random.new(1)), in_the_gap = 0
   for _ in 0..1000 {
     if not chain.place_across_routes(puzzle, 0) { continue }
     Cell { x, y } = chain.maze.remove(puzzle, 0).corner
@@ -38,7 +38,7 @@ test "aiming favors the few squares that every shortest route crosses" {
 test "scores are exact on a map that's too wide to pack" {
   dots = ".".repeat(128)
   puzzle = parse("map\nS{dots}L\n.{dots}.\n.{dots}.\n\nroute S L\n\nwall bar 9\n##")
-  var chain = Chain(puzzle, random.new(1))
+  var chain = Chain<u16>.new(puzzle, random.new(1))
   for _ in 0..200 {
     chain.run_trial(puzzle, 0.5)
     expect model.score(puzzle, chain.maze.walls) == chain.score
@@ -49,7 +49,7 @@ test "scores are exact on a map that's too wide to pack" {
 
 fn expect_plain_agrees(puzzle: Puzzle, rng: random.Rng, temperature: F64, trials: Size) {
   if model.score(puzzle, []) is none { return }
-  var chain = Chain(puzzle, rng), slow = plain.Chain(puzzle, rng)
+  var chain = Chain<u16>.new(puzzle, rng), slow = plain.Chain(puzzle, rng)
   for _ in 0..trials {
     chain.run_trial(puzzle, temperature)
     slow.run_trial(temperature)

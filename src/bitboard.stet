@@ -20,11 +20,15 @@ pub type Bitboard { stride: Size, pub words: List<u64> }
 // Some of the squares in one word.
 pub data Squares { word: Size, bits: u64 }
 
-// Returns the grid's open squares.
-pub fn Bitboard.of(grid: Grid) -> Bitboard {
+pub fn Bitboard.empty(grid: Grid) -> Bitboard {
   stride = grid.width + 2
   bands = (grid.height() + 2).ceil_div(band_height)
-  var board = Bitboard { stride, words: List.filled(bands * stride + band_height, u64(0)) }
+  Bitboard { stride, words: List.filled(bands * stride + band_height, u64(0)) }
+}
+
+// Returns the grid's open squares.
+pub fn Bitboard.of(grid: Grid) -> Bitboard {
+  var board = Bitboard.empty(grid)
   grid.each_open(cell => board.flip(cell))
   board
 }
@@ -37,11 +41,12 @@ pub inline fn Bitboard.locate(self, cell: Cell) -> Squares {
 }
 
 // Returns the topmost of the squares.
-pub fn Bitboard.first_cell(self, squares: Squares) -> Cell {
+pub inline fn Bitboard.first_cell(self, squares: Squares) -> Cell {
   require squares.bits != 0
 
   row = squares.bits.trailing_zeros()
   along = squares.word - row
+  if along < @stride { return Cell { x: along - 1, y: row - 1 } }
   Cell { x: along % @stride - 1, y: along / @stride * band_height + row - 1 }
 }
 
@@ -57,10 +62,23 @@ pub inline fn Bitboard.flip(edit self, cell: Cell) {
 
 // Calls visit with each word that's one step from these bits, and the bits that are reached in it.
 pub inline fn Bitboard.spread(self, word: Int, bits: u64, visit: fn(Int, u64)) {
+  each_step(@stride, word, bits, visit)
+}
+
+// Takes out the squares that are one step from a wave, and calls visit with those of each word.
+pub inline fn Bitboard.flow(edit self, wave: Squares, visit: fn(Int, u64)) {
+  each_step(@stride, wave.word, wave.bits, (next, touched) => {
+    fresh = @words[next] & touched
+    @words[next] ^= fresh
+    visit(next, fresh)
+  })
+}
+
+inline fn each_step(stride: Size, word: Int, bits: u64, visit: fn(Int, u64)) {
   visit(word + 1, bits | (bits <<% 1))  // right and down
   visit(word - 1, bits | (bits >> 1))   // left and up
   if bits & (1 | (1 << last_row)) != 0 {
-    if bits >> last_row != 0 { visit(word + @stride - last_row, 1) }
-    if bits & 1 != 0 { visit(word - @stride + last_row, 1 << last_row) }
+    if bits >> last_row != 0 { visit(word + stride - last_row, 1) }
+    if bits & 1 != 0 { visit(word - stride + last_row, 1 << last_row) }
   }
 }

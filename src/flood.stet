@@ -4,7 +4,7 @@ import ./bitboard { Bitboard }
 import ./grid { Cell, Grid }
 
 // The squares in one word that a flood first reached after `steps` steps.
-pub data Wave { bits: u64, word: u32, steps: u32 }
+type Wave { bits: u64, word: u32, steps: u32 }
 
 // Working space, which is reused so that a flood doesn't allocate. `waves` is the flood's queue.
 pub type Flood { marks: List<u64>, waves: List<Wave> }
@@ -22,18 +22,6 @@ pub fn Flood.new(grid: Grid) -> Flood {
 pub fn Flood.distance(edit self, open: Bitboard, from: Cell, to: Cell) -> Int? {
   last = try flood(open, from, to, edit @marks, edit @waves)
   @waves[last].steps
-}
-
-// Calls visit with each wave of a flood, from the one that reaches `to` back to the first.
-pub inline fn Flood.each_wave_back(
-  edit self,
-  open: Bitboard,
-  from: Cell,
-  to: Cell,
-  visit: fn(Wave),
-) {
-  last = flood(open, from, to, edit @marks, edit @waves) else panic("there's no way through")
-  for wave in reverse @waves[..last + 1] { visit(wave) }
 }
 
 // Lists the waves in order of their steps, and returns the position of the one that reaches `to`.

@@ -9,6 +9,7 @@ import ./puzzle { Puzzle }
 import ./referee { Layout, judge }
 import ./report { report }
 import ./search { Search }
+import ./steps { Count }
 
 // Places walls from a limited stock to make the route through a maze as long as it can.
 data Options {
@@ -30,7 +31,7 @@ fn bare_layout(puzzle: Puzzle) -> Layout {
 }
 
 // Returns the signal that stopped the search early, if one did.
-fn run_search(puzzle: Puzzle, edit search: Search) -> unix.SignalKind? {
+fn run_search<T: Count>(puzzle: Puzzle, edit search: Search<T>) -> unix.SignalKind? {
   shows_progress = Terminal.is_terminal(:error)
   sockets.receive_signals([:int, :term], signals => {
     while not search.is_done() {
@@ -50,9 +51,19 @@ fn run_search(puzzle: Puzzle, edit search: Search) -> unix.SignalKind? {
 fn solve(options: Options) -> u8 {
   input = io.reader_or_stdin(options.file?.path()).read_all()
   puzzle = parse(input.utf8() else fail Mistake { line: none, message: "the puzzle isn't UTF-8" })
-  bare = bare_layout(puzzle)
 
-  var search = Search(puzzle, bare, options.trials, options.seed)
+  // No walk is longer than the map is large, and narrower numbers take less time and memory.
+  is_small = puzzle.grid.rows.sum(row => row.count(is_open => is_open)) < u16.max_value() - 1
+  if is_small {
+    search_and_report<u16>(puzzle, options)
+  } else {
+    search_and_report<u32>(puzzle, options)
+  }
+}
+
+fn search_and_report<T: Count>(puzzle: Puzzle, options: Options) -> u8 {
+  bare = bare_layout(puzzle)
+  var search = Search<T>.new(puzzle, bare, options.trials, options.seed)
   interruption = run_search(puzzle, edit search)
   search.finish(puzzle)
 

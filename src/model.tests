@@ -72,7 +72,7 @@ pub fn random_puzzle(edit rng: random.Rng, width: Size, height: Size) -> Puzzle 
   rng.shuffle(edit squares)
   var text = "map\n"
   for row in squares.chunks(width) { text.add("{row.utf8_lossy()}\n") }
-  text.add("\nroute {["S 1 L", "S 1 1 L S"][rng.below(2)]}\n")
+  text.add("\nroute {["S 1 L", "S 1 1 L S", "S 1 L 1 S L S 1 L S"][rng.below(3)]}\n")
   for (name, drawing) in [("dot", "#"), ("bar", "##"), ("hook", "###\n#.."), ("pair", "#.#")] {
     text.add("\nwall {name} {rng.below(4)}\n{drawing}\n")
   }
@@ -96,4 +96,32 @@ pub fn random_walls(edit rng: random.Rng, puzzle: Puzzle) -> List<Wall> {
   }
 
   walls
+}
+
+// Opens and closes a few squares, without cutting off a waypoint. Returns the two lists.
+pub fn change_ground(
+  puzzle: Puzzle,
+  edit ground: Set<Cell>,
+  edit rng: random.Rng,
+) -> (List<Cell>, List<Cell>) {
+  var opened = List<Cell>(), closed = List<Cell>()
+  for _ in 0..rng.below(7) {
+    cell = Cell { x: rng.below(puzzle.grid.width), y: rng.below(puzzle.grid.rows.size) }
+    if not puzzle.grid.rows[cell.y][cell.x] or opened.has(cell) or closed.has(cell) { continue }
+    if not ground.has(cell) {
+      ground.add(cell)
+      opened.push(cell)
+      continue
+    }
+
+    _ = ground.swap_remove(cell)
+    reached = distances(ground, puzzle.route[0].cell)
+    if puzzle.route.all(stop => reached.has(stop.cell)) {
+      closed.push(cell)
+    } else {
+      ground.add(cell)
+    }
+  }
+
+  (opened, closed)
 }

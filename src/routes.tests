@@ -1,57 +1,79 @@
+import ./atlas { spot_of }
 import ./model
 import ./parse { parse }
+import ./plain
 import ./puzzle { Puzzle }
+import ./survey { Survey }
 
-fn first_leg(puzzle: Puzzle) -> Routes {
-  open = Bitboard.of(puzzle.grid)
-  var routes = Routes(open), space = Flood(puzzle.grid)
-  routes.trace(edit space, open, puzzle.route[0].cell, puzzle.route[1].cell)
-  routes
+fn Routes.as_plain(self) -> List<plain.Layer> {
+  List.filled_by(@length() + 1, layer => @layer(layer).map(wave => {
+    var cells = List<Cell>()
+    for row in 0..64 {
+      bits = wave.bits & (u64(1) << row)
+      if bits != 0 { cells.push(@squares.first_cell(Squares { ..wave, bits })) }
+    }
+
+    cells
+  }))
 }
 
-fn expect_model_agrees(puzzle: Puzzle, edit rng: random.Rng) {
-  (from, to) = (puzzle.route[0].cell, puzzle.route[1].cell)
+fn expect_model_agrees(puzzle: Puzzle, edit rng: random.Rng, changes: Size) {
+  if model.score(puzzle, []) is none { return }
   var ground = model.ground_left(puzzle, []) else panic("there are no walls to refuse")
-  outward = model.distances(ground, from)
-  homeward = model.distances(ground, to)
-  length = outward.get(to) else return
-  var open = Bitboard.of(puzzle.grid), routes = first_leg(puzzle)
+  var survey = Survey<u16>.new(puzzle)
+  for _ in 0..changes {
+    for leg, routes in survey.legs {
+      (from, to) = (puzzle.route[leg].cell, puzzle.route[leg + 1].cell)
+      expect routes.as_plain() == plain.routes(ground, from, to)
+    }
 
-  var expected = List.filled(open.words.size, u64(0)), found = List.filled(open.words.size, u64(0))
-  for cell, steps in outward {
-    square = open.locate(cell)
-    if homeward.get(cell) == length - steps { expected[square.word] |= square.bits }
-  }
-
-  for wave in routes.waves { found[wave.word] |= wave.bits }
-  expect found == expected and routes.layers.size == length + 2
-
-  expect not routes.are_all_cut(open)
-  for _ in 0..6 {
-    cell = routes.random_cell(open, edit rng)
-    expect outward.get(cell) is some(steps) and homeward.get(cell) == length - steps
-    if not ground.has(cell) { continue }
-    _ = ground.swap_remove(cell)
-    open.flip(cell)
-    expect routes.are_all_cut(open) == (model.distances(ground, from).get(to) != length)
+    expect_cuts_agree(puzzle, ground, edit survey, edit rng)
+    (opened, closed) = model.change_ground(puzzle, edit ground, edit rng)
+    survey.update(spots_of(puzzle, opened), spots_of(puzzle, closed))
   }
 }
 
-test "the routes, and what cuts them, agree with the model" (seed: u64) {
+fn expect_cuts_agree(
+  puzzle: Puzzle,
+  ground: Set<Cell>,
+  edit survey: Survey<u16>,
+  edit rng: random.Rng,
+) {
+  leg = rng.below(survey.leg_count())
+  (from, to) = (puzzle.route[leg].cell, puzzle.route[leg + 1].cell)
+  (outward, homeward) = (model.distances(ground, from), model.distances(ground, to))
+  length = outward.get(to) else panic("a waypoint is cut off")
+  var left = copy ground, closed = List<Cell>()
+  expect not survey.would_cut(leg, [])
+  for _ in 0..6 {
+    cell = survey.random_cell(leg, edit rng)
+    expect outward.get(cell) is some(steps) and homeward.get(cell) == length - steps
+    if not left.has(cell) or cell == from or cell == to { continue }
+    _ = left.swap_remove(cell)
+    closed.push(cell)
+    is_cut = survey.would_cut(leg, spots_of(puzzle, closed))
+    expect is_cut == (model.distances(left, from).get(to) != length)
+  }
+}
+
+fn spots_of(puzzle: Puzzle, cells: [Cell]) -> List<u32> {
+  cells.map(cell => spot_of(cell, puzzle.grid.width + 1))
+}
+
+test "the routes, and what cuts them, agree with the model as the map changes" (seed: u64) {
   var rng = random.new(seed)
-  expect_model_agrees(model.random_puzzle(edit rng, 7, 7), edit rng)
+  expect_model_agrees(model.random_puzzle(edit rng, 7, 7), edit rng, 12)
 }
 
 test "they agree across bands too" {
   var rng = random.new(each(0..10))
-  expect_model_agrees(model.random_puzzle(edit rng, 6, 140), edit rng)
+  expect_model_agrees(model.random_puzzle(edit rng, 6, 140), edit rng, 8)
 }
 
 test "a wall can cut every route without covering a whole layer" {
   puzzle = parse("map\nS....\n....L\n\nroute S L")
-  var open = Bitboard.of(puzzle.grid), routes = first_leg(puzzle)
-  open.flip(Cell { x: 2, y: 0 })
-  expect not routes.are_all_cut(open)
-  open.flip(Cell { x: 2, y: 1 })
-  expect routes.are_all_cut(open)
+  var survey = Survey<u16>.new(puzzle)
+  wall = spots_of(puzzle, [Cell { x: 2, y: 0 }, Cell { x: 2, y: 1 }])
+  expect not survey.would_cut(0, wall[..1])
+  expect survey.would_cut(0, wall)
 }

@@ -4,6 +4,7 @@ import ./anneal { Chain }
 import ./best { Best }
 import ./puzzle { Puzzle }
 import ./referee { Layout, is_fair }
+import ./steps { Count }
 
 // This is fixed, so that a seed gives the same maze on any number of cores.
 const chain_count = 8
@@ -19,8 +20,8 @@ const rounds_between_culls = 2
 // A batch floods at most about this many squares for each chain, so that it's over in a moment.
 const squares_per_batch = 50_000_000
 
-pub type Search {
-  chains: List<Chain>,
+pub type Search<T: Count> {
+  chains: List<Chain<T>>,
   trials: Size,
   rounds_done: Size = 0,
   done_this_round: Size = 0,
@@ -29,8 +30,8 @@ pub type Search {
 }
 
 // `bare` is the layout with no walls.
-pub fn Search.new(puzzle: Puzzle, bare: Layout, trials: Size, seed: Int) -> Search {
-  chains = List.filled_by(chain_count, index => Chain(puzzle, random.stream(seed, index)))
+pub fn Search.new(puzzle: Puzzle, bare: Layout, trials: Size, seed: Int) -> Search<T> {
+  chains = List.filled_by(chain_count, index => Chain<T>.new(puzzle, random.stream(seed, index)))
   Search { chains, trials, best: Best(bare) }
 }
 
@@ -81,7 +82,7 @@ fn Search.save_best(edit self, puzzle: Puzzle) {
 }
 
 // The chain that's furthest behind gives up its layout for the leader's.
-fn cull(edit chains: [Chain]) {
+fn cull<T: Count>(edit chains: [Chain<T>]) {
   last = chains.find_min_by(chain => chain.score) else panic("there are no chains")
   leader = chains.find_max_by(chain => chain.score) else panic("there are no chains")
   if last != leader { chains[last].adopt(chains[leader]) }

@@ -4,7 +4,7 @@ import ./puzzle { Wall }
 import ./referee { judge }
 
 fn finished_search(puzzle: Puzzle, trials: Size, seed: Int) -> Layout {
-  var search = Search(puzzle, judge(puzzle, []), trials, seed)
+  var search = Search<u16>.new(puzzle, judge(puzzle, []), trials, seed)
   while not search.is_done() {
     before = search.best.layout.score
     search.run_batch(puzzle)
@@ -62,7 +62,7 @@ test "no trial is lost in the sharing" (total: Size) {
 
 test "a cull copies the leader to the chain that's furthest behind, and to no other" {
   puzzle = parse("map\nS.L\n...\n\nroute S L\n\nwall dot 1\n#")
-  var chains = List.filled_by(3, index => Chain(puzzle, random.new(index)))
+  var chains = List.filled_by(3, index => Chain<u16>.new(puzzle, random.new(index)))
   for _ in 0..200 { chains[1].run_trial(puzzle, 0.01) }
   cull(edit chains)
   expect chains.map(chain => chain.score) == [4, 4, 2]
@@ -72,7 +72,7 @@ const field = "map\nS.....\n......\n...1..\n.....L\n\nroute S 1 L\n\nwall bar 3\
 
 test "the size of a batch doesn't change the maze" {
   puzzle = parse(field)
-  var search = Search(puzzle, judge(puzzle, []), 3_210, 5)
+  var search = Search<u16>.new(puzzle, judge(puzzle, []), 3_210, 5)
   while not search.is_done() { search.run_at_most(puzzle, chain_count) }
   search.finish(puzzle)
   expect search.best.layout == finished_search(puzzle, 3_210, 5)
@@ -80,7 +80,7 @@ test "the size of a batch doesn't change the maze" {
 
 test "stopping partway through a round keeps what it has found" {
   puzzle = parse(field)
-  var search = Search(puzzle, judge(puzzle, []), 1_000_000, 5)
+  var search = Search<u16>.new(puzzle, judge(puzzle, []), 1_000_000, 5)
   search.run_at_most(puzzle, 800)
   search.finish(puzzle)
   expect search.rounds_done == 0 and search.best.layout.score > 8

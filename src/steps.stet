@@ -1,0 +1,80 @@
+// Eight numbers of steps, which are worked on together in the lanes of one vector.
+
+pub const lane_count = 8
+
+// A number of steps. Its largest value stands for "no way through", and sums stop there.
+pub trait Count: Plain + Ordered {
+  const far: Self
+  of(number: Int) -> Self
+  int(self) -> Int
+  plus(self, other: Self) -> Self
+  wrapping_plus(self, other: Self) -> Self
+}
+
+u16 is Count {
+  far = u16.max_value()
+  inline fn of(number: Int) -> u16 { u16(number) }
+  inline fn int(self) -> Int { self }
+  inline fn plus(self, other: u16) -> u16 { @saturating_add(other) }
+  inline fn wrapping_plus(self, other: u16) -> u16 { self +% other }
+}
+
+u32 is Count {
+  far = u32.max_value()
+  inline fn of(number: Int) -> u32 { u32(number) }
+  inline fn int(self) -> Int { self }
+  inline fn plus(self, other: u32) -> u32 { min(self, ~other) +% other }
+  inline fn wrapping_plus(self, other: u32) -> u32 { self +% other }
+}
+
+pub data Steps<T: Count> { lanes: [T; lane_count] }
+
+pub inline fn Steps.all(number: Int) -> Steps<T> { Steps { lanes: [T.of(number); lane_count] } }
+
+pub inline fn Steps.far() -> Steps<T> { Steps { lanes: [T.far; lane_count] } }
+
+pub inline fn Steps.combine(self, other: Steps<T>, lane: fn(T, T) -> T) -> Steps<T> {
+  var lanes = copy @lanes
+  for k in 0..lane_count { lanes[k] = lane(@lanes[k], other.lanes[k]) }
+  Steps { lanes }
+}
+
+pub inline fn Steps.least(self, other: Steps<T>) -> Steps<T> {
+  @combine(other, (a, b) => min(a, b))
+}
+
+pub inline fn Steps.most(self, other: Steps<T>) -> Steps<T> { @combine(other, (a, b) => max(a, b)) }
+
+pub inline fn Steps.plus(self, other: Steps<T>) -> Steps<T> { @combine(other, (a, b) => a.plus(b)) }
+
+// Adds 1, and takes `far` round to 0.
+pub inline fn Steps.wrap_up(self) -> Steps<T> {
+  @combine(Steps<T>.all(1), (a, b) => a.wrapping_plus(b))
+}
+
+// Takes away 1, and takes 0 round to `far`.
+pub inline fn Steps.wrap_down(self) -> Steps<T> {
+  @combine(Steps<T>.far(), (a, b) => a.wrapping_plus(b))
+}
+
+// Moves each number to the lane before it.
+pub inline fn Steps.shifted(self) -> Steps<T> {
+  var lanes = copy @lanes
+  for k in 0..lane_count {
+    lanes[k] = if k + 1 < lane_count { @lanes[k + 1] } else { T.far }
+  }
+
+  Steps { lanes }
+}
+
+// Returns a bit for each lane that has the same number in both.
+pub inline fn Steps.matches(self, other: Steps<T>) -> u8 {
+  var mask: u32 = 0
+  for k in 0..lane_count {
+    mask |= if @lanes[k] == other.lanes[k] { u32(1) << k } else { 0 }
+  }
+
+  u8.wrap(mask)
+}
+
+pub inline fn Steps.differs(self, other: Steps<T>) -> Bool { @matches(other) != 0xff }

@@ -1,0 +1,105 @@
+// What a chain knows about the last layout that it kept: each square's distances, and each leg's
+// shortest routes.
+import random
+import ./atlas { Atlas, Spot, cell_of, legs_per_atlas, neighbors, spot_of }
+import ./grid { Cell }
+import ./puzzle { Puzzle }
+import ./routes { Routes, Tracer }
+import ./steps { Count }
+
+pub type Survey<T: Count> {
+  stride: Size,
+  atlases: List<Atlas<T>>,
+  pub readonly legs: List<Routes>,
+  tracer: Tracer,
+  changes: List<(Spot, u8)> = [],
+}
+
+// Surveys the bare map, which mustn't cut off a waypoint.
+pub fn Survey.new(puzzle: Puzzle) -> Survey<T> {
+  stops = puzzle.route.map(stop => stop.cell)
+  leg_count = stops.size - 1
+  var survey = Survey {
+    stride: puzzle.grid.width + 1,
+    atlases: List.filled_by(leg_count.ceil_div(legs_per_atlas), index => {
+      Atlas<T>.new(puzzle.grid, stops[index * legs_per_atlas..].first_items(legs_per_atlas + 1))
+    }),
+    legs: List.filled_by(leg_count, leg => Routes(puzzle.grid, stops[leg])),
+    tracer: Tracer(puzzle.grid),
+  }
+
+  for index in 0..survey.atlases.size { survey.mend_routes(index, []) }
+  survey
+}
+
+// Follows a change that opened some squares and closed others, and cut off no waypoint.
+pub fn Survey.update(edit self, opened: [Spot], closed: [Spot]) {
+  for index in 0..@atlases.size {
+    @atlases[index].update(opened, closed)
+    @mend_routes(index, closed)
+  }
+}
+
+simd fn Survey.mend_routes(edit self, index: Int, closed: [Spot]) {
+  edit atlas = @atlases[index]
+  edit legs = @legs[index * legs_per_atlas..][..atlas.leg_count()]
+  @changes.clear()
+  atlas.review(closed, (spot, changed) => @changes.push((spot, changed)))
+
+  var stale_legs: u8 = 0
+  for (spot, changed) in @changes {
+    stale_legs |= changed
+    cell = cell_of(spot, @stride)
+    steps = atlas.steps_to(spot)
+    each_bit(changed, leg => {
+      legs[leg].flip(cell)
+      legs[leg].mark_stale(steps.lanes[leg].int())
+    })
+
+    // A closed square has no distance, but its old layer follows that of a neighbor.
+    if atlas.is_open(spot) { continue }
+    for next in neighbors(spot, @stride) {
+      each_bit(changed & atlas.legs_through(next), leg => {
+        legs[leg].mark_stale(atlas.steps_to(next).lanes[leg].int() + 1)
+      })
+    }
+  }
+
+  each_bit(stale_legs, leg => legs[leg].mend(atlas.lengths.lanes[leg].int(), edit @tracer))
+}
+
+inline fn each_bit(mask: u8, visit: fn(Int)) {
+  var rest = mask
+  while rest != 0 {
+    visit(rest.trailing_zeros())
+    rest &= rest - 1
+  }
+}
+
+pub inline fn Survey.leg_count(self) -> Size { @legs.size }
+
+pub inline fn Survey.random_cell(self, leg: Int, edit rng: random.Rng) -> Cell {
+  @legs[leg].random_cell(edit rng)
+}
+
+// Returns true if closing the squares would cut every one of a leg's shortest routes.
+pub fn Survey.would_cut(edit self, leg: Int, closed: [Spot]) -> Bool {
+  atlas = @atlases[leg / legs_per_atlas]
+  lane = leg % legs_per_atlas
+  edit routes = @legs[leg]
+  var first = routes.length(), last = 0
+  for spot in closed {
+    if atlas.legs_through(spot) >> lane & 1 == 0 { continue }
+    layer = atlas.steps_to(spot).lanes[lane].int()
+    (first, last) = (min(first, layer), max(last, layer))
+    routes.flip(cell_of(spot, @stride))
+  }
+
+  if last == 0 { return false }
+  are_all_cut = routes.are_all_cut(first, last, edit @tracer)
+  for spot in closed {
+    if atlas.legs_through(spot) >> lane & 1 != 0 { routes.flip(cell_of(spot, @stride)) }
+  }
+
+  are_all_cut
+}
