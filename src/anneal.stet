@@ -1,8 +1,8 @@
 // One chain of simulated annealing. Each trial changes a wall or two and floods the result. A
 // change that loses steps is sometimes kept, less often as the temperature falls.
 import random
-import ./atlas { Spot, spot_of }
-import ./grid { Cell }
+import ./grid { Cell, Spot }
+import ./kit { Kit, Piece }
 import ./maze { Maze }
 import ./puzzle { Puzzle, Wall }
 import ./steps { Count }
@@ -34,129 +34,116 @@ pub type Chain<T: Count> {
   pub readonly best: Proposal,
   survey: Survey<T>,  // As of the last trial that was kept.
   rng: random.Rng,
-  lifted: List<Wall>,  // The walls that this trial has taken away.
+  opened: List<Spot> = [],
+  closed: List<Spot> = [],
 }
 
 // The bare map mustn't cut off a waypoint.
 pub fn Chain.new(puzzle: Puzzle, take rng: random.Rng) -> Chain<T> {
   var maze = Maze(puzzle)
-  score = maze.score(puzzle) else panic("the bare map cuts off a waypoint")
-  best = Proposal { walls: [], score }
-  Chain { maze, score, best, survey: Survey<T>.new(puzzle), rng, lifted: [] }
+  score = maze.score() else panic("the bare map cuts off a waypoint")
+  maze.keep()
+  Chain { maze, score, best: Proposal { walls: [], score }, survey: Survey<T>.new(puzzle), rng }
 }
 
-pub fn Chain.run_trial(edit self, puzzle: Puzzle, temperature: F64) {
-  wall_count = @maze.walls.size
-  @lifted.clear()
+pub inline fn Chain.run_trial(edit self, temperature: F64) {
   move = weighted_moves[@rng.below(weighted_moves.size)]
-  if @make(puzzle, move) and @maze.score(puzzle) is some(score) and @accepts(score, temperature) {
-    @score = score
-    @follow_move(puzzle, wall_count - @lifted.size)
-    if score > @best.score { @best = Proposal { walls: @maze.walls, score } }
-    return
+  if @make(move) and @maze.score() is some(score) and @accepts(score, temperature) {
+    @keep(score)
+  } else {
+    @maze.undo()
   }
-
-  // A move lifts walls before it adds any, so the new ones are last.
-  while @maze.walls.size > wall_count - @lifted.size {
-    _ = @maze.remove(puzzle, @maze.walls.size - 1)
-  }
-
-  for wall in @lifted { @maze.restore(puzzle, wall) }
 }
 
 // Carries on from another chain's layout, with this one's own random numbers.
 pub fn Chain.adopt(edit self, take leader: Chain<T>) { self = Chain { ..leader, rng: @rng } }
 
-fn Chain.accepts(edit self, score: Int, temperature: F64) -> Bool {
+inline fn Chain.accepts(edit self, score: Int, temperature: F64) -> Bool {
   score >= @score or @rng.float() < (F64(score - @score) / temperature).exp()
 }
 
-// The walls from `first_new` on are the ones that the move placed.
-fn Chain.follow_move(edit self, puzzle: Puzzle, first_new: Int) {
-  lifted = spots_of(puzzle, @lifted)
-  placed = spots_of(puzzle, @maze.walls[first_new..])
-  @survey.update(
-    lifted.filter(spot => not placed.has(spot)),
-    placed.filter(spot => not lifted.has(spot)),
-  )
-}
-
-fn spots_of(puzzle: Puzzle, walls: [Wall]) -> List<Spot> {
-  walls.flat_map(wall => puzzle.cells_of(wall)).map(cell => spot_of(cell, puzzle.grid.width + 1))
+fn Chain.keep(edit self, score: Int) {
+  @maze.list_changes(spot => @survey.is_open(spot), edit @opened, edit @closed)
+  @survey.update(@opened, @closed)
+  @maze.keep()
+  @score = score
+  if score > @best.score { @best = Proposal { walls: @maze.walls(), score } }
 }
 
 // Returns false if the move couldn't be finished, which may leave it half made.
-fn Chain.make(edit self, puzzle: Puzzle, move: Move) -> Bool {
+inline fn Chain.make(edit self, move: Move) -> Bool {
   match move {
     :add => {
-      if puzzle.stock.is_empty() { return false }
-      shape = @rng.below(puzzle.stock.size)
-      @maze.spare[shape] > 0 and @place_across_routes(puzzle, shape)
+      if @maze.spare.is_empty() { return false }
+      shape = @rng.below(@maze.spare.size)
+      @maze.spare[shape] > 0 and @place_across_routes(shape)
     }
-    :remove => @lift(puzzle) is not none
-    :jump => @lift(puzzle) is some(wall) and @place_across_routes(puzzle, wall.shape)
-    :nudge => @lift(puzzle) is some(wall) and @place_near(puzzle, wall.shape, wall, 1)
+    :remove => @lift() is not none
+    :jump => @lift() is some(piece) and @place_across_routes(@maze.kit.shape_of(piece))
+    :nudge => @lift() is some(piece) and @place_near(@maze.kit.shape_of(piece), piece, 1)
     :extend => {
-      if @maze.walls.is_empty() { return false }
-      barrier = @maze.walls[@rng.below(@maze.walls.size)]
-      shape = @rng.below(puzzle.stock.size)
-      if @maze.spare[shape] > 0 { return @place_near(puzzle, shape, barrier, 1) }
-      @lift(puzzle) is some(wall) and @place_near(puzzle, wall.shape, barrier, 1)
+      if @maze.pieces.is_empty() { return false }
+      barrier = @maze.pieces[@rng.below(@maze.pieces.size)]
+      shape = @rng.below(@maze.spare.size)
+      if @maze.spare[shape] > 0 { return @place_near(shape, barrier, 1) }
+      @lift() is some(piece) and @place_near(@maze.kit.shape_of(piece), barrier, 1)
     }
     :exchange => {
-      first = @lift(puzzle) else return false
-      second = @lift(puzzle) else return false
-      first.shape != second.shape
-        and @place_near(puzzle, first.shape, second, 0)
-        and @place_near(puzzle, second.shape, first, 0)
+      first = @lift() else return false
+      second = @lift() else return false
+      (first_shape, second_shape) = (@maze.kit.shape_of(first), @maze.kit.shape_of(second))
+      first_shape != second_shape
+        and @place_near(first_shape, second, 0)
+        and @place_near(second_shape, first, 0)
     }
   }
 }
 
-fn Chain.lift(edit self, puzzle: Puzzle) -> Wall? {
-  if @maze.walls.is_empty() { return none }
-  wall = @maze.remove(puzzle, @rng.below(@maze.walls.size))
-  @lifted.push(wall)
-  wall
+inline fn Chain.lift(edit self) -> Piece? {
+  if @maze.pieces.is_empty() { return none }
+  @maze.lift(@rng.below(@maze.pieces.size))
 }
 
 // Prefers a placement that cuts all of a leg's shortest routes. It settles for one that cuts only
 // some, since on open ground it takes several walls to cut them all.
-fn Chain.place_across_routes(edit self, puzzle: Puzzle, shape: Size) -> Bool {
+fn Chain.place_across_routes(edit self, shape: Size) -> Bool {
   // In a corridor, a wall that cuts every route often cuts off the waypoint too, and it's the other
   // placements that prepare the next detour. Always insisting scored a third less on open maps.
   strict_attempts = if @rng.chance(0.5) { aim_attempts } else { 0 }
   for attempt in 0..strict_attempts + fit_attempts {
     leg = @rng.below(@survey.leg_count())
     target = @survey.random_cell(leg, edit @rng)
-    wall = wall_over(puzzle, shape, target, edit @rng)
-    if not @maze.add(puzzle, wall) { continue }
-    if attempt >= strict_attempts or @survey.would_cut(leg, spots_of(puzzle, [wall])) {
+    piece = piece_over(@maze.kit, shape, target, edit @rng) else continue
+    if not @maze.has_room_for(piece) { continue }
+    if attempt >= strict_attempts or @survey.would_cut(leg, @maze.kit, [piece]) {
+      @maze.place(piece)
       return true
     }
-
-    _ = @maze.remove(puzzle, @maze.walls.size - 1)
   }
 
   false
 }
 
 // Places a wall within `reach` squares of another, which may have been lifted.
-fn Chain.place_near(edit self, puzzle: Puzzle, shape: Size, other: Wall, reach: Size) -> Bool {
-  pose = puzzle.pose_of(other)
+fn Chain.place_near(edit self, shape: Size, other: Piece, reach: Size) -> Bool {
   for _ in 0..fit_attempts {
+    cells = @maze.kit.forms[other.form].cells[..]
     shift = Cell { x: @rng.between(-reach, reach), y: @rng.between(-reach, reach) }
-    target = other.corner.plus(pose[@rng.below(pose.size)]).plus(shift)
-    wall = wall_over(puzzle, shape, target, edit @rng)
-    if wall != other and @maze.add(puzzle, wall) { return true }
+    target = other.corner().plus(cells[@rng.below(cells.size)]).plus(shift)
+    piece = piece_over(@maze.kit, shape, target, edit @rng) else continue
+    if (piece != other) & @maze.has_room_for(piece) {
+      @maze.place(piece)
+      return true
+    }
   }
 
   false
 }
 
-// Returns a random way to lay the shape so that it covers the target.
-fn wall_over(puzzle: Puzzle, shape: Size, target: Cell, edit rng: random.Rng) -> Wall {
-  poses = puzzle.stock[shape].poses
-  pose = rng.below(poses.size)
-  Wall { shape, pose, corner: target.minus(poses[pose][rng.below(poses[pose].size)]) }
+// Picks a way to lay the shape so that it covers the target. Returns none if that's off the map.
+inline fn piece_over(kit: Kit, shape: Size, target: Cell, edit rng: random.Rng) -> Piece? {
+  first = kit.first_forms[shape]
+  form = first + rng.below(kit.first_forms[shape + 1] - first)
+  cells = kit.forms[form].cells[..]
+  kit.piece(form, target.minus(cells[rng.below(cells.size)]))
 }

@@ -11,9 +11,9 @@ test "after every trial the layout is legal, its score is exact and the best has
   var highest = model.score(puzzle, []) else return
   var chain = Chain<u16>.new(puzzle, rng)
   for _ in 0..40 {
-    chain.run_trial(puzzle, if is_hot { 10.0 } else { 0.5 })
+    chain.run_trial(if is_hot { 10.0 } else { 0.5 })
     highest = max(highest, chain.score)
-    expect model.score(puzzle, chain.maze.walls) == chain.score
+    expect model.score(puzzle, chain.maze.walls()) == chain.score
     expect chain.best.score == highest
   }
 
@@ -26,8 +26,9 @@ test "aiming favors the few squares that every shortest route crosses" {
   )
   var chain = Chain<u16>.new(puzzle, random.new(1)), in_the_gap = 0
   for _ in 0..1000 {
-    if not chain.place_across_routes(puzzle, 0) { continue }
-    Cell { x, y } = chain.maze.remove(puzzle, 0).corner
+    if not chain.place_across_routes(0) { continue }
+    Cell { x, y } = chain.maze.pieces[0].corner()
+    chain.maze.undo()
     if y == 2 and 3 <= x <= 5 { in_the_gap += 1 }
   }
 
@@ -40,8 +41,8 @@ test "scores are exact on a map that's too wide to pack" {
   puzzle = parse("map\nS{dots}L\n.{dots}.\n.{dots}.\n\nroute S L\n\nwall bar 9\n##")
   var chain = Chain<u16>.new(puzzle, random.new(1))
   for _ in 0..200 {
-    chain.run_trial(puzzle, 0.5)
-    expect model.score(puzzle, chain.maze.walls) == chain.score
+    chain.run_trial(0.5)
+    expect model.score(puzzle, chain.maze.walls()) == chain.score
   }
 
   expect chain.best.score > 129
@@ -51,9 +52,9 @@ fn expect_plain_agrees(puzzle: Puzzle, rng: random.Rng, temperature: F64, trials
   if model.score(puzzle, []) is none { return }
   var chain = Chain<u16>.new(puzzle, rng), slow = plain.Chain(puzzle, rng)
   for _ in 0..trials {
-    chain.run_trial(puzzle, temperature)
+    chain.run_trial(temperature)
     slow.run_trial(temperature)
-    expect chain.maze.walls == slow.walls and chain.score == slow.score
+    expect chain.maze.walls() == slow.walls and chain.score == slow.score
   }
 }
 

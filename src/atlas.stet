@@ -1,19 +1,9 @@
 // Every square's distance from each of up to eight waypoints in a row, which covers seven legs.
 // It's mended as walls come and go, and most changes only reach a few squares.
-import ./grid { Cell, Grid }
+import ./grid { Cell, Grid, Spot, spot_of }
 import ./steps { Count, Steps, lane_count }
 
 pub const legs_per_atlas = lane_count - 1
-
-// A square's position in a list of them all. There's a closed square between each row and the next,
-// and a closed row above and below the map, so a step never has to test for an edge.
-pub type Spot = u32
-
-pub inline fn spot_of(cell: Cell, stride: Size) -> Spot { u32((cell.y + 1) * stride + cell.x) }
-
-pub inline fn cell_of(spot: Spot, stride: Size) -> Cell {
-  Cell { x: spot % u32(stride), y: Int(spot / u32(stride)) - 1 }
-}
 
 // `ranks` holds each distance plus 1, and 0 for a closed square, so nothing can lower a closed one.
 // `routes` has a bit for each leg that has a shortest route through the square.
@@ -32,8 +22,8 @@ pub type Atlas<T: Count> {
 pub fn Atlas.new(grid: Grid, waypoints: [Cell]) -> Atlas<T> {
   require 2 <= waypoints.size <= lane_count
 
-  stride = grid.width + 1
-  size = (grid.height() + 2) * stride
+  stride = grid.stride()
+  size = grid.spot_count()
   var atlas = Atlas {
     stride,
     stops: waypoints.map(cell => spot_of(cell, stride)),

@@ -23,3 +23,18 @@ pub fn Grid.each_open(self, visit: fn(Cell)) {
     }
   }
 }
+
+// A square's position in a list of them all. There's a closed square between each row and the next,
+// and a closed row above and below the map, so a step never has to test for an edge.
+pub type Spot = u32
+
+// How far apart the spots of one column are.
+pub fn Grid.stride(self) -> Size { @width + 1 }
+
+pub fn Grid.spot_count(self) -> Size { (@height() + 2) * @stride() }
+
+pub inline fn spot_of(cell: Cell, stride: Size) -> Spot { u32((cell.y + 1) * stride + cell.x) }
+
+pub inline fn cell_of(spot: Spot, stride: Size) -> Cell {
+  Cell { x: spot % u32(stride), y: Int(spot / u32(stride)) - 1 }
+}

@@ -1,119 +1,212 @@
-// The layout that a search is working on, which is quick to change and to measure.
+// The layout that a search is working on, which is quick to change and to measure. Walls are lifted
+// and placed on trial, and then the trial is either kept or undone.
 import ./bitboard { Bitboard }
 import ./flood { Flood }
+import ./grid { Cell, Spot, cell_of, spot_of }
+import ./kit { Kit, Piece }
 import ./packed { Packed }
 import ./puzzle { Puzzle, Wall }
 import ./referee { Layout }
 
-// Its walls are always in stock and on free ground, but they may cut off a waypoint.
+// What a square can be. The low bit says that it's open, and the next that a wall may go on it.
+const closed: u8 = 0
+const waypoint: u8 = 1
+const free: u8 = 3
+
+// The open squares, as a flood needs them.
+type Board = packed(Packed) | banded(Bitboard, Flood)
+
+// Its walls are always in stock and on free ground, but on trial they may cut off a waypoint.
 pub type Maze {
-  pub readonly walls: List<Wall>,
-  pub readonly spare: List<Int>,  // For each shape, how many are still in stock.
-  pub readonly open: Bitboard,
-  buildable: Bitboard,  // The open squares of the bare map, apart from the waypoints.
-  packed: Packed?,      // The same squares as `open`, if the map is small enough.
-  flood: Flood,
+  pub readonly kit: Frozen<Kit>,
+  pub readonly pieces: List<Piece>,
+  pub readonly spare: List<Int>,          // For each shape, how many are still in stock.
+  pub readonly lifted: List<Piece> = [],  // The walls that this trial has taken away.
+  placed_count: Size = 0,                 // How many it has put down, which are the last pieces.
+  stops: List<Cell>,
+  ground: List<u8>,
+  board: Board,
+  is_trial_on_board: Bool = false,  // Most trials need no flood, so the board is changed late.
 }
 
 pub fn Maze.new(puzzle: Puzzle) -> Maze {
-  open = Bitboard.of(puzzle.grid)
-  var buildable = open
-  for stop in puzzle.route {
-    if buildable.has(stop.cell) { buildable.flip(stop.cell) }
-  }
+  grid = puzzle.grid
+  var ground = List.filled(grid.spot_count(), closed)
+  grid.each_open(cell => { ground[spot_of(cell, grid.stride())] = free })
+  for stop in puzzle.route { ground[spot_of(stop.cell, grid.stride())] = waypoint }
 
-  spare = puzzle.stock.map(shape => shape.count)
   Maze {
-    walls: [],
-    spare,
-    open,
-    buildable,
-    packed: Packed.of(puzzle.grid),
-    flood: Flood(puzzle.grid),
+    kit: Frozen.of(Kit(puzzle)),
+    pieces: [],
+    spare: puzzle.stock.map(shape => shape.count),
+    stops: puzzle.route.map(stop => stop.cell),
+    ground,
+    board: if Packed.of(grid) is some(packed) {
+      :packed(packed)
+    } else {
+      :banded(Bitboard.of(grid), Flood(grid))
+    },
   }
 }
 
-// Returns false if the wall is out of stock or doesn't fit.
-pub fn Maze.add(edit self, puzzle: Puzzle, wall: Wall) -> Bool {
-  if @spare[wall.shape] == 0 or not @has_room_for(puzzle, wall) { return false }
-  @spare[wall.shape] -= 1
-  @walls.push(wall)
-  @flip(puzzle, wall)
-  true
+pub fn Maze.walls(self) -> List<Wall> { @pieces.map(piece => @kit.wall_of(piece)) }
+
+pub inline fn Maze.placed(self) -> [Piece] { @pieces[@pieces.size - @placed_count..] }
+
+pub inline fn Maze.is_open(self, spot: Int) -> Bool { @ground[spot] != closed }
+
+pub inline fn Maze.has_room_for(self, piece: Piece) -> Bool {
+  var under = free
+  @kit.each_spot(piece, spot => { under &= @ground[spot] })
+  under == free
 }
 
 // Puts a wall back in stock. The last wall takes its place in the list.
-pub fn Maze.remove(edit self, puzzle: Puzzle, index: Int) -> Wall {
-  wall = @walls.swap_remove(index)
-  @spare[wall.shape] += 1
-  @flip(puzzle, wall)
-  wall
+pub inline fn Maze.lift(edit self, index: Int) -> Piece {
+  require @placed_count == 0, not @is_trial_on_board
+
+  piece = @pieces.swap_remove(index)
+  @lifted.push(piece)
+  @take_up(piece)
+  piece
 }
 
-// Adds a wall that's known to fit.
-pub fn Maze.restore(edit self, puzzle: Puzzle, wall: Wall) {
-  if not @add(puzzle, wall) { panic("a wall no longer fits where it stood") }
+// There has to be room for the wall, and one in stock.
+pub inline fn Maze.place(edit self, piece: Piece) {
+  require not @is_trial_on_board
+
+  @placed_count += 1
+  @put_down(piece)
+}
+
+pub fn Maze.keep(edit self) {
+  @show_trial(true)
+  @lifted.clear()
+  (@placed_count, @is_trial_on_board) = (0, false)
+}
+
+// The walls that were lifted go to the end of the list.
+pub inline fn Maze.undo(edit self) {
+  if @is_trial_on_board { @show_trial(false) }
+  for _ in 0..@placed_count {
+    @take_up(@pieces.pop() else panic("a placed wall is missing"))
+  }
+
+  for index in 0..@lifted.size { @put_down(@lifted[index]) }
+  @lifted.clear()
+  @placed_count = 0
+}
+
+inline fn Maze.take_up(edit self, piece: Piece) {
+  @spare[@kit.shape_of(piece)] += 1
+  edit ground = @ground[..]
+  @kit.each_spot(piece, spot => { ground[spot] = free })
+}
+
+inline fn Maze.put_down(edit self, piece: Piece) {
+  edit spare = @spare[@kit.shape_of(piece)]
+  if spare == 0 { panic("a wall was out of stock") }
+  spare -= 1
+  @pieces.push(piece)
+  edit ground = @ground[..]
+  @kit.each_spot(piece, spot => { ground[spot] = closed })
+}
+
+// Lists the squares that the trial has opened, and those that it has closed.
+pub fn Maze.list_changes(
+  self,
+  was_open: fn(Int) -> Bool,
+  edit opened: List<Spot>,
+  edit shut: List<Spot>,
+) {
+  opened.clear()
+  shut.clear()
+  for piece in @lifted {
+    for cell in @kit.forms[piece.form].cells {
+      spot = spot_of(piece.corner().plus(cell), @kit.stride)
+      if @is_open(spot) { opened.push(spot) }
+    }
+  }
+
+  for piece in @placed() {
+    for cell in @kit.forms[piece.form].cells {
+      spot = spot_of(piece.corner().plus(cell), @kit.stride)
+      if was_open(spot) { shut.push(spot) }
+    }
+  }
+}
+
+// Puts the trial's changes on the board, or takes them off.
+fn Maze.show_trial(edit self, is_shown: Bool) {
+  if is_shown == @is_trial_on_board { return }
+  @is_trial_on_board = is_shown
+  placed = @pieces[@pieces.size - @placed_count..]
+  (gone, come) = if is_shown { (@lifted[..], placed) } else { (placed, @lifted[..]) }
+  match edit @board {
+    :packed(packed) => {
+      for piece in gone { @kit.each_spot(piece, spot => packed.set(spot, true)) }
+      for piece in come { @kit.each_spot(piece, spot => packed.set(spot, false)) }
+    }
+    :banded(open, _) => for pieces in [gone, come] {
+      for piece in pieces {
+        for cell in @kit.forms[piece.form].cells { open.flip(piece.corner().plus(cell)) }
+      }
+    }
+  }
+}
+
+// Floods a leg, and returns its length or none if there's no way through.
+pub fn Maze.flood(edit self, leg: Int) -> Int? {
+  @show_trial(true)
+  (from, to) = (@stops[leg], @stops[leg + 1])
+  match edit @board {
+    :packed(packed) => packed.distance(spot_of(from, @kit.stride), spot_of(to, @kit.stride))
+    :banded(open, flood) => flood.distance(open, from, to)
+  }
 }
 
 // Returns none if a waypoint is cut off.
-pub fn Maze.score(edit self, puzzle: Puzzle) -> Int? {
+pub fn Maze.score(edit self) -> Int? {
   var total = 0
-  for next in 1..puzzle.route.size {
-    (from, to) = (puzzle.route[next - 1].cell, puzzle.route[next].cell)
-    distance = if @packed is some(packed) {
-      packed.distance(from, to)
-    } else {
-      @flood.distance(@open, from, to)
-    }
-
-    total += try distance
-  }
-
+  for leg in 0..@stops.size - 1 { total += try @flood(leg) }
   total
-}
-
-fn Maze.has_room_for(self, puzzle: Puzzle, wall: Wall) -> Bool {
-  puzzle.pose_of(wall).all(offset => {
-    cell = wall.corner.plus(offset)
-    is_on_map = 0 <= cell.x < puzzle.grid.width and 0 <= cell.y < puzzle.grid.height()
-    is_on_map and @open.has(cell) and @buildable.has(cell)
-  })
-}
-
-fn Maze.flip(edit self, puzzle: Puzzle, wall: Wall) {
-  for offset in puzzle.pose_of(wall) {
-    cell = wall.corner.plus(offset)
-    @open.flip(cell)
-    if edit @packed is some(packed) { packed.flip(cell) }
-  }
 }
 
 // Returns how much the score would fall without each wall, if all the others stayed.
 pub fn contributions(puzzle: Puzzle, layout: Layout) -> List<Int> {
-  var maze = Maze.of(puzzle, layout)
-  layout.walls.map(wall => layout.score - maze.score_without(puzzle, wall))
+  var maze = Maze.of(puzzle, layout), losses = List.filled(layout.walls.size, 0)
+
+  // Lifting a wall only reorders those after it.
+  for index in reverse 0..losses.size {
+    losses[index] = layout.score - maze.score_without(index)
+    maze.undo()
+  }
+
+  losses
 }
 
 // Drops walls one at a time while the score stays the same, and returns the rest. One pass is
 // enough, since dropping a wall never makes another matter less.
 pub fn needed_walls(puzzle: Puzzle, layout: Layout) -> List<Wall> {
   var maze = Maze.of(puzzle, layout)
-  for index, wall in reverse layout.walls {
-    if maze.score_without(puzzle, wall) == layout.score { _ = maze.remove(puzzle, index) }
+  for index in reverse 0..layout.walls.size {
+    if maze.score_without(index) == layout.score { maze.keep() } else { maze.undo() }
   }
 
-  maze.walls
+  maze.walls()
 }
 
 fn Maze.of(puzzle: Puzzle, layout: Layout) -> Maze {
   var maze = Maze(puzzle)
-  for wall in layout.walls { maze.restore(puzzle, wall) }
+  for wall in layout.walls {
+    maze.place(maze.kit.piece_of(wall) else panic("a wall is off the map"))
+  }
+
+  maze.keep()
   maze
 }
 
-fn Maze.score_without(edit self, puzzle: Puzzle, wall: Wall) -> Int {
-  @flip(puzzle, wall)
-  score = @score(puzzle) else panic("taking a wall away cut off a waypoint")
-  @flip(puzzle, wall)
-  score
+fn Maze.score_without(edit self, index: Int) -> Int {
+  _ = @lift(index)
+  @score() else panic("taking a wall away cut off a waypoint")
 }

@@ -73,7 +73,14 @@ pub fn random_puzzle(edit rng: random.Rng, width: Size, height: Size) -> Puzzle 
   var text = "map\n"
   for row in squares.chunks(width) { text.add("{row.utf8_lossy()}\n") }
   text.add("\nroute {["S 1 L", "S 1 1 L S", "S 1 L 1 S L S 1 L S"][rng.below(3)]}\n")
-  for (name, drawing) in [("dot", "#"), ("bar", "##"), ("hook", "###\n#.."), ("pair", "#.#")] {
+  for (name, drawing) in [
+    ("dot", "#"),
+    ("bar", "##"),
+    ("hook", "###\n#.."),
+    ("pair", "#.#"),
+    ("block", "##\n##"),
+    ("cup", "#.#\n###"),
+  ] {
     text.add("\nwall {name} {rng.below(4)}\n{drawing}\n")
   }
 

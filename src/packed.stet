@@ -4,7 +4,7 @@
 // at a time, and a row takes half as many bits as it has squares. Each row has one lane of a
 // vector. The rows are dealt out to the vectors like cards, so the rows above and below one are in
 // the same lane of the vectors beside it. A wide row's bits are dealt out to two vectors in turn.
-import ./grid { Cell, Grid }
+import ./grid { Cell, Grid, Spot, spot_of }
 
 // Each has a flood compiled for it. `deal` is how many rows share a lane. It's even, so a vector's
 // rows all start with the same color. `span` is how many vectors a row is spread over.
@@ -21,31 +21,40 @@ fn Frame.width(self) -> Int { 64 * @span }
 
 fn Frame.height(self) -> Int { @lanes * @deal }
 
-// `words` has the open squares of color 0, and then those of color 1. `rows` has each row's first
-// word among them.
-pub type Packed { frame: Frame, rows: List<u16>, words: List<u32> }
+// `words` has the open squares of color 0, and then those of color 1. `bits` has each spot's
+// position in them.
+pub type Packed { frame: Frame, bits: Frozen<List<u16>>, words: List<u32> }
 
 // Returns none if the map is too large.
 pub fn Packed.of(grid: Grid) -> Packed? {
   frame = try Frame.all.first_where(it => grid.width <= it.width() and grid.height() <= it.height())
-  rows = List.filled_by(grid.height(), y => {
-    u16(y % frame.deal * frame.span * frame.lanes + y / frame.deal)
-  })
+  var bits = List.filled(grid.spot_count(), u16(0))
+  grid.each_open(cell => { bits[spot_of(cell, grid.stride())] = frame.locate(cell) })
 
-  var packed = Packed { frame, rows, words: List.filled(2 * frame.height() * frame.span, u32(0)) }
-  grid.each_open(cell => packed.flip(cell))
+  words = List.filled(2 * frame.height() * frame.span, u32(0))
+  var packed = Packed { frame, bits: Frozen.of(bits), words }
+  grid.each_open(cell => packed.set(spot_of(cell, grid.stride()), true))
   packed
 }
 
-pub inline fn Packed.flip(edit self, cell: Cell) {
-  square = @locate(cell)
-  @words[square.color * (@words.size >> 1) + square.word] ^= square.bit
+fn Frame.locate(self, cell: Cell) -> u16 {
+  (color, half) = ((cell.x ^ cell.y) & 1, cell.x / 2)
+  vector = (color * @deal + cell.y % @deal) * @span + half % @span
+  u16((vector * @lanes + cell.y / @deal) * 32 + half / @span)
+}
+
+// Opens or closes a square that's open on the bare map.
+pub inline fn Packed.set(edit self, spot: Int, is_open: Bool) {
+  at = @bits[spot]
+  bit = u32(1) << (at & 31)
+  edit word = @words[at >> 5]
+  word = if is_open { word | bit } else { word & ~bit }
 }
 
 // Returns the fewest steps between two open squares, or none if there's no way through.
-pub fn Packed.distance(self, from: Cell, to: Cell) -> Int? {
+pub inline fn Packed.distance(self, from: Spot, to: Spot) -> Int? {
   if from == to { return 0 }
-  (start, goal) = (@locate(from), @locate(to))
+  (start, goal) = (@bits[from], @bits[to])
   match @frame {
     :tiny => flood<8, 2, 1>(@words, start, goal)
     :small => flood<16, 2, 1>(@words, start, goal)
@@ -56,29 +65,17 @@ pub fn Packed.distance(self, from: Cell, to: Cell) -> Int? {
   }
 }
 
-type Square { color: Int where 0 <= it <= 1, word: u32, bit: u32 }
-
-inline fn Packed.locate(self, cell: Cell) -> Square {
-  half = cell.x >> 1
-  (vector, bit) = if @frame.span == 2 { (half & 1, half >> 1) } else { (0, half) }
-  Square {
-    color: (cell.x ^ cell.y) & 1,
-    word: u32(@rows[cell.y] + vector * @frame.lanes),
-    bit: u32(1) << bit,
-  }
-}
-
 // Squares of one color.
 type Board<lanes, deal, span> = [[u32; lanes]; deal * span]
 
 // Floods from both ends until the two meet. Each holds every square that a walk of exactly its
 // number of steps can end on.
-simd fn flood<lanes, deal, span>(words: [u32], start: Square, goal: Square) -> Int? {
+simd fn flood<lanes, deal, span>(words: [u32], start: u16, goal: u16) -> Int? {
   require words.size == 2 * lanes * deal * span
 
   var outward = source<lanes, deal, span>(words, start)
   var homeward = source<lanes, deal, span>(words, goal)
-  var steps = start.color + goal.color
+  var steps = Int(start >> 5 >= words.size / 2) + Int(goal >> 5 >= words.size / 2)
   loop {
     for _ in 0..2 {
       if advance<lanes, deal, span>(edit outward, edit homeward, edit steps, words) { return steps }
@@ -123,19 +120,22 @@ inline fn advance<lanes, deal, span>(
 }
 
 // Starts a flood on color 0, which takes a step if the square is of the other.
-inline fn source<lanes, deal, span>(words: [u32], square: Square) -> Board<lanes, deal, span> {
+inline fn source<lanes, deal, span>(words: [u32], at: u16) -> Board<lanes, deal, span> {
   require words.size == 2 * lanes * deal * span
+
+  half = u16(lanes * deal * span)
+  (color, word, bit) = (at / 32 / half, u32(at / 32 % half), u32(1) << (at & 31))
 
   // Indexing the board by the square's word would force it out of registers.
   var wet = [[u32(0); lanes]; deal * span]
   for k in 0..deal * span {
     for lane in 0..lanes {
-      wet[k][lane] = if u32(k * lanes + lane) == square.word { square.bit } else { 0 }
+      wet[k][lane] = if u32(k * lanes + lane) == word { bit } else { 0 }
     }
   }
 
   var beside = step<lanes, deal, span>(wet, 1, words)
-  keep = u32.wrap(square.color - 1)
+  keep = u32(color) -% 1
   for k in 0..deal * span {
     for lane in 0..lanes {
       beside[k][lane] = (wet[k][lane] & keep) | (beside[k][lane] & ~keep)

@@ -1,6 +1,10 @@
 import random
 import ./model
 
+fn Packed.between(self, grid: Grid, from: Cell, to: Cell) -> Int? {
+  @distance(spot_of(from, grid.stride()), spot_of(to, grid.stride()))
+}
+
 fn expect_model_agrees(edit rng: random.Rng, width: Size, height: Size) {
   puzzle = model.random_puzzle(edit rng, width, height)
   from = puzzle.route[0].cell
@@ -8,7 +12,7 @@ fn expect_model_agrees(edit rng: random.Rng, width: Size, height: Size) {
   outward = model.distances(ground, from)
   packed = Packed.of(puzzle.grid) else panic("the map should fit")
   for stop in puzzle.route {
-    expect packed.distance(from, stop.cell) == outward.get(stop.cell)
+    expect packed.between(puzzle.grid, from, stop.cell) == outward.get(stop.cell)
   }
 }
 
@@ -29,11 +33,13 @@ test "it agrees with the model when every word is full" {
   expect_model_agrees(edit rng, width, height)
 
   // A step that spilled from one row to another would be a shortcut.
-  packed = Packed.of(open_grid(width, height)) else panic("the map should fit")
+  grid = open_grid(width, height)
+  packed = Packed.of(grid) else panic("the map should fit")
   (right, bottom) = (width - 1, height - 1)
   expect packed.frame == frame
   for (x, y) in [(0, 0), (right, 0), (0, bottom), (right, bottom)] {
-    expect packed.distance(Cell { x, y }, Cell { x: right - x, y: bottom - y }) == right + bottom
+    expect packed.between(grid, Cell { x, y }, Cell { x: right - x, y: bottom - y })
+      == right + bottom
   }
 }
 

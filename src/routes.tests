@@ -1,4 +1,5 @@
-import ./atlas { spot_of }
+import ./grid { spot_of }
+import ./kit { Kit }
 import ./model
 import ./parse { parse }
 import ./plain
@@ -44,20 +45,26 @@ fn expect_cuts_agree(
   (outward, homeward) = (model.distances(ground, from), model.distances(ground, to))
   length = outward.get(to) else panic("a waypoint is cut off")
   var left = copy ground, closed = List<Cell>()
-  expect not survey.would_cut(leg, [])
+  expect not would_cut(puzzle, edit survey, leg, [])
   for _ in 0..6 {
     cell = survey.random_cell(leg, edit rng)
     expect outward.get(cell) is some(steps) and homeward.get(cell) == length - steps
     if not left.has(cell) or cell == from or cell == to { continue }
     _ = left.swap_remove(cell)
     closed.push(cell)
-    is_cut = survey.would_cut(leg, spots_of(puzzle, closed))
+    is_cut = would_cut(puzzle, edit survey, leg, closed)
     expect is_cut == (model.distances(left, from).get(to) != length)
   }
 }
 
+// The puzzle's first shape has to be one square.
+fn would_cut(puzzle: Puzzle, edit survey: Survey<u16>, leg: Int, cells: [Cell]) -> Bool {
+  kit = Kit(puzzle)
+  survey.would_cut(leg, kit, cells.map(cell => kit.piece(0, cell) else panic("it's off the map")))
+}
+
 fn spots_of(puzzle: Puzzle, cells: [Cell]) -> List<u32> {
-  cells.map(cell => spot_of(cell, puzzle.grid.width + 1))
+  cells.map(cell => spot_of(cell, puzzle.grid.stride()))
 }
 
 test "the routes, and what cuts them, agree with the model as the map changes" (seed: u64) {
@@ -71,9 +78,9 @@ test "they agree across bands too" {
 }
 
 test "a wall can cut every route without covering a whole layer" {
-  puzzle = parse("map\nS....\n....L\n\nroute S L")
+  puzzle = parse("map\nS....\n....L\n\nroute S L\n\nwall dot 2\n#")
   var survey = Survey<u16>.new(puzzle)
-  wall = spots_of(puzzle, [Cell { x: 2, y: 0 }, Cell { x: 2, y: 1 }])
-  expect not survey.would_cut(0, wall[..1])
-  expect survey.would_cut(0, wall)
+  wall = [Cell { x: 2, y: 0 }, Cell { x: 2, y: 1 }]
+  expect not would_cut(puzzle, edit survey, 0, wall[..1])
+  expect would_cut(puzzle, edit survey, 0, wall)
 }

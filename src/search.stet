@@ -52,7 +52,7 @@ fn Search.run_at_most(edit self, puzzle: Puzzle, limit: Size) {
   heat = first_heat * (last_heat / first_heat).pow(F64(@rounds_done) / F64(round_count - 1))
   @chains.parallel_each((index, edit chain) => {
     for _ in 0..share(trials, chain_count, index) {
-      chain.run_trial(puzzle, heat * F64(chain.best.score) / F64(chain.best.walls.size + 1))
+      chain.run_trial(heat * F64(chain.best.score) / F64(chain.best.walls.size + 1))
     }
   })
 

@@ -63,7 +63,7 @@ test "no trial is lost in the sharing" (total: Size) {
 test "a cull copies the leader to the chain that's furthest behind, and to no other" {
   puzzle = parse("map\nS.L\n...\n\nroute S L\n\nwall dot 1\n#")
   var chains = List.filled_by(3, index => Chain<u16>.new(puzzle, random.new(index)))
-  for _ in 0..200 { chains[1].run_trial(puzzle, 0.01) }
+  for _ in 0..200 { chains[1].run_trial(0.01) }
   cull(edit chains)
   expect chains.map(chain => chain.score) == [4, 4, 2]
 }

@@ -1,8 +1,9 @@
 // What a chain knows about the last layout that it kept: each square's distances, and each leg's
 // shortest routes.
 import random
-import ./atlas { Atlas, Spot, cell_of, legs_per_atlas, neighbors, spot_of }
-import ./grid { Cell }
+import ./atlas { Atlas, legs_per_atlas, neighbors }
+import ./grid { Cell, Spot, cell_of, spot_of }
+import ./kit { Kit, Piece }
 import ./puzzle { Puzzle }
 import ./routes { Routes, Tracer }
 import ./steps { Count }
@@ -20,7 +21,7 @@ pub fn Survey.new(puzzle: Puzzle) -> Survey<T> {
   stops = puzzle.route.map(stop => stop.cell)
   leg_count = stops.size - 1
   var survey = Survey {
-    stride: puzzle.grid.width + 1,
+    stride: puzzle.grid.stride(),
     atlases: List.filled_by(leg_count.ceil_div(legs_per_atlas), index => {
       Atlas<T>.new(puzzle.grid, stops[index * legs_per_atlas..].first_items(legs_per_atlas + 1))
     }),
@@ -76,30 +77,45 @@ inline fn each_bit(mask: u8, visit: fn(Int)) {
   }
 }
 
+pub inline fn Survey.is_open(self, spot: Int) -> Bool { @atlases[0].is_open(spot) }
+
 pub inline fn Survey.leg_count(self) -> Size { @legs.size }
 
 pub inline fn Survey.random_cell(self, leg: Int, edit rng: random.Rng) -> Cell {
   @legs[leg].random_cell(edit rng)
 }
 
-// Returns true if closing the squares would cut every one of a leg's shortest routes.
-pub fn Survey.would_cut(edit self, leg: Int, closed: [Spot]) -> Bool {
+// Returns true if placing the walls would cut every one of a leg's shortest routes.
+pub fn Survey.would_cut(edit self, leg: Int, kit: Kit, pieces: [Piece]) -> Bool {
   atlas = @atlases[leg / legs_per_atlas]
   lane = leg % legs_per_atlas
   edit routes = @legs[leg]
   var first = routes.length(), last = 0
-  for spot in closed {
-    if atlas.legs_through(spot) >> lane & 1 == 0 { continue }
+  each_hit(atlas, lane, kit, pieces, (cell, spot) => {
     layer = atlas.steps_to(spot).lanes[lane].int()
     (first, last) = (min(first, layer), max(last, layer))
-    routes.flip(cell_of(spot, @stride))
-  }
+    routes.flip(cell)
+  })
 
   if last == 0 { return false }
   are_all_cut = routes.are_all_cut(first, last, edit @tracer)
-  for spot in closed {
-    if atlas.legs_through(spot) >> lane & 1 != 0 { routes.flip(cell_of(spot, @stride)) }
-  }
-
+  each_hit(atlas, lane, kit, pieces, (cell, _) => routes.flip(cell))
   are_all_cut
+}
+
+// Visits each of the walls' squares that's on one of a leg's shortest routes.
+inline fn each_hit<T: Count>(
+  atlas: Atlas<T>,
+  lane: Int,
+  kit: Kit,
+  pieces: [Piece],
+  visit: fn(Cell, Spot),
+) {
+  for piece in pieces {
+    for offset in kit.forms[piece.form].cells {
+      cell = piece.corner().plus(offset)
+      spot = spot_of(cell, kit.stride)
+      if atlas.legs_through(spot) >> lane & 1 != 0 { visit(cell, spot) }
+    }
+  }
 }
