@@ -5,6 +5,7 @@ import ./grid { Cell, Spot }
 import ./kit { Kit, Piece }
 import ./maze { Maze }
 import ./puzzle { Puzzle, Wall }
+import ./screen { Screen }
 import ./steps { Count }
 import ./survey { Survey }
 
@@ -34,6 +35,7 @@ pub type Chain<T: Count> {
   pub readonly best: Proposal,
   survey: Survey<T>,  // As of the last trial that was kept.
   rng: random.Rng,
+  screen: Screen<T> = Screen<T>.new(),
   opened: List<Spot> = [],
   closed: List<Spot> = [],
 }
@@ -46,20 +48,42 @@ pub fn Chain.new(puzzle: Puzzle, take rng: random.Rng) -> Chain<T> {
   Chain { maze, score, best: Proposal { walls: [], score }, survey: Survey<T>.new(puzzle), rng }
 }
 
+// `heat` is the temperature, as a share of the best score per wall.
+pub simd fn Chain.run_trials(edit self, count: Size, heat: F64) {
+  for _ in 0..count {
+    @run_trial(heat * F64(@best.score) / F64(@best.walls.size + 1))
+  }
+}
+
 pub inline fn Chain.run_trial(edit self, temperature: F64) {
   move = weighted_moves[@rng.below(weighted_moves.size)]
-  if @make(move) and @maze.score() is some(score) and @accepts(score, temperature) {
-    @keep(score)
-  } else {
-    @maze.undo()
-  }
+  if @make(move) and @judge(temperature) is some(score) { @keep(score) } else { @maze.undo() }
 }
 
 // Carries on from another chain's layout, with this one's own random numbers.
 pub fn Chain.adopt(edit self, take leader: Chain<T>) { self = Chain { ..leader, rng: @rng } }
 
-inline fn Chain.accepts(edit self, score: Int, temperature: F64) -> Bool {
-  score >= @score or @rng.float() < (F64(score - @score) / temperature).exp()
+// Returns the trial's score if it's to be kept. A loss is kept by chance, and knowing that chance
+// beforehand spares most losses from being measured.
+inline fn Chain.judge(edit self, temperature: F64) -> Int? {
+  var rng = copy @rng
+  chance = rng.float()
+  floor = @score - greatest_loss(chance, temperature, @score)
+  score = try @screen.score(edit @maze, edit @survey, floor)
+  if score >= @score { return score }
+
+  // Only a loss uses up the random number.
+  @rng = rng
+  if score >= floor and chance < (F64(score - @score) / temperature).exp() { score } else { none }
+}
+
+// No greater loss could be kept. That takes the chance's logarithm, which is at least what a
+// straight line between powers of 2 gives, and those are in a float's bits. 0.7 is a little over
+// ln 2.
+inline fn greatest_loss(chance: F64, temperature: F64, score: Int) -> Int {
+  if chance == 0.0 { return score }
+  halvings = F64(Int(F64(1.0).bits() - chance.bits())) / F64(1 << 52)
+  (0.7 * halvings * temperature).to_int_clamped(0, score)
 }
 
 fn Chain.keep(edit self, score: Int) {

@@ -71,3 +71,14 @@ test "it makes the same choices on long and tall maps" {
   puzzle = model.random_puzzle(edit rng, width, height)
   expect_plain_agrees(puzzle, rng, 1.0, 60)
 }
+
+test "a loss that's ruled out beforehand would never have been kept" (
+  bits: u64,
+  scale: u8,
+  heat: u16,
+) {
+  chance = F64(bits >> 11 >> (scale % 54)) / F64(1 << 53)
+  temperature = F64(heat) / 64.0
+  loss = greatest_loss(chance, temperature, 1 << 30) + 1
+  expect loss > 1 << 30 or not (chance < (F64(-loss) / temperature).exp())
+}

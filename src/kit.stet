@@ -1,14 +1,32 @@
 // The stock's poses, laid out for one map so that a wall is quick to place.
-import ./grid { Cell, Spot, spot_of }
+import ./grid { Cell, Grid, Spot, spot_of }
 import ./puzzle { Puzzle, Wall }
 import ./shape { Pose }
+import ./window { window_bit, window_side }
 
 // Four of a wall's squares, measured from its corner. If there are fewer, the last is repeated.
 // Most walls are then one quad, and no branch depends on their size.
-pub data Quad { offsets: [Spot; 4] }
+pub data Quad {
+  offsets: [Spot; 4],
+  apart: [[u8; 4]; 4],  // No walk between two of the squares takes fewer steps.
+  direct_sets: u16,
+}
+
+// Returns true if those of the squares that have a bit in `set` are joined among themselves, each
+// pair by a walk of just the steps that they're `apart`.
+pub inline fn Quad.is_direct(self, set: u8) -> Bool { @direct_sets >> (set & 15) & 1 != 0 }
 
 // One pose of one shape. Its corner can be in the first `columns` and `rows` of the map.
-pub data Form { shape: Size, pose: Size, columns: Size, rows: Size, cells: Pose, quads: List<Quad> }
+pub data Form {
+  shape: Size,
+  pose: Size,
+  columns: Size,
+  rows: Size,
+  cells: Pose,
+  quads: List<Quad>,
+  margin: Cell,  // Where its corner is in a window that has it in the middle.
+  window: u64,  // Its squares in the corner of a window, or 0 if its neighbors wouldn't fit in one.
+}
 
 // A wall that's wholly on the map. `form` is a position in the kit, and `spot` is its corner.
 pub data Piece { form: u32, spot: Spot, x: u32, y: u32 }
@@ -21,30 +39,61 @@ pub data Kit { stride: Size, forms: List<Form>, first_forms: List<u32> }
 pub fn Kit.new(puzzle: Puzzle) -> Kit {
   var kit = Kit { stride: puzzle.grid.stride(), forms: [], first_forms: [0] }
   for shape, stocked in puzzle.stock {
-    for pose, cells in stocked.poses {
-      columns = max(puzzle.grid.width - (cells.map(cell => cell.x).max() else 0), 0)
-      rows = max(puzzle.grid.height() - cells[cells.size - 1].y, 0)
-      quads = if columns * rows == 0 { [] } else { quads_of(cells, kit.stride) }
-      kit.forms.push(Form { shape, pose, columns, rows, cells, quads })
-    }
-
+    for pose, cells in stocked.poses { kit.forms.push(Form(puzzle.grid, shape, pose, cells)) }
     kit.first_forms.push(u32(kit.forms.size))
   }
 
   kit
 }
 
-fn quads_of(cells: [Cell], stride: Size) -> List<Quad> {
-  cells.chunks(4).map(part => {
-    var offsets = [Spot(0); 4]
-    for k in 0..4 {
-      cell = part[min(k, part.size - 1)]
-      offsets[k] = u32(cell.y * stride + cell.x)
+fn Form.new(grid: Grid, shape: Size, pose: Size, cells: Pose) -> Form {
+  var width = 0, height = 0
+  for cell in cells {
+    (width, height) = (max(width, cell.x + 1), max(height, cell.y + 1))
+  }
+
+  (columns, rows) = (max(grid.width - width + 1, 0), max(grid.height() - height + 1, 0))
+  quads = if min(columns, rows) == 0 {
+    []
+  } else {
+    cells.chunks(4).map(part => Quad(part, grid.stride()))
+  }
+
+  margin = Cell { x: (window_side - width) / 2, y: (window_side - height) / 2 }
+  window = if min(margin.x, margin.y) > 0 { cells.sum(window_bit) } else { 0 }
+  Form { shape, pose, columns, rows, cells, quads, margin, window }
+}
+
+fn Quad.new(part: [Cell], stride: Size) -> Quad {
+  var quad = Quad { offsets: [0; 4], apart: [[0; 4]; 4], direct_sets: 0 }
+  cells = List.filled_by(4, k => part[min(k, part.size - 1)])
+  for k, cell in cells {
+    quad.offsets[k] = u32(cell.y * stride + cell.x)
+    for other in 0..4 {
+      quad.apart[k][other] = u8(min(steps_apart(cell, cells[other]), u8.max_value()))
+    }
+  }
+
+  for set in 0..16 {
+    var members = List<Cell>()
+    for k, cell in cells {
+      if set >> k & 1 != 0 { members.push(cell) }
     }
 
-    Quad { offsets }
-  })
+    is_direct = members.all(
+      from => members.all(
+        to => from == to or members.any(next => {
+          steps_apart(from, next) == 1 and steps_apart(next, to) < steps_apart(from, to)
+        })
+      )
+    )
+    quad.direct_sets |= u16(is_direct) << set
+  }
+
+  quad
 }
+
+fn steps_apart(a: Cell, b: Cell) -> Int { (a.x - b.x).abs() + (a.y - b.y).abs() }
 
 // Returns none if any of the wall would be off the map.
 pub inline fn Kit.piece(self, form: Int, corner: Cell) -> Piece? {

@@ -7,6 +7,7 @@ import ./kit { Kit, Piece }
 import ./packed { Packed }
 import ./puzzle { Puzzle, Wall }
 import ./referee { Layout }
+import ./window { longest_bypass, read_window, window_side }
 
 // What a square can be. The low bit says that it's open, and the next that a wall may go on it.
 const closed: u8 = 0
@@ -31,7 +32,7 @@ pub type Maze {
 
 pub fn Maze.new(puzzle: Puzzle) -> Maze {
   grid = puzzle.grid
-  var ground = List.filled(grid.spot_count(), closed)
+  var ground = List.filled(grid.spot_count() + window_side * (grid.stride() + 1), closed)
   grid.each_open(cell => { ground[spot_of(cell, grid.stride())] = free })
   for stop in puzzle.route { ground[spot_of(stop.cell, grid.stride())] = waypoint }
 
@@ -110,6 +111,20 @@ inline fn Maze.put_down(edit self, piece: Piece) {
   @pieces.push(piece)
   edit ground = @ground[..]
   @kit.each_spot(piece, spot => { ground[spot] = closed })
+}
+
+// Returns the most steps that any walk could gain by going around the placed wall in place of
+// through it, if that can be told from the squares nearby.
+pub inline fn Maze.longest_bypass(self, is_beside_waypoint: Bool) -> Int? {
+  [piece] = @placed() else return none
+  form = @kit.forms[piece.form]
+  if form.window == 0 { return none }
+
+  // The window can't start before the first spot. It may run on into the next row or the padding.
+  up = min(form.margin.y, Int(piece.y) + 1)
+  left = min(form.margin.x, piece.spot - up * @kit.stride)
+  open = read_window(@ground[piece.spot - up * @kit.stride - left..], @kit.stride)
+  longest_bypass(open, form.window << (window_side * left + up), is_beside_waypoint)
 }
 
 // Lists the squares that the trial has opened, and those that it has closed.

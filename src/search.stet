@@ -51,9 +51,7 @@ fn Search.run_at_most(edit self, puzzle: Puzzle, limit: Size) {
   trials = min(left_in_round, limit)
   heat = first_heat * (last_heat / first_heat).pow(F64(@rounds_done) / F64(round_count - 1))
   @chains.parallel_each((index, edit chain) => {
-    for _ in 0..share(trials, chain_count, index) {
-      chain.run_trial(heat * F64(chain.best.score) / F64(chain.best.walls.size + 1))
-    }
+    chain.run_trials(share(trials, chain_count, index), heat)
   })
 
   @trials_done += trials

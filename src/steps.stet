@@ -57,6 +57,43 @@ pub inline fn Steps.wrap_down(self) -> Steps<T> {
   @combine(Steps<T>.far(), (a, b) => a.wrapping_plus(b))
 }
 
+// Keeps each number that's within its limit, and makes the others far.
+pub inline fn Steps.at_most(self, limits: Steps<T>) -> Steps<T> {
+  @combine(limits, (number, limit) => if number <= limit { number } else { T.far })
+}
+
+// Writing the one lane in memory would hold up the next read of all eight.
+pub inline fn Steps.with_lane(self, lane: Int, number: Int) -> Steps<T> {
+  var lanes = copy @lanes
+  (wanted, value) = (T.of(lane), T.of(number))
+  for k in 0..lane_count {
+    lanes[k] = if T.of(k) == wanted { value } else { @lanes[k] }
+  }
+
+  Steps { lanes }
+}
+
+// Makes a lane far if its bit is set.
+pub inline fn Steps.far_where(self, mask: u8) -> Steps<T> {
+  var lanes = copy @lanes
+  for k in 0..lane_count {
+    lanes[k] = if mask >> k & 1 != 0 { T.far } else { @lanes[k] }
+  }
+
+  Steps { lanes }
+}
+
+// This takes no branch.
+pub inline fn Steps.far_unless(self, is_kept: Bool) -> Steps<T> {
+  @most(Steps<T>.all(Int(is_kept)).wrap_down())
+}
+
+pub inline fn Steps.sum(self) -> Int {
+  var total = 0
+  for k in 0..lane_count { total += @lanes[k].int() }
+  total
+}
+
 // Moves each number to the lane before it.
 pub inline fn Steps.shifted(self) -> Steps<T> {
   var lanes = copy @lanes

@@ -10,7 +10,7 @@ import ./steps { Count }
 
 pub type Survey<T: Count> {
   stride: Size,
-  atlases: List<Atlas<T>>,
+  pub readonly atlases: List<Atlas<T>>,
   pub readonly legs: List<Routes>,
   tracer: Tracer,
   changes: List<(Spot, u8)> = [],

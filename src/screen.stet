@@ -1,0 +1,64 @@
+// Scores a trial with as few floods as it can. A leg is flooded unless its length is already
+// certain, or the trial is sure to be refused whatever the length is.
+import ./atlas { legs_per_atlas }
+import ./bounds { Bounds }
+import ./maze { Maze }
+import ./steps { Count }
+import ./survey { Survey }
+
+// What a leg counts as until it's known that there's a way through. It's more than any score.
+const unbounded = 1 << 40
+
+// A leg of more steps costs so much to flood that it's always worth asking if a route survives.
+const long_leg = 250
+
+// `bounds` has an item for each of the survey's atlases, and `ceiling` adds up their upper bounds.
+pub type Screen<T: Count> { bounds: List<Bounds<T>> = [], ceiling: Int = 0 }
+
+pub fn Screen.new() -> Screen<T> { Screen {} }
+
+// Returns none if a waypoint is cut off. Otherwise it returns the score, except that one below
+// `floor` may be given as any higher number that's still below `floor`.
+pub inline fn Screen.score(edit self, edit maze: Maze, edit survey: Survey<T>, floor: Int) -> Int? {
+  @bounds.clear()
+  for atlas in survey.atlases { @bounds.push(Bounds<T>.of(atlas, maze)) }
+  @add_up()
+  if @ceiling < floor { return @ceiling }
+
+  if maze.longest_bypass(@bounds.any(bounds => bounds.is_beside_waypoint)) is some(steps) {
+    for edit bounds in @bounds { bounds.allow_bypass(steps) }
+    @add_up()
+  }
+
+  while @ceiling >= floor and @next_doubt() is some((index, lane)) {
+    edit bounds = @bounds[index]
+    (lower, upper) = (bounds.lower.lanes[lane], bounds.upper.lanes[lane])
+    leg = index * legs_per_atlas + lane
+    before = survey.legs[leg].length()
+    is_unchanged = lower.int() == before
+      and (upper != T.far or before > long_leg)
+      and not survey.would_cut(leg, maze.kit, maze.placed())
+    length = if is_unchanged { before } else { try maze.flood(leg) }
+    @ceiling += length - if upper == T.far { unbounded } else { upper.int() }
+    bounds.settle(lane, length)
+  }
+
+  @ceiling
+}
+
+inline fn Screen.add_up(edit self) {
+  @ceiling = 0
+  for bounds in @bounds {
+    @ceiling += bounds.upper.sum() + bounds.unbounded().count_ones() * (unbounded - T.far.int())
+  }
+}
+
+// Returns the atlas and lane of a leg whose length is in doubt. Those that may be cut off go first.
+inline fn Screen.next_doubt(self) -> (Int, Int)? {
+  for index, bounds in @bounds {
+    lanes = if @ceiling >= unbounded { bounds.unbounded() } else { bounds.in_doubt() }
+    if lanes != 0 { return (index, lanes.trailing_zeros()) }
+  }
+
+  none
+}
