@@ -24,7 +24,7 @@ pub type Maze {
   pub readonly spare: List<Int>,          // For each shape, how many are still in stock.
   pub readonly lifted: List<Piece> = [],  // The walls that this trial has taken away.
   placed_count: Size = 0,                 // How many it has put down, which are the last pieces.
-  stops: List<Cell>,
+  stops: List<Spot>,
   ground: List<u8>,
   board: Board,
   is_trial_on_board: Bool = false,  // Most trials need no flood, so the board is changed late.
@@ -40,7 +40,7 @@ pub fn Maze.new(puzzle: Puzzle) -> Maze {
     kit: Frozen.of(Kit(puzzle)),
     pieces: [],
     spare: puzzle.stock.map(shape => shape.count),
-    stops: puzzle.route.map(stop => stop.cell),
+    stops: puzzle.route.map(stop => spot_of(stop.cell, grid.stride())),
     ground,
     board: if Packed.of(grid) is some(packed) {
       :packed(packed)
@@ -81,21 +81,22 @@ pub inline fn Maze.place(edit self, piece: Piece) {
 }
 
 pub fn Maze.keep(edit self) {
-  @show_trial(true)
+  @put_trial_on_board()
+  if edit @board is :packed(packed) { packed.save() }
   @lifted.clear()
   (@placed_count, @is_trial_on_board) = (0, false)
 }
 
 // The walls that were lifted go to the end of the list.
 pub inline fn Maze.undo(edit self) {
-  if @is_trial_on_board { @show_trial(false) }
+  if @board is :banded(_, _) and @is_trial_on_board { @flip_banded() }
   for _ in 0..@placed_count {
     @take_up(@pieces.pop() else panic("a placed wall is missing"))
   }
 
   for index in 0..@lifted.size { @put_down(@lifted[index]) }
   @lifted.clear()
-  @placed_count = 0
+  (@placed_count, @is_trial_on_board) = (0, false)
 }
 
 inline fn Maze.take_up(edit self, piece: Piece) {
@@ -151,18 +152,20 @@ pub fn Maze.list_changes(
   }
 }
 
-// Puts the trial's changes on the board, or takes them off.
-fn Maze.show_trial(edit self, is_shown: Bool) {
-  if is_shown == @is_trial_on_board { return }
-  @is_trial_on_board = is_shown
-  placed = @pieces[@pieces.size - @placed_count..]
-  (gone, come) = if is_shown { (@lifted[..], placed) } else { (placed, @lifted[..]) }
-  match edit @board {
-    :packed(packed) => {
-      for piece in gone { @kit.each_spot(piece, spot => packed.set(spot, true)) }
-      for piece in come { @kit.each_spot(piece, spot => packed.set(spot, false)) }
-    }
-    :banded(open, _) => for pieces in [gone, come] {
+inline fn Maze.put_trial_on_board(edit self) {
+  if @is_trial_on_board { return }
+  @is_trial_on_board = true
+  if edit @board is :packed(packed) {
+    packed.vary(@kit, @lifted, @pieces[@pieces.size - @placed_count..])
+  } else {
+    @flip_banded()
+  }
+}
+
+// Puts the trial on a banded board, or takes it off.
+fn Maze.flip_banded(edit self) {
+  if edit @board is :banded(open, _) {
+    for pieces in [@lifted[..], @pieces[@pieces.size - @placed_count..]] {
       for piece in pieces {
         for cell in @kit.forms[piece.form].cells { open.flip(piece.corner().plus(cell)) }
       }
@@ -171,12 +174,13 @@ fn Maze.show_trial(edit self, is_shown: Bool) {
 }
 
 // Floods a leg, and returns its length or none if there's no way through.
-pub fn Maze.flood(edit self, leg: Int) -> Int? {
-  @show_trial(true)
+pub simd fn Maze.flood(edit self, leg: Int) -> Int? {
+  @put_trial_on_board()
   (from, to) = (@stops[leg], @stops[leg + 1])
   match edit @board {
-    :packed(packed) => packed.distance(spot_of(from, @kit.stride), spot_of(to, @kit.stride))
-    :banded(open, flood) => flood.distance(open, from, to)
+    :packed(packed) => packed.distance(from, to)
+    :banded(open, flood) =>
+      flood.distance(open, cell_of(from, @kit.stride), cell_of(to, @kit.stride))
   }
 }
 

@@ -5,84 +5,96 @@
 // vector. The rows are dealt out to the vectors like cards, so the rows above and below one are in
 // the same lane of the vectors beside it. A wide row's bits are dealt out to two vectors in turn.
 import ./grid { Cell, Grid, Spot, spot_of }
+import ./kit { Kit, Piece }
+
+// A vector is as wide as AVX-512's, and takes two registers without it.
+const lanes = 16
+type Vector = [u32; lanes]
 
 // Each has a flood compiled for it. `deal` is how many rows share a lane. It's even, so a vector's
 // rows all start with the same color. `span` is how many vectors a row is spread over.
-table Frame | lanes: Size | deal: Size | span: Size {
-  tiny      | 8           | 2          | 1
-  small     | 16          | 2          | 1
-  medium    | 16          | 4          | 1
-  tall      | 16          | 8          | 1
-  wide      | 16          | 4          | 2
-  large     | 16          | 8          | 2
+table Frame | width: Size | deal: Size | span: Size {
+  narrow    | 30          | 2          | 1
+  small     | 64          | 2          | 1
+  medium    | 64          | 4          | 1
+  tall      | 64          | 8          | 1
+  wide      | 128         | 4          | 2
+  large     | 128         | 8          | 2
 }
 
-fn Frame.width(self) -> Int { 64 * @span }
-
-fn Frame.height(self) -> Int { @lanes * @deal }
+fn Frame.height(self) -> Int { lanes * @deal }
 
 // `words` has the open squares of color 0, and then those of color 1. `bits` has each spot's
 // position in them.
-pub type Packed { frame: Frame, bits: Frozen<List<u16>>, words: List<u32> }
+pub type Packed { frame: Frame, bits: Frozen<List<u16>>, words: List<u32>, saved: List<u32> }
 
 // Returns none if the map is too large.
 pub fn Packed.of(grid: Grid) -> Packed? {
-  frame = try Frame.all.first_where(it => grid.width <= it.width() and grid.height() <= it.height())
+  frame = try Frame.all.first_where(it => grid.width <= it.width and grid.height() <= it.height())
   var bits = List.filled(grid.spot_count(), u16(0))
-  grid.each_open(cell => { bits[spot_of(cell, grid.stride())] = frame.locate(cell) })
+  var words = List.filled(2 * frame.height() * frame.span, u32(0))
+  grid.each_open(cell => {
+    at = frame.locate(cell)
+    bits[spot_of(cell, grid.stride())] = at
+    words[at >> 5] |= u32(1) << (at & 31)
+  })
 
-  words = List.filled(2 * frame.height() * frame.span, u32(0))
-  var packed = Packed { frame, bits: Frozen.of(bits), words }
-  grid.each_open(cell => packed.set(spot_of(cell, grid.stride()), true))
-  packed
+  Packed { frame, bits: Frozen.of(bits), words, saved: words }
 }
 
 fn Frame.locate(self, cell: Cell) -> u16 {
   (color, half) = ((cell.x ^ cell.y) & 1, cell.x / 2)
   vector = (color * @deal + cell.y % @deal) * @span + half % @span
-  u16((vector * @lanes + cell.y / @deal) * 32 + half / @span)
+  u16((vector * lanes + cell.y / @deal) * 32 + half / @span)
 }
 
-// Opens or closes a square that's open on the bare map.
-pub inline fn Packed.set(edit self, spot: Int, is_open: Bool) {
-  at = @bits[spot]
-  bit = u32(1) << (at & 31)
-  edit word = @words[at >> 5]
-  word = if is_open { word | bit } else { word & ~bit }
+// Goes back to the squares that were saved, and then takes some walls away and adds others.
+pub inline fn Packed.vary(edit self, kit: Kit, gone: [Piece], come: [Piece]) {
+  edit words = @words[..]
+  bits = @bits[..]
+  words.copy_from(@saved)
+  for piece in gone {
+    kit.each_spot(piece, spot => { words[bits[spot] >> 5] |= u32(1) << (bits[spot] & 31) })
+  }
+
+  for piece in come {
+    kit.each_spot(piece, spot => { words[bits[spot] >> 5] &= ~(u32(1) << (bits[spot] & 31)) })
+  }
 }
+
+pub inline fn Packed.save(edit self) { @saved.copy_from(@words) }
 
 // Returns the fewest steps between two open squares, or none if there's no way through.
 pub inline fn Packed.distance(self, from: Spot, to: Spot) -> Int? {
   if from == to { return 0 }
   (start, goal) = (@bits[from], @bits[to])
   match @frame {
-    :tiny => flood<8, 2, 1>(@words, start, goal)
-    :small => flood<16, 2, 1>(@words, start, goal)
-    :medium => flood<16, 4, 1>(@words, start, goal)
-    :tall => flood<16, 8, 1>(@words, start, goal)
-    :wide => flood<16, 4, 2>(@words, start, goal)
-    :large => flood<16, 8, 2>(@words, start, goal)
+    :narrow => narrow_flood(@words, start, goal)
+    :small => flood<2, 1>(@words, start, goal)
+    :medium => flood<4, 1>(@words, start, goal)
+    :tall => flood<8, 1>(@words, start, goal)
+    :wide => flood<4, 2>(@words, start, goal)
+    :large => flood<8, 2>(@words, start, goal)
   }
 }
 
 // Squares of one color.
-type Board<lanes, deal, span> = [[u32; lanes]; deal * span]
+type Board<deal, span> = [Vector; deal * span]
 
 // Floods from both ends until the two meet. Each holds every square that a walk of exactly its
 // number of steps can end on.
-simd fn flood<lanes, deal, span>(words: [u32], start: u16, goal: u16) -> Int? {
+simd fn flood<deal, span>(words: [u32], start: u16, goal: u16) -> Int? {
   require words.size == 2 * lanes * deal * span
 
-  var outward = source<lanes, deal, span>(words, start)
-  var homeward = source<lanes, deal, span>(words, goal)
-  var steps = Int(start >> 5 >= words.size / 2) + Int(goal >> 5 >= words.size / 2)
+  var outward = source<deal, span>(words, start), homeward = source<deal, span>(words, goal)
+  var steps = Int(is_color_1(words, start)) + Int(is_color_1(words, goal))
   loop {
     for _ in 0..2 {
-      if advance<lanes, deal, span>(edit outward, edit homeward, edit steps, words) { return steps }
+      if advance<deal, span>(edit outward, edit homeward, edit steps, words) { return steps }
     }
 
     (outward_before, homeward_before) = (outward, homeward)
-    if advance<lanes, deal, span>(edit outward, edit homeward, edit steps, words) { return steps }
+    if advance<deal, span>(edit outward, edit homeward, edit steps, words) { return steps }
 
     // A walk can step back and forth, so a flood never loses a square of this color. If it hasn't
     // gained one, it has been everywhere that it can go. This loop is written out here because the
@@ -100,33 +112,78 @@ simd fn flood<lanes, deal, span>(words: [u32], start: u16, goal: u16) -> Int? {
 }
 
 // Takes two steps from each end, unless the floods meet first. Returns true if they have met.
-inline fn advance<lanes, deal, span>(
-  edit outward: Board<lanes, deal, span>,
-  edit homeward: Board<lanes, deal, span>,
+inline fn advance<deal, span>(
+  edit outward: Board<deal, span>,
+  edit homeward: Board<deal, span>,
   edit steps: Int,
   words: [u32],
 ) -> Bool {
   require words.size == 2 * lanes * deal * span
 
   if overlap(outward, homeward) { return true }
-  outward = step<lanes, deal, span>(outward, 0, words)
-  homeward = step<lanes, deal, span>(homeward, 0, words)
+  outward = step<deal, span>(outward, 0, words)
+  homeward = step<deal, span>(homeward, 0, words)
   steps += 2
   if overlap(outward, homeward) { return true }
-  outward = step<lanes, deal, span>(outward, 1, words)
-  homeward = step<lanes, deal, span>(homeward, 1, words)
+  outward = step<deal, span>(outward, 1, words)
+  homeward = step<deal, span>(homeward, 1, words)
   steps += 2
   false
 }
 
+// A narrow row takes at most 15 bits, so the flood from the goal runs in the top half of each lane.
+simd fn narrow_flood(words: [u32], start: u16, goal: u16) -> Int? {
+  require words.size == 4 * lanes
+
+  var open = [u32(0); 4 * lanes]
+  for k in 0..4 * lanes { open[k] = words[k] | (words[k] <<% 16) }
+
+  var wet = source<2, 1>(words, start)
+  homeward = source<2, 1>(words, goal)
+  for k in 0..2 {
+    for lane in 0..lanes { wet[k][lane] |= homeward[k][lane] <<% 16 }
+  }
+
+  // Whether they've met is only asked every other step, and then of the step before as well.
+  var steps = Int(is_color_1(words, start)) + Int(is_color_1(words, goal))
+  if have_met(wet) { return steps }
+  loop {
+    var before = copy wet
+    for _ in 0..3 {
+      before = wet
+      halfway = step<2, 1>(wet, 0, open)
+      wet = step<2, 1>(halfway, 1, open)
+      steps += 4
+      if have_met(wet) { return steps - 2 * Int(have_met(halfway)) }
+    }
+
+    var outward_gain = [u32(0); lanes], homeward_gain = [u32(0); lanes]
+    for lane in 0..lanes {
+      gain = (wet[0][lane] ^ before[0][lane]) | (wet[1][lane] ^ before[1][lane])
+      (outward_gain[lane], homeward_gain[lane]) = (gain & 0xffff, gain & 0xffff_0000)
+    }
+
+    if is_empty(outward_gain) | is_empty(homeward_gain) { return none }
+  }
+}
+
+inline fn have_met(wet: Board<2, 1>) -> Bool {
+  var both = [u32(0); lanes]
+  for k in 0..2 {
+    for lane in 0..lanes { both[lane] |= wet[k][lane] & (wet[k][lane] >> 16) }
+  }
+
+  not is_empty(both)
+}
+
+inline fn is_color_1(words: [u32], at: u16) -> Bool { at >> 5 >= words.size / 2 }
+
 // Starts a flood on color 0, which takes a step if the square is of the other.
-inline fn source<lanes, deal, span>(words: [u32], at: u16) -> Board<lanes, deal, span> {
+inline fn source<deal, span>(words: [u32], at: u16) -> Board<deal, span> {
   require words.size == 2 * lanes * deal * span
 
-  half = u16(lanes * deal * span)
-  (color, word, bit) = (at / 32 / half, u32(at / 32 % half), u32(1) << (at & 31))
-
   // Indexing the board by the square's word would force it out of registers.
+  (word, bit) = (u32(at >> 5) % u32(lanes * deal * span), u32(1) << (at & 31))
   var wet = [[u32(0); lanes]; deal * span]
   for k in 0..deal * span {
     for lane in 0..lanes {
@@ -134,8 +191,8 @@ inline fn source<lanes, deal, span>(words: [u32], at: u16) -> Board<lanes, deal,
     }
   }
 
-  var beside = step<lanes, deal, span>(wet, 1, words)
-  keep = u32(color) -% 1
+  var beside = step<deal, span>(wet, 1, words)
+  keep = u32(is_color_1(words, at)) -% 1
   for k in 0..deal * span {
     for lane in 0..lanes {
       beside[k][lane] = (wet[k][lane] & keep) | (beside[k][lane] & ~keep)
@@ -145,11 +202,7 @@ inline fn source<lanes, deal, span>(words: [u32], at: u16) -> Board<lanes, deal,
   beside
 }
 
-inline fn step<lanes, deal, span>(
-  wet: Board<lanes, deal, span>,
-  color: Int,
-  words: [u32],
-) -> Board<lanes, deal, span> {
+inline fn step<deal, span>(wet: Board<deal, span>, color: Int, words: [u32]) -> Board<deal, span> {
   require 0 <= color <= 1, words.size == 2 * lanes * deal * span
 
   count = deal * span
@@ -189,7 +242,7 @@ inline fn step<lanes, deal, span>(
   next
 }
 
-inline fn overlap<lanes, count>(a: [[u32; lanes]; count], b: [[u32; lanes]; count]) -> Bool {
+inline fn overlap<count>(a: [Vector; count], b: [Vector; count]) -> Bool {
   var both = [u32(0); lanes]
   for k in 0..count {
     for lane in 0..lanes { both[lane] |= a[k][lane] & b[k][lane] }
@@ -198,7 +251,7 @@ inline fn overlap<lanes, count>(a: [[u32; lanes]; count], b: [[u32; lanes]; coun
   not is_empty(both)
 }
 
-inline fn is_empty<lanes>(vector: [u32; lanes]) -> Bool {
+inline fn is_empty(vector: Vector) -> Bool {
   var mask: u32 = 0
   for lane in 0..lanes {
     mask |= if vector[lane] != 0 { u32(1) << lane } else { 0 }

@@ -28,7 +28,7 @@ test "it agrees with the model on small maps" (seed: u64) {
 
 test "it agrees with the model when every word is full" {
   frame = each(Frame.all)
-  (width, height) = (frame.width() - each(0, 1), frame.height())
+  (width, height) = (frame.width - each(0, 1), frame.height())
   var rng = random.new(width * height)
   expect_model_agrees(edit rng, width, height)
 
