@@ -1,6 +1,7 @@
 // Every square's distance from each of up to eight waypoints in a row, which covers seven legs.
 // It's mended as walls come and go, and most changes only reach a few squares.
-import ./grid { Cell, Grid, Spot, spot_of }
+import ./grid { Cell, Grid, Spot, each_neighbor, spot_of }
+import ./queue { Queue, note_if }
 import ./steps { Count, Steps, lane_count }
 
 pub const legs_per_atlas = lane_count - 1
@@ -13,7 +14,7 @@ pub type Atlas<T: Count> {
   ranks: List<Steps<T>>,
   routes: List<u8>,
   pub readonly lengths: Steps<T>,  // Of each leg. The lanes that have no leg hold 0.
-  queue: Queue = Queue {},
+  queue: Queue = Queue(),
   // The squares that the last change opened, or left with no known distance.
   lost: List<Spot> = [],
 }
@@ -59,75 +60,80 @@ pub inline fn Atlas.legs_through(self, spot: Int) -> u8 { @routes[spot] }
 
 // Mends the distances after some squares have been opened and others closed.
 pub simd fn Atlas.update(edit self, opened: [Spot], closed: [Spot]) {
+  edit ranks = @ranks[..]
+  stride = @stride
   @queue.clear()
-  @lost.clear()
-  for spot in closed { @ranks[spot] = Steps<T>.all(0) }
+  for spot in closed { ranks[spot] = Steps<T>.all(0) }
   for spot in closed {
-    for next in neighbors(spot, @stride) { @queue.push_if(u32(next), @is_open(next)) }
+    each_neighbor(spot, stride, next => @queue.push_if(next, ranks[next].lanes[0] != T.of(0)))
   }
 
   // An opened square may keep a distance from being lost, so it gets its own first.
-  for spot in opened { @ranks[spot] = rank_by_neighbors(@ranks, @stride, spot) }
-  for spot in reverse opened { @ranks[spot] = rank_by_neighbors(@ranks, @stride, spot) }
+  for spot in opened { ranks[spot] = rank_by_neighbors(ranks, stride, spot) }
+  for spot in reverse opened { ranks[spot] = rank_by_neighbors(ranks, stride, spot) }
+  @lost.clear()
   @lost.extend(opened)
-  forget(edit @ranks, @stride, edit @queue, edit @lost)
+  forget(edit ranks, stride, edit @queue, edit @lost, opened.size + ranks.size / 16)
+  if not @queue.is_empty() {
+    forget_all_beyond(edit ranks, stride, edit @queue)
+  } else {
+    @queue.clear()
+  }
 
   // They were lost from near to far, so in that order most of them are right the first time.
   for spot in @lost {
-    @ranks[spot] = @ranks[spot].least(rank_by_neighbors(@ranks, @stride, spot))
+    ranks[spot] = ranks[spot].least(rank_by_neighbors(ranks, stride, spot))
   }
 
-  @queue.clear()
   for spot in @lost {
-    @queue.push_if(spot, can_lower_a_neighbor(@ranks, @stride, spot))
+    @queue.push_if(spot, can_lower_a_neighbor(ranks, stride, spot))
   }
 
-  lower(edit @ranks, @stride, edit @queue)
+  lower(edit ranks, stride, edit @queue)
 }
 
-// Measures the legs, and calls visit with each square that has joined or left a leg's shortest
-// routes, and a bit for each such leg. `closed` is what was last passed to `update`.
-pub inline fn Atlas.review(edit self, closed: [Spot], visit: fn(Spot, u8)) {
+// Measures the legs, and lists each square that has joined or left a leg's shortest routes, with a
+// bit for each such leg. `closed` is what was last passed to `update`.
+pub simd fn Atlas.review(edit self, closed: [Spot], edit changes: List<(Spot, u8)>) {
   var lengths = Steps<T>.all(0)
-  for leg in 0..@leg_count() { lengths.lanes[leg] = @steps_to(@stops[leg + 1]).lanes[leg] }
+  for leg in 0..@leg_count() {
+    lengths = lengths.with_lane(leg, @steps_to(@stops[leg + 1]).lanes[leg].int())
+  }
+
+  ranks = @ranks[..]
+  edit routes = @routes[..ranks.size]
+  changes.clear()
 
   // While a leg's length stays the same, only a square whose distances changed can join or leave.
-  if lengths.differs(@lengths) or @queue.has_overflowed {
-    for spot in 0..@ranks.size {
-      review_spot(@ranks[spot], lengths, edit @routes, spot, visit)
-    }
+  if lengths.differs(@lengths) or @queue.has_dropped_any {
+    for spot in 0..ranks.size { review_spot(ranks, lengths, edit routes, spot, edit changes) }
   } else {
-    for spots in [closed, @lost[..], @queue.history()] {
-      for spot in spots {
-        review_spot(@ranks[spot], lengths, edit @routes, spot, visit)
-      }
-    }
+    for spot in closed { @queue.push_if(spot, true) }
+    for spot in @lost { @queue.push_if(spot, true) }
+    for spot in @queue.history() { review_spot(ranks, lengths, edit routes, spot, edit changes) }
   }
 
   @lengths = lengths
 }
 
 inline fn review_spot<T: Count>(
-  rank: Steps<T>,
+  ranks: [Steps<T>],
   lengths: Steps<T>,
   edit routes: [u8],
   spot: Int,
-  visit: fn(Spot, u8),
+  edit changes: List<(Spot, u8)>,
 ) {
-  steps = rank.wrap_down()
+  steps = ranks[spot].wrap_down()
   legs = steps.plus(steps.shifted()).matches(lengths)
   if legs == routes[spot] { return }
-  visit(u32(spot), legs ^ routes[spot])
+  changes.push((u32(spot), legs ^ routes[spot]))
   routes[spot] = legs
 }
 
-pub inline fn neighbors(spot: Int, stride: Size) -> [Int; 4] {
-  [spot - stride, spot - 1, spot + 1, spot + stride]
-}
-
 inline fn nearest_neighbor<T: Count>(ranks: [Steps<T>], stride: Size, spot: Int) -> Steps<T> {
-  vertical = ranks[spot - stride].wrap_down().least(ranks[spot + stride].wrap_down())
-  vertical.least(ranks[spot - 1].wrap_down().least(ranks[spot + 1].wrap_down()))
+  var nearest = Steps<T>.far()
+  each_neighbor(spot, stride, next => { nearest = nearest.least(ranks[next].wrap_down()) })
+  nearest
 }
 
 inline fn rank_by_neighbors<T: Count>(ranks: [Steps<T>], stride: Size, spot: Int) -> Steps<T> {
@@ -135,90 +141,76 @@ inline fn rank_by_neighbors<T: Count>(ranks: [Steps<T>], stride: Size, spot: Int
 }
 
 inline fn can_lower_a_neighbor<T: Count>(ranks: [Steps<T>], stride: Size, spot: Int) -> Bool {
-  highest =
-    ranks[spot - stride].most(ranks[spot + stride]).most(ranks[spot - 1].most(ranks[spot + 1]))
+  var highest = Steps<T>.all(0)
+  each_neighbor(spot, stride, next => { highest = highest.most(ranks[next]) })
   highest.least(ranks[spot].plus(Steps<T>.all(1))).differs(highest)
 }
 
-// Forgets each distance that no neighbor leads to any more, and then those that depended on it.
-simd fn forget<T: Count>(
+// Returns each of a square's ranks that no neighbor leads to, and far in the other lanes.
+inline fn unsupported<T: Count>(ranks: [Steps<T>], stride: Size, spot: Int) -> Steps<T> {
+  // A waypoint's own rank of 1 needs no neighbor.
+  offered = rank_by_neighbors(ranks, stride, spot)
+  ranks[spot].combine(offered, (rank, offer) => if (rank >= offer) | (rank == T.of(1)) {
+    T.far
+  } else {
+    rank
+  })
+}
+
+// Forgets each distance that no neighbor leads to any more, and then those that depended on it. It
+// stops with squares still in the queue if `lost` grows past the limit.
+inline fn forget<T: Count>(
   edit ranks: [Steps<T>],
   stride: Size,
   edit queue: Queue,
   edit lost: List<Spot>,
+  limit: Int,
 ) {
-  queue.drain((spot, edit pushed, edit count) => {
-    rank = ranks[spot]
-    offered = rank_by_neighbors(ranks, stride, spot)
-
-    // A waypoint's own rank of 1 needs no neighbor, and nor does a closed square's 0.
-    kept = rank.combine(offered, (have, offer) => {
-      if (have < offer) & (have > T.of(1)) { T.far } else { have }
-    })
-
-    if not kept.differs(rank) { return }
-    ranks[spot] = kept
+  queue.drain((spot, edit found, edit count) => {
+    gone = unsupported(ranks, stride, spot)
+    if not gone.differs(Steps<T>.far()) { return true }
+    ranks[spot] =
+      ranks[spot].combine(gone, (rank, lane) => if lane == T.far { rank } else { T.far })
     lost.push(u32(spot))
 
     // Only a neighbor with a higher rank, which is still known, can have depended on this one.
-    bar = rank.wrap_up().combine(kept.wrap_up(), (before, after) => {
-      if before == after { T.far } else { before }
+    bar = gone.plus(Steps<T>.all(1))
+    each_neighbor(spot, stride, next => {
+      note_if(edit found, edit count, next, ranks[next].wrap_up().most(bar).differs(bar))
     })
 
-    for next in neighbors(spot, stride) {
-      pushed[count] = u32.wrap(next)
-      count += Int(ranks[next].wrap_up().most(bar).differs(bar))
-    }
+    lost.size <= limit
   })
+}
+
+// When a change reaches much of the map, it's quicker to forget every distance that's as long as
+// one of the queue's unsupported ones. This leaves the farthest squares that are still known in the
+// queue.
+simd fn forget_all_beyond<T: Count>(edit ranks: [Steps<T>], stride: Size, edit queue: Queue) {
+  var first_lost = Steps<T>.far()
+  for spot in queue.waiting() {
+    first_lost = first_lost.least(unsupported(ranks, stride, spot))
+  }
+
+  last_known = first_lost.wrap_down()
+  queue.drop_all()
+  for spot, edit rank in ranks {
+    if rank.matches(last_known) != 0 { queue.push_if(spot, true) }
+    rank = rank.at_most(last_known)
+  }
 }
 
 // Passes each queued square's distances on to its neighbors, until none can be lowered.
 simd fn lower<T: Count>(edit ranks: [Steps<T>], stride: Size, edit queue: Queue) {
-  queue.drain((spot, edit pushed, edit count) => {
+  queue.drain((spot, edit found, edit count) => {
     offered = ranks[spot].plus(Steps<T>.all(1))
-    for next in neighbors(spot, stride) {
+    each_neighbor(spot, stride, next => {
       before = ranks[next]
       after = before.least(offered)
       ranks[next] = after
-      pushed[count] = u32.wrap(next)
-      count += Int(after.differs(before))
-    }
+      note_if(edit found, edit count, next, after.differs(before))
+    })
+
+    true
   })
-}
-
-// Squares that are waiting for a visit. It remembers those that have had one until it needs the
-// room.
-type Queue { spots: List<Spot> = List.filled(256, 0), size: Size = 0, has_overflowed: Bool = false }
-
-inline fn Queue.clear(edit self) { (@size, @has_overflowed) = (0, false) }
-
-inline fn Queue.push_if(edit self, spot: Spot, is_wanted: Bool) {
-  if @size == @spots.size { @spots.grow_by(@size, 0) }
-  @spots[@size] = spot
-  @size += Int(is_wanted)
-}
-
-inline fn Queue.history(self) -> [Spot] { @spots[..@size] }
-
-// Visits the squares in turn. A visit may add up to four more, by writing them at `count` and
-// raising it. It can write one and not count it, which is quicker than a branch that can't be
-// predicted.
-inline fn Queue.drain(edit self, visit: fn(Int, edit [Spot], edit Int)) {
-  var head = 0, tail: Int = @size
-  loop {
-    edit spots = @spots[..]
-    while head < tail and tail <= spots.size - 4 {
-      var count = 0
-      visit(spots[head], edit spots[tail..tail + 4], edit count)
-      (head, tail) = (head + 1, tail + count)
-    }
-
-    if head == tail { break }
-    @spots.copy_items(head, 0, tail - head)
-    (head, tail) = (0, tail - head)
-    @spots.grow_to(2 * tail + 4, 0)
-    @has_overflowed = true
-  }
-
-  @size = tail
 }

@@ -38,3 +38,10 @@ pub inline fn spot_of(cell: Cell, stride: Size) -> Spot { u32((cell.y + 1) * str
 pub inline fn cell_of(spot: Spot, stride: Size) -> Cell {
   Cell { x: spot % u32(stride), y: Int(spot / u32(stride)) - 1 }
 }
+
+pub inline fn each_neighbor(spot: Int, stride: Size, visit: fn(Int)) {
+  visit(spot - stride)
+  visit(spot - 1)
+  visit(spot + 1)
+  visit(spot + stride)
+}

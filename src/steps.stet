@@ -114,4 +114,4 @@ pub inline fn Steps.matches(self, other: Steps<T>) -> u8 {
   u8.wrap(mask)
 }
 
-pub inline fn Steps.differs(self, other: Steps<T>) -> Bool { @matches(other) != 0xff }
+pub inline fn Steps.differs(self, other: Steps<T>) -> Bool { @matches(other) < 0xff }

@@ -1,8 +1,8 @@
 // What a chain knows about the last layout that it kept: each square's distances, and each leg's
 // shortest routes.
 import random
-import ./atlas { Atlas, legs_per_atlas, neighbors }
-import ./grid { Cell, Spot, cell_of, spot_of }
+import ./atlas { Atlas, legs_per_atlas }
+import ./grid { Cell, Spot, cell_of, each_neighbor, spot_of }
 import ./kit { Kit, Piece }
 import ./puzzle { Puzzle }
 import ./routes { Routes, Tracer }
@@ -44,8 +44,7 @@ pub fn Survey.update(edit self, opened: [Spot], closed: [Spot]) {
 simd fn Survey.mend_routes(edit self, index: Int, closed: [Spot]) {
   edit atlas = @atlases[index]
   edit legs = @legs[index * legs_per_atlas..][..atlas.leg_count()]
-  @changes.clear()
-  atlas.review(closed, (spot, changed) => @changes.push((spot, changed)))
+  atlas.review(closed, edit @changes)
 
   var stale_legs: u8 = 0
   for (spot, changed) in @changes {
@@ -59,11 +58,11 @@ simd fn Survey.mend_routes(edit self, index: Int, closed: [Spot]) {
 
     // A closed square has no distance, but its old layer follows that of a neighbor.
     if atlas.is_open(spot) { continue }
-    for next in neighbors(spot, @stride) {
+    each_neighbor(spot, @stride, next => {
       each_bit(changed & atlas.legs_through(next), leg => {
         legs[leg].mark_stale(atlas.steps_to(next).lanes[leg].int() + 1)
       })
-    }
+    })
   }
 
   each_bit(stale_legs, leg => legs[leg].mend(atlas.lengths.lanes[leg].int(), edit @tracer))
