@@ -35,7 +35,7 @@ pub type Chain<T: Count> {
   pub readonly best: Proposal,
   survey: Survey<T>,  // As of the last trial that was kept.
   rng: random.Rng,
-  screen: Screen<T> = Screen<T>.new(),
+  screen: Screen<T>,
   opened: List<Spot> = [],
   closed: List<Spot> = [],
 }
@@ -45,7 +45,15 @@ pub fn Chain.new(puzzle: Puzzle, take rng: random.Rng) -> Chain<T> {
   var maze = Maze(puzzle)
   score = maze.score() else panic("the bare map cuts off a waypoint")
   maze.keep()
-  Chain { maze, score, best: Proposal { walls: [], score }, survey: Survey<T>.new(puzzle), rng }
+  survey = Survey<T>.new(puzzle)
+  Chain {
+    screen: Screen(maze, survey),
+    maze,
+    score,
+    best: Proposal { walls: [], score },
+    survey,
+    rng,
+  }
 }
 
 // `heat` is the temperature, as a share of the best score per wall.
@@ -103,29 +111,28 @@ inline fn Chain.make(edit self, move: Move) -> Bool {
       @maze.spare[shape] > 0 and @place_across_routes(shape)
     }
     :remove => @lift() is not none
-    :jump => @lift() is some(piece) and @place_across_routes(@maze.kit.shape_of(piece))
-    :nudge => @lift() is some(piece) and @place_near(@maze.kit.shape_of(piece), piece, 1)
+    :jump => @lift() is some(piece) and @place_across_routes(piece.shape)
+    :nudge => @lift() is some(piece) and @place_near(piece.shape, piece, 1)
     :extend => {
-      if @maze.pieces.is_empty() { return false }
-      barrier = @maze.pieces[@rng.below(@maze.pieces.size)]
+      if @maze.standing().is_empty() { return false }
+      barrier = @maze.standing()[@rng.below(@maze.standing().size)]
       shape = @rng.below(@maze.spare.size)
       if @maze.spare[shape] > 0 { return @place_near(shape, barrier, 1) }
-      @lift() is some(piece) and @place_near(@maze.kit.shape_of(piece), barrier, 1)
+      @lift() is some(piece) and @place_near(piece.shape, barrier, 1)
     }
     :exchange => {
       first = @lift() else return false
       second = @lift() else return false
-      (first_shape, second_shape) = (@maze.kit.shape_of(first), @maze.kit.shape_of(second))
-      first_shape != second_shape
-        and @place_near(first_shape, second, 0)
-        and @place_near(second_shape, first, 0)
+      first.shape != second.shape
+        and @place_near(first.shape, second, 0)
+        and @place_near(second.shape, first, 0)
     }
   }
 }
 
 inline fn Chain.lift(edit self) -> Piece? {
-  if @maze.pieces.is_empty() { return none }
-  @maze.lift(@rng.below(@maze.pieces.size))
+  if @maze.standing().is_empty() { return none }
+  @maze.lift(@rng.below(@maze.standing().size))
 }
 
 // Prefers a placement that cuts all of a leg's shortest routes. It settles for one that cuts only
@@ -155,7 +162,7 @@ fn Chain.place_near(edit self, shape: Size, other: Piece, reach: Size) -> Bool {
     shift = Cell { x: @rng.between(-reach, reach), y: @rng.between(-reach, reach) }
     target = other.corner().plus(cells[@rng.below(cells.size)]).plus(shift)
     piece = piece_over(@maze.kit, shape, target, edit @rng) else continue
-    if (piece != other) & @maze.has_room_for(piece) {
+    if ((piece.form != other.form) | (piece.spot != other.spot)) & @maze.has_room_for(piece) {
       @maze.place(piece)
       return true
     }

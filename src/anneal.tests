@@ -27,7 +27,7 @@ test "aiming favors the few squares that every shortest route crosses" {
   var chain = Chain<u16>.new(puzzle, random.new(1)), in_the_gap = 0
   for _ in 0..1000 {
     if not chain.place_across_routes(0) { continue }
-    Cell { x, y } = chain.maze.pieces[0].corner()
+    Cell { x, y } = chain.maze.placed[0].corner()
     chain.maze.undo()
     if y == 2 and 3 <= x <= 5 { in_the_gap += 1 }
   }

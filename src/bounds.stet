@@ -14,7 +14,7 @@ pub data Bounds<T: Count> {
 
 pub inline fn Bounds.of(atlas: Atlas<T>, maze: Maze) -> Bounds<T> {
   var nearest_placed = Steps<T>.far(), crossed: u8 = 0
-  for piece in maze.placed() {
+  for piece in maze.placed {
     maze.kit.each_spot(piece, spot => {
       nearest_placed = nearest_placed.least(atlas.steps_to(spot))
       crossed |= atlas.legs_through(spot)
@@ -22,7 +22,7 @@ pub inline fn Bounds.of(atlas: Atlas<T>, maze: Maze) -> Bounds<T> {
   }
 
   var gap = Gap<T>.closed(), quad_count = 0
-  for piece in maze.lifted {
+  for piece in maze.lifted() {
     for quad in maze.kit.forms[piece.form].quads {
       gap = gap.join(Gap<T>.of(atlas, maze, piece.spot, quad))
       quad_count += 1

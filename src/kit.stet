@@ -18,10 +18,10 @@ pub inline fn Quad.is_direct(self, set: u8) -> Bool { @direct_sets >> (set & 15)
 
 // One pose of one shape. Its corner can be in the first `columns` and `rows` of the map.
 pub data Form {
-  shape: Size,
-  pose: Size,
-  columns: Size,
-  rows: Size,
+  shape: u32,
+  pose: u32,
+  columns: u32,
+  rows: u32,
   cells: Pose,
   quads: List<Quad>,
   margin: Cell,  // Where its corner is in a window that has it in the middle.
@@ -29,15 +29,23 @@ pub data Form {
 }
 
 // A wall that's wholly on the map. `form` is a position in the kit, and `spot` is its corner.
-pub data Piece { form: u32, spot: Spot, x: u32, y: u32 }
+pub data Piece {
+  spots: [Spot; 4],  // Its first quad's squares.
+  spot: Spot,
+  x: u32,
+  y: u32,
+  form: u32,
+  shape: u32,
+  has_more_quads: Bool,
+}
 
 pub inline fn Piece.corner(self) -> Cell { Cell { x: @x, y: @y } }
 
 // The forms of shape i are `forms[first_forms[i]..first_forms[i + 1]]`.
-pub data Kit { stride: Size, forms: List<Form>, first_forms: List<u32> }
+pub data Kit { stride: u32, forms: List<Form>, first_forms: List<u32> }
 
 pub fn Kit.new(puzzle: Puzzle) -> Kit {
-  var kit = Kit { stride: puzzle.grid.stride(), forms: [], first_forms: [0] }
+  var kit = Kit { stride: u32(puzzle.grid.stride()), forms: [], first_forms: [0] }
   for shape, stocked in puzzle.stock {
     for pose, cells in stocked.poses { kit.forms.push(Form(puzzle.grid, shape, pose, cells)) }
     kit.first_forms.push(u32(kit.forms.size))
@@ -61,7 +69,16 @@ fn Form.new(grid: Grid, shape: Size, pose: Size, cells: Pose) -> Form {
 
   margin = Cell { x: (window_side - width) / 2, y: (window_side - height) / 2 }
   window = if min(margin.x, margin.y) > 0 { cells.sum(window_bit) } else { 0 }
-  Form { shape, pose, columns, rows, cells, quads, margin, window }
+  Form {
+    shape: u32(shape),
+    pose: u32(pose),
+    columns: u32(columns),
+    rows: u32(rows),
+    cells,
+    quads,
+    margin,
+    window,
+  }
 }
 
 fn Quad.new(part: [Cell], stride: Size) -> Quad {
@@ -96,11 +113,22 @@ fn Quad.new(part: [Cell], stride: Size) -> Quad {
 fn steps_apart(a: Cell, b: Cell) -> Int { (a.x - b.x).abs() + (a.y - b.y).abs() }
 
 // Returns none if any of the wall would be off the map.
-pub inline fn Kit.piece(self, form: Int, corner: Cell) -> Piece? {
-  is_on_map =
-    (u64.wrap(corner.x) < u64(@forms[form].columns)) & (u64.wrap(corner.y) < u64(@forms[form].rows))
-  if not is_on_map { return none }
-  Piece { form: u32(form), spot: spot_of(corner, @stride), x: u32(corner.x), y: u32(corner.y) }
+pub inline fn Kit.piece(self, index: Int, corner: Cell) -> Piece? {
+  form = @forms[index]
+  if (u64.wrap(corner.x) >= form.columns) | (u64.wrap(corner.y) >= form.rows) { return none }
+  (x, y) = (u32(corner.x), u32(corner.y))
+  spot = spot_of(corner, @stride)
+  var spots = [Spot(0); 4]
+  for k in 0..4 { spots[k] = spot + form.quads[0].offsets[k] }
+  Piece {
+    spots,
+    spot,
+    x,
+    y,
+    form: u32(index),
+    shape: form.shape,
+    has_more_quads: form.quads.size > 1,
+  }
 }
 
 pub fn Kit.piece_of(self, wall: Wall) -> Piece? {
@@ -112,11 +140,14 @@ pub fn Kit.wall_of(self, piece: Piece) -> Wall {
   Wall { shape: form.shape, pose: form.pose, corner: piece.corner() }
 }
 
-pub inline fn Kit.shape_of(self, piece: Piece) -> Size { @forms[piece.form].shape }
-
 // Visits each of the piece's squares, and some of them more than once.
 pub inline fn Kit.each_spot(self, piece: Piece, visit: fn(Int)) {
-  for quad in @forms[piece.form].quads {
-    for k in 0..4 { visit(Int(piece.spot) + quad.offsets[k]) }
+  visit(piece.spots[0])
+  visit(piece.spots[1])
+  visit(piece.spots[2])
+  visit(piece.spots[3])
+  if not piece.has_more_quads { return }
+  for quad in @forms[piece.form].quads[1..] {
+    for offset in quad.offsets { visit(piece.spot + offset) }
   }
 }

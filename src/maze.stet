@@ -20,10 +20,10 @@ type Board = packed(Packed) | banded(Bitboard, Flood)
 // Its walls are always in stock and on free ground, but on trial they may cut off a waypoint.
 pub type Maze {
   pub readonly kit: Frozen<Kit>,
-  pub readonly pieces: List<Piece>,
-  pub readonly spare: List<Int>,          // For each shape, how many are still in stock.
-  pub readonly lifted: List<Piece> = [],  // The walls that this trial has taken away.
-  placed_count: Size = 0,                 // How many it has put down, which are the last pieces.
+  pieces: List<Piece>,  // As of the last trial that was kept, but with any that are lifted last.
+  lifted_count: Size = 0,
+  pub readonly placed: List<Piece> = [],
+  pub readonly spare: List<Int>,  // For each shape, how many were in stock before this trial.
   stops: List<Spot>,
   ground: List<u8>,
   board: Board,
@@ -50,9 +50,12 @@ pub fn Maze.new(puzzle: Puzzle) -> Maze {
   }
 }
 
-pub fn Maze.walls(self) -> List<Wall> { @pieces.map(piece => @kit.wall_of(piece)) }
+pub fn Maze.walls(self) -> List<Wall> { (@standing() + @placed).map(piece => @kit.wall_of(piece)) }
 
-pub inline fn Maze.placed(self) -> [Piece] { @pieces[@pieces.size - @placed_count..] }
+// The walls that this trial has left alone.
+pub inline fn Maze.standing(self) -> [Piece] { @pieces[..@pieces.size - @lifted_count] }
+
+pub inline fn Maze.lifted(self) -> [Piece] { @pieces[@pieces.size - @lifted_count..] }
 
 pub inline fn Maze.is_open(self, spot: Int) -> Bool { @ground[spot] != closed }
 
@@ -62,62 +65,66 @@ pub inline fn Maze.has_room_for(self, piece: Piece) -> Bool {
   under == free
 }
 
-// Puts a wall back in stock. The last wall takes its place in the list.
+// Takes away one of the standing walls. The last of them takes its place in the list.
 pub inline fn Maze.lift(edit self, index: Int) -> Piece {
-  require @placed_count == 0, not @is_trial_on_board
+  require @placed.is_empty(), not @is_trial_on_board
 
-  piece = @pieces.swap_remove(index)
-  @lifted.push(piece)
-  @take_up(piece)
+  piece = copy @standing()[index]
+  @lifted_count += 1
+  last = @pieces.size - @lifted_count
+  @pieces[index] = @pieces[last]
+  @pieces[last] = piece
+  cover(edit @ground, @kit, piece, free)
   piece
 }
 
-// There has to be room for the wall, and one in stock.
+// There has to be room for the wall, and it has to be spare or lifted.
 pub inline fn Maze.place(edit self, piece: Piece) {
   require not @is_trial_on_board
 
-  @placed_count += 1
-  @put_down(piece)
+  @placed.push(piece)
+  cover(edit @ground, @kit, piece, closed)
 }
 
 pub fn Maze.keep(edit self) {
   @put_trial_on_board()
   if edit @board is :packed(packed) { packed.save() }
-  @lifted.clear()
-  (@placed_count, @is_trial_on_board) = (0, false)
-}
-
-// The walls that were lifted go to the end of the list.
-pub inline fn Maze.undo(edit self) {
-  if @board is :banded(_, _) and @is_trial_on_board { @flip_banded() }
-  for _ in 0..@placed_count {
-    @take_up(@pieces.pop() else panic("a placed wall is missing"))
+  for _ in 0..@lifted_count {
+    @spare[(@pieces.pop() else panic("a lifted wall is missing")).shape] += 1
   }
 
-  for index in 0..@lifted.size { @put_down(@lifted[index]) }
-  @lifted.clear()
-  (@placed_count, @is_trial_on_board) = (0, false)
+  for piece in @placed {
+    if @spare[piece.shape] == 0 { panic("a wall was out of stock") }
+    @spare[piece.shape] -= 1
+    @pieces.push(piece)
+  }
+
+  @end_trial()
 }
 
-inline fn Maze.take_up(edit self, piece: Piece) {
-  @spare[@kit.shape_of(piece)] += 1
-  edit ground = @ground[..]
-  @kit.each_spot(piece, spot => { ground[spot] = free })
+// The walls that were lifted go to the end of the list, in the order that they were lifted.
+pub inline fn Maze.undo(edit self) {
+  if @board is :banded(_, _) and @is_trial_on_board { @flip_banded() }
+  edit lifted = @pieces[@pieces.size - @lifted_count..]
+  for piece in @placed { cover(edit @ground, @kit, piece, free) }
+  for piece in lifted { cover(edit @ground, @kit, piece, closed) }
+  if lifted.size > 1 { lifted.reverse() }
+  @end_trial()
 }
 
-inline fn Maze.put_down(edit self, piece: Piece) {
-  edit spare = @spare[@kit.shape_of(piece)]
-  if spare == 0 { panic("a wall was out of stock") }
-  spare -= 1
-  @pieces.push(piece)
-  edit ground = @ground[..]
-  @kit.each_spot(piece, spot => { ground[spot] = closed })
+inline fn Maze.end_trial(edit self) {
+  @placed.clear()
+  (@lifted_count, @is_trial_on_board) = (0, false)
+}
+
+inline fn cover(edit ground: [u8], kit: Kit, piece: Piece, with_square: u8) {
+  kit.each_spot(piece, spot => { ground[spot] = with_square })
 }
 
 // Returns the most steps that any walk could gain by going around the placed wall in place of
 // through it, if that can be told from the squares nearby.
 pub inline fn Maze.longest_bypass(self, is_beside_waypoint: Bool) -> Int? {
-  [piece] = @placed() else return none
+  [piece] = @placed else return none
   form = @kit.forms[piece.form]
   if form.window == 0 { return none }
 
@@ -137,14 +144,14 @@ pub fn Maze.list_changes(
 ) {
   opened.clear()
   shut.clear()
-  for piece in @lifted {
+  for piece in @lifted() {
     for cell in @kit.forms[piece.form].cells {
       spot = spot_of(piece.corner().plus(cell), @kit.stride)
       if @is_open(spot) { opened.push(spot) }
     }
   }
 
-  for piece in @placed() {
+  for piece in @placed {
     for cell in @kit.forms[piece.form].cells {
       spot = spot_of(piece.corner().plus(cell), @kit.stride)
       if was_open(spot) { shut.push(spot) }
@@ -156,7 +163,7 @@ inline fn Maze.put_trial_on_board(edit self) {
   if @is_trial_on_board { return }
   @is_trial_on_board = true
   if edit @board is :packed(packed) {
-    packed.vary(@kit, @lifted, @pieces[@pieces.size - @placed_count..])
+    packed.vary(@kit, @pieces[@pieces.size - @lifted_count..], @placed)
   } else {
     @flip_banded()
   }
@@ -165,7 +172,7 @@ inline fn Maze.put_trial_on_board(edit self) {
 // Puts the trial on a banded board, or takes it off.
 fn Maze.flip_banded(edit self) {
   if edit @board is :banded(open, _) {
-    for pieces in [@lifted[..], @pieces[@pieces.size - @placed_count..]] {
+    for pieces in [@pieces[@pieces.size - @lifted_count..], @placed[..]] {
       for piece in pieces {
         for cell in @kit.forms[piece.form].cells { open.flip(piece.corner().plus(cell)) }
       }

@@ -2,9 +2,13 @@ import random
 import ./model
 import ./referee { judge }
 
+fn Maze.left_in_stock(self, shape: Int) -> Int {
+  @spare[shape] + @lifted().count(it => it.shape == shape) - @placed.count(it => it.shape == shape)
+}
+
 fn Maze.add(edit self, wall: Wall) -> Bool {
   piece = @kit.piece_of(wall) else return false
-  fits = @spare[wall.shape] > 0 and @has_room_for(piece)
+  fits = @left_in_stock(wall.shape) > 0 and @has_room_for(piece)
   if fits { @place(piece) }
   fits
 }
@@ -20,8 +24,8 @@ test "it agrees with the model as walls come and go" (seed: u64) {
   var maze = Maze(puzzle)
   var kept = List<Wall>()
   for _ in 0..30 {
-    if not maze.pieces.is_empty() and rng.below(8) == 0 {
-      _ = maze.lift(rng.below(maze.pieces.size))
+    if not maze.standing().is_empty() and rng.below(8) == 0 {
+      _ = maze.lift(rng.below(maze.standing().size))
     }
 
     for _ in 0..rng.below(3) {

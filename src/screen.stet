@@ -12,51 +12,57 @@ const unbounded = 1 << 40
 // A leg of more steps costs so much to flood that it's always worth asking if a route survives.
 const long_leg = 250
 
-// `bounds` has an item for each of the survey's atlases, and `ceiling` adds up their upper bounds.
-pub type Screen<T: Count> { bounds: List<Bounds<T>> = [], ceiling: Int = 0 }
+// `bounds` has an item for each of the survey's atlases.
+pub type Screen<T: Count> { bounds: List<Bounds<T>> }
 
-pub fn Screen.new() -> Screen<T> { Screen {} }
+pub fn Screen.new(maze: Maze, survey: Survey<T>) -> Screen<T> {
+  Screen { bounds: survey.atlases.map(atlas => Bounds<T>.of(atlas, maze)) }
+}
 
 // Returns none if a waypoint is cut off. Otherwise it returns the score, except that one below
 // `floor` may be given as any higher number that's still below `floor`.
 pub inline fn Screen.score(edit self, edit maze: Maze, edit survey: Survey<T>, floor: Int) -> Int? {
-  @bounds.clear()
-  for atlas in survey.atlases { @bounds.push(Bounds<T>.of(atlas, maze)) }
-  @add_up()
-  if @ceiling < floor { return @ceiling }
-
-  if maze.longest_bypass(@bounds.any(bounds => bounds.is_beside_waypoint)) is some(steps) {
-    for edit bounds in @bounds { bounds.allow_bypass(steps) }
-    @add_up()
+  var ceiling = 0, is_beside_waypoint = false
+  for index, atlas in survey.atlases {
+    bounds = Bounds<T>.of(atlas, maze)
+    @bounds[index] = bounds
+    ceiling += total(bounds)
+    is_beside_waypoint = is_beside_waypoint | bounds.is_beside_waypoint
   }
 
-  while @ceiling >= floor and @next_doubt() is some((index, lane)) {
+  if ceiling < floor { return ceiling }
+  if maze.longest_bypass(is_beside_waypoint) is some(steps) {
+    ceiling = 0
+    for edit bounds in @bounds {
+      bounds.allow_bypass(steps)
+      ceiling += total(bounds)
+    }
+  }
+
+  while ceiling >= floor and @next_doubt(ceiling >= unbounded) is some((index, lane)) {
     edit bounds = @bounds[index]
     (lower, upper) = (bounds.lower.lanes[lane], bounds.upper.lanes[lane])
     leg = index * legs_per_atlas + lane
     before = survey.legs[leg].length()
     is_unchanged = lower.int() == before
       and (upper != T.far or before > long_leg)
-      and not survey.would_cut(leg, maze.kit, maze.placed())
+      and not survey.would_cut(leg, maze.kit, maze.placed)
     length = if is_unchanged { before } else { try maze.flood(leg) }
-    @ceiling += length - if upper == T.far { unbounded } else { upper.int() }
+    ceiling += length - if upper == T.far { unbounded } else { upper.int() }
     bounds.settle(lane, length)
   }
 
-  @ceiling
+  ceiling
 }
 
-inline fn Screen.add_up(edit self) {
-  @ceiling = 0
-  for bounds in @bounds {
-    @ceiling += bounds.upper.sum() + bounds.unbounded().count_ones() * (unbounded - T.far.int())
-  }
+inline fn total<T: Count>(bounds: Bounds<T>) -> Int {
+  bounds.upper.sum() + bounds.unbounded().count_ones() * (unbounded - T.far.int())
 }
 
 // Returns the atlas and lane of a leg whose length is in doubt. Those that may be cut off go first.
-inline fn Screen.next_doubt(self) -> (Int, Int)? {
+inline fn Screen.next_doubt(self, may_be_cut: Bool) -> (Int, Int)? {
   for index, bounds in @bounds {
-    lanes = if @ceiling >= unbounded { bounds.unbounded() } else { bounds.in_doubt() }
+    lanes = if may_be_cut { bounds.unbounded() } else { bounds.in_doubt() }
     if lanes != 0 { return (index, lanes.trailing_zeros()) }
   }
 

@@ -4,23 +4,28 @@ import ./puzzle { Puzzle }
 
 // Lifts up to two walls, and tries to place up to two, half of them close to one that was lifted.
 fn make_trial(puzzle: Puzzle, edit maze: Maze, edit rng: random.Rng) {
-  for _ in 0..min(rng.below(5) % 3, maze.pieces.size) { _ = maze.lift(rng.below(maze.pieces.size)) }
+  for _ in 0..min(rng.below(5) % 3, maze.standing().size) {
+    _ = maze.lift(rng.below(maze.standing().size))
+  }
+
   wanted = [0, 1, 1, 1, 2][rng.below(5)]
   for _ in 0..12 {
-    if maze.placed().size == wanted { return }
+    if maze.placed.size == wanted { return }
     var wall = model.random_wall(edit rng, puzzle)
-    if maze.lifted.first() is some(piece) and rng.chance(0.5) {
+    if maze.lifted().first() is some(piece) and rng.chance(0.5) {
       (wall.corner.x, wall.corner.y) = (piece.x + rng.between(-1, 1), piece.y + rng.between(-1, 1))
     }
 
     piece = maze.kit.piece_of(wall) else continue
-    if maze.spare[wall.shape] > 0 and maze.has_room_for(piece) { maze.place(piece) }
+    in_use = maze.walls().count(other => other.shape == wall.shape)
+    if in_use < puzzle.stock[wall.shape].count and maze.has_room_for(piece) { maze.place(piece) }
   }
 }
 
 fn expect_model_agrees<T: Count>(puzzle: Puzzle, edit rng: random.Rng) {
   var kept_score = model.score(puzzle, []) else return
-  var maze = Maze(puzzle), survey = Survey<T>.new(puzzle), screen = Screen<T>.new()
+  var maze = Maze(puzzle), survey = Survey<T>.new(puzzle)
+  var screen = Screen(maze, survey)
   for _ in 0..40 {
     make_trial(puzzle, edit maze, edit rng)
     floor = kept_score - rng.below(6)
