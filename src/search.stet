@@ -5,6 +5,7 @@ import ./best { Best }
 import ./puzzle { Puzzle }
 import ./referee { Layout, is_fair }
 import ./steps { Count }
+import ./turns { run_in_turns }
 
 // This is fixed, so that a seed gives the same maze on any number of cores.
 const chain_count = 8
@@ -50,9 +51,11 @@ fn Search.run_at_most(edit self, puzzle: Puzzle, limit: Size) {
   left_in_round = share(@trials, round_count, @rounds_done) - @done_this_round
   trials = min(left_in_round, limit)
   heat = first_heat * (last_heat / first_heat).pow(F64(@rounds_done) / F64(round_count - 1))
-  @chains.parallel_each((index, edit chain) => {
-    chain.run_trials(share(trials, chain_count, index), heat)
-  })
+  run_in_turns(
+    edit @chains,
+    List.filled_by(chain_count, index => share(trials, chain_count, index)),
+    heat,
+  )
 
   @trials_done += trials
   @done_this_round += trials
