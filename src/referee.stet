@@ -1,5 +1,6 @@
 // Decides whether walls obey the rules, and what they score. The search only proposes layouts, and
 // nothing is saved or printed until it has been through here.
+import parallel
 import ./grid { Cell, Grid }
 import ./puzzle { Puzzle, Wall }
 import ./rules
@@ -40,12 +41,15 @@ pub fn judge(puzzle: Puzzle, walls: [Wall]) -> Layout {
   grid = build(puzzle, walls) else fail Foul.misplaced
   if not puzzle.route.all(stop => grid.is_open(stop.cell)) { fail Foul.misplaced }
 
-  var legs = List<Walk>()
-  for next in 1..puzzle.route.size {
-    invariant legs.size == next - 1 and are_shortest_legs(puzzle, grid, legs)
+  walks = parallel.filled_by(max(puzzle.route.size - 1, 0), leg => {
+    shortest_walk(grid, puzzle.route[leg].cell, puzzle.route[leg + 1].cell)
+  })
 
-    leg = shortest_walk(grid, puzzle.route[next - 1].cell, puzzle.route[next].cell)
-    legs.push(leg else fail Foul.cut_off(next))
+  var legs = List<Walk>()
+  for index, walk in walks {
+    invariant legs.size == index and are_shortest_legs(puzzle, grid, legs)
+
+    legs.push(walk else fail Foul.cut_off(index + 1))
   }
 
   Layout { walls, score: legs.sum(leg => leg.size - 1), legs, grid }

@@ -1,13 +1,15 @@
 // Finds a shortest walk a square at a time. It shares nothing with the search's bitboards, so it
 // can judge them.
-import ./grid { Cell, Grid }
+import ./grid { Cell, Grid, each_neighbor, spot_of }
 import ./rules { is_ground, is_shortest_walk, is_step, is_walk }
 
 // The squares that a marcher stands on, including the first and the last.
 pub type Walk = List<Cell>
 
 // For each square, the steps that it takes to get there, or none if there's no way.
-type Distances = List<List<Size?>>
+type Distances = List<List<u32?>>
+
+const unreached = u32.max_value()
 
 pub fn shortest_walk(grid: Grid, from: Cell, to: Cell) -> Walk? {
   require grid.is_open(from), grid.is_open(to)
@@ -48,21 +50,35 @@ fn neighbors(cell: Cell) -> [Cell; 4] {
   [Cell { x, y: y - 1 }, Cell { x: x - 1, y }, Cell { x: x + 1, y }, Cell { x, y: y + 1 }]
 }
 
+// Nothing relies on these being right, since they're checked.
 fn distances_from(grid: Grid, from: Cell) -> Distances {
-  var distances: Distances = grid.rows.map(row => List<Size?>.filled(row.size, none))
-  var queue = Deque<(Cell, Size)>()
-  distances[from.y][from.x] = 0
-  queue.push_back((from, 0))
-  while queue.pop_front() is some((here, steps)) {
-    for next in neighbors(here) {
-      if grid.is_open(next) and distances[next.y][next.x] is none {
-        distances[next.y][next.x] = steps + 1
-        queue.push_back((next, steps + 1))
-      }
-    }
+  stride = grid.stride()
+  var steps = List.filled(grid.spot_count(), u32(0))
+  grid.each_open(cell => { steps[spot_of(cell, stride)] = unreached })
+
+  // One more is written past the end of the queue, which saves a branch that can't be predicted.
+  var queue = List.filled(steps.size, spot_of(from, stride)), head = 0, tail = 1
+  steps[queue[0]] = 0
+  while head < tail {
+    here = queue[head]
+    further = steps[here] + 1
+    each_neighbor(here, stride, next => {
+      queue[tail] = u32(next)
+      tail += Int(steps[next] == unreached)
+      steps[next] = min(steps[next], further)
+    })
+
+    head += 1
   }
 
-  distances
+  List.filled_by(grid.rows.size, y => {
+    row = steps[(y + 1) * stride..][..grid.width]
+    List.filled_by(row.size, x => if grid.rows[y][x] & (row[x] != unreached) {
+      some(row[x])
+    } else {
+      none
+    })
+  })
 }
 
 // Checks that the distances start at 0, and that no step raises them by more than 1. No walk can
@@ -90,7 +106,7 @@ fn bounds_neighbors(grid: Grid, distances: Distances, cell: Cell) -> Bool {
 
   steps = distances[cell.y][cell.x] else return true
   neighbors(cell).all(next => {
-    not grid.is_open(next) or (distances[next.y][next.x] is some(more) and more <= steps + 1)
+    not grid.is_open(next) or (distances[next.y][next.x] is some(more) and more <= Int(steps) + 1)
   })
 }
 
