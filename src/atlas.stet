@@ -92,9 +92,9 @@ pub simd fn Atlas.update(edit self, opened: [Spot], closed: [Spot]) {
   lower(edit ranks, stride, edit @queue)
 }
 
-// Measures the legs, and lists each square that has joined or left a leg's shortest routes, with a
-// bit for each such leg. `closed` is what was last passed to `update`.
-pub simd fn Atlas.review(edit self, closed: [Spot], edit changes: List<(Spot, u8)>) {
+// Measures the legs, and visits each square that has joined or left a leg's shortest routes, with a
+// bit for each such leg and the square's distances. `closed` is what was last passed to `update`.
+pub inline fn Atlas.review(edit self, closed: [Spot], visit: fn(Spot, u8, Steps<T>)) {
   var lengths = Steps<T>.all(0)
   for leg in 0..@leg_count() {
     lengths = lengths.with_lane(leg, @steps_to(@stops[leg + 1]).lanes[leg].int())
@@ -102,15 +102,14 @@ pub simd fn Atlas.review(edit self, closed: [Spot], edit changes: List<(Spot, u8
 
   ranks = @ranks[..]
   edit routes = @routes[..ranks.size]
-  changes.clear()
 
   // While a leg's length stays the same, only a square whose distances changed can join or leave.
   if lengths.differs(@lengths) or @queue.has_dropped_any {
-    for spot in 0..ranks.size { review_spot(ranks, lengths, edit routes, spot, edit changes) }
+    for spot in 0..ranks.size { review_spot(ranks, lengths, edit routes, spot, visit) }
   } else {
     for spot in closed { @queue.push_if(spot, true) }
     for spot in @lost { @queue.push_if(spot, true) }
-    for spot in @queue.history() { review_spot(ranks, lengths, edit routes, spot, edit changes) }
+    for spot in @queue.history() { review_spot(ranks, lengths, edit routes, spot, visit) }
   }
 
   @lengths = lengths
@@ -121,12 +120,12 @@ inline fn review_spot<T: Count>(
   lengths: Steps<T>,
   edit routes: [u8],
   spot: Int,
-  edit changes: List<(Spot, u8)>,
+  visit: fn(Spot, u8, Steps<T>),
 ) {
   steps = ranks[spot].wrap_down()
   legs = steps.plus(steps.shifted()).matches(lengths)
   if legs == routes[spot] { return }
-  changes.push((u32(spot), legs ^ routes[spot]))
+  visit(u32(spot), legs ^ routes[spot], steps)
   routes[spot] = legs
 }
 

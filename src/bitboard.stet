@@ -15,15 +15,15 @@ const band_height = 64
 const last_row = band_height - 1
 
 // Each band starts `stride` words after the one above it.
-pub type Bitboard { stride: Size, pub words: List<u64> }
+pub type Bitboard { stride: u32, pub words: List<u64> }
 
 // Some of the squares in one word.
-pub data Squares { word: Size, bits: u64 }
+pub data Squares { bits: u64, word: u32 }
 
 pub fn Bitboard.empty(grid: Grid) -> Bitboard {
   stride = grid.width + 2
   bands = (grid.height() + 2).ceil_div(band_height)
-  Bitboard { stride, words: List.filled(bands * stride + band_height, u64(0)) }
+  Bitboard { stride: u32(stride), words: List.filled(bands * stride + band_height, u64(0)) }
 }
 
 // Returns the grid's open squares.
@@ -37,7 +37,7 @@ pub fn Bitboard.of(grid: Grid) -> Bitboard {
 pub inline fn Bitboard.locate(self, cell: Cell) -> Squares {
   band = (cell.y + 1) >> 6
   row = (cell.y + 1) & last_row
-  Squares { word: band * @stride + row + cell.x + 1, bits: u64(1) << row }
+  Squares { word: u32(band * @stride + row + cell.x + 1), bits: u64(1) << row }
 }
 
 // Returns the topmost of the squares.
@@ -45,7 +45,7 @@ pub inline fn Bitboard.first_cell(self, squares: Squares) -> Cell {
   require squares.bits != 0
 
   row = squares.bits.trailing_zeros()
-  along = squares.word - row
+  along = Int(squares.word) - row
   if along < @stride { return Cell { x: along - 1, y: row - 1 } }
   Cell { x: along % @stride - 1, y: along / @stride * band_height + row - 1 }
 }

@@ -30,7 +30,7 @@ fn flood(open: Bitboard, from: Cell, to: Cell, edit dry: [u64], edit waves: [Wav
   goal = open.locate(to)
   dry.copy_from(open.words)
   dry[start.word] &= ~start.bits
-  waves[0] = Wave { bits: start.bits, word: u32(start.word), steps: 0 }
+  waves[0] = Wave { bits: start.bits, word: start.word, steps: 0 }
 
   var head = 0, tail = 1
   while head < tail {

@@ -11,7 +11,7 @@ pub type Routes {
   squares: Bitboard,
   waves: List<Squares>,
   layers: List<u32>,
-  stale: List<Int> = [],  // Layers that may be the first to differ, since squares joined or left.
+  stale: List<u64> = [0],  // A bit for each layer that may have gained or lost a square.
 }
 
 // Working space, which all of a maze's legs share.
@@ -31,80 +31,100 @@ pub inline fn Routes.length(self) -> Int { @layers.size - 2 }
 pub inline fn Routes.flip(edit self, cell: Cell) { @squares.flip(cell) }
 
 // Records that a layer may have gained or lost a square.
-pub inline fn Routes.mark_stale(edit self, layer: Int) { @stale.push(layer) }
+pub inline fn Routes.mark_stale(edit self, layer: Int) {
+  @stale.grow_to((layer >> 6) + 1, 0)
+  @stale[layer >> 6] |= u64(1) << (layer & 63)
+}
 
 // Brings the waves up to date. A layer depends only on the two before it and on which squares
 // beside them are on a route, so each stale stretch is flooded until it's back in step with the old
 // waves.
 pub fn Routes.mend(edit self, length: Int, edit tracer: Tracer) {
   var next = 1
-  loop {
-    var first = length + 1
-    for layer in @stale {
-      first = min(first, if layer >= next { layer } else { first })
+  for index in 0..@stale.size {
+    var bits = replace(edit @stale[index], 0)
+    while bits != 0 {
+      layer = index * 64 + bits.trailing_zeros()
+      bits &= bits - 1
+      if next <= layer <= length { next = @retrace(layer, length, edit tracer) }
     }
-
-    if first > length { break }
-    next = @retrace(first, length, edit tracer)
   }
-
-  @stale.clear()
 }
 
 // Floods the routes from layer `first` on, and returns the layer after the last that it replaced.
 fn Routes.retrace(edit self, first: Int, length: Int, edit tracer: Tracer) -> Int {
   edit fresh = tracer.waves
   edit starts = tracer.layers
-  kept = Int(@layers[first])
-
-  // The flood takes squares out of `squares` as it wets them, and it mustn't turn back.
-  behind = Int(@layers[max(first - 2, 0)])
-  for wave in @waves[behind..kept] { @squares.words[wave.word] ^= wave.bits }
-  fresh.clear()
-  fresh.extend(@waves[@layers[first - 1]..kept])
   starts.clear()
+
+  // The flood takes squares out of `squares` as it wets them. It starts with the two layers before,
+  // so that it can't turn back.
+  (behind, kept) = (Int(@layers[max(first - 2, 0)]), Int(@layers[first]))
+  seeds = kept - behind
+  fresh.grow_to(seeds, @waves[0])
+  for index, wave in @waves[behind..kept] {
+    fresh[index] = wave
+    @squares.words[wave.word] ^= wave.bits
+  }
 
   // If the length has changed, the old layers that are still good are counted from the goal.
   growth = length - @length()
-  seeds = fresh.size
-  var head = 0, layer = first, was_in_step = growth == 0
+  var head = @layers[first - 1] - behind, tail = seeds, layer = first, was_in_step = growth == 0
   loop {
-    front = fresh.size
-    starts.push(u32(kept + front - seeds))
-    spread_layer(edit @squares, edit fresh, head)
-    head = front
-    is_in_step = layer - growth >= first and fresh[front..] == @layer(layer - growth)
-    if layer == length or (is_in_step and was_in_step) { break }
+    starts.push(u32(behind + tail))
+    fresh.grow_to(tail + 4 * (tail - head), @waves[0])
+    (head, tail) = (tail, spread_layer(edit @squares, edit fresh, head, tail))
+    is_in_step = layer - growth >= first and are_same(fresh[head..tail], @layer(layer - growth))
+    if (layer == length) | (is_in_step & was_in_step) { break }
     (layer, was_in_step) = (layer + 1, is_in_step)
   }
 
-  for wave in @waves[behind..kept] { @squares.words[wave.word] ^= wave.bits }
-  for wave in fresh[seeds..] { @squares.words[wave.word] ^= wave.bits }
+  for wave in fresh[..tail] { @squares.words[wave.word] ^= wave.bits }
 
   old_end = layer - growth + 1
   replaced = Int(@layers[old_end]) - kept
-  splice(edit @waves, kept, replaced, fresh[seeds..])
-  shift = u32.wrap(fresh.size - seeds - replaced)
-  for edit start in @layers[old_end..] { start = start +% shift }
+  splice(edit @waves, kept, replaced, fresh[seeds..tail])
+  shift = u32.wrap(tail - seeds - replaced)
+  if shift != 0 {
+    for edit start in @layers[old_end..] { start = start +% shift }
+  }
+
   splice(edit @layers, first, old_end - first, starts)
   layer + 1
 }
 
 inline fn Routes.layer(self, layer: Int) -> [Squares] { @waves[@layers[layer]..@layers[layer + 1]] }
 
-// Adds the waves that follow those from `head` on.
-inline fn spread_layer(edit dry: Bitboard, edit waves: List<Squares>, head: Int) {
-  for index in head..waves.size {
+// Writes the waves that follow `waves[head..tail]` after them, and returns where they end.
+inline fn spread_layer(edit dry: Bitboard, edit waves: [Squares], head: Int, tail: Int) -> Int {
+  var end = tail
+  for index in head..tail {
     wave = copy waves[index]
+
+    // An empty wave is written and then overwritten, since a branch here can't be predicted.
     dry.flow(wave, (word, bits) => {
-      if bits != 0 { waves.push(Squares { word, bits }) }
+      waves[end] = Squares { word: u32.wrap(word), bits }
+      end += Int(bits != 0)
     })
   }
+
+  end
+}
+
+// This takes fewer branches than `==`, which pays when they can't be predicted.
+inline fn are_same(a: [Squares], b: [Squares]) -> Bool {
+  var differences = u64(a.size ^ b.size)
+  for index in 0..min(a.size, b.size) {
+    differences |= (a[index].bits ^ b[index].bits) | (a[index].word ^ b[index].word)
+  }
+
+  differences == 0
 }
 
 // Replaces `count` items, starting at `at`.
 inline fn splice<T: Plain>(edit items: List<T>, at: Int, count: Int, with_items: [T]) {
   (after, size) = (items.size - at - count, items.size - count + with_items.size)
+  if size > items.size { items.reserve_exact((size | 63) - items.size) }
   items.grow_to(size, with_items[0])
   if count != with_items.size { items.copy_items(at + count, at + with_items.size, after) }
   items.truncate(size)

@@ -13,7 +13,6 @@ pub type Survey<T: Count> {
   pub readonly atlases: List<Atlas<T>>,
   pub readonly legs: List<Routes>,
   tracer: Tracer,
-  changes: List<(Spot, u8)> = [],
 }
 
 // Surveys the bare map, which mustn't cut off a waypoint.
@@ -44,28 +43,32 @@ pub fn Survey.update(edit self, opened: [Spot], closed: [Spot]) {
 simd fn Survey.mend_routes(edit self, index: Int, closed: [Spot]) {
   edit atlas = @atlases[index]
   edit legs = @legs[index * legs_per_atlas..][..atlas.leg_count()]
-  atlas.review(closed, edit @changes)
 
-  var stale_legs: u8 = 0
-  for (spot, changed) in @changes {
-    stale_legs |= changed
-    cell = cell_of(spot, @stride)
-    steps = atlas.steps_to(spot)
-    each_bit(changed, leg => {
-      legs[leg].flip(cell)
-      legs[leg].mark_stale(steps.lanes[leg].int())
-    })
-
-    // A closed square has no distance, but its old layer follows that of a neighbor.
-    if atlas.is_open(spot) { continue }
+  // A closed square has no distance, but if it was on a route, its layer followed a neighbor's.
+  for spot in closed {
+    was_on = atlas.legs_through(spot)
+    if was_on == 0 { continue }
     each_neighbor(spot, @stride, next => {
-      each_bit(changed & atlas.legs_through(next), leg => {
-        legs[leg].mark_stale(atlas.steps_to(next).lanes[leg].int() + 1)
-      })
+      steps = atlas.steps_to(next)
+      each_bit(was_on & atlas.legs_through(next), leg => mark(edit legs[leg], steps.lanes[leg], 1))
     })
   }
 
+  var stale_legs: u8 = 0
+  atlas.review(closed, (spot, changed, steps) => {
+    stale_legs |= changed
+    cell = cell_of(spot, @stride)
+    each_bit(changed, leg => {
+      legs[leg].flip(cell)
+      mark(edit legs[leg], steps.lanes[leg], 0)
+    })
+  })
+
   each_bit(stale_legs, leg => legs[leg].mend(atlas.lengths.lanes[leg].int(), edit @tracer))
+}
+
+inline fn mark<T: Count>(edit routes: Routes, steps: T, further: Int) {
+  if steps.int() < T.far.int() - 1 { routes.mark_stale(steps.int() + further) }
 }
 
 inline fn each_bit(mask: u8, visit: fn(Int)) {
