@@ -69,7 +69,14 @@ pub inline fn Chain.run_trial(edit self, temperature: F64) {
 }
 
 // Carries on from another chain's layout, with this one's own random numbers.
-pub fn Chain.adopt(edit self, take leader: Chain<T>) { self = Chain { ..leader, rng: @rng } }
+pub fn Chain.adopt(edit self, leader: Chain<T>) {
+  @maze.copy_from(leader.maze)
+  @survey.copy_from(leader.survey)
+  (@score, @best) = (leader.score, leader.best)
+}
+
+// Returns a chain with the same layout, and other random numbers.
+pub fn Chain.fork(self, take rng: random.Rng) -> Chain<T> { Chain { ..self, rng } }
 
 // Returns the trial's score if it's to be kept. A loss is kept by chance, and knowing that chance
 // beforehand spares most losses from being measured.

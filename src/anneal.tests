@@ -82,3 +82,19 @@ test "a loss that's ruled out beforehand would never have been kept" (
   loss = greatest_loss(chance, temperature, 1 << 30) + 1
   expect loss > 1 << 30 or not (chance < (F64(-loss) / temperature).exp())
 }
+
+test "a chain that adopts another's layout carries on just as a copy of it would" (seed: u64) {
+  var rng = random.new(seed)
+  puzzle = model.random_puzzle(edit rng, 7, 6)
+  if model.score(puzzle, []) is none { return }
+  var leader = Chain<u16>.new(puzzle, rng), follower = leader.fork(random.new(rng.next()))
+  leader.run_trials(30, 0.5)
+  follower.run_trials(30, 0.5)
+  var twin = leader.fork(follower.rng)
+  follower.adopt(leader)
+  for _ in 0..30 {
+    follower.run_trials(1, 0.5)
+    twin.run_trials(1, 0.5)
+    expect follower.maze.walls() == twin.maze.walls() and follower.best == twin.best
+  }
+}

@@ -43,6 +43,12 @@ pub fn Atlas.new(grid: Grid, waypoints: [Cell]) -> Atlas<T> {
   atlas
 }
 
+pub fn Atlas.copy_from(edit self, other: Atlas<T>) {
+  @ranks.copy_from(other.ranks)
+  @routes.copy_from(other.routes)
+  @lengths = other.lengths
+}
+
 pub inline fn Atlas.leg_count(self) -> Int { @stops.size - 1 }
 
 pub inline fn Atlas.is_open(self, spot: Int) -> Bool { @ranks[spot].lanes[0] != T.of(0) }

@@ -50,6 +50,13 @@ pub fn Maze.new(puzzle: Puzzle) -> Maze {
   }
 }
 
+// Takes on the walls of another maze for the same puzzle, by a trial that replaces them all.
+pub fn Maze.copy_from(edit self, other: Maze) {
+  for index in reverse 0..@pieces.size { _ = @lift(index) }
+  for piece in other.pieces { @place(piece) }
+  @keep()
+}
+
 pub fn Maze.walls(self) -> List<Wall> { (@standing() + @placed).map(piece => @kit.wall_of(piece)) }
 
 // The walls that this trial has left alone.

@@ -8,8 +8,8 @@ import ./referee { Layout, is_fair }
 pub fn report(puzzle: Puzzle, layout: Layout, bare_score: Int) -> Text {
   proved require is_fair(puzzle, layout)
 
-  var text = "{drawing(puzzle, layout)}\n"
-  text.add("Score: {layout.score} ({bare_score} with no walls)\n")
+  var text = drawing(puzzle, layout)
+  text.add("\nScore: {layout.score} ({bare_score} with no walls)\n")
   text.add("Legs: {legs(puzzle, layout).join(", ")}\n")
   if not puzzle.stock.is_empty() { text.add("Used: {stock_used(puzzle, layout).join(", ")}\n") }
   if not layout.walls.is_empty() { text.add("\n{wall_table(puzzle, layout)}") }
@@ -39,14 +39,30 @@ fn drawing(puzzle: Puzzle, layout: Layout) -> Text {
     }
   }
 
-  var squares = puzzle.grid.rows.map(row => List<Text>.filled(row.size, "███"))
-  puzzle.grid.each_open(cell => { squares[cell.y][cell.x] = tracks[sides[cell.y][cell.x]] })
-  for stop in puzzle.route { squares[stop.cell.y][stop.cell.x] = "({stop.mark})" }
+  // What stands on a square, if it's neither rock nor bare ground.
+  var symbols = Map<Cell, Text>()
+  for stop in puzzle.route { symbols[stop.cell] = "({stop.mark})" }
   for index, wall in layout.walls {
-    for cell in puzzle.cells_of(wall) { squares[cell.y][cell.x] = "▒{label(index)}▒" }
+    for cell in puzzle.cells_of(wall) { symbols[cell] = "▒{label(index)}▒" }
   }
 
-  squares.map(row => row.join("").trim_end() + "\n").join("")
+  var text = ""
+  for y, row in puzzle.grid.rows {
+    var line = ""
+    for x, is_open in row {
+      if symbols.get(Cell { x, y }) is some(symbol) {
+        line.add(symbol)
+      } else if is_open {
+        line.add(tracks[sides[y][x]])
+      } else {
+        line.add("███")
+      }
+    }
+
+    text.add("{line.trim_end()}\n")
+  }
+
+  text
 }
 
 // The letters start again after z.

@@ -25,6 +25,12 @@ pub fn Routes.new(grid: Grid, start: Cell) -> Routes {
   Routes { waves: [squares.locate(start)], layers: [0, 1], squares }
 }
 
+pub fn Routes.copy_from(edit self, other: Routes) {
+  @squares.words.copy_from(other.squares.words)
+  splice(edit @waves, 0, @waves.size, other.waves)
+  splice(edit @layers, 0, @layers.size, other.layers)
+}
+
 pub inline fn Routes.length(self) -> Int { @layers.size - 2 }
 
 // Records that a square has joined the routes or left them.
@@ -61,7 +67,7 @@ fn Routes.retrace(edit self, first: Int, length: Int, edit tracer: Tracer) -> In
   // so that it can't turn back.
   (behind, kept) = (Int(@layers[max(first - 2, 0)]), Int(@layers[first]))
   seeds = kept - behind
-  fresh.grow_to(seeds, @waves[0])
+  grow(edit fresh, seeds, @waves[0])
   for index, wave in @waves[behind..kept] {
     fresh[index] = wave
     @squares.words[wave.word] ^= wave.bits
@@ -72,7 +78,7 @@ fn Routes.retrace(edit self, first: Int, length: Int, edit tracer: Tracer) -> In
   var head = @layers[first - 1] - behind, tail = seeds, layer = first, was_in_step = growth == 0
   loop {
     starts.push(u32(behind + tail))
-    fresh.grow_to(tail + 4 * (tail - head), @waves[0])
+    grow(edit fresh, tail + 4 * (tail - head), @waves[0])
     (head, tail) = (tail, spread_layer(edit @squares, edit fresh, head, tail))
     is_in_step = layer - growth >= first and are_same(fresh[head..tail], @layer(layer - growth))
     if (layer == length) | (is_in_step & was_in_step) { break }
@@ -124,11 +130,18 @@ inline fn are_same(a: [Squares], b: [Squares]) -> Bool {
 // Replaces `count` items, starting at `at`.
 inline fn splice<T: Plain>(edit items: List<T>, at: Int, count: Int, with_items: [T]) {
   (after, size) = (items.size - at - count, items.size - count + with_items.size)
-  if size > items.size { items.reserve_exact((size | 63) - items.size) }
-  items.grow_to(size, with_items[0])
+  grow(edit items, size, with_items[0])
   if count != with_items.size { items.copy_items(at + count, at + with_items.size, after) }
   items.truncate(size)
   items[at..at + with_items.size].copy_from(with_items)
+}
+
+// Capacity costs no memory until it's used, but each block that's outgrown does. So this reserves
+// in steps of 32 times, where a list would only double.
+inline fn grow<T: Plain>(edit items: List<T>, size: Int, filler: T) {
+  if size <= items.size { return }
+  items.reserve_exact((1 << (size.bit_width().round_up(5))) - items.size)
+  items.grow_to(size, filler)
 }
 
 // Picks a square on a route. Every layer is as likely as any other, so a square is likelier where

@@ -32,7 +32,8 @@ pub type Search<T: Count> {
 
 // `bare` is the layout with no walls.
 pub fn Search.new(puzzle: Puzzle, bare: Layout, trials: Size, seed: Int) -> Search<T> {
-  chains = List.filled_by(chain_count, index => Chain<T>.new(puzzle, random.stream(seed, index)))
+  var chains: List<Chain<T>> = [Chain<T>.new(puzzle, random.stream(seed, 0))]
+  for index in 1..chain_count { chains.push(chains[0].fork(random.stream(seed, index))) }
   Search { chains, trials, best: Best(bare) }
 }
 
@@ -86,7 +87,9 @@ fn Search.save_best(edit self, puzzle: Puzzle) {
 fn cull<T: Count>(edit chains: [Chain<T>]) {
   last = chains.find_min_by(chain => chain.score) else panic("there are no chains")
   leader = chains.find_max_by(chain => chain.score) else panic("there are no chains")
-  if last != leader { chains[last].adopt(chains[leader]) }
+  if last != leader {
+    chains.edit_two(last, leader, (edit behind, edit ahead) => behind.adopt(ahead))
+  }
 }
 
 // Splits a total as evenly as it can be, and returns one of the parts.

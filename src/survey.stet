@@ -32,6 +32,13 @@ pub fn Survey.new(puzzle: Puzzle) -> Survey<T> {
   survey
 }
 
+// Copies another survey of the same puzzle in place, since a new copy would leave its old memory
+// idle.
+pub fn Survey.copy_from(edit self, other: Survey<T>) {
+  for index, edit atlas in @atlases { atlas.copy_from(other.atlases[index]) }
+  for leg, edit routes in @legs { routes.copy_from(other.legs[leg]) }
+}
+
 // Follows a change that opened some squares and closed others, and cut off no waypoint.
 pub fn Survey.update(edit self, opened: [Spot], closed: [Spot]) {
   for index in 0..@atlases.size {

@@ -1,15 +1,24 @@
 // Finds a shortest walk a square at a time. It shares nothing with the search's bitboards, so it
 // can judge them.
 import ./grid { Cell, Grid, each_neighbor, spot_of }
+import ./queue { Queue, note_if }
 import ./rules { is_ground, is_shortest_walk, is_step, is_walk }
 
 // The squares that a marcher stands on, including the first and the last.
 pub type Walk = List<Cell>
 
-// For each square, the steps that it takes to get there, or none if there's no way.
-type Distances = List<List<u32?>>
+// For each spot, the steps that it takes to get there.
+type Distances { stride: Size, steps: List<u32> }
 
 const unreached = u32.max_value()
+
+// Returns none if there's no way to an open square.
+inline fn Distances.get(self, cell: Cell) -> Int? {
+  claim result == distance_at(self, cell)
+
+  steps = @steps[(cell.y + 1) * @stride + cell.x]
+  if steps == unreached { none } else { steps }
+}
 
 pub fn shortest_walk(grid: Grid, from: Cell, to: Cell) -> Walk? {
   require grid.is_open(from), grid.is_open(to)
@@ -26,13 +35,14 @@ pub fn shortest_walk(grid: Grid, from: Cell, to: Cell) -> Walk? {
     no_walk_is_quicker(grid, distances, cells, from, to, cells.size - 1)
   }
 
-  length = try distances[to.y][to.x]
+  length = try distances.get(to)
   var walk: Walk = [to], here = to
+  walk.reserve_exact(length)
   for steps in reverse 0..length {
     invariant is_walk(grid, walk, to, here) and walk.size == length - steps + 1
 
     beside = neighbors(here)
-    here = beside.first_where(cell => grid.is_open(cell) and distances[cell.y][cell.x] == steps)
+    here = beside.first_where(cell => grid.is_open(cell) and distances.get(cell) == steps)
       else panic("a square was reached from nowhere")
     walk.push(here)
   }
@@ -56,29 +66,20 @@ fn distances_from(grid: Grid, from: Cell) -> Distances {
   var steps = List.filled(grid.spot_count(), u32(0))
   grid.each_open(cell => { steps[spot_of(cell, stride)] = unreached })
 
-  // One more is written past the end of the queue, which saves a branch that can't be predicted.
-  var queue = List.filled(steps.size, spot_of(from, stride)), head = 0, tail = 1
-  steps[queue[0]] = 0
-  while head < tail {
-    here = queue[head]
+  var queue = Queue()
+  steps[spot_of(from, stride)] = 0
+  queue.push_if(spot_of(from, stride), true)
+  queue.drain((here, edit found, edit count) => {
     further = steps[here] + 1
     each_neighbor(here, stride, next => {
-      queue[tail] = u32(next)
-      tail += Int(steps[next] == unreached)
+      note_if(edit found, edit count, next, steps[next] == unreached)
       steps[next] = min(steps[next], further)
     })
 
-    head += 1
-  }
-
-  List.filled_by(grid.rows.size, y => {
-    row = steps[(y + 1) * stride..][..grid.width]
-    List.filled_by(row.size, x => if grid.rows[y][x] & (row[x] != unreached) {
-      some(row[x])
-    } else {
-      none
-    })
+    true
   })
+
+  Distances { stride, steps }
 }
 
 // Checks that the distances start at 0, and that no step raises them by more than 1. No walk can
@@ -98,23 +99,23 @@ fn are_lower_bounds(grid: Grid, distances: Distances, from: Cell) -> Bool {
     }
   }
 
-  distances[from.y][from.x] == 0
+  distances.get(from) == 0
 }
 
 fn bounds_neighbors(grid: Grid, distances: Distances, cell: Cell) -> Bool {
-  claim if result { rises_gently_from(grid, distances, cell) }
+  claim if result and is_ground(grid, cell) { rises_gently_from(grid, distances, cell) }
 
-  steps = distances[cell.y][cell.x] else return true
+  if not grid.is_open(cell) { return true }
+  steps = distances.get(cell) else return true
   neighbors(cell).all(next => {
-    not grid.is_open(next) or (distances[next.y][next.x] is some(more) and more <= Int(steps) + 1)
+    not grid.is_open(next) or (distances.get(next) is some(more) and more <= steps + 1)
   })
 }
 
 spec fn distance_at(distances: Distances, cell: Cell) -> Int? {
-  if 0 <= cell.y < distances.size
-      and 0 <= cell.x < distances[cell.y].size
-      and distances[cell.y][cell.x] is some(steps) {
-    steps
+  at = (cell.y + 1) * distances.stride + cell.x
+  if 0 <= at < distances.steps.size and distances.steps[at] != unreached {
+    distances.steps[at]
   } else {
     none
   }
