@@ -1,51 +1,47 @@
 // Measures distances by flooding a bitboard, up to 64 squares at a time. Only the words that the
 // front is in are visited, so a long corridor on a large map is as cheap as on a small one.
-import ./bitboard { Bitboard }
+import ./bitboard { Bitboard, Squares }
 import ./grid { Cell, Grid }
 
 // The squares in one word that a flood first reached after `steps` steps.
-type Wave { bits: u64, word: u32, steps: u32 }
+type Wave { squares: Squares, steps: u32 }
 
-// Working space, which is reused so that a flood doesn't allocate. `waves` is the flood's queue.
-pub type Flood { marks: List<u64>, waves: List<Wave> }
+// Working space, which is reused so that a flood seldom allocates. `waves` is the flood's queue.
+pub type Flood { dry: Bitboard, waves: List<Wave> }
+
+const no_wave = Wave { squares: Squares { bits: 0, word: 0 }, steps: 0 }
 
 pub fn Flood.new(grid: Grid) -> Flood {
-  // Each wave has a square of its own, and one more is written past the end of the queue.
-  capacity = grid.width * grid.height() + 1
-  Flood {
-    marks: Bitboard.of(grid).words,
-    waves: List.filled(capacity, Wave { bits: 0, word: 0, steps: 0 }),
-  }
+  Flood { dry: Bitboard.empty(grid), waves: List.filled(64, no_wave) }
 }
 
 // Returns the fewest steps between two open squares, or none if there's no way through.
 pub fn Flood.distance(edit self, open: Bitboard, from: Cell, to: Cell) -> Int? {
-  last = try flood(open, from, to, edit @marks, edit @waves)
-  @waves[last].steps
-}
-
-// Lists the waves in order of their steps, and returns the position of the one that reaches `to`.
-fn flood(open: Bitboard, from: Cell, to: Cell, edit dry: [u64], edit waves: [Wave]) -> Int? {
-  start = open.locate(from)
+  @dry.words.copy_from(open.words)
+  @dry.flip(from)
+  @waves[0] = Wave { squares: open.locate(from), steps: 0 }
   goal = open.locate(to)
-  dry.copy_from(open.words)
-  dry[start.word] &= ~start.bits
-  waves[0] = Wave { bits: start.bits, word: start.word, steps: 0 }
 
   var head = 0, tail = 1
   while head < tail {
-    Wave { bits, word, steps } = waves[head]
-    if (word == goal.word) & (bits & goal.bits != 0) { return head }
-    open.spread(word, bits, (next, touched) => {
-      fresh = dry[next] & touched
-      dry[next] ^= fresh
+    // Make room, by dropping the waves that have spread.
+    @waves.copy_items(head, 0, tail - head)
+    (head, tail) = (0, tail - head)
+    @waves.grow_to(16 * tail, no_wave)
+
+    edit waves = @waves[..]
+    while head < tail and tail <= waves.size - 4 {
+      Wave { squares, steps } = copy waves[head]
+      if (squares.word == goal.word) & (squares.bits & goal.bits != 0) { return steps }
 
       // An empty wave is written and then overwritten, since a branch here can't be predicted.
-      waves[tail] = Wave { bits: fresh, word: u32(next), steps: steps + 1 }
-      tail += Int(fresh != 0)
-    })
+      @dry.flow(squares, (word, bits) => {
+        waves[tail] = Wave { squares: Squares { bits, word: u32.wrap(word) }, steps: steps + 1 }
+        tail += Int(bits != 0)
+      })
 
-    head += 1
+      head += 1
+    }
   }
 
   none

@@ -25,7 +25,7 @@ test "it agrees with the model at the edges of words and bands" {
   expect_model_agrees(model.random_puzzle(edit rng, width, height))
 }
 
-test "a corridor fills the whole queue, in either direction" {
+test "a corridor runs through the queue many times, in either direction" {
   grid = Grid { width: 1, rows: List.filled(200, [true]) }
   (top, bottom) = (Cell { x: 0, y: 0 }, Cell { x: 0, y: 199 })
   var space = Flood(grid)
