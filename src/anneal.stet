@@ -46,14 +46,7 @@ pub fn Chain.new(puzzle: Puzzle, take rng: random.Rng) -> Chain<T> {
   score = maze.score() else panic("the bare map cuts off a waypoint")
   maze.keep()
   survey = Survey<T>.new(puzzle)
-  Chain {
-    screen: Screen(maze, survey),
-    maze,
-    score,
-    best: Proposal { walls: [], score },
-    survey,
-    rng,
-  }
+  Chain { screen: Screen(survey), maze, score, best: Proposal { walls: [], score }, survey, rng }
 }
 
 // `heat` is the temperature, as a share of the best score per wall.
@@ -149,11 +142,12 @@ fn Chain.place_across_routes(edit self, shape: Size) -> Bool {
   // placements that prepare the next detour. Always insisting scored a third less on open maps.
   strict_attempts = if @rng.chance(0.5) { aim_attempts } else { 0 }
   for attempt in 0..strict_attempts + fit_attempts {
-    leg = @rng.below(@survey.leg_count())
-    target = @survey.random_cell(leg, edit @rng)
-    piece = piece_over(@maze.kit, shape, target, edit @rng) else continue
+    leg = @rng.below(@survey.legs.size)
+    target = @survey.legs[leg].aim(edit @rng)
+    piece = piece_over(@maze.kit, shape, target.cell, edit @rng) else continue
     if not @maze.has_room_for(piece) { continue }
-    if attempt >= strict_attempts or @survey.would_cut(leg, @maze.kit, [piece]) {
+    is_good_enough = (attempt >= strict_attempts) | target.is_on_every_route
+    if is_good_enough or @survey.would_cut(leg, @maze.kit, [piece]) {
       @maze.place(piece)
       return true
     }

@@ -2,7 +2,7 @@
 // It's mended as walls come and go, and most changes only reach a few squares.
 import ./grid { Cell, Grid, Spot, each_neighbor, spot_of }
 import ./queue { Queue, note_if }
-import ./steps { Count, Steps, lane_count }
+import ./steps { Block, Count, Steps, block_size, lane_count }
 
 pub const legs_per_atlas = lane_count - 1
 
@@ -24,7 +24,7 @@ pub fn Atlas.new(grid: Grid, waypoints: [Cell]) -> Atlas<T> {
   require 2 <= waypoints.size <= lane_count
 
   stride = grid.stride()
-  size = grid.spot_count()
+  size = grid.spot_count().round_up(block_size)
   var atlas = Atlas {
     stride,
     stops: waypoints.map(cell => spot_of(cell, stride)),
@@ -59,6 +59,20 @@ pub inline fn Atlas.steps_to(self, spot: Int) -> Steps<T> { @ranks[spot].wrap_do
 // Returns the steps from each waypoint by way of a neighbor, whether or not the square is open.
 pub inline fn Atlas.steps_into(self, spot: Int) -> Steps<T> {
   nearest_neighbor(@ranks, @stride, spot).plus(Steps<T>.all(1))
+}
+
+// Calls f while four squares look closed, though no distance is changed.
+pub inline fn Atlas.hiding<T: Count, R: Owned>(
+  edit self,
+  spots: [Spot; 4],
+  f: fn(Atlas<T>) -> R,
+) -> R {
+  var hidden = [Steps<T>.all(0); 4]
+  for k in 0..4 { hidden[k] = @ranks[spots[k]] }
+  for k in 0..4 { @ranks[spots[k]] = Steps<T>.all(0) }
+  answer = f(self)
+  for k in 0..4 { @ranks[spots[k]] = hidden[k] }
+  answer
 }
 
 // Returns a bit for each leg that has a shortest route through the square.
@@ -111,7 +125,13 @@ pub inline fn Atlas.review(edit self, closed: [Spot], visit: fn(Spot, u8, Steps<
 
   // While a leg's length stays the same, only a square whose distances changed can join or leave.
   if lengths.differs(@lengths) or @queue.has_dropped_any {
-    for spot in 0..ranks.size { review_spot(ranks, lengths, edit routes, spot, visit) }
+    for first in 0..ranks.size by block_size {
+      steps = Block<T>.of(ranks, first).map(rank => rank.wrapping_plus(T.far))
+      if steps.plus_shifted().matches(lengths) == routes.load_le32(first) { continue }
+      for spot in first..first + block_size {
+        review_spot(ranks, lengths, edit routes, spot, visit)
+      }
+    }
   } else {
     for spot in closed { @queue.push_if(spot, true) }
     for spot in @lost { @queue.push_if(spot, true) }
@@ -199,9 +219,13 @@ simd fn forget_all_beyond<T: Count>(edit ranks: [Steps<T>], stride: Size, edit q
 
   last_known = first_lost.wrap_down()
   queue.drop_all()
-  for spot, edit rank in ranks {
-    if rank.matches(last_known) != 0 { queue.push_if(spot, true) }
-    rank = rank.at_most(last_known)
+  for first in 0..ranks.size by block_size {
+    on_edge = Block<T>.of(ranks, first).matches(last_known)
+    for edit rank in ranks[first..first + block_size] { rank = rank.at_most(last_known) }
+    if on_edge == 0 { continue }
+    for k in 0..block_size {
+      queue.push_if(first + k, u8.wrap(on_edge >> (lane_count * k)) != 0)
+    }
   }
 }
 

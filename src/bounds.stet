@@ -12,7 +12,12 @@ pub data Bounds<T: Count> {
   is_beside_waypoint: Bool,
 }
 
-pub inline fn Bounds.of(atlas: Atlas<T>, maze: Maze) -> Bounds<T> {
+pub fn Bounds.unknown() -> Bounds<T> {
+  far = Steps<T>.far()
+  Bounds { lower: Steps<T>.all(0), upper: far, unblocked: far, is_beside_waypoint: true }
+}
+
+pub inline fn Bounds.of(edit atlas: Atlas<T>, maze: Maze) -> Bounds<T> {
   var nearest_placed = Steps<T>.far(), crossed: u8 = 0
   for piece in maze.placed {
     maze.kit.each_spot(piece, spot => {
@@ -21,13 +26,19 @@ pub inline fn Bounds.of(atlas: Atlas<T>, maze: Maze) -> Bounds<T> {
     })
   }
 
-  var gap = Gap<T>.closed(), quad_count = 0
-  for piece in maze.lifted() {
-    for quad in maze.kit.forms[piece.form].quads {
-      gap = gap.join(Gap<T>.of(atlas, maze, piece.spot, quad))
-      quad_count += 1
+  // A walk can't step into the gap from a placed wall. Spot 0 is always closed.
+  var quad_count = 0
+  gap = atlas.hiding(maze.placed.first()?.spots else [0; 4], rest => {
+    var whole = Gap<T>.closed()
+    for piece in maze.lifted() {
+      for quad in maze.kit.forms[piece.form].quads {
+        whole = whole.join(Gap<T>.of(rest, maze, piece.spot, quad))
+        quad_count += 1
+      }
     }
-  }
+
+    whole
+  })
 
   // A walk may come in by one quad and leave by another.
   least = if quad_count > 1 { gap.nearest.plus(gap.nearest.shifted()) } else { gap.lower }

@@ -188,11 +188,11 @@ fn Maze.flip_banded(edit self) {
 }
 
 // Floods a leg, and returns its length or none if there's no way through.
-pub simd fn Maze.flood(edit self, leg: Int) -> Int? {
+pub simd fn Maze.flood(edit self, leg: Int, at_least: Int = 0) -> Int? {
   @put_trial_on_board()
   (from, to) = (@stops[leg], @stops[leg + 1])
   match edit @board {
-    :packed(packed) => packed.distance(from, to)
+    :packed(packed) => packed.distance(from, to, at_least)
     :banded(open, flood) =>
       flood.distance(open, cell_of(from, @kit.stride), cell_of(to, @kit.stride))
   }

@@ -64,17 +64,18 @@ pub inline fn Packed.vary(edit self, kit: Kit, gone: [Piece], come: [Piece]) {
 
 pub inline fn Packed.save(edit self) { @saved.copy_from(@words) }
 
-// Returns the fewest steps between two open squares, or none if there's no way through.
-pub inline fn Packed.distance(self, from: Spot, to: Spot) -> Int? {
+// Returns the fewest steps between two open squares, or none if there's no way through. It's
+// quicker if they're known to be `at_least` so far apart.
+pub inline fn Packed.distance(self, from: Spot, to: Spot, at_least: Int = 0) -> Int? {
   if from == to { return 0 }
   (start, goal) = (@bits[from], @bits[to])
   match @frame {
     :narrow => narrow_flood(@words, start, goal)
-    :small => flood<2, 1>(@words, start, goal)
-    :medium => flood<4, 1>(@words, start, goal)
-    :tall => flood<8, 1>(@words, start, goal)
-    :wide => flood<4, 2>(@words, start, goal)
-    :large => flood<8, 2>(@words, start, goal)
+    :small => flood<2, 1>(@words, start, goal, at_least)
+    :medium => flood<4, 1>(@words, start, goal, at_least)
+    :tall => flood<8, 1>(@words, start, goal, at_least)
+    :wide => flood<4, 2>(@words, start, goal, at_least)
+    :large => flood<8, 2>(@words, start, goal, at_least)
   }
 }
 
@@ -83,18 +84,22 @@ type Board<deal, span> = [Vector; deal * span]
 
 // Floods from both ends until the two meet. Each holds every square that a walk of exactly its
 // number of steps can end on.
-simd fn flood<deal, span>(words: [u32], start: u16, goal: u16) -> Int? {
+simd fn flood<deal, span>(words: [u32], start: u16, goal: u16, at_least: Int) -> Int? {
   require words.size == 2 * lanes * deal * span
 
   var outward = source<deal, span>(words, start), homeward = source<deal, span>(words, goal)
   var steps = Int(is_color_1(words, start)) + Int(is_color_1(words, goal))
   loop {
     for _ in 0..2 {
-      if advance<deal, span>(edit outward, edit homeward, edit steps, words) { return steps }
+      if advance<deal, span>(edit outward, edit homeward, edit steps, at_least, words) {
+        return steps
+      }
     }
 
     (outward_before, homeward_before) = (outward, homeward)
-    if advance<deal, span>(edit outward, edit homeward, edit steps, words) { return steps }
+    if advance<deal, span>(edit outward, edit homeward, edit steps, at_least, words) {
+      return steps
+    }
 
     // A walk can step back and forth, so a flood never loses a square of this color. If it hasn't
     // gained one, it has been everywhere that it can go. This loop is written out here because the
@@ -116,15 +121,16 @@ inline fn advance<deal, span>(
   edit outward: Board<deal, span>,
   edit homeward: Board<deal, span>,
   edit steps: Int,
+  at_least: Int,
   words: [u32],
 ) -> Bool {
   require words.size == 2 * lanes * deal * span
 
-  if overlap(outward, homeward) { return true }
+  if steps >= at_least and overlap(outward, homeward) { return true }
   outward = step<deal, span>(outward, 0, words)
   homeward = step<deal, span>(homeward, 0, words)
   steps += 2
-  if overlap(outward, homeward) { return true }
+  if steps >= at_least and overlap(outward, homeward) { return true }
   outward = step<deal, span>(outward, 1, words)
   homeward = step<deal, span>(homeward, 1, words)
   steps += 2

@@ -144,14 +144,19 @@ inline fn grow<T: Plain>(edit items: List<T>, size: Int, filler: T) {
   items.grow_to(size, filler)
 }
 
+pub data Target { cell: Cell, is_on_every_route: Bool }
+
 // Picks a square on a route. Every layer is as likely as any other, so a square is likelier where
 // the routes run close together, which is where a wall can cut them all.
-pub inline fn Routes.random_cell(self, edit rng: random.Rng) -> Cell {
+pub inline fn Routes.aim(self, edit rng: random.Rng) -> Target {
   layer = @layer(@length() - rng.below(@layers.size - 1))
   wave = layer[layer.size - 1 - rng.below(layer.size)]
   var bits = wave.bits
   for _ in 0..rng.below(bits.count_ones()) { bits &= bits - 1 }
-  @squares.first_cell(Squares { ..wave, bits })
+  Target {
+    cell: @squares.first_cell(Squares { ..wave, bits }),
+    is_on_every_route: layer.size + wave.bits.count_ones() == 2,
+  }
 }
 
 // Returns true if every route has a square that's been flipped off, given the first and last layers

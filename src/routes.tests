@@ -40,16 +40,17 @@ fn expect_cuts_agree(
   edit survey: Survey<u16>,
   edit rng: random.Rng,
 ) {
-  leg = rng.below(survey.leg_count())
+  leg = rng.below(survey.legs.size)
   (from, to) = (puzzle.route[leg].cell, puzzle.route[leg + 1].cell)
   (outward, homeward) = (model.distances(ground, from), model.distances(ground, to))
   length = outward.get(to) else panic("a waypoint is cut off")
   var left = copy ground, closed = List<Cell>()
   expect not would_cut(puzzle, edit survey, leg, [])
   for _ in 0..6 {
-    cell = survey.random_cell(leg, edit rng)
+    Target { cell, is_on_every_route } = survey.legs[leg].aim(edit rng)
     expect outward.get(cell) is some(steps) and homeward.get(cell) == length - steps
     if not left.has(cell) or cell == from or cell == to { continue }
+    expect is_on_every_route == would_cut(puzzle, edit survey, leg, [cell])
     _ = left.swap_remove(cell)
     closed.push(cell)
     is_cut = would_cut(puzzle, edit survey, leg, closed)

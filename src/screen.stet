@@ -15,16 +15,16 @@ const long_leg = 250
 // `bounds` has an item for each of the survey's atlases.
 pub type Screen<T: Count> { bounds: List<Bounds<T>> }
 
-pub fn Screen.new(maze: Maze, survey: Survey<T>) -> Screen<T> {
-  Screen { bounds: survey.atlases.map(atlas => Bounds<T>.of(atlas, maze)) }
+pub fn Screen.new(survey: Survey<T>) -> Screen<T> {
+  Screen { bounds: List.filled(survey.atlases.size, Bounds<T>.unknown()) }
 }
 
 // Returns none if a waypoint is cut off. Otherwise it returns the score, except that one below
 // `floor` may be given as any higher number that's still below `floor`.
 pub inline fn Screen.score(edit self, edit maze: Maze, edit survey: Survey<T>, floor: Int) -> Int? {
   var ceiling = 0, is_beside_waypoint = false
-  for index, atlas in survey.atlases {
-    bounds = Bounds<T>.of(atlas, maze)
+  for index, edit atlas in survey.atlases {
+    bounds = Bounds<T>.of(edit atlas, maze)
     @bounds[index] = bounds
     ceiling += total(bounds)
     is_beside_waypoint = is_beside_waypoint | bounds.is_beside_waypoint
@@ -47,7 +47,7 @@ pub inline fn Screen.score(edit self, edit maze: Maze, edit survey: Survey<T>, f
     is_unchanged = lower.int() == before
       and (upper != T.far or before > long_leg)
       and not survey.would_cut(leg, maze.kit, maze.placed)
-    length = if is_unchanged { before } else { try maze.flood(leg) }
+    length = if is_unchanged { before } else { try maze.flood(leg, lower.int()) }
     ceiling += length - if upper == T.far { unbounded } else { upper.int() }
     bounds.settle(lane, length)
   }

@@ -25,7 +25,7 @@ fn make_trial(puzzle: Puzzle, edit maze: Maze, edit rng: random.Rng) {
 fn expect_model_agrees<T: Count>(puzzle: Puzzle, edit rng: random.Rng) {
   var kept_score = model.score(puzzle, []) else return
   var maze = Maze(puzzle), survey = Survey<T>.new(puzzle)
-  var screen = Screen(maze, survey)
+  var screen = Screen(survey)
   for _ in 0..40 {
     make_trial(puzzle, edit maze, edit rng)
     floor = kept_score - rng.below(6)

@@ -115,3 +115,40 @@ pub inline fn Steps.matches(self, other: Steps<T>) -> u8 {
 }
 
 pub inline fn Steps.differs(self, other: Steps<T>) -> Bool { @matches(other) < 0xff }
+
+// The steps of four squares in a row, which is quicker for a sweep of the whole map. Each operation
+// is a loop of its own, since that's what the compiler turns into wide vectors.
+pub type Block<T: Count> { lanes: [T; block_lanes] }
+
+pub const block_size = 4
+const block_lanes = block_size * lane_count
+
+pub inline fn Block.of(squares: [Steps<T>], first: Int) -> Block<T> {
+  four = squares[first..first + block_size]
+  block_by(k => four[k / lane_count].lanes[k % lane_count])
+}
+
+pub inline fn Block.map(self, lane: fn(T) -> T) -> Block<T> { block_by(k => lane(@lanes[k])) }
+
+// Adds to each of a square's numbers the one after it.
+pub inline fn Block.plus_shifted(self) -> Block<T> {
+  shifted = block_by(k => if k % lane_count < lane_count - 1 { @lanes[k + 1] } else { T.far })
+  block_by(k => @lanes[k].plus(shifted.lanes[k]))
+}
+
+// Returns a byte for each square, with a bit for each lane that has the same number as `other`.
+pub inline fn Block.matches(self, other: Steps<T>) -> u32 {
+  repeated = block_by(k => other.lanes[k % lane_count])
+  var mask: u32 = 0
+  for k in 0..block_lanes {
+    mask |= if @lanes[k] == repeated.lanes[k] { u32(1) << k } else { 0 }
+  }
+
+  mask
+}
+
+inline fn block_by<T: Count>(lane: fn(Int) -> T) -> Block<T> {
+  var lanes = [T.far; block_lanes]
+  for k in 0..block_lanes { lanes[k] = lane(k) }
+  Block { lanes }
+}

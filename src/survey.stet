@@ -1,6 +1,5 @@
 // What a chain knows about the last layout that it kept: each square's distances, and each leg's
 // shortest routes.
-import random
 import ./atlas { Atlas, legs_per_atlas }
 import ./grid { Cell, Spot, cell_of, each_neighbor, spot_of }
 import ./kit { Kit, Piece }
@@ -10,7 +9,7 @@ import ./steps { Count }
 
 pub type Survey<T: Count> {
   stride: Size,
-  pub readonly atlases: List<Atlas<T>>,
+  pub atlases: List<Atlas<T>>,
   pub readonly legs: List<Routes>,
   tracer: Tracer,
 }
@@ -87,12 +86,6 @@ inline fn each_bit(mask: u8, visit: fn(Int)) {
 }
 
 pub inline fn Survey.is_open(self, spot: Int) -> Bool { @atlases[0].is_open(spot) }
-
-pub inline fn Survey.leg_count(self) -> Size { @legs.size }
-
-pub inline fn Survey.random_cell(self, leg: Int, edit rng: random.Rng) -> Cell {
-  @legs[leg].random_cell(edit rng)
-}
 
 // Returns true if placing the walls would cut every one of a leg's shortest routes.
 pub fn Survey.would_cut(edit self, leg: Int, kit: Kit, pieces: [Piece]) -> Bool {
