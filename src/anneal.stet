@@ -1,4 +1,4 @@
-// One chain of simulated annealing. Each trial changes a wall or two and floods the result. A
+// One chain of simulated annealing. Each trial changes a wall or two and scores the result. A
 // change that loses steps is sometimes kept, less often as the temperature falls.
 import random
 import ./grid { Cell, Spot }
@@ -36,7 +36,7 @@ pub type Chain<T: Count> {
   survey: Survey<T>,  // As of the last trial that was kept.
   rng: random.Rng,
   screen: Screen<T>,
-  opened: List<Spot> = [],
+  opened: List<Spot> = [],  // This and `closed` are working space.
   closed: List<Spot> = [],
 }
 

@@ -6,6 +6,10 @@ import ./steps { Block, Count, Steps, block_size, lane_count }
 
 pub const legs_per_atlas = lane_count - 1
 
+// A change that loses more than one in this many squares is finished by a sweep. Anything from 8 to
+// 64 was about as quick.
+const sweep_share = 16
+
 // `ranks` holds each distance plus 1, and 0 for a closed square, so nothing can lower a closed one.
 // `routes` has a bit for each leg that has a shortest route through the square.
 pub type Atlas<T: Count> {
@@ -19,7 +23,8 @@ pub type Atlas<T: Count> {
   lost: List<Spot> = [],
 }
 
-// T has to hold more than the number of open squares. No square is on a route until `review`.
+// `T.far - 1` has to be more than the number of open squares. No square is on a route until
+// `review`.
 pub fn Atlas.new(grid: Grid, waypoints: [Cell]) -> Atlas<T> {
   require 2 <= waypoints.size <= lane_count
 
@@ -93,7 +98,7 @@ pub simd fn Atlas.update(edit self, opened: [Spot], closed: [Spot]) {
   for spot in reverse opened { ranks[spot] = rank_by_neighbors(ranks, stride, spot) }
   @lost.clear()
   @lost.extend(opened)
-  forget(edit ranks, stride, edit @queue, edit @lost, opened.size + ranks.size / 16)
+  forget(edit ranks, stride, edit @queue, edit @lost, opened.size + ranks.size / sweep_share)
   if not @queue.is_empty() {
     forget_all_beyond(edit ranks, stride, edit @queue)
   } else {

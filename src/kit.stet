@@ -9,7 +9,7 @@ import ./window { window_bit, window_side }
 pub data Quad {
   offsets: [Spot; 4],
   apart: [[u8; 4]; 4],  // No walk between two of the squares takes fewer steps.
-  direct_sets: u16,
+  direct_sets: u16,     // A bit for each set of the squares, which is what `is_direct` says of it.
 }
 
 // Returns true if those of the squares that have a bit in `set` are joined among themselves, each
@@ -82,33 +82,32 @@ fn Form.new(grid: Grid, shape: Size, pose: Size, cells: Pose) -> Form {
 }
 
 fn Quad.new(part: [Cell], stride: Size) -> Quad {
-  var quad = Quad { offsets: [0; 4], apart: [[0; 4]; 4], direct_sets: 0 }
+  var quad = Quad { offsets: [0; 4], apart: [[0; 4]; 4], direct_sets: 0xffff }
   cells = List.filled_by(4, k => part[min(k, part.size - 1)])
-  for k, cell in cells {
-    quad.offsets[k] = u32(cell.y * stride + cell.x)
-    for other in 0..4 {
-      quad.apart[k][other] = u8(min(steps_apart(cell, cells[other]), u8.max_value()))
-    }
-  }
+  for a, from in cells {
+    quad.offsets[a] = u32(from.y * stride + from.x)
+    for b, to in cells {
+      steps = steps_apart(from, to)
+      quad.apart[a][b] = u8(min(steps, u8.max_value()))
+      if steps == 0 { continue }
 
-  for set in 0..16 {
-    var members = List<Cell>()
-    for k, cell in cells {
-      if set >> k & 1 != 0 { members.push(cell) }
-    }
+      // A set that has both squares needs one that's a step closer too.
+      var stranded = sets_with[a] & sets_with[b]
+      for c, next in cells {
+        if steps_apart(from, next) == 1 and steps_apart(next, to) < steps {
+          stranded &= ~sets_with[c]
+        }
+      }
 
-    is_direct = members.all(
-      from => members.all(
-        to => from == to or members.any(next => {
-          steps_apart(from, next) == 1 and steps_apart(next, to) < steps_apart(from, to)
-        })
-      )
-    )
-    quad.direct_sets |= u16(is_direct) << set
+      quad.direct_sets &= ~stranded
+    }
   }
 
   quad
 }
+
+// For each of a quad's squares, a bit for each of the 16 sets that has it.
+const sets_with: [u16; 4] = [0xaaaa, 0xcccc, 0xf0f0, 0xff00]
 
 fn steps_apart(a: Cell, b: Cell) -> Int { (a.x - b.x).abs() + (a.y - b.y).abs() }
 

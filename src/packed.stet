@@ -25,7 +25,7 @@ table Frame | width: Size | deal: Size | span: Size {
 fn Frame.height(self) -> Int { lanes * @deal }
 
 // `words` has the open squares of color 0, and then those of color 1. `bits` has each spot's
-// position in them.
+// position in them, and `saved` is what `vary` starts from.
 pub type Packed { frame: Frame, bits: Frozen<List<u16>>, words: List<u32>, saved: List<u32> }
 
 // Returns none if the map is too large.

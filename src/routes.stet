@@ -140,14 +140,15 @@ inline fn splice<T: Plain>(edit items: List<T>, at: Int, count: Int, with_items:
 // in steps of 32 times, where a list would only double.
 inline fn grow<T: Plain>(edit items: List<T>, size: Int, filler: T) {
   if size <= items.size { return }
-  items.reserve_exact((1 << (size.bit_width().round_up(5))) - items.size)
+  items.reserve_exact((1 << size.bit_width().round_up(5)) - items.size)
   items.grow_to(size, filler)
 }
 
 pub data Target { cell: Cell, is_on_every_route: Bool }
 
 // Picks a square on a route. Every layer is as likely as any other, so a square is likelier where
-// the routes run close together, which is where a wall can cut them all.
+// the routes run close together, which is where a wall can cut them all. Counting the layers or
+// their waves in another order would change the maze that each seed gives.
 pub inline fn Routes.aim(self, edit rng: random.Rng) -> Target {
   layer = @layer(@length() - rng.below(@layers.size - 1))
   wave = layer[layer.size - 1 - rng.below(layer.size)]

@@ -39,10 +39,13 @@ pub inline fn Screen.score(edit self, edit maze: Maze, edit survey: Survey<T>, f
     }
   }
 
-  while ceiling >= floor and @next_doubt(ceiling >= unbounded) is some((index, lane)) {
+  var index = 0
+  while ceiling >= floor and @next_doubt(edit index, ceiling >= unbounded) is some(lane) {
     edit bounds = @bounds[index]
     (lower, upper) = (bounds.lower.lanes[lane], bounds.upper.lanes[lane])
     leg = index * legs_per_atlas + lane
+
+    // If the gap is no shortcut, and one of the old routes survives, the length is the same.
     before = survey.legs[leg].length()
     is_unchanged = lower.int() == before
       and (upper != T.far or before > long_leg)
@@ -59,11 +62,13 @@ inline fn total<T: Count>(bounds: Bounds<T>) -> Int {
   bounds.upper.sum() + bounds.unbounded().count_ones() * (unbounded - T.far.int())
 }
 
-// Returns the atlas and lane of a leg whose length is in doubt. Those that may be cut off go first.
-inline fn Screen.next_doubt(self, may_be_cut: Bool) -> (Int, Int)? {
-  for index, bounds in @bounds {
-    lanes = if may_be_cut { bounds.unbounded() } else { bounds.in_doubt() }
-    if lanes != 0 { return (index, lanes.trailing_zeros()) }
+// Returns the lane of a leg whose length is in doubt, and moves `index` round to its atlas. Those
+// that may be cut off go first.
+inline fn Screen.next_doubt(self, edit index: Int, may_be_cut: Bool) -> Int? {
+  for _ in 0..@bounds.size {
+    lanes = if may_be_cut { @bounds[index].unbounded() } else { @bounds[index].in_doubt() }
+    if lanes != 0 { return lanes.trailing_zeros() }
+    index = if index + 1 < @bounds.size { index + 1 } else { 0 }
   }
 
   none

@@ -73,6 +73,7 @@ simd fn Survey.mend_routes(edit self, index: Int, closed: [Spot]) {
   each_bit(stale_legs, leg => legs[leg].mend(atlas.lengths.lanes[leg].int(), edit @tracer))
 }
 
+// Marks the layer that's `further` past a square's, unless there's no way to the square.
 inline fn mark<T: Count>(edit routes: Routes, steps: T, further: Int) {
   if steps.int() < T.far.int() - 1 { routes.mark_stale(steps.int() + further) }
 }

@@ -34,6 +34,12 @@ def winding(side):
     return f"map\nS{rows[1:-1]}L\n\nroute S L\n\nwall stone 40\n#"
 
 
+def strip(squares):
+    """The longest walk that so many open squares allow, give or take one place to go around."""
+    width = squares - 3
+    return f"map\nS{'.' * (width - 2)}L\n#...{'#' * (width - 4)}\n\nroute S L\n\nwall stone 1\n#"
+
+
 def check(name, puzzle, trials, digest):
     start = time.monotonic()
     command = [os.environ["PROGRAM"], "--trials", str(trials)]
@@ -62,3 +68,8 @@ else:
     check("large", level(300, 300, 4, 100), 3_000, "608ea4c736c7")
     check("winding", winding(120), 20_000, "be0c0a66bc33")
     check("winding and large", winding(500), 1_000, "2756470f8814")
+
+    # Distances are kept in 16 bits up to the first of these sizes.
+    check("strip of 65533", strip(65_533), 2_000, "33a5f2382ad5")
+    check("strip of 65534", strip(65_534), 2_000, "96dfd3386f1e")
+    check("strip of 70000", strip(70_000), 2_000, "cc36731c9e09")
