@@ -1,7 +1,7 @@
 # detour
 
 Places a limited stock of walls so that a maze game's marchers walk as far as possible. It anneals
-the layout through millions of trials, measures each by a bitboard flood, and prints its best maze
+the layout through millions of trials, measures routes by bitboard floods, and prints its best maze
 with each wall's contribution.
 
     stet build
@@ -61,15 +61,21 @@ Blank lines separate the sections, and a line that starts with `//` is a comment
 
 ## Speed
 
-There's no limit on a map's size, but ask for fewer trials on a large one. These are on four cores.
+There's no limit on a map's size, but ask for fewer trials on a large one. These are on four cores
+with AVX-512, with a tenth of the squares rock. With only AVX2, the first four take 15 to 50% longer.
 
-| Map | Legs | Walls | Trials a second |
-|-|-:|-:|-:|
-| 15 by 9 | 3 | 11 | 3,700,000 |
-| 27 by 19 | 5 | 40 | 1,500,000 |
-| 64 by 64 | 3 | 80 | 170,000 |
-| 256 by 256 | 3 | 250 | 4,300 |
-| 1000 by 1000 | 3 | 250 | 270, in 340 MB |
+| Map | Legs | Walls | Trials a second | Memory |
+|-|-:|-:|-:|-:|
+| 20 by 15 | 3 | 20 | 5,500,000 | 3 MB |
+| 27 by 19 | 5 | 40 | 5,500,000 | 3.5 MB |
+| 64 by 64 | 4 | 80 | 1,900,000 | 5.5 MB |
+| 128 by 128 | 4 | 150 | 360,000 | 12 MB |
+| 256 by 256 | 3 | 250 | 28,000 | 24 MB |
+| 1000 by 1000 | 3 | 250 | 900 | 300 MB |
+
+Each chain keeps every square's distance from each waypoint. Those bound what a trial can score, so a
+leg is flooded unless its length is already certain or the trial is sure to be refused. To time the
+first four rows, run `PROGRAM=tmp/main test/levels.py --time`.
 
 ## What's proved and what's tested
 
@@ -82,10 +88,12 @@ referee is never skipped, and that in any layout it passes:
 - no wall is off the map, or on a rock, a waypoint or another wall
 - the score is exactly the length of the shortest route through the waypoints in order
 
-**Only tested,** mostly against a slow model: that the floods are exact, that the layouts which the
-search accepts on its way obey the same rules, that the referee passes every legal layout, and that
-contributions are right. So are reading the puzzle, turning its shapes, aiming walls, the report's
-text, and how good the mazes are, which is compared with trying every layout on small maps.
+**Only tested,** mostly against a slow model: that the floods, the kept distances and the bounds that
+spare a flood are right, that the layouts which the search accepts on its way obey the same rules,
+that the referee passes every legal layout, and that contributions are right. So are reading the
+puzzle, turning its shapes, aiming walls, the report's text, and how good the mazes are, which is
+compared with trying every layout on small maps. A chain is also compared, trial by trial, with a
+plain one that measures every leg afresh.
 
 ## The code
 
@@ -93,8 +101,11 @@ text, and how good the mazes are, which is compared with trying every layout on 
 |-|-|
 | grid, shape, puzzle, parse | The puzzle, and how it's read |
 | bitboard, flood | A flood for maps of any size, with a diagonal in each word |
-| packed | A quicker flood in registers, for maps of up to about 64 by 64 |
-| routes | All of a leg's shortest routes, and whether a wall cuts across them |
-| maze, anneal, search | The working layout, one chain's trials, and eight chains side by side |
+| packed | A quicker flood in vectors, for maps of up to 128 by 128 |
+| steps, queue, atlas | Each square's distance from eight waypoints at once, mended as walls move |
+| routes, survey | All of each leg's shortest routes, and whether a wall cuts across them |
+| kit, maze | The stock's poses laid out for the map, and the working layout |
+| window, bounds, screen | Bounds on a trial's legs, and the floods that settle the rest |
+| anneal, turns, search | One chain's trials, and eight chains that share the cores |
 | rules, walk, referee, best | The rules, the referee and the saved best |
 | report, main | The output and the command |
