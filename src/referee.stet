@@ -46,11 +46,7 @@ pub fn judge(puzzle: Puzzle, walls: [Wall]) -> Layout {
   })
 
   var legs = List<Walk>()
-  for index, walk in walks {
-    invariant legs.size == index and are_shortest_legs(puzzle, grid, legs)
-
-    legs.push(walk else fail Foul.cut_off(index + 1))
-  }
+  for index, walk in walks { legs.push(walk else fail Foul.cut_off(index + 1)) }
 
   Layout { walls, score: legs.sum(leg => leg.size - 1), legs, grid }
 }

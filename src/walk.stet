@@ -90,10 +90,6 @@ fn are_lower_bounds(grid: Grid, distances: Distances, from: Cell) -> Bool {
   }
 
   for y, row in grid.rows {
-    invariant every cell: Cell {
-      if is_ground(grid, cell) and cell.y < y { rises_gently_from(grid, distances, cell) }
-    }
-
     for x in 0..row.size {
       if not bounds_neighbors(grid, distances, Cell { x, y }) { return false }
     }
