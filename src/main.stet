@@ -6,8 +6,9 @@ import system
 import unix
 import ./parse { Mistake, parse }
 import ./puzzle { Puzzle }
-import ./referee { Layout, judge }
+import ./referee { Layout, is_fair, judge }
 import ./report { report }
+import ./rules { is_cut }
 import ./search { Search }
 import ./steps { Count }
 
@@ -23,6 +24,13 @@ Options is cli.Cli {
 }
 
 fn bare_layout(puzzle: Puzzle) -> Layout {
+  claim if succeeds { result.walls.is_empty() and is_fair(puzzle, result) }
+
+  // The user is only told that there's no way through if there really is none.
+  claim if fails {
+    any leg in 0..puzzle.route.size { is_cut(puzzle, [], leg) }
+  }
+
   judge(puzzle, []) catch foul {
     :cut_off(next) = foul else panic("only a wall can be misplaced or out of stock")
     (from, to) = (puzzle.route[next - 1].mark, puzzle.route[next].mark)

@@ -36,6 +36,15 @@ spec fn are_shortest_legs(puzzle: Puzzle, grid: Grid, legs: [Walk]) -> Bool {
 
 pub fn judge(puzzle: Puzzle, walls: [Wall]) -> Layout {
   claim if succeeds { result.walls == walls and is_fair(puzzle, result) }
+  claim succeeds == rules.is_legal(puzzle, walls)
+
+  // The foul that it names is real.
+  claim if fails :out_of_stock { not rules.keeps_to_stock(puzzle, walls) }
+  claim if fails :misplaced {
+    not (rules.stand_on_open_ground(puzzle, walls) and rules.leave_waypoints_open(puzzle, walls))
+  }
+
+  claim if fails :cut_off(next) { rules.is_cut(puzzle, walls, next - 1) }
 
   if not is_in_stock(puzzle, walls) { fail Foul.out_of_stock }
   grid = build(puzzle, walls) else fail Foul.misplaced
@@ -64,7 +73,7 @@ fn is_in_stock(puzzle: Puzzle, walls: [Wall]) -> Bool {
 // Returns the map with the walls on it, or none if one of them isn't wholly on open ground.
 fn build(puzzle: Puzzle, walls: [Wall]) -> Grid? {
   claim if result is some(built) { rules.is_map_with_walls(built, puzzle, walls) }
-  claim if result is not none { rules.stand_on_open_ground(puzzle, walls) }
+  claim (result is not none) == rules.stand_on_open_ground(puzzle, walls)
 
   var grid = puzzle.grid
   for wall in walls {
@@ -74,13 +83,21 @@ fn build(puzzle: Puzzle, walls: [Wall]) -> Grid? {
   grid
 }
 
-// Closes one wall's squares. Returns false if it comes to one that isn't open.
+// Closes one wall's squares. Returns false if one of them isn't open.
 fn close(edit grid: Grid, offsets: [Cell], corner: Cell) -> Bool {
   claim if result { is_closed_at(grid, old grid, offsets, corner) }
+  claim if not result {
+    any cell: Cell {
+      rules.is_among(offsets, corner, cell) and not rules.is_ground(old grid, cell)
+    }
+  }
+
+  for offset in offsets {
+    if not grid.is_open(corner.plus(offset)) { return false }
+  }
 
   for offset in offsets {
     cell = corner.plus(offset)
-    if not grid.is_open(cell) { return false }
     grid.rows[cell.y][cell.x] = false
   }
 

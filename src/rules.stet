@@ -63,3 +63,29 @@ pub spec fn stand_on_open_ground(puzzle: Puzzle, walls: [Wall]) -> Bool {
 pub spec fn is_map_with_walls(grid: Grid, puzzle: Puzzle, walls: [Wall]) -> Bool {
   every cell: Cell { is_ground(grid, cell) == is_left_open(puzzle, walls, cell) }
 }
+
+pub spec fn leave_waypoints_open(puzzle: Puzzle, walls: [Wall]) -> Bool {
+  every stop in puzzle.route { is_left_open(puzzle, walls, stop.cell) }
+}
+
+// The squares are a walk among the walls, from waypoint number `leg` to the next.
+pub spec fn is_way(puzzle: Puzzle, walls: [Wall], leg: Int, cells: [Cell]) -> Bool {
+  0 <= leg < puzzle.route.size - 1
+    and cells.size > 0
+    and cells[0] == puzzle.route[leg].cell
+    and cells[cells.size - 1] == puzzle.route[leg + 1].cell
+    and every i in 0..cells.size { is_left_open(puzzle, walls, cells[i]) }
+    and every i in 1..cells.size { is_step(cells[i - 1], cells[i]) }
+}
+
+pub spec fn is_cut(puzzle: Puzzle, walls: [Wall], leg: Int) -> Bool {
+  0 <= leg < puzzle.route.size - 1
+    and every cells: List<Cell> { not is_way(puzzle, walls, leg, cells) }
+}
+
+pub spec fn is_legal(puzzle: Puzzle, walls: [Wall]) -> Bool {
+  keeps_to_stock(puzzle, walls)
+    and stand_on_open_ground(puzzle, walls)
+    and leave_waypoints_open(puzzle, walls)
+    and every leg in 0..puzzle.route.size - 1 { not is_cut(puzzle, walls, leg) }
+}
