@@ -4,6 +4,7 @@ import io
 import sockets
 import system
 import unix
+import ./contribution { contributions }
 import ./parse { Mistake, parse }
 import ./puzzle { Puzzle }
 import ./referee { Layout, is_fair, judge }
@@ -75,7 +76,9 @@ fn search_and_report<T: Count>(puzzle: Puzzle, options: Options) -> u8 {
   interruption = run_search(puzzle, edit search)
   search.finish(puzzle)
 
-  text = report(puzzle, search.best.layout, bare.score)
+  adds = contributions(puzzle, search.best.layout)
+  if adds.any(steps => steps <= 0) { panic("a wall that adds nothing was kept") }
+  text = report(puzzle, search.best.layout, adds, bare.score)
   io.write_stdout(text) catch e { return io.report(3, "detour: output was lost: {e}") }
   if interruption is some(signal) {
     io.print_error("detour: stopped after {search.trials_done.with_commas()} trials")

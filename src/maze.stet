@@ -205,19 +205,6 @@ pub fn Maze.score(edit self) -> Int? {
   total
 }
 
-// Returns how much the score would fall without each wall, if all the others stayed.
-pub fn contributions(puzzle: Puzzle, layout: Layout) -> List<Int> {
-  var maze = Maze.of(puzzle, layout), losses = List.filled(layout.walls.size, 0)
-
-  // Lifting a wall only reorders those after it.
-  for index in reverse 0..losses.size {
-    losses[index] = layout.score - maze.score_without(index)
-    maze.undo()
-  }
-
-  losses
-}
-
 // Drops walls one at a time while the score stays the same, and returns the rest. One pass is
 // enough, since dropping a wall never makes another matter less.
 pub fn needed_walls(puzzle: Puzzle, layout: Layout) -> List<Wall> {

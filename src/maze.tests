@@ -1,6 +1,5 @@
 import random
 import ./model
-import ./referee { judge }
 
 fn Maze.left_in_stock(self, shape: Int) -> Int {
   @spare[shape] + @lifted().count(it => it.shape == shape) - @placed.count(it => it.shape == shape)
@@ -46,17 +45,4 @@ test "it agrees with the model as walls come and go" (seed: u64) {
   }
 
   maze.expect_model_agrees(puzzle)
-}
-
-test "a contribution is what the model loses without that wall" (seed: u64) {
-  var rng = random.new(seed)
-  puzzle = model.random_puzzle(edit rng, 6, 5)
-  layout = judge(puzzle, model.random_walls(edit rng, puzzle)) catch :cut_off(_) { return }
-  found = contributions(puzzle, layout)
-  expect found.size == layout.walls.size
-  for index, steps in found {
-    var others = copy layout.walls
-    _ = others.remove(index)
-    expect model.score(puzzle, others) == layout.score - steps
-  }
 }

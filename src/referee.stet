@@ -19,8 +19,8 @@ pub type Layout {
 
 // The layout obeys every rule, and its score is the length of the shortest route.
 pub spec fn is_fair(puzzle: Puzzle, layout: Layout) -> Bool {
-  rules.keeps_to_stock(puzzle, layout.walls)
-    and rules.stand_on_open_ground(puzzle, layout.walls)
+  rules.is_legal(puzzle, layout.walls)
+    and rules.has_score(puzzle, layout.walls, layout.score)
     and rules.is_map_with_walls(layout.grid, puzzle, layout.walls)
     and layout.legs.size == max(puzzle.route.size - 1, 0)
     and are_shortest_legs(puzzle, layout.grid, layout.legs)
@@ -57,6 +57,10 @@ pub fn judge(puzzle: Puzzle, walls: [Wall]) -> Layout {
   var legs = List<Walk>()
   for index, walk in walks { legs.push(walk else fail Foul.cut_off(index + 1)) }
 
+  spec lengths = legs.map(leg => leg.size - 1)
+  prove every leg in 0..legs.size { rules.is_way(puzzle, walls, leg, legs[leg]) }
+  prove rules.are_leg_lengths(puzzle, walls, lengths)
+  prove lengths.sum() == legs.sum(leg => leg.size - 1)
   Layout { walls, score: legs.sum(leg => leg.size - 1), legs, grid }
 }
 

@@ -1,18 +1,20 @@
 // Draws a maze, and lists what each of its walls contributes.
 import unicode
+import ./contribution { are_contributions }
 import ./grid { Cell }
-import ./maze { contributions }
 import ./puzzle { Puzzle }
 import ./referee { Layout, is_fair }
+import ./rules { has_score }
 
-pub fn report(puzzle: Puzzle, layout: Layout, bare_score: Int) -> Text {
-  proved require is_fair(puzzle, layout)
+pub fn report(puzzle: Puzzle, layout: Layout, adds: [Int], bare_score: Int) -> Text {
+  proved require is_fair(puzzle, layout), has_score(puzzle, [], bare_score)
+  proved require are_contributions(puzzle, layout, adds), every steps in adds { steps > 0 }
 
   var text = drawing(puzzle, layout)
   text.add("\nScore: {layout.score} ({bare_score} with no walls)\n")
   text.add("Legs: {legs(puzzle, layout).join(", ")}\n")
   if not puzzle.stock.is_empty() { text.add("Used: {stock_used(puzzle, layout).join(", ")}\n") }
-  if not layout.walls.is_empty() { text.add("\n{wall_table(puzzle, layout)}") }
+  if not layout.walls.is_empty() { text.add("\n{wall_table(puzzle, layout, adds)}") }
   text
 }
 
@@ -81,9 +83,9 @@ fn stock_used(puzzle: Puzzle, layout: Layout) -> List<Text> {
   })
 }
 
-fn wall_table(puzzle: Puzzle, layout: Layout) -> Text {
+fn wall_table(puzzle: Puzzle, layout: Layout, adds: [Int]) -> Text {
   var rows: List<List<Text>> = [["Wall", "Shape", "Adds", "Squares (column,row)"]]
-  for index, steps in contributions(puzzle, layout) {
+  for index, steps in adds {
     wall = layout.walls[index]
     squares = puzzle.cells_of(wall).map(cell => "{cell.x + 1},{cell.y + 1}")
     rows.push(["{label(index)}", puzzle.stock[wall.shape].name, "{steps}", squares.join(" ")])

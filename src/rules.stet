@@ -89,3 +89,24 @@ pub spec fn is_legal(puzzle: Puzzle, walls: [Wall]) -> Bool {
     and leave_waypoints_open(puzzle, walls)
     and every leg in 0..puzzle.route.size - 1 { not is_cut(puzzle, walls, leg) }
 }
+
+pub spec fn is_leg_length(puzzle: Puzzle, walls: [Wall], leg: Int, length: Int) -> Bool {
+  (any cells: List<Cell> {
+    is_way(puzzle, walls, leg, cells) and cells.size - 1 == length
+  })
+    and every cells: List<Cell> {
+      if is_way(puzzle, walls, leg, cells) { cells.size - 1 >= length }
+    }
+}
+
+pub spec fn are_leg_lengths(puzzle: Puzzle, walls: [Wall], lengths: [Int]) -> Bool {
+  lengths.size == max(puzzle.route.size - 1, 0)
+    and every leg in 0..lengths.size { is_leg_length(puzzle, walls, leg, lengths[leg]) }
+}
+
+// There's a route through the waypoints in order, and the shortest is `score` steps long.
+pub spec fn has_score(puzzle: Puzzle, walls: [Wall], score: Int) -> Bool {
+  any lengths: List<Int> {
+    are_leg_lengths(puzzle, walls, lengths) and lengths.sum() == score
+  }
+}
