@@ -72,6 +72,18 @@ test "it makes the same choices on long and tall maps" {
   expect_plain_agrees(puzzle, rng, 1.0, 60)
 }
 
+test "it makes the same choices with many waypoints, large shapes and long legs" {
+  var rng = random.new(each(0..3))
+  puzzle = if each(true, false) {
+    model.crowded_puzzle(edit rng, 13, 11)
+  } else {
+    model.winding_puzzle(edit rng, 40, 7)
+  }
+
+  expect model.score(puzzle, []) is not none
+  expect_plain_agrees(puzzle, rng, 2.0, 120)
+}
+
 test "a loss that's ruled out beforehand would never have been kept" (
   bits: u64,
   scale: u8,

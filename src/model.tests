@@ -70,8 +70,7 @@ pub fn random_puzzle(edit rng: random.Rng, width: Size, height: Size) -> Puzzle 
   )
   squares.extend("S1L")
   rng.shuffle(edit squares)
-  var text = "map\n"
-  for row in squares.chunks(width) { text.add("{row.utf8_lossy()}\n") }
+  var text = "map\n{as_rows(squares, width)}"
   text.add("\nroute {["S 1 L", "S 1 1 L S", "S 1 L 1 S L S 1 L S"][rng.below(3)]}\n")
   for (name, drawing) in [
     ("dot", "#"),
@@ -85,6 +84,62 @@ pub fn random_puzzle(edit rng: random.Rng, width: Size, height: Size) -> Puzzle 
   }
 
   parse(text)
+}
+
+// Up to sixteen different waypoints, which take three atlases, among a few rocks.
+pub fn crowded_puzzle(edit rng: random.Rng, width: Size, height: Size) -> Puzzle {
+  rock_percent = rng.below(15)
+  squares =
+    List.filled_by(width * height, _ => u8(if rng.below(100) < rock_percent { '#' } else { '.' }))
+  waypoints = rng.between(2, 16)
+  with_odd_stock(edit rng, squares, width, waypoints)
+}
+
+// One corridor, three squares wide, with its first two waypoints at its ends.
+pub fn winding_puzzle(edit rng: random.Rng, width: Size, bends: Size) -> Puzzle {
+  var squares = List.filled_by(width * (4 * bends + 3), at => {
+    (x, y) = (at % width, at / width)
+    u8(if (y % 8 == 3 and x < width - 3) or (y % 8 == 7 and x >= 3) { '#' } else { '.' })
+  })
+
+  squares[0] = 'A'
+  squares[squares.size - if bends % 2 == 0 { 1 } else { width }] = 'B'
+  waypoints = rng.between(2, 3)
+  with_odd_stock(edit rng, squares, width, waypoints)
+}
+
+// Scatters the waypoints that aren't on the map yet. The shapes are on both sides of the largest
+// that a window holds, which is 6 by 6, and some have holes or loose squares.
+fn with_odd_stock(edit rng: random.Rng, map: [u8], width: Size, waypoints: Size) -> Puzzle {
+  var squares = copy map, route = "route"
+  for mark in "ABCDEFGHIJKLMNOP".bytes[..waypoints] {
+    route.add(" {Char(mark)}")
+    while not squares.has(mark) {
+      at = rng.below(squares.size)
+      if squares[at] is '.' | '#' { squares[at] = mark }
+    }
+  }
+
+  var text = "map\n{as_rows(squares, width)}\n{route}\n\nwall dot 12\n#\n"
+  for index, drawing in [
+    "##", "##\n#.", "###\n.#.", "####", "#####", "######", "#######", "#########", "###\n#.#\n###",
+    "######\n#\n#\n#\n#\n#", "#......#",
+  ] {
+    text.add("\nwall fixed{index} {rng.below(4)}\n{drawing}\n")
+  }
+
+  for index in 0..3 {
+    (columns, rows) = (rng.between(1, 8), rng.between(1, 4))
+    var drawing = List.filled_by(columns * rows, _ => u8(if rng.chance(0.4) { '#' } else { '.' }))
+    drawing[0] = '#'
+    text.add("\nwall drawn{index} 2\n{as_rows(drawing, columns)}")
+  }
+
+  parse(text)
+}
+
+fn as_rows(squares: [u8], width: Size) -> Text {
+  squares.chunks(width).map(row => "{row.utf8_lossy()}\n").join("")
 }
 
 // The wall may break any of the rules.
