@@ -11,8 +11,8 @@ import ./kit { Kit, Piece }
 const lanes = 16
 type Vector = [u32; lanes]
 
-// Each has a flood compiled for it. `deal` is how many rows share a lane. It's even, so a vector's
-// rows all start with the same color. `span` is how many vectors a row is spread over.
+// Each has a flood compiled for it. `deal` is how many rows share a lane.
+// `span` is how many vectors a row is spread over.
 table Frame | width: Size | deal: Size | span: Size {
   narrow    | 30          | 2          | 1
   small     | 64          | 2          | 1
@@ -23,6 +23,27 @@ table Frame | width: Size | deal: Size | span: Size {
 }
 
 fn Frame.height(self) -> Int { lanes * @deal }
+
+// How many of a lane's bits a row may take. A narrow one shares the lane with a second flood, and
+// an empty bit keeps the two apart.
+spec fn Frame.row_bits(self) -> Int {
+  if self is :narrow { 15 } else { 32 }
+}
+
+// Every frame's rows fit its lanes, and each vector's rows start with the same color.
+claim every frame: Frame {
+  frame.width <= 2 * frame.span * frame.row_bits() and frame.deal % 2 == 0
+}
+
+fn Frame.holds(self, cell: Cell) -> Bool { 0 <= cell.x < @width and 0 <= cell.y < @height() }
+
+// The square that a bit stands for.
+spec fn Frame.cell_at(self, at: Int) -> (Int, Int) {
+  (vector, lane, bit) = (at / 32 / lanes, at / 32 % lanes, at % 32)
+  color = vector / @span / @deal
+  y = lane * @deal + vector / @span % @deal
+  (2 * (bit * @span + vector % @span) + (color + y) % 2, y)
+}
 
 // `words` has the open squares of color 0, and then those of color 1. `bits` has each spot's
 // position in them, and `saved` is what `vary` starts from.
@@ -43,6 +64,12 @@ pub fn Packed.of(grid: Grid) -> Packed? {
 }
 
 fn Frame.locate(self, cell: Cell) -> u16 {
+  require @holds(cell)
+
+  // Each square has a bit of its own, in the part of a lane that its row may take.
+  claim @cell_at(result) == (cell.x, cell.y) by { cases self }
+  claim result / 32 < 2 * @height() * @span and result % 32 < @row_bits() by { cases self }
+
   (color, half) = ((cell.x ^ cell.y) & 1, cell.x / 2)
   vector = (color * @deal + cell.y % @deal) * @span + half % @span
   u16((vector * lanes + cell.y / @deal) * 32 + half / @span)
@@ -71,12 +98,18 @@ pub inline fn Packed.distance(self, from: Spot, to: Spot, at_least: Int = 0) -> 
   (start, goal) = (@bits[from], @bits[to])
   match @frame {
     :narrow => narrow_flood(@words, start, goal)
-    :small => flood<2, 1>(@words, start, goal, at_least)
-    :medium => flood<4, 1>(@words, start, goal, at_least)
-    :tall => flood<8, 1>(@words, start, goal, at_least)
-    :wide => flood<4, 2>(@words, start, goal, at_least)
-    :large => flood<8, 2>(@words, start, goal, at_least)
+    :small => @flood_as<2, 1>(start, goal, at_least)
+    :medium => @flood_as<4, 1>(start, goal, at_least)
+    :tall => @flood_as<8, 1>(start, goal, at_least)
+    :wide => @flood_as<4, 2>(start, goal, at_least)
+    :large => @flood_as<8, 2>(start, goal, at_least)
   }
+}
+
+inline fn Packed.flood_as<deal, span>(self, start: u16, goal: u16, at_least: Int) -> Int? {
+  proved require deal == @frame.deal, span == @frame.span
+
+  flood<deal, span>(@words, start, goal, at_least)
 }
 
 // Squares of one color.
