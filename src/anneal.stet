@@ -94,9 +94,11 @@ inline fn greatest_loss(chance: F64, temperature: F64, score: Int) -> Int {
   (0.7 * halvings * temperature).to_int_clamped(0, score)
 }
 
+// The score came from bounds and floods, and the mended distances have to confirm it.
 fn Chain.keep(edit self, score: Int) {
   @maze.list_changes(spot => @survey.is_open(spot), edit @opened, edit @closed)
   @survey.update(@opened, @closed)
+  if @survey.score() != score { panic("a trial was scored wrongly") }
   @maze.keep()
   @score = score
   if score > @best.score { @best = Proposal { walls: @maze.walls(), score } }

@@ -120,11 +120,7 @@ pub simd fn Atlas.update(edit self, opened: [Spot], closed: [Spot]) {
 // Measures the legs, and visits each square that has joined or left a leg's shortest routes, with a
 // bit for each such leg and the square's distances. `closed` is what was last passed to `update`.
 pub inline fn Atlas.review(edit self, closed: [Spot], visit: fn(Spot, u8, Steps<T>)) {
-  var lengths = Steps<T>.all(0)
-  for leg in 0..@leg_count() {
-    lengths = lengths.with_lane(leg, @steps_to(@stops[leg + 1]).lanes[leg].int())
-  }
-
+  lengths = @measure_legs()
   ranks = @ranks[..]
   edit routes = @routes[..ranks.size]
 
@@ -144,6 +140,18 @@ pub inline fn Atlas.review(edit self, closed: [Spot], visit: fn(Spot, u8, Steps<
   }
 
   @lengths = lengths
+}
+
+inline fn Atlas.measure_legs(self) -> Steps<T> {
+  var lengths = Steps<T>.all(0)
+  for leg in 0..@leg_count() { lengths = lengths.with_lane(leg, @leg_length(leg)) }
+  lengths
+}
+
+pub inline fn Atlas.leg_length(self, leg: Int) -> Int {
+  length = @steps_to(@stops[leg + 1]).lanes[leg].int()
+  if length >= T.far.int() - 1 { panic("a waypoint was cut off") }
+  length
 }
 
 inline fn review_spot<T: Count>(

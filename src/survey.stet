@@ -86,6 +86,15 @@ inline fn each_bit(mask: u8, visit: fn(Int)) {
   }
 }
 
+pub fn Survey.score(self) -> Int {
+  var total = 0
+  for leg in 0..@legs.size {
+    total += @atlases[leg / legs_per_atlas].leg_length(leg % legs_per_atlas)
+  }
+
+  total
+}
+
 pub inline fn Survey.is_open(self, spot: Int) -> Bool { @atlases[0].is_open(spot) }
 
 // Returns true if placing the walls would cut every one of a leg's shortest routes.
