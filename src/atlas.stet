@@ -1,7 +1,7 @@
 // Every square's distance from each of up to eight waypoints in a row, which covers seven legs.
 // It's mended as walls come and go, and most changes only reach a few squares.
 import ./grid { Cell, Grid, Spot, each_neighbor, spot_of }
-import ./queue { Queue, note_if }
+import ./queue { Queue }
 import ./steps { Block, Count, Steps, block_size, lane_count }
 
 pub const legs_per_atlas = lane_count - 1
@@ -204,9 +204,10 @@ inline fn forget<T: Count>(
   edit lost: List<Spot>,
   limit: Int,
 ) {
-  queue.drain((spot, edit found, edit count) => {
+  while not queue.is_empty() {
+    spot = queue.pop()
     gone = unsupported(ranks, stride, spot)
-    if not gone.differs(Steps<T>.far()) { return true }
+    if not gone.differs(Steps<T>.far()) { continue }
     ranks[spot] =
       ranks[spot].combine(gone, (rank, lane) => if lane == T.far { rank } else { T.far })
     lost.push(u32(spot))
@@ -214,11 +215,11 @@ inline fn forget<T: Count>(
     // Only a neighbor with a higher rank, which is still known, can have depended on this one.
     bar = gone.plus(Steps<T>.all(1))
     each_neighbor(spot, stride, next => {
-      note_if(edit found, edit count, next, ranks[next].wrap_up().most(bar).differs(bar))
+      queue.note_if(next, ranks[next].wrap_up().most(bar).differs(bar))
     })
 
-    lost.size <= limit
-  })
+    if lost.size > limit { return }
+  }
 }
 
 // When a change reaches much of the map, it's quicker to forget every distance that's as long as
@@ -244,15 +245,14 @@ simd fn forget_all_beyond<T: Count>(edit ranks: [Steps<T>], stride: Size, edit q
 
 // Passes each queued square's distances on to its neighbors, until none can be lowered.
 simd fn lower<T: Count>(edit ranks: [Steps<T>], stride: Size, edit queue: Queue) {
-  queue.drain((spot, edit found, edit count) => {
+  while not queue.is_empty() {
+    spot = queue.pop()
     offered = ranks[spot].plus(Steps<T>.all(1))
     each_neighbor(spot, stride, next => {
       before = ranks[next]
       after = before.least(offered)
       ranks[next] = after
-      note_if(edit found, edit count, next, after.differs(before))
+      queue.note_if(next, after.differs(before))
     })
-
-    true
-  })
+  }
 }

@@ -9,6 +9,11 @@ pub type Queue {
   tail: Size = 0,
   pub readonly has_dropped_any: Bool = false,
 }
+  claim @head <= @tail <= @spots.size
+
+pub spec fn Queue.holds(self, spot: Int) -> Bool {
+  any at in @head..@tail { @spots[at] == spot }
+}
 
 pub fn Queue.new() -> Queue { Queue { spots: List.filled(512, 0) } }
 
@@ -22,38 +27,47 @@ pub inline fn Queue.waiting(self) -> [Spot] { @spots[@head..@tail] }
 
 pub inline fn Queue.history(self) -> [Spot] { @spots[..@tail] }
 
-// The square is written either way, which is quicker than a branch that can't be predicted.
 pub inline fn Queue.push_if(edit self, spot: Int, is_wanted: Bool) {
+  claim every other: Int {
+    @holds(other) == ((old self).holds(other) or (is_wanted and other == spot))
+  }
+
   if @tail == @spots.size { @spots.grow_by(@tail, 0) }
+  @note_if(spot, is_wanted)
+}
+
+// Returns the next square to visit, and leaves room for four calls of `note_if`.
+pub inline fn Queue.pop(edit self) -> Int {
+  require not @is_empty()
+  claim every other: Int {
+    (old self).holds(other) == (@holds(other) or other == result)
+  }
+
+  if @tail > @spots.size - 4 {
+    make_room(edit @spots, @head, @tail)
+    (@head, @tail, @has_dropped_any) = (0, @tail - @head, true)
+  }
+
+  @head += 1
+  @spots[@head - 1]
+}
+
+// The square is written either way, which is quicker than a branch that can't be predicted.
+pub inline fn Queue.note_if(edit self, spot: Int, is_wanted: Bool) {
+  claim every other: Int {
+    @holds(other) == ((old self).holds(other) or (is_wanted and other == spot))
+  }
+
   @spots[@tail] = u32(spot)
   @tail += Int(is_wanted)
 }
 
-// Visits the squares in turn, until there are none or a visit returns false. A visit may add up to
-// four more, by passing its last two arguments to `note_if`.
-pub inline fn Queue.drain(edit self, visit: fn(Int, edit [Spot], edit Int) -> Bool) {
-  loop {
-    edit spots = @spots[..]
-    var head = @head, tail = @tail, goes_on = true
-    while goes_on and head < tail and tail <= spots.size - 4 {
-      var count = 0
-      goes_on = visit(spots[head], edit spots[tail..tail + 4], edit count)
-      (head, tail) = (head + 1, tail + count)
-    }
+fn make_room(edit spots: List<Spot>, head: Size, tail: Size) {
+  require head <= tail <= spots.size
+  claim spots.size >= tail - head + 4
+  claim every at in head..tail { spots[at - head] == (old spots)[at] }
+  claim every at in 0..tail - head { spots[at] == (old spots)[at + head] }
 
-    (@head, @tail) = (head, tail)
-    if head == tail or not goes_on { return }
-    @make_room()
-  }
-}
-
-pub inline fn note_if(edit found: [Spot], edit count: Int, spot: Int, is_wanted: Bool) {
-  found[count] = u32.wrap(spot)
-  count += Int(is_wanted)
-}
-
-fn Queue.make_room(edit self) {
-  @spots.copy_items(@head, 0, @tail - @head)
-  (@head, @tail, @has_dropped_any) = (0, @tail - @head, true)
-  @spots.grow_to(2 * @tail + 4, 0)
+  spots.copy_items(head, 0, tail - head)
+  spots.grow_to(2 * (tail - head) + 4, 0)
 }

@@ -1,7 +1,7 @@
 // Finds a shortest walk a square at a time. It shares nothing with the search's bitboards, so it
 // can judge them.
 import ./grid { Cell, Grid, each_neighbor, spot_of }
-import ./queue { Queue, note_if }
+import ./queue { Queue }
 import ./rules { is_ground, is_shortest_walk, is_step, is_walk }
 
 // The squares that a marcher stands on, including the first and the last.
@@ -69,15 +69,14 @@ fn distances_from(grid: Grid, from: Cell) -> Distances {
   var queue = Queue()
   steps[spot_of(from, stride)] = 0
   queue.push_if(spot_of(from, stride), true)
-  queue.drain((here, edit found, edit count) => {
+  while not queue.is_empty() {
+    here = queue.pop()
     further = steps[here] + 1
     each_neighbor(here, stride, next => {
-      note_if(edit found, edit count, next, steps[next] == unreached)
+      queue.note_if(next, steps[next] == unreached)
       steps[next] = min(steps[next], further)
     })
-
-    true
-  })
+  }
 
   Distances { stride, steps }
 }
