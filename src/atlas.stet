@@ -2,6 +2,7 @@
 // It's mended as walls come and go, and most changes only reach a few squares.
 import ./grid { Cell, Grid, Spot, each_neighbor, spot_of }
 import ./queue { Queue }
+import ./mending { is_open_at, is_settled, is_listed, lanes_agree, rank_at }
 import ./steps { Block, Count, Steps, block_size, lane_count }
 
 pub const legs_per_atlas = lane_count - 1
@@ -10,7 +11,7 @@ pub const legs_per_atlas = lane_count - 1
 // 64 was about as quick.
 const sweep_share = 16
 
-// `ranks` holds each distance plus 1, and 0 for a closed square, so nothing can lower a closed one.
+// `ranks` holds each distance plus 1, and 0 for a closed square.
 // `routes` has a bit for each leg that has a shortest route through the square.
 pub type Atlas<T: Count> {
   stride: Size,
@@ -22,33 +23,43 @@ pub type Atlas<T: Count> {
   // The squares that the last change opened, or left with no known distance.
   lost: List<Spot> = [],
 }
+  claim 2 <= @stops.size <= lane_count
+  claim lanes_agree(@ranks) and is_settled(@ranks, @stride)
+  claim every lane in 0..@stops.size {
+    every spot: Int { (rank_at(@ranks, lane, spot) == 1) == (spot == @stops[lane]) }
+  }
+
+pub spec fn Atlas.has_open(self, spot: Int) -> Bool { is_open_at(@ranks, spot) }
 
 // `T.far - 1` has to be more than the number of open squares. No square is on a route until
 // `review`.
 pub fn Atlas.new(grid: Grid, waypoints: [Cell]) -> Atlas<T> {
   require 2 <= waypoints.size <= lane_count
+  require waypoints.all(cell => grid.is_open(cell))
+  claim result.stride == grid.width + 1 and result.stops.size == waypoints.size
+  claim every i in 0..waypoints.size { result.stops[i] == grid.spot_at(waypoints[i]) }
+  claim every spot: Int { result.has_open(spot) == grid.has_open(spot) }
 
   stride = grid.stride()
   size = grid.spot_count().round_up(block_size)
-  var atlas = Atlas {
-    stride,
-    stops: waypoints.map(cell => spot_of(cell, stride)),
-    ranks: List.filled(size, Steps<T>.all(0)),
-    routes: List.filled(size, u8(0)),
-    lengths: Steps<T>.far(),
+  stops = waypoints.map(cell => spot_of(cell, stride))
+  prove every i in 0..stops.size { stops[i] == grid.spot_at(waypoints[i]) }
+  var ranks = grid.by_spot(size, Steps<T>.all(0), Steps<T>.far()), queue = Queue()
+  prove every spot: Int {
+    every k: Int {
+      rank_at(ranks, k, spot) == if grid.has_open(spot) { T.far.int() } else { 0 }
+    }
   }
 
-  grid.each_open(cell => { atlas.ranks[spot_of(cell, stride)] = Steps<T>.far() })
-  for lane, stop in copy atlas.stops {
-    atlas.ranks[stop].lanes[lane] = T.of(1)
-    atlas.queue.push_if(stop, true)
-  }
-
-  lower(edit atlas.ranks, stride, edit atlas.queue)
-  atlas
+  mending.start_from(edit ranks, stride, edit queue, stops)
+  mending.lower(edit ranks, stride, edit queue)
+  Atlas { stride, stops, ranks, routes: List.filled(size, u8(0)), lengths: Steps<T>.far(), queue }
 }
 
 pub fn Atlas.copy_from(edit self, other: Atlas<T>) {
+  claim @stride == other.stride and @stops == other.stops and @ranks == other.ranks
+
+  (@stride, @stops) = (other.stride, other.stops)
   @ranks.copy_from(other.ranks)
   @routes.copy_from(other.routes)
   @lengths = other.lengths
@@ -56,27 +67,33 @@ pub fn Atlas.copy_from(edit self, other: Atlas<T>) {
 
 pub inline fn Atlas.leg_count(self) -> Int { @stops.size - 1 }
 
-pub inline fn Atlas.is_open(self, spot: Int) -> Bool { @ranks[spot].lanes[0] != T.of(0) }
+pub inline fn Atlas.is_open(self, spot: Int) -> Bool { mending.is_open(@ranks, spot) }
 
 // Returns the steps from each waypoint. They're at least `far - 1` if there's no way.
 pub inline fn Atlas.steps_to(self, spot: Int) -> Steps<T> { @ranks[spot].wrap_down() }
 
+// An atlas's distances, while some of its squares are hidden.
+pub type View<T: Count> { ranks: [Steps<T>], stride: Size }
+
 // Returns the steps from each waypoint by way of a neighbor, whether or not the square is open.
-pub inline fn Atlas.steps_into(self, spot: Int) -> Steps<T> {
-  nearest_neighbor(@ranks, @stride, spot).plus(Steps<T>.all(1))
+pub inline fn View.steps_into(self, spot: Int) -> Steps<T> {
+  mending.nearest_neighbor(@ranks, @stride, spot).plus(Steps<T>.all(1))
 }
 
 // Calls f while four squares look closed, though no distance is changed.
 pub inline fn Atlas.hiding<T: Count, R: Owned>(
   edit self,
   spots: [Spot; 4],
-  f: fn(Atlas<T>) -> R,
+  f: fn(View<T>) -> R,
 ) -> R {
+  claim self == old self
+
   var hidden = [Steps<T>.all(0); 4]
   for k in 0..4 { hidden[k] = @ranks[spots[k]] }
   for k in 0..4 { @ranks[spots[k]] = Steps<T>.all(0) }
-  answer = f(self)
+  answer = f(View { ranks: @ranks, stride: @stride })
   for k in 0..4 { @ranks[spots[k]] = hidden[k] }
+  prove @ranks == old @ranks
   answer
 }
 
@@ -85,36 +102,37 @@ pub inline fn Atlas.legs_through(self, spot: Int) -> u8 { @routes[spot] }
 
 // Mends the distances after some squares have been opened and others closed.
 pub simd fn Atlas.update(edit self, opened: [Spot], closed: [Spot]) {
-  edit ranks = @ranks[..]
-  stride = @stride
-  @queue.clear()
-  for spot in closed { ranks[spot] = Steps<T>.all(0) }
-  for spot in closed {
-    each_neighbor(spot, stride, next => @queue.push_if(next, ranks[next].lanes[0] != T.of(0)))
+  require opened.all(spot => not @is_open(spot)), @stops.all(stop => not closed.has(stop))
+  claim @stride == old @stride and @stops == old @stops
+  claim every spot: Int {
+    @has_open(spot)
+      == (is_listed(opened, spot) or ((old self).has_open(spot) and not is_listed(closed, spot)))
   }
 
+  edit ranks = @ranks[..]
+  stride = @stride
+  mending.close_squares(edit ranks, stride, edit @queue, closed)
+
   // An opened square may keep a distance from being lost, so it gets its own first.
-  for spot in opened { ranks[spot] = rank_by_neighbors(ranks, stride, spot) }
-  for spot in reverse opened { ranks[spot] = rank_by_neighbors(ranks, stride, spot) }
+  mending.open_squares(edit ranks, stride, opened)
   @lost.clear()
   @lost.extend(opened)
-  forget(edit ranks, stride, edit @queue, edit @lost, opened.size + ranks.size / sweep_share)
+  prove @lost == opened
+  mending.forget(
+    edit ranks,
+    stride,
+    edit @queue,
+    edit @lost,
+    opened.size + ranks.size / sweep_share,
+  )
   if not @queue.is_empty() {
-    forget_all_beyond(edit ranks, stride, edit @queue)
+    mending.forget_all_beyond(edit ranks, stride, edit @queue)
   } else {
     @queue.clear()
   }
 
-  // They were lost from near to far, so in that order most of them are right the first time.
-  for spot in @lost {
-    ranks[spot] = ranks[spot].least(rank_by_neighbors(ranks, stride, spot))
-  }
-
-  for spot in @lost {
-    @queue.push_if(spot, can_lower_a_neighbor(ranks, stride, spot))
-  }
-
-  lower(edit ranks, stride, edit @queue)
+  mending.recover(edit ranks, stride, edit @queue, @lost)
+  mending.lower(edit ranks, stride, edit @queue)
 }
 
 // Measures the legs, and visits each square that has joined or left a leg's shortest routes, with a
@@ -166,93 +184,4 @@ inline fn review_spot<T: Count>(
   if legs == routes[spot] { return }
   visit(u32(spot), legs ^ routes[spot], steps)
   routes[spot] = legs
-}
-
-inline fn nearest_neighbor<T: Count>(ranks: [Steps<T>], stride: Size, spot: Int) -> Steps<T> {
-  var nearest = Steps<T>.far()
-  each_neighbor(spot, stride, next => { nearest = nearest.least(ranks[next].wrap_down()) })
-  nearest
-}
-
-inline fn rank_by_neighbors<T: Count>(ranks: [Steps<T>], stride: Size, spot: Int) -> Steps<T> {
-  nearest_neighbor(ranks, stride, spot).plus(Steps<T>.all(2))
-}
-
-inline fn can_lower_a_neighbor<T: Count>(ranks: [Steps<T>], stride: Size, spot: Int) -> Bool {
-  var highest = Steps<T>.all(0)
-  each_neighbor(spot, stride, next => { highest = highest.most(ranks[next]) })
-  highest.least(ranks[spot].plus(Steps<T>.all(1))).differs(highest)
-}
-
-// Returns each of a square's ranks that no neighbor leads to, and far in the other lanes.
-inline fn unsupported<T: Count>(ranks: [Steps<T>], stride: Size, spot: Int) -> Steps<T> {
-  // A waypoint's own rank of 1 needs no neighbor.
-  offered = rank_by_neighbors(ranks, stride, spot)
-  ranks[spot].combine(offered, (rank, offer) => if (rank >= offer) | (rank == T.of(1)) {
-    T.far
-  } else {
-    rank
-  })
-}
-
-// Forgets each distance that no neighbor leads to any more, and then those that depended on it. It
-// stops with squares still in the queue if `lost` grows past the limit.
-inline fn forget<T: Count>(
-  edit ranks: [Steps<T>],
-  stride: Size,
-  edit queue: Queue,
-  edit lost: List<Spot>,
-  limit: Int,
-) {
-  while not queue.is_empty() {
-    spot = queue.pop()
-    gone = unsupported(ranks, stride, spot)
-    if not gone.differs(Steps<T>.far()) { continue }
-    ranks[spot] =
-      ranks[spot].combine(gone, (rank, lane) => if lane == T.far { rank } else { T.far })
-    lost.push(u32(spot))
-
-    // Only a neighbor with a higher rank, which is still known, can have depended on this one.
-    bar = gone.plus(Steps<T>.all(1))
-    each_neighbor(spot, stride, next => {
-      queue.note_if(next, ranks[next].wrap_up().most(bar).differs(bar))
-    })
-
-    if lost.size > limit { return }
-  }
-}
-
-// When a change reaches much of the map, it's quicker to forget every distance that's as long as
-// one of the queue's unsupported ones. This leaves the farthest squares that are still known in the
-// queue.
-simd fn forget_all_beyond<T: Count>(edit ranks: [Steps<T>], stride: Size, edit queue: Queue) {
-  var first_lost = Steps<T>.far()
-  for spot in queue.waiting() {
-    first_lost = first_lost.least(unsupported(ranks, stride, spot))
-  }
-
-  last_known = first_lost.wrap_down()
-  queue.drop_all()
-  for first in 0..ranks.size by block_size {
-    on_edge = Block<T>.of(ranks, first).matches(last_known)
-    for edit rank in ranks[first..first + block_size] { rank = rank.at_most(last_known) }
-    if on_edge == 0 { continue }
-    for k in 0..block_size {
-      queue.push_if(first + k, u8.wrap(on_edge >> (lane_count * k)) != 0)
-    }
-  }
-}
-
-// Passes each queued square's distances on to its neighbors, until none can be lowered.
-simd fn lower<T: Count>(edit ranks: [Steps<T>], stride: Size, edit queue: Queue) {
-  while not queue.is_empty() {
-    spot = queue.pop()
-    offered = ranks[spot].plus(Steps<T>.all(1))
-    each_neighbor(spot, stride, next => {
-      before = ranks[next]
-      after = before.least(offered)
-      ranks[next] = after
-      queue.note_if(next, after.differs(before))
-    })
-  }
 }

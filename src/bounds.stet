@@ -1,5 +1,5 @@
 // What an atlas can tell about its legs' lengths in a trial, without a flood.
-import ./atlas { Atlas }
+import ./atlas { Atlas, View }
 import ./kit { Quad }
 import ./maze { Maze }
 import ./steps { Count, Steps }
@@ -87,13 +87,13 @@ inline fn Gap.join(self, other: Gap<T>) -> Gap<T> {
   }
 }
 
-inline fn Gap.of(atlas: Atlas<T>, maze: Maze, corner: Int, quad: Quad) -> Gap<T> {
+inline fn Gap.of(view: View<T>, maze: Maze, corner: Int, quad: Quad) -> Gap<T> {
   var entries = [Steps<T>.far(); 4], opened: u8 = 0
   for k in 0..4 {
     spot = corner + quad.offsets[k]
     is_open = maze.is_open(spot)
     opened |= u8(is_open) << k
-    entries[k] = atlas.steps_into(spot).far_unless(is_open)
+    entries[k] = view.steps_into(spot).far_unless(is_open)
   }
 
   var nearest = Steps<T>.far(), lower = Steps<T>.far(), through_one = Steps<T>.far()

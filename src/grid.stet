@@ -1,4 +1,5 @@
 // The plain picture of a map, with one Bool for each square.
+import ./rules { is_ground, is_step }
 
 // x counts columns from the left and y counts rows from the top, both from 0.
 pub data Cell { x: Int, y: Int }
@@ -15,6 +16,8 @@ pub fn Grid.height(self) -> Size { @rows.size }
 pub fn Grid.is_open(self, cell: Cell) -> Bool {
   0 <= cell.y < @rows.size and 0 <= cell.x < @rows[cell.y].size and @rows[cell.y][cell.x]
 }
+
+pub fn Grid.is_rectangular(self) -> Bool { @rows.all(row => row.size == @width) }
 
 pub fn Grid.each_open(self, visit: fn(Cell)) {
   for y, row in @rows {
@@ -33,10 +36,67 @@ pub fn Grid.stride(self) -> Size { @width + 1 }
 
 pub fn Grid.spot_count(self) -> Size { (@height() + 2) * @stride() }
 
+pub spec fn Grid.spot_at(self, cell: Cell) -> Int {
+  opaque
+
+  (cell.y + 1) * (@width + 1) + cell.x
+}
+
+pub spec fn Grid.has_open(self, spot: Int) -> Bool {
+  any cell: Cell { is_ground(self, cell) and @spot_at(cell) == spot }
+}
+
+// Returns `size` items, with `open` at each open square's spot.
+pub fn Grid.by_spot<T: Plain>(self, size: Size, closed: T, open: T) -> List<T> {
+  claim result.size == size and every spot: Int {
+    if @has_open(spot) { 0 <= spot < size }
+  }
+
+  claim every spot in 0..size {
+    identical(result[spot], if @has_open(spot) { open } else { closed })
+  }
+
+  var items = List.filled(size, closed)
+  for y, row in @rows {
+    invariant is_filled_up_to(self, items, closed, open, 0, y)
+
+    for x, is_open in row {
+      invariant is_filled_up_to(self, items, closed, open, x, y)
+
+      if not is_open { continue }
+      cell = Cell { x, y }
+      prove is_ground(self, cell) and @has_open(@spot_at(cell))
+      items[spot_of(cell, @stride())] = open
+    }
+  }
+
+  items
+}
+
+spec fn is_filled_up_to<T: Plain>(
+  grid: Grid,
+  items: [T],
+  closed: T,
+  open: T,
+  x: Int,
+  y: Int,
+) -> Bool {
+  (every spot in 0..items.size { grid.has_open(spot) or identical(items[spot], closed) })
+    and every cell: Cell {
+      if is_ground(grid, cell) and (cell.y < y or (cell.y == y and cell.x < x)) {
+        0 <= grid.spot_at(cell) < items.size and identical(items[grid.spot_at(cell)], open)
+      }
+    }
+}
+
 pub inline fn spot_of(cell: Cell, stride: Size) -> Spot { u32((cell.y + 1) * stride + cell.x) }
 
 pub inline fn cell_of(spot: Spot, stride: Size) -> Cell {
   Cell { x: spot % u32(stride), y: Int(spot / u32(stride)) - 1 }
+}
+
+pub spec fn is_beside(spot: Int, other: Int, stride: Int) -> Bool {
+  other == spot - stride or other == spot - 1 or other == spot + 1 or other == spot + stride
 }
 
 pub inline fn each_neighbor(spot: Int, stride: Size, visit: fn(Int)) {

@@ -12,18 +12,40 @@ pub type Queue {
   claim @head <= @tail <= @spots.size
 
 pub spec fn Queue.holds(self, spot: Int) -> Bool {
+  opaque
+
   any at in @head..@tail { @spots[at] == spot }
 }
 
 pub fn Queue.new() -> Queue { Queue { spots: List.filled(512, 0) } }
 
-pub inline fn Queue.clear(edit self) { (@head, @tail, @has_dropped_any) = (0, 0, false) }
+pub inline fn Queue.clear(edit self) {
+  claim every spot: Int { not @holds(spot) }
 
-pub inline fn Queue.drop_all(edit self) { (@head, @tail, @has_dropped_any) = (0, 0, true) }
+  (@head, @tail, @has_dropped_any) = (0, 0, false)
+}
 
-pub inline fn Queue.is_empty(self) -> Bool { @head == @tail }
+pub inline fn Queue.drop_all(edit self) {
+  claim every spot: Int { not @holds(spot) }
 
-pub inline fn Queue.waiting(self) -> [Spot] { @spots[@head..@tail] }
+  (@head, @tail, @has_dropped_any) = (0, 0, true)
+}
+
+pub inline fn Queue.is_empty(self) -> Bool {
+  claim if result {
+    every spot: Int { not @holds(spot) }
+  }
+
+  @head == @tail
+}
+
+pub inline fn Queue.waiting(self) -> [Spot] {
+  claim every spot: Int {
+    @holds(spot) == any other in result { other == spot }
+  }
+
+  @spots[@head..@tail]
+}
 
 pub inline fn Queue.history(self) -> [Spot] { @spots[..@tail] }
 

@@ -29,9 +29,24 @@ u32 is Count {
 
 pub data Steps<T: Count> { lanes: [T; lane_count] }
 
-pub inline fn Steps.all(number: Int) -> Steps<T> { Steps { lanes: [T.of(number); lane_count] } }
+// Any other number stands for lane 0, so that a claim about every lane needs no range.
+pub spec fn Steps.at(self, lane: Int) -> Int {
+  claim 0 <= result <= T.far.int()
 
-pub inline fn Steps.far() -> Steps<T> { Steps { lanes: [T.far; lane_count] } }
+  @lanes[if 0 <= lane < lane_count { lane } else { 0 }].int()
+}
+
+pub inline fn Steps.all(number: Int) -> Steps<T> {
+  claim every k: Int { result.at(k) == number }
+
+  Steps { lanes: [T.of(number); lane_count] }
+}
+
+pub inline fn Steps.far() -> Steps<T> {
+  claim every k: Int { result.at(k) == T.far.int() }
+
+  Steps { lanes: [T.far; lane_count] }
+}
 
 pub inline fn Steps.combine(self, other: Steps<T>, lane: fn(T, T) -> T) -> Steps<T> {
   var lanes = copy @lanes
@@ -40,30 +55,56 @@ pub inline fn Steps.combine(self, other: Steps<T>, lane: fn(T, T) -> T) -> Steps
 }
 
 pub inline fn Steps.least(self, other: Steps<T>) -> Steps<T> {
+  claim every k: Int { result.at(k) == min(@at(k), other.at(k)) }
+
   @combine(other, (a, b) => min(a, b))
 }
 
-pub inline fn Steps.most(self, other: Steps<T>) -> Steps<T> { @combine(other, (a, b) => max(a, b)) }
+pub inline fn Steps.most(self, other: Steps<T>) -> Steps<T> {
+  claim every k: Int { result.at(k) == max(@at(k), other.at(k)) }
 
-pub inline fn Steps.plus(self, other: Steps<T>) -> Steps<T> { @combine(other, (a, b) => a.plus(b)) }
+  @combine(other, (a, b) => max(a, b))
+}
+
+pub inline fn Steps.plus(self, other: Steps<T>) -> Steps<T> {
+  claim every k: Int { result.at(k) == min(@at(k) + other.at(k), T.far.int()) }
+
+  @combine(other, (a, b) => a.plus(b))
+}
 
 // Adds 1, and takes `far` round to 0.
 pub inline fn Steps.wrap_up(self) -> Steps<T> {
+  claim every k: Int {
+    result.at(k) == if @at(k) == T.far.int() { 0 } else { @at(k) + 1 }
+  }
+
   @combine(Steps<T>.all(1), (a, b) => a.wrapping_plus(b))
 }
 
 // Takes away 1, and takes 0 round to `far`.
 pub inline fn Steps.wrap_down(self) -> Steps<T> {
+  claim every k: Int {
+    result.at(k) == if @at(k) == 0 { T.far.int() } else { @at(k) - 1 }
+  }
+
   @combine(Steps<T>.far(), (a, b) => a.wrapping_plus(b))
 }
 
 // Keeps each number that's within its limit, and makes the others far.
 pub inline fn Steps.at_most(self, limits: Steps<T>) -> Steps<T> {
+  claim every k: Int {
+    result.at(k) == if @at(k) <= limits.at(k) { @at(k) } else { T.far.int() }
+  }
+
   @combine(limits, (number, limit) => if number <= limit { number } else { T.far })
 }
 
 // Writing the one lane in memory would hold up the next read of all eight.
 pub inline fn Steps.with_lane(self, lane: Int, number: Int) -> Steps<T> {
+  claim every k in 0..lane_count {
+    result.at(k) == if k == lane { number } else { @at(k) }
+  }
+
   var lanes = copy @lanes
   (wanted, value) = (T.of(lane), T.of(number))
   for k in 0..lane_count {
@@ -106,6 +147,8 @@ pub inline fn Steps.shifted(self) -> Steps<T> {
 
 // Returns a bit for each lane that has the same number in both.
 pub inline fn Steps.matches(self, other: Steps<T>) -> u8 {
+  claim (result == 0xff) == every k in 0..lane_count { @lanes[k] == other.lanes[k] } by bits
+
   var mask: u32 = 0
   for k in 0..lane_count {
     mask |= if @lanes[k] == other.lanes[k] { u32(1) << k } else { 0 }
@@ -114,7 +157,12 @@ pub inline fn Steps.matches(self, other: Steps<T>) -> u8 {
   u8.wrap(mask)
 }
 
-pub inline fn Steps.differs(self, other: Steps<T>) -> Bool { @matches(other) < 0xff }
+pub inline fn Steps.differs(self, other: Steps<T>) -> Bool {
+  claim result == any k: Int { @at(k) != other.at(k) }
+
+  prove every k in 0..lane_count { (@lanes[k] == other.lanes[k]) == (@at(k) == other.at(k)) }
+  @matches(other) < 0xff
+}
 
 // The steps of four squares in a row, which is quicker for a sweep of the whole map. Each operation
 // is a loop of its own, since that's what the compiler turns into wide vectors.
