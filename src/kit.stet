@@ -4,6 +4,8 @@ import ./puzzle { Puzzle, Wall }
 import ./shape { Pose }
 import ./window { window_bit, window_side }
 
+part proofs/kit
+
 // Four of a wall's squares, measured from its corner. If there are fewer, the last is repeated.
 // Most walls are then one quad, and no branch depends on their size.
 pub data Quad {
@@ -42,30 +44,48 @@ pub data Piece {
 pub inline fn Piece.corner(self) -> Cell { Cell { x: @x, y: @y } }
 
 // The forms of shape i are `forms[first_forms[i]..first_forms[i + 1]]`.
-pub data Kit { stride: u32, forms: List<Form>, first_forms: List<u32> }
+pub type Kit {
+  pub readonly puzzle: ProofOnly<Puzzle>,
+  pub readonly stride: u32,
+  pub readonly forms: List<Form>,
+  pub readonly first_forms: List<u32>,
+}
+  claim @stride == @puzzle.grid.width + 1
+  claim every form in @forms { form.is_from(@puzzle) }
 
 pub fn Kit.new(puzzle: Puzzle) -> Kit {
-  var kit = Kit { stride: u32(puzzle.grid.stride()), forms: [], first_forms: [0] }
+  claim result.puzzle == puzzle
+
+  var forms = List<Form>(), first_forms: List<u32> = [0]
   for shape, stocked in puzzle.stock {
-    for pose, cells in stocked.poses { kit.forms.push(Form(puzzle.grid, shape, pose, cells)) }
-    kit.first_forms.push(u32(kit.forms.size))
+    invariant every form in forms { form.is_from(puzzle) }
+
+    for pose, cells in stocked.poses {
+      invariant every form in forms { form.is_from(puzzle) }
+
+      forms.push(Form(puzzle.grid, shape, pose, cells))
+    }
+
+    first_forms.push(u32(forms.size))
   }
 
-  kit
+  Kit { puzzle: proof_only(puzzle), stride: u32(puzzle.grid.stride()), forms, first_forms }
 }
 
 fn Form.new(grid: Grid, shape: Size, pose: Size, cells: Pose) -> Form {
+  require cells.all(cell => cell.x >= 0 and cell.y >= 0)
+  claim result.shape == shape and result.pose == pose and result.cells == cells
+  claim result.is_laid_on(grid)
+
   var width = 0, height = 0
-  for cell in cells {
+  for at, cell in cells {
+    invariant every i in 0..at { cells[i].x < width and cells[i].y < height }
+
     (width, height) = (max(width, cell.x + 1), max(height, cell.y + 1))
   }
 
   (columns, rows) = (max(grid.width - width + 1, 0), max(grid.height() - height + 1, 0))
-  quads = if min(columns, rows) == 0 {
-    []
-  } else {
-    cells.chunks(4).map(part => Quad(part, grid.stride()))
-  }
+  quads = if min(columns, rows) == 0 { [] } else { quads_of(cells, grid.stride()) }
 
   margin = Cell { x: (window_side - width) / 2, y: (window_side - height) / 2 }
   window = if min(margin.x, margin.y) > 0 { cells.sum(window_bit) } else { 0 }
@@ -81,14 +101,40 @@ fn Form.new(grid: Grid, shape: Size, pose: Size, cells: Pose) -> Form {
   }
 }
 
+fn quads_of(cells: [Cell], stride: Size) -> List<Quad> {
+  claim are_quads_of(result, cells, stride)
+
+  var quads = List<Quad>(), done = 0
+  while done < cells.size {
+    invariant 0 <= done <= cells.size and are_quads_of(quads, cells[..done], stride)
+
+    end = min(done + 4, cells.size)
+    prove cells[..end] == cells[..done] + cells[done..end]
+    prove every offset: Int {
+      cells_have(cells[..end], stride, offset)
+        == (cells_have(cells[..done], stride, offset)
+          or cells_have(cells[done..end], stride, offset))
+    }
+
+    quads.push(Quad(cells[done..end], stride))
+    done = end
+  }
+
+  quads
+}
+
 fn Quad.new(part: [Cell], stride: Size) -> Quad {
-  var quad = Quad { offsets: [0; 4], apart: [[0; 4]; 4], direct_sets: 0xffff }
+  require 1 <= part.size <= 4
+  claim every offset: Int { result.has(offset) == cells_have(part, stride, offset) }
+
+  var offsets = [Spot(0); 4], apart = [[u8(0); 4]; 4], direct_sets: u16 = 0xffff
   cells = List.filled_by(4, k => part[min(k, part.size - 1)])
+  for k in 0..4 { offsets[k] = u32(cells[k].y * stride + cells[k].x) }
+  prove every k in 0..4 { offsets[k] == offset_of(part[min(k, part.size - 1)], stride) }
   for a, from in cells {
-    quad.offsets[a] = u32(from.y * stride + from.x)
     for b, to in cells {
       steps = steps_apart(from, to)
-      quad.apart[a][b] = u8(min(steps, u8.max_value()))
+      apart[a][b] = u8(min(steps, u8.max_value()))
       if steps == 0 { continue }
 
       // A set that has both squares needs one that's a step closer too.
@@ -99,11 +145,11 @@ fn Quad.new(part: [Cell], stride: Size) -> Quad {
         }
       }
 
-      quad.direct_sets &= ~stranded
+      direct_sets &= ~stranded
     }
   }
 
-  quad
+  Quad { offsets, apart, direct_sets }
 }
 
 // For each of a quad's squares, a bit for each of the 16 sets that has it.
@@ -113,6 +159,8 @@ fn steps_apart(a: Cell, b: Cell) -> Int { (a.x - b.x).abs() + (a.y - b.y).abs() 
 
 // Returns none if any of the wall would be off the map.
 pub inline fn Kit.piece(self, index: Int, corner: Cell) -> Piece? {
+  claim if result is some(piece) { @has_made(piece) }
+
   form = @forms[index]
   if (u64.wrap(corner.x) >= form.columns) | (u64.wrap(corner.y) >= form.rows) { return none }
   (x, y) = (u32(corner.x), u32(corner.y))
@@ -149,4 +197,53 @@ pub inline fn Kit.each_spot(self, piece: Piece, visit: fn(Int)) {
   for quad in @forms[piece.form].quads[1..] {
     for offset in quad.offsets { visit(piece.spot + offset) }
   }
+}
+
+// Writes a byte at each of the piece's spots.
+pub inline fn Kit.paint(self, piece: Piece, edit squares: [u8], byte: u8) {
+  proved require @has_made(piece)
+  claim every spot in 0..squares.size {
+    squares[spot] == if @covers(piece, spot) { byte } else { (old squares)[spot] }
+  }
+
+  proof quads_cover_the_piece(self, piece)
+  for k in 0..4 { squares[piece.spots[k]] = byte }
+  if not piece.has_more_quads { return }
+  quads = @forms[piece.form].quads[..]
+  for i in 1..quads.size {
+    invariant every spot in 0..squares.size {
+      squares[spot] == if @covers_before(piece, i, spot) { byte } else { (old squares)[spot] }
+    }
+
+    for k in 0..4 { squares[piece.spot + quads[i].offsets[k]] = byte }
+  }
+}
+
+// Returns true if each of the piece's spots has the byte.
+pub inline fn Kit.is_all_on(self, piece: Piece, squares: [u8], byte: u8) -> Bool {
+  proved require @has_made(piece)
+  claim if result {
+    every spot: Int {
+      if @covers(piece, spot) { squares.get(spot) == byte }
+    }
+  }
+
+  proof quads_cover_the_piece(self, piece)
+  var is_on = true
+  for k in 0..4 { is_on = is_on & (squares[piece.spots[k]] == byte) }
+  if not piece.has_more_quads { return is_on }
+  quads = @forms[piece.form].quads[..]
+  for i in 1..quads.size {
+    invariant if is_on {
+      every spot: Int {
+        if @covers_before(piece, i, spot) { squares.get(spot) == byte }
+      }
+    }
+
+    for k in 0..4 {
+      is_on = is_on & (squares[piece.spot + quads[i].offsets[k]] == byte)
+    }
+  }
+
+  is_on
 }

@@ -67,9 +67,9 @@ pub inline fn Maze.lifted(self) -> [Piece] { @pieces[@pieces.size - @lifted_coun
 pub inline fn Maze.is_open(self, spot: Int) -> Bool { @ground[spot] != closed }
 
 pub inline fn Maze.has_room_for(self, piece: Piece) -> Bool {
-  var under = free
-  @kit.each_spot(piece, spot => { under &= @ground[spot] })
-  under == free
+  proved require @kit.has_made(piece)
+
+  @kit.is_all_on(piece, @ground, free)
 }
 
 // Takes away one of the standing walls. The last of them takes its place in the list.
@@ -81,7 +81,7 @@ pub inline fn Maze.lift(edit self, index: Int) -> Piece {
   last = @pieces.size - @lifted_count
   @pieces[index] = @pieces[last]
   @pieces[last] = piece
-  cover(edit @ground, @kit, piece, free)
+  @kit.paint(piece, edit @ground, free)
   piece
 }
 
@@ -90,7 +90,7 @@ pub inline fn Maze.place(edit self, piece: Piece) {
   require not @is_trial_on_board
 
   @placed.push(piece)
-  cover(edit @ground, @kit, piece, closed)
+  @kit.paint(piece, edit @ground, closed)
 }
 
 pub fn Maze.keep(edit self) {
@@ -113,8 +113,8 @@ pub fn Maze.keep(edit self) {
 pub inline fn Maze.undo(edit self) {
   if @board is :banded(_, _) and @is_trial_on_board { @flip_banded() }
   edit lifted = @pieces[@pieces.size - @lifted_count..]
-  for piece in @placed { cover(edit @ground, @kit, piece, free) }
-  for piece in lifted { cover(edit @ground, @kit, piece, closed) }
+  for piece in @placed { @kit.paint(piece, edit @ground, free) }
+  for piece in lifted { @kit.paint(piece, edit @ground, closed) }
   if lifted.size > 1 { lifted.reverse() }
   @end_trial()
 }
@@ -122,10 +122,6 @@ pub inline fn Maze.undo(edit self) {
 inline fn Maze.end_trial(edit self) {
   @placed.clear()
   (@lifted_count, @is_trial_on_board) = (0, false)
-}
-
-inline fn cover(edit ground: [u8], kit: Kit, piece: Piece, with_square: u8) {
-  kit.each_spot(piece, spot => { ground[spot] = with_square })
 }
 
 // Returns the most steps that any walk could gain by going around the placed wall in place of
