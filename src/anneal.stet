@@ -63,7 +63,7 @@ pub inline fn Chain.run_trial(edit self, temperature: F64) {
 
 // Carries on from another chain's layout, with this one's own random numbers.
 pub fn Chain.adopt(edit self, leader: Chain<T>) {
-  @maze.copy_from(leader.maze)
+  @maze = leader.maze
   @survey.copy_from(leader.survey)
   (@score, @best) = (leader.score, leader.best)
 }

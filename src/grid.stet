@@ -42,6 +42,28 @@ pub spec fn Grid.spot_at(self, cell: Cell) -> Int {
   (cell.y + 1) * (@width + 1) + cell.x
 }
 
+pub spec fn Grid.spans(self, cell: Cell) -> Bool { 0 <= cell.x < @width }
+
+// No two squares share a spot, and no step between spots leads round the map's edge.
+pub proof fn spots_match_cells(grid: Grid, a: Cell, b: Cell) {
+  require grid.spans(a), grid.spans(b)
+  claim (grid.spot_at(a) == grid.spot_at(b)) == (a == b)
+  claim is_beside(grid.spot_at(a), grid.spot_at(b), grid.width + 1) == is_step(a, b)
+
+  (rows, stride) = (b.y - a.y, grid.width + 1)
+  prove grid.spot_at(b) - grid.spot_at(a) == rows * stride + b.x - a.x
+  prove if rows >= 2 { rows * stride >= 2 * stride }
+  prove if rows <= -2 { rows * stride <= -2 * stride }
+}
+
+pub proof fn spots_are_in_range(grid: Grid) {
+  claim every cell: Cell {
+    if grid.spans(cell) and 0 <= cell.y < grid.rows.size {
+      0 <= grid.spot_at(cell) < (grid.rows.size + 2) * (grid.width + 1)
+    }
+  }
+}
+
 pub spec fn Grid.has_open(self, spot: Int) -> Bool {
   any cell: Cell { is_ground(self, cell) and @spot_at(cell) == spot }
 }

@@ -1,6 +1,7 @@
 // The stock's poses, laid out for one map so that a wall is quick to place.
-import ./grid { Cell, Grid, Spot, spot_of }
+import ./grid { Cell, Grid, Spot, spot_of, spots_match_cells }
 import ./puzzle { Puzzle, Wall }
+import ./rules
 import ./shape { Pose }
 import ./window { window_bit, window_side }
 
@@ -183,6 +184,8 @@ pub fn Kit.piece_of(self, wall: Wall) -> Piece? {
 }
 
 pub fn Kit.wall_of(self, piece: Piece) -> Wall {
+  claim result == @as_wall(piece)
+
   form = @forms[piece.form]
   Wall { shape: form.shape, pose: form.pose, corner: piece.corner() }
 }
@@ -216,6 +219,21 @@ pub inline fn Kit.paint(self, piece: Piece, edit squares: [u8], byte: u8) {
     }
 
     for k in 0..4 { squares[piece.spot + quads[i].offsets[k]] = byte }
+  }
+}
+
+pub inline fn Kit.paint_all(self, pieces: [Piece], edit squares: [u8], byte: u8) {
+  proved require every piece in pieces { @has_made(piece) }
+  claim every spot in 0..squares.size {
+    squares[spot] == if @depth(pieces, spot) > 0 { byte } else { (old squares)[spot] }
+  }
+
+  for at, piece in pieces {
+    invariant every spot in 0..squares.size {
+      squares[spot] == if @depth(pieces[..at], spot) > 0 { byte } else { (old squares)[spot] }
+    }
+
+    @paint(piece, edit squares, byte)
   }
 }
 

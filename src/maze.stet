@@ -2,12 +2,15 @@
 // and placed on trial, and then the trial is either kept or undone.
 import ./bitboard { Bitboard }
 import ./flood { Flood }
-import ./grid { Cell, Spot, cell_of, spot_of }
-import ./kit { Kit, Piece }
+import ./grid { Cell, Spot, cell_of, spot_of, spots_are_in_range, spots_match_cells }
+import ./kit { Kit, Piece, piece_is_its_wall }
 import ./packed { Packed }
 import ./puzzle { Puzzle, Wall }
 import ./referee { Layout }
+import ./rules { is_ground }
 import ./window { longest_bypass, read_window, window_side }
+
+part proofs/maze
 
 // What a square can be. The low bit says that it's open, and the next that a wall may go on it.
 const closed: u8 = 0
@@ -29,19 +32,29 @@ pub type Maze {
   board: Board,
   is_trial_on_board: Bool = false,  // Most trials need no flood, so the board is changed late.
 }
+  claim rules.is_well_formed(@kit.puzzle)
+  claim @lifted_count <= @pieces.size
+  claim (every piece in @pieces { @kit.has_made(piece) })
+    and every piece in @placed { @kit.has_made(piece) }
+  claim every spot: Int { @kit.depth(@pieces, spot) <= room_at(@kit.puzzle, spot) }
+  claim every spot: Int {
+    bare(@kit.puzzle, spot) == closed or 0 <= spot < @ground.size
+  }
+  claim has_walls(@ground, @kit, @pieces[..@pieces.size - @lifted_count], @placed)
+  claim are_spare(@spare, @kit.puzzle, @pieces)
 
 pub fn Maze.new(puzzle: Puzzle) -> Maze {
-  grid = puzzle.grid
-  var ground = List.filled(grid.spot_count() + window_side * (grid.stride() + 1), closed)
-  grid.each_open(cell => { ground[spot_of(cell, grid.stride())] = free })
-  for stop in puzzle.route { ground[spot_of(stop.cell, grid.stride())] = waypoint }
+  require puzzle.is_well_formed()
+  claim result.kit.puzzle == puzzle
+  claim every spot: Int { result.had_open(spot) == puzzle.grid.has_open(spot) }
 
+  grid = puzzle.grid
   Maze {
     kit: Frozen.of(Kit(puzzle)),
     pieces: [],
     spare: puzzle.stock.map(shape => shape.count),
     stops: puzzle.route.map(stop => spot_of(stop.cell, grid.stride())),
-    ground,
+    ground: bare_ground(puzzle),
     board: if Packed.of(grid) is some(packed) {
       :packed(packed)
     } else {
@@ -50,14 +63,37 @@ pub fn Maze.new(puzzle: Puzzle) -> Maze {
   }
 }
 
-// Takes on the walls of another maze for the same puzzle, by a trial that replaces them all.
-pub fn Maze.copy_from(edit self, other: Maze) {
-  for index in reverse 0..@pieces.size { _ = @lift(index) }
-  for piece in other.pieces { @place(piece) }
-  @keep()
+fn bare_ground(puzzle: Puzzle) -> List<u8> {
+  proved require rules.is_well_formed(puzzle)
+  claim every spot: Int { square_at(result, spot) == bare(puzzle, spot) }
+
+  grid = puzzle.grid
+  var ground = grid.by_spot(grid.spot_count() + window_side * (grid.stride() + 1), closed, free)
+  spec unmarked = ground
+  for at, stop in puzzle.route {
+    invariant every spot in 0..ground.size {
+      ground[spot]
+        == if (any i in 0..at { grid.spot_at(puzzle.route[i].cell) == spot }) {
+          waypoint
+        } else {
+          unmarked[spot]
+        }
+    }
+
+    spot = spot_of(stop.cell, grid.stride())
+    prove spot == grid.spot_at(stop.cell)
+    ground[spot] = waypoint
+  }
+
+  prove every stop in puzzle.route { is_ground(grid, stop.cell) }
+  ground
 }
 
-pub fn Maze.walls(self) -> List<Wall> { (@standing() + @placed).map(piece => @kit.wall_of(piece)) }
+pub fn Maze.walls(self) -> List<Wall> {
+  claim if @is_at_rest() { result == @kept_walls() }
+
+  (@standing() + @placed).map(piece => @kit.wall_of(piece))
+}
 
 // The walls that this trial has left alone.
 pub inline fn Maze.standing(self) -> [Piece] { @pieces[..@pieces.size - @lifted_count] }
@@ -68,6 +104,7 @@ pub inline fn Maze.is_open(self, spot: Int) -> Bool { @ground[spot] != closed }
 
 pub inline fn Maze.has_room_for(self, piece: Piece) -> Bool {
   proved require @kit.has_made(piece)
+  claim if result { @fits(piece) }
 
   @kit.is_all_on(piece, @ground, free)
 }
@@ -75,53 +112,93 @@ pub inline fn Maze.has_room_for(self, piece: Piece) -> Bool {
 // Takes away one of the standing walls. The last of them takes its place in the list.
 pub inline fn Maze.lift(edit self, index: Int) -> Piece {
   require @placed.is_empty(), not @is_trial_on_board
+  claim @is_trial_of(old self)
 
   piece = copy @standing()[index]
   @lifted_count += 1
   last = @pieces.size - @lifted_count
   @pieces[index] = @pieces[last]
   @pieces[last] = piece
+  prove every spot: Int { @kit.depth(@pieces, spot) == @kit.depth(old @pieces, spot) }
+  prove every spot: Int {
+    @kit.depth(@pieces[..last], spot) + Int(@kit.covers(piece, spot))
+      == @kit.depth((old @pieces)[..last + 1], spot)
+  }
+
   @kit.paint(piece, edit @ground, free)
   piece
 }
 
-// There has to be room for the wall, and it has to be spare or lifted.
+// The wall has to be spare or lifted, if the trial is to be kept.
 pub inline fn Maze.place(edit self, piece: Piece) {
   require not @is_trial_on_board
+  proved require @fits(piece)
+  claim @is_trial_of(old self)
 
   @placed.push(piece)
+  prove every spot: Int {
+    @kit.depth(@placed, spot) == @kit.depth(old @placed, spot) + Int(@kit.covers(piece, spot))
+  }
+
   @kit.paint(piece, edit @ground, closed)
 }
 
 pub fn Maze.keep(edit self) {
+  claim @is_at_rest() and @kit == old @kit
+  claim every spot: Int { @had_open(spot) == (old self).has_open(spot) }
+
   @put_trial_on_board()
   if edit @board is :packed(packed) { packed.save() }
-  for _ in 0..@lifted_count {
+  spec standing = @pieces[..@pieces.size - @lifted_count]
+  for done in 0..@lifted_count {
+    invariant @pieces == (old @pieces)[..old @pieces.size - done]
+    invariant are_spare(@spare, @kit.puzzle, @pieces)
+
     @spare[(@pieces.pop() else panic("a lifted wall is missing")).shape] += 1
   }
 
-  for piece in @placed {
+  for at, piece in @placed {
+    invariant @pieces == standing + @placed[..at]
+    invariant are_spare(@spare, @kit.puzzle, @pieces)
+
     if @spare[piece.shape] == 0 { panic("a wall was out of stock") }
     @spare[piece.shape] -= 1
     @pieces.push(piece)
   }
 
-  @end_trial()
+  prove @pieces == standing + @placed
+  prove every spot: Int {
+    @kit.depth(@pieces, spot) == @kit.depth(standing, spot) + @kit.depth(@placed, spot)
+  }
+
+  @placed.clear()
+  (@lifted_count, @is_trial_on_board) = (0, false)
 }
 
 // The walls that were lifted go to the end of the list, in the order that they were lifted.
 pub inline fn Maze.undo(edit self) {
-  if @board is :banded(_, _) and @is_trial_on_board { @flip_banded() }
-  edit lifted = @pieces[@pieces.size - @lifted_count..]
-  for piece in @placed { @kit.paint(piece, edit @ground, free) }
-  for piece in lifted { @kit.paint(piece, edit @ground, closed) }
-  if lifted.size > 1 { lifted.reverse() }
-  @end_trial()
-}
+  claim @is_trial_of(old self)
 
-inline fn Maze.end_trial(edit self) {
+  if @board is :banded(_, _) and @is_trial_on_board { @flip_banded() }
+  first = @pieces.size - @lifted_count
+  prove every spot: Int {
+    @kit.depth(@pieces, spot)
+      == @kit.depth(@pieces[..first], spot) + @kit.depth(@pieces[first..], spot)
+  }
+
+  @kit.paint_all(@placed, edit @ground, free)
+  @kit.paint_all(@pieces[first..], edit @ground, closed)
+  prove has_walls(@ground, @kit, @pieces, [])
+  if @lifted_count > 1 { reverse_from(edit @pieces, first) }
+  prove every spot: Int { @kit.depth(@pieces, spot) == @kit.depth(old @pieces, spot) }
   @placed.clear()
   (@lifted_count, @is_trial_on_board) = (0, false)
+}
+
+inline fn reverse_from(edit pieces: [Piece], first: Int) {
+  claim is_permutation(pieces, old pieces)
+
+  pieces[first..].reverse()
 }
 
 // Returns the most steps that any walk could gain by going around the placed wall in place of
@@ -215,7 +292,9 @@ pub fn needed_walls(puzzle: Puzzle, layout: Layout) -> List<Wall> {
 fn Maze.of(puzzle: Puzzle, layout: Layout) -> Maze {
   var maze = Maze(puzzle)
   for wall in layout.walls {
-    maze.place(maze.kit.piece_of(wall) else panic("a wall is off the map"))
+    piece = maze.kit.piece_of(wall) else panic("a wall is off the map")
+    if not maze.has_room_for(piece) { panic("a wall has no room") }
+    maze.place(piece)
   }
 
   maze.keep()

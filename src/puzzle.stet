@@ -1,5 +1,6 @@
 // What the designer gives, and the walls that answer it.
-import ./grid { Cell, Grid }
+import ./grid { Cell, Grid, Spot }
+import ./rules
 import ./shape { Pose }
 
 pub data Waypoint { mark: Char, cell: Cell }
@@ -17,4 +18,13 @@ pub inline fn Puzzle.pose_of(self, wall: Wall) -> [Cell] { @stock[wall.shape].po
 
 pub fn Puzzle.cells_of(self, wall: Wall) -> List<Cell> {
   @pose_of(wall).map(offset => wall.corner.plus(offset))
+}
+
+pub fn Puzzle.is_well_formed(self) -> Bool {
+  claim result == rules.is_well_formed(self)
+
+  @grid.is_rectangular()
+    and @grid.spot_count() <= Spot.max_value()
+    and @route.all(stop => @grid.is_open(stop.cell))
+    and @stock.all(shape => shape.count >= 0)
 }

@@ -110,3 +110,18 @@ pub spec fn has_score(puzzle: Puzzle, walls: [Wall], score: Int) -> Bool {
     are_leg_lengths(puzzle, walls, lengths) and lengths.sum() == score
   }
 }
+
+// The search knows a square by its spot.
+pub spec fn is_open_spot(puzzle: Puzzle, walls: [Wall], spot: Int) -> Bool {
+  any cell: Cell {
+    is_left_open(puzzle, walls, cell) and puzzle.grid.spot_at(cell) == spot
+  }
+}
+
+// What the search takes for granted.
+pub spec fn is_well_formed(puzzle: Puzzle) -> Bool {
+  (every row in puzzle.grid.rows { row.size == puzzle.grid.width })
+    and (puzzle.grid.rows.size + 2) * (puzzle.grid.width + 1) <= u32.max_value()
+    and (every stop in puzzle.route { is_ground(puzzle.grid, stop.cell) })
+    and every shape in puzzle.stock { shape.count >= 0 }
+}

@@ -77,3 +77,49 @@ proof fn quads_cover_the_piece(kit: Kit, piece: Piece) {
     kit.covers(piece, spot) == kit.covers_before(piece, kit.forms[piece.form].quads.size, spot)
   }
 }
+
+pub spec fn Kit.as_wall(self, piece: Piece) -> Wall {
+  corner = Cell { x: piece.x, y: piece.y }
+  form = @forms.get(piece.form) else return Wall { shape: 0, pose: 0, corner }
+  Wall { shape: form.shape, pose: form.pose, corner }
+}
+
+// The wall is of the piece's shape, and has the same squares.
+pub spec fn Kit.is_wall_of(self, wall: Wall, piece: Piece) -> Bool {
+  rules.is_stocked(@puzzle, wall)
+    and wall.shape == piece.shape
+    and (every cell: Cell {
+      if rules.covers(@puzzle, wall, cell) { 0 <= cell.y < @puzzle.grid.rows.size }
+    })
+    and every cell: Cell {
+      rules.covers(@puzzle, wall, cell)
+        == (@puzzle.grid.spans(cell) and @covers(piece, @puzzle.grid.spot_at(cell)))
+    }
+}
+
+pub proof fn piece_is_its_wall(kit: Kit, piece: Piece) {
+  require kit.has_made(piece)
+  claim kit.is_wall_of(kit.as_wall(piece), piece)
+
+  (grid, form) = (kit.puzzle.grid, kit.forms[piece.form])
+  corner = Cell { x: piece.x, y: piece.y }
+  prove every cell: Cell {
+    every offset in form.cells {
+      (corner.x + offset.x == cell.x and corner.y + offset.y == cell.y)
+        == (grid.spans(cell) and offset_of(offset, kit.stride) == grid.spot_at(cell) - piece.spot)
+    }
+  } by {
+    offset_leads_to(grid, corner, offset, cell)
+  }
+}
+
+proof fn offset_leads_to(grid: Grid, corner: Cell, offset: Cell, cell: Cell) {
+  require 0 <= corner.x + offset.x < grid.width, 0 <= corner.y + offset.y < grid.rows.size
+  claim (corner.x + offset.x == cell.x and corner.y + offset.y == cell.y)
+    == (grid.spans(cell)
+      and offset_of(offset, grid.width + 1) == grid.spot_at(cell) - grid.spot_at(corner))
+
+  target = Cell { x: corner.x + offset.x, y: corner.y + offset.y }
+  prove grid.spot_at(target) == grid.spot_at(corner) + offset_of(offset, grid.width + 1)
+  if grid.spans(cell) { spots_match_cells(grid, target, cell) }
+}
