@@ -1,10 +1,11 @@
 // One chain of simulated annealing. Each trial changes a wall or two and scores the result. A
 // change that loses steps is sometimes kept, less often as the temperature falls.
 import random
-import ./grid { Cell, Spot }
+import ./grid { Cell, Spot, is_listed }
 import ./kit { Kit, Piece }
-import ./maze { Maze }
+import ./maze { Maze, kept_walls_obey_the_rules }
 import ./puzzle { Puzzle, Wall }
+import ./rules
 import ./screen { Screen }
 import ./steps { Count }
 import ./survey { Survey }
@@ -31,6 +32,7 @@ pub data Proposal { walls: List<Wall>, score: Int }
 
 pub type Chain<T: Count> {
   maze: Maze,
+  accepted: ProofOnly<List<Wall>>,  // The maze's walls, which even a refused trial may reorder.
   pub readonly score: Int,
   pub readonly best: Proposal,
   survey: Survey<T>,  // As of the last trial that was kept.
@@ -39,14 +41,35 @@ pub type Chain<T: Count> {
   opened: List<Spot> = [],  // This and `closed` are working space.
   closed: List<Spot> = [],
 }
+  // Every layout that a chain accepts obeys the rules, and its score is exact.
+  claim rules.is_legal(@maze.kit.puzzle, @accepted)
+    and rules.has_score(@maze.kit.puzzle, @accepted, @score)
+  claim @survey.shows(@maze.kit.puzzle, @accepted)
+  claim is_permutation(@accepted, @maze.kept_walls())
+  claim every spot: Int {
+    @maze.had_open(spot) == rules.is_open_spot(@maze.kit.puzzle, @accepted, spot)
+  }
+  // So does the best of them.
+  claim rules.is_legal(@maze.kit.puzzle, @best.walls)
+    and rules.has_score(@maze.kit.puzzle, @best.walls, @best.score)
 
 // The bare map mustn't cut off a waypoint.
 pub fn Chain.new(puzzle: Puzzle, take rng: random.Rng) -> Chain<T> {
-  var maze = Maze(puzzle)
-  score = maze.score() else panic("the bare map cuts off a waypoint")
-  maze.keep()
+  claim result.maze.kit.puzzle == puzzle
+
+  maze = Maze(puzzle)
   survey = Survey<T>.new(puzzle)
-  Chain { screen: Screen(survey), maze, score, best: Proposal { walls: [], score }, survey, rng }
+  prove rules.is_well_formed(maze.kit.puzzle)
+  score = survey.score(proof_only(puzzle), proof_only([]))
+  Chain {
+    screen: Screen(survey),
+    maze,
+    accepted: proof_only([]),
+    score,
+    best: Proposal { walls: [], score },
+    survey,
+    rng,
+  }
 }
 
 // `heat` is the temperature, as a share of the best score per wall.
@@ -63,7 +86,7 @@ pub inline fn Chain.run_trial(edit self, temperature: F64) {
 
 // Carries on from another chain's layout, with this one's own random numbers.
 pub fn Chain.adopt(edit self, leader: Chain<T>) {
-  @maze = leader.maze
+  (@maze, @accepted) = (leader.maze, leader.accepted)
   @survey.copy_from(leader.survey)
   (@score, @best) = (leader.score, leader.best)
 }
@@ -96,10 +119,18 @@ inline fn greatest_loss(chance: F64, temperature: F64, score: Int) -> Int {
 
 // The score came from bounds and floods, and the mended distances have to confirm it.
 fn Chain.keep(edit self, score: Int) {
-  @maze.list_changes(spot => @survey.is_open(spot), edit @opened, edit @closed)
+  @maze.list_changes(edit @opened, edit @closed)
+  spec covered = @closed
+  @closed.retain(spot => @survey.is_open(spot))
+  prove every spot: Int {
+    if @maze.had_open(spot) { is_listed(@closed, spot) == is_listed(covered, spot) }
+  }
+
   @survey.update(@opened, @closed)
-  if @survey.score() != score { panic("a trial was scored wrongly") }
   @maze.keep()
+  @accepted = proof_only(@maze.kept_walls())
+  proof kept_walls_obey_the_rules(@maze)
+  if @survey.score(@maze.kit.puzzle, @accepted) != score { panic("a trial was scored wrongly") }
   @score = score
   if score > @best.score { @best = Proposal { walls: @maze.walls(), score } }
 }

@@ -1,9 +1,15 @@
 // Every square's distance from each of up to eight waypoints in a row, which covers seven legs.
 // It's mended as walls come and go, and most changes only reach a few squares.
-import ./grid { Cell, Grid, Spot, each_neighbor, spot_of }
+import ./grid {
+  Cell, Grid, Spot, is_beside, is_listed, spot_of, spots_are_in_range, spots_match_cells,
+}
+import ./mending { is_open_at, is_settled, lanes_agree, rank_at }
+import ./puzzle { Puzzle, Wall }
 import ./queue { Queue }
-import ./mending { is_open_at, is_settled, is_listed, lanes_agree, rank_at }
+import ./rules { is_left_open, is_walk_among }
 import ./steps { Block, Count, Steps, block_size, lane_count }
+
+part proofs/atlas
 
 pub const legs_per_atlas = lane_count - 1
 
@@ -31,6 +37,24 @@ pub type Atlas<T: Count> {
 
 pub spec fn Atlas.has_open(self, spot: Int) -> Bool { is_open_at(@ranks, spot) }
 
+// Its waypoints are the route's, from number `first` on.
+pub spec fn Atlas.follows(self, puzzle: Puzzle, first: Int) -> Bool {
+  @stride == puzzle.grid.width + 1
+    and first >= 0
+    and @stops.size == min(lane_count, puzzle.route.size - first)
+    and every i in 0..@stops.size {
+      @stops[i] == puzzle.grid.spot_at(puzzle.route[first + i].cell)
+    }
+}
+
+pub spec fn Atlas.shows(self, puzzle: Puzzle, walls: [Wall]) -> Bool {
+  every spot: Int { @has_open(spot) == rules.is_open_spot(puzzle, walls, spot) }
+}
+
+pub spec fn Atlas.has_distances_of(self, other: Atlas<T>) -> Bool {
+  @stride == other.stride and @stops == other.stops and @ranks == other.ranks
+}
+
 // `T.far - 1` has to be more than the number of open squares. No square is on a route until
 // `review`.
 pub fn Atlas.new(grid: Grid, waypoints: [Cell]) -> Atlas<T> {
@@ -57,7 +81,7 @@ pub fn Atlas.new(grid: Grid, waypoints: [Cell]) -> Atlas<T> {
 }
 
 pub fn Atlas.copy_from(edit self, other: Atlas<T>) {
-  claim @stride == other.stride and @stops == other.stops and @ranks == other.ranks
+  claim @has_distances_of(other)
 
   (@stride, @stops) = (other.stride, other.stops)
   @ranks.copy_from(other.ranks)
@@ -100,14 +124,17 @@ pub inline fn Atlas.hiding<T: Count, R: Owned>(
 // Returns a bit for each leg that has a shortest route through the square.
 pub inline fn Atlas.legs_through(self, spot: Int) -> u8 { @routes[spot] }
 
+pub spec fn Atlas.is_mended_from(self, before: Atlas<T>, opened: [Spot], closed: [Spot]) -> Bool {
+  @stride == before.stride and @stops == before.stops and every spot: Int {
+    @has_open(spot)
+      == (is_listed(opened, spot) or (before.has_open(spot) and not is_listed(closed, spot)))
+  }
+}
+
 // Mends the distances after some squares have been opened and others closed.
 pub simd fn Atlas.update(edit self, opened: [Spot], closed: [Spot]) {
   require opened.all(spot => not @is_open(spot)), @stops.all(stop => not closed.has(stop))
-  claim @stride == old @stride and @stops == old @stops
-  claim every spot: Int {
-    @has_open(spot)
-      == (is_listed(opened, spot) or ((old self).has_open(spot) and not is_listed(closed, spot)))
-  }
+  claim @is_mended_from(old self, opened, closed)
 
   edit ranks = @ranks[..]
   stride = @stride
@@ -166,7 +193,15 @@ inline fn Atlas.measure_legs(self) -> Steps<T> {
   lengths
 }
 
+pub spec fn Atlas.has_length(self, leg: Int, length: Int) -> Bool {
+  0 <= leg < @stops.size - 1
+    and 0 <= length < T.far.int() - 1
+    and length + 1 == rank_at(@ranks, leg, @stops[leg + 1])
+}
+
 pub inline fn Atlas.leg_length(self, leg: Int) -> Int {
+  claim @has_length(leg, result)
+
   length = @steps_to(@stops[leg + 1]).lanes[leg].int()
   if length >= T.far.int() - 1 { panic("a waypoint was cut off") }
   length

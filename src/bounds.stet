@@ -18,6 +18,8 @@ pub fn Bounds.unknown() -> Bounds<T> {
 }
 
 pub inline fn Bounds.of(edit atlas: Atlas<T>, maze: Maze) -> Bounds<T> {
+  claim atlas == old atlas
+
   var nearest_placed = Steps<T>.far(), crossed: u8 = 0
   for piece in maze.placed {
     maze.kit.each_spot(piece, spot => {

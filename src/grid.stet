@@ -117,6 +117,10 @@ pub inline fn cell_of(spot: Spot, stride: Size) -> Cell {
   Cell { x: spot % u32(stride), y: Int(spot / u32(stride)) - 1 }
 }
 
+pub spec fn is_listed(spots: [Spot], spot: Int) -> Bool {
+  any listed in spots { listed == spot }
+}
+
 pub spec fn is_beside(spot: Int, other: Int, stride: Int) -> Bool {
   other == spot - stride or other == spot - 1 or other == spot + 1 or other == spot + stride
 }

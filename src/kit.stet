@@ -1,5 +1,5 @@
 // The stock's poses, laid out for one map so that a wall is quick to place.
-import ./grid { Cell, Grid, Spot, spot_of, spots_match_cells }
+import ./grid { Cell, Grid, Spot, is_listed, spot_of, spots_match_cells }
 import ./puzzle { Puzzle, Wall }
 import ./rules
 import ./shape { Pose }
@@ -264,4 +264,38 @@ pub inline fn Kit.is_all_on(self, piece: Piece, squares: [u8], byte: u8) -> Bool
   }
 
   is_on
+}
+
+// Replaces a list with the pieces' spots.
+pub inline fn Kit.list_spots(self, pieces: [Piece], edit spots: List<Spot>) {
+  claim every spot: Int { is_listed(spots, spot) == (@depth(pieces, spot) > 0) }
+
+  spots.clear()
+  for at, piece in pieces {
+    invariant every spot: Int { is_listed(spots, spot) == (@depth(pieces[..at], spot) > 0) }
+
+    @add_spots(piece, edit spots)
+  }
+}
+
+inline fn Kit.add_spots(self, piece: Piece, edit spots: List<Spot>) {
+  claim every spot: Int {
+    is_listed(spots, spot) == (is_listed(old spots, spot) or @covers(piece, spot))
+  }
+
+  cells = @forms[piece.form].cells[..]
+  for at, cell in cells {
+    invariant every spot: Int {
+      is_listed(spots, spot)
+        == (is_listed(old spots, spot)
+          or any i in 0..at { offset_of(cells[i], @stride) == spot - piece.spot })
+    }
+
+    spec earlier = spots
+    spots.push(u32(piece.spot + cell.y * @stride + cell.x))
+    prove every spot: Int {
+      is_listed(spots, spot)
+        == (is_listed(earlier, spot) or offset_of(cell, @stride) == spot - piece.spot)
+    }
+  }
 }

@@ -2,7 +2,7 @@
 // and placed on trial, and then the trial is either kept or undone.
 import ./bitboard { Bitboard }
 import ./flood { Flood }
-import ./grid { Cell, Spot, cell_of, spot_of, spots_are_in_range, spots_match_cells }
+import ./grid { Cell, Spot, cell_of, is_listed, spot_of, spots_are_in_range, spots_match_cells }
 import ./kit { Kit, Piece, piece_is_its_wall }
 import ./packed { Packed }
 import ./puzzle { Puzzle, Wall }
@@ -46,7 +46,7 @@ pub type Maze {
 pub fn Maze.new(puzzle: Puzzle) -> Maze {
   require puzzle.is_well_formed()
   claim result.kit.puzzle == puzzle
-  claim every spot: Int { result.had_open(spot) == puzzle.grid.has_open(spot) }
+  claim result.kept_walls().size == 0
 
   grid = puzzle.grid
   Maze {
@@ -215,28 +215,24 @@ pub inline fn Maze.longest_bypass(self, is_beside_waypoint: Bool) -> Int? {
   longest_bypass(open, form.window << (window_side * left + up), is_beside_waypoint)
 }
 
-// Lists the squares that the trial has opened, and those that it has closed.
-pub fn Maze.list_changes(
-  self,
-  was_open: fn(Int) -> Bool,
-  edit opened: List<Spot>,
-  edit shut: List<Spot>,
-) {
-  opened.clear()
-  shut.clear()
-  for piece in @lifted() {
-    for cell in @kit.forms[piece.form].cells {
-      spot = spot_of(piece.corner().plus(cell), @kit.stride)
-      if @is_open(spot) { opened.push(spot) }
-    }
+// Lists the squares that the trial has opened, and those that it has put walls on. Some of the
+// latter may have been under a wall that it lifted.
+pub fn Maze.list_changes(self, edit opened: List<Spot>, edit shut: List<Spot>) {
+  claim every spot: Int {
+    @has_open(spot) == (is_listed(opened, spot) or (@had_open(spot) and not is_listed(shut, spot)))
   }
 
-  for piece in @placed {
-    for cell in @kit.forms[piece.form].cells {
-      spot = spot_of(piece.corner().plus(cell), @kit.stride)
-      if was_open(spot) { shut.push(spot) }
-    }
+  @kit.list_spots(@lifted(), edit opened)
+  opened.retain(spot => @is_open(spot))
+  prove every spot: Int {
+    is_listed(opened, spot) == (@kit.depth(@lifted(), spot) > 0 and @has_open(spot))
   }
+
+  prove every spot: Int {
+    @kit.depth(@pieces, spot) == @kit.depth(@standing(), spot) + @kit.depth(@lifted(), spot)
+  }
+
+  @kit.list_spots(@placed, edit shut)
 }
 
 inline fn Maze.put_trial_on_board(edit self) {
@@ -262,6 +258,8 @@ fn Maze.flip_banded(edit self) {
 
 // Floods a leg, and returns its length or none if there's no way through.
 pub simd fn Maze.flood(edit self, leg: Int, at_least: Int = 0) -> Int? {
+  claim @is_trial_of(old self)
+
   @put_trial_on_board()
   (from, to) = (@stops[leg], @stops[leg + 1])
   match edit @board {

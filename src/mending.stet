@@ -1,6 +1,6 @@
 // The stages of mending an atlas's distances. A rank is a distance plus 1, and is 0 for a closed
 // square, so nothing can lower a closed one.
-import ./grid { Spot, each_neighbor, is_beside }
+import ./grid { Spot, each_neighbor, is_beside, is_listed }
 import ./queue { Queue }
 import ./steps { Block, Count, Steps, block_size, lane_count }
 

@@ -68,14 +68,24 @@ pub spec fn leave_waypoints_open(puzzle: Puzzle, walls: [Wall]) -> Bool {
   every stop in puzzle.route { is_left_open(puzzle, walls, stop.cell) }
 }
 
-// The squares are a walk among the walls, from waypoint number `leg` to the next.
-pub spec fn is_way(puzzle: Puzzle, walls: [Wall], leg: Int, cells: [Cell]) -> Bool {
-  0 <= leg < puzzle.route.size - 1
-    and cells.size > 0
-    and cells[0] == puzzle.route[leg].cell
-    and cells[cells.size - 1] == puzzle.route[leg + 1].cell
+pub spec fn is_walk_among(
+  puzzle: Puzzle,
+  walls: [Wall],
+  cells: [Cell],
+  from: Cell,
+  to: Cell,
+) -> Bool {
+  cells.size > 0
+    and cells[0] == from
+    and cells[cells.size - 1] == to
     and every i in 0..cells.size { is_left_open(puzzle, walls, cells[i]) }
     and every i in 1..cells.size { is_step(cells[i - 1], cells[i]) }
+}
+
+// The squares are a walk from waypoint number `leg` to the next.
+pub spec fn is_way(puzzle: Puzzle, walls: [Wall], leg: Int, cells: [Cell]) -> Bool {
+  0 <= leg < puzzle.route.size - 1
+    and is_walk_among(puzzle, walls, cells, puzzle.route[leg].cell, puzzle.route[leg + 1].cell)
 }
 
 pub spec fn is_cut(puzzle: Puzzle, walls: [Wall], leg: Int) -> Bool {
@@ -84,6 +94,8 @@ pub spec fn is_cut(puzzle: Puzzle, walls: [Wall], leg: Int) -> Bool {
 }
 
 pub spec fn is_legal(puzzle: Puzzle, walls: [Wall]) -> Bool {
+  opaque
+
   keeps_to_stock(puzzle, walls)
     and stand_on_open_ground(puzzle, walls)
     and leave_waypoints_open(puzzle, walls)
@@ -91,6 +103,8 @@ pub spec fn is_legal(puzzle: Puzzle, walls: [Wall]) -> Bool {
 }
 
 pub spec fn is_leg_length(puzzle: Puzzle, walls: [Wall], leg: Int, length: Int) -> Bool {
+  opaque
+
   (any cells: List<Cell> {
     is_way(puzzle, walls, leg, cells) and cells.size - 1 == length
   })
@@ -106,6 +120,8 @@ pub spec fn are_leg_lengths(puzzle: Puzzle, walls: [Wall], lengths: [Int]) -> Bo
 
 // There's a route through the waypoints in order, and the shortest is `score` steps long.
 pub spec fn has_score(puzzle: Puzzle, walls: [Wall], score: Int) -> Bool {
+  opaque
+
   any lengths: List<Int> {
     are_leg_lengths(puzzle, walls, lengths) and lengths.sum() == score
   }
@@ -113,6 +129,8 @@ pub spec fn has_score(puzzle: Puzzle, walls: [Wall], score: Int) -> Bool {
 
 // The search knows a square by its spot.
 pub spec fn is_open_spot(puzzle: Puzzle, walls: [Wall], spot: Int) -> Bool {
+  opaque
+
   any cell: Cell {
     is_left_open(puzzle, walls, cell) and puzzle.grid.spot_at(cell) == spot
   }

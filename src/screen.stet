@@ -22,6 +22,8 @@ pub fn Screen.new(survey: Survey<T>) -> Screen<T> {
 // Returns none if a waypoint is cut off. Otherwise it returns the score, except that one below
 // `floor` may be given as any higher number that's still below `floor`.
 pub inline fn Screen.score(edit self, edit maze: Maze, edit survey: Survey<T>, floor: Int) -> Int? {
+  claim maze.is_trial_of(old maze) and survey.has_distances_of(old survey)
+
   var ceiling = 0, is_beside_waypoint = false
   for index, edit atlas in survey.atlases {
     bounds = Bounds<T>.of(edit atlas, maze)

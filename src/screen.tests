@@ -49,7 +49,8 @@ fn expect_model_agrees<T: Count>(puzzle: Puzzle, edit rng: random.Rng) {
 
 fn keep<T: Count>(edit maze: Maze, edit survey: Survey<T>) {
   var opened = List<u32>(), closed = List<u32>()
-  maze.list_changes(spot => survey.is_open(spot), edit opened, edit closed)
+  maze.list_changes(edit opened, edit closed)
+  closed.retain(spot => survey.is_open(spot))
   survey.update(opened, closed)
   maze.keep()
 }

@@ -54,9 +54,11 @@ pub spec fn Maze.had_open(self, spot: Int) -> Bool {
 
 pub spec fn Maze.has_open(self, spot: Int) -> Bool { square_at(@ground, spot) != closed }
 
-// Whatever their trials, the two last kept the same squares open.
+// Whatever their trials, the two last kept the same walls.
 pub spec fn Maze.is_trial_of(self, before: Maze) -> Bool {
-  @kit == before.kit and every spot: Int { @had_open(spot) == before.had_open(spot) }
+  @kit == before.kit
+    and is_permutation(@kept_walls(), before.kept_walls())
+    and every spot: Int { @had_open(spot) == before.had_open(spot) }
 }
 
 pub spec fn Maze.fits(self, piece: Piece) -> Bool {

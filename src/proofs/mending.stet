@@ -85,10 +85,6 @@ pub spec fn can_lower<T: Count>(
   is_beside(from, to, stride) and offer(ranks, lane, from) < rank_at(ranks, lane, to)
 }
 
-pub spec fn is_listed(spots: [u32], spot: Int) -> Bool {
-  any listed in spots { listed == spot }
-}
-
 // Wherever one square could lower another, the first is queued or among `givers`, or the second is
 // among `takers`.
 pub spec fn shortcuts_are_noted<T: Count>(
