@@ -52,6 +52,10 @@ pub type Chain<T: Count> {
   // So does the best of them.
   claim rules.is_legal(@maze.kit.puzzle, @best.walls)
     and rules.has_score(@maze.kit.puzzle, @best.walls, @best.score)
+  claim every method except [adopt] {
+    @maze.kit.puzzle == old @maze.kit.puzzle and @best.score >= old @best.score
+  }
+  claim @best.score >= @score
 
 // The bare map mustn't cut off a waypoint.
 pub fn Chain.new(puzzle: Puzzle, take rng: random.Rng) -> Chain<T> {

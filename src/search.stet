@@ -29,6 +29,8 @@ pub type Search<T: Count> {
   pub readonly trials_done: Size = 0,
   pub readonly best: Best,
 }
+  // The saved best score never falls as the search continues.
+  claim every method { @best.layout.score >= old @best.layout.score }
 
 // `bare` is the layout with no walls.
 pub fn Search.new(puzzle: Puzzle, bare: Layout, trials: Size, seed: Int) -> Search<T> {
