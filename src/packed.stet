@@ -6,6 +6,9 @@
 // the same lane of the vectors beside it. A wide row's bits are dealt out to two vectors in turn.
 import ./grid { Cell, Grid, Spot, spot_of }
 import ./kit { Kit, Piece }
+import ./reach { Land, Point, a_stall_means_no_way, floods_meet_on_a_walk }
+
+part proofs/packed
 
 // A vector is as wide as AVX-512's, and takes two registers without it.
 const lanes = 16
@@ -37,14 +40,6 @@ claim every frame: Frame {
 
 fn Frame.holds(self, cell: Cell) -> Bool { 0 <= cell.x < @width and 0 <= cell.y < @height() }
 
-// The square that a bit stands for.
-spec fn Frame.cell_at(self, at: Int) -> (Int, Int) {
-  (vector, lane, bit) = (at / 32 / lanes, at / 32 % lanes, at % 32)
-  color = vector / @span / @deal
-  y = lane * @deal + vector / @span % @deal
-  (2 * (bit * @span + vector % @span) + (color + y) % 2, y)
-}
-
 // `words` has the open squares of color 0, and then those of color 1. `bits` has each spot's
 // position in them, and `saved` is what `vary` starts from.
 pub type Packed { frame: Frame, bits: Frozen<List<u16>>, words: List<u32>, saved: List<u32> }
@@ -67,7 +62,7 @@ fn Frame.locate(self, cell: Cell) -> u16 {
   require @holds(cell)
 
   // Each square has a bit of its own, in the part of a lane that its row may take.
-  claim @cell_at(result) == (cell.x, cell.y) by { cases self }
+  claim point_at(@deal, @span, result) == Point { x: cell.x, y: cell.y } by { cases self }
   claim result / 32 < 2 * @height() * @span and result % 32 < @row_bits() by { cases self }
 
   (color, half) = ((cell.x ^ cell.y) & 1, cell.x / 2)
@@ -119,18 +114,46 @@ type Board<deal, span> = [Vector; deal * span]
 // number of steps can end on.
 simd fn flood<deal, span>(words: [u32], start: u16, goal: u16, at_least: Int) -> Int? {
   require words.size == 2 * lanes * deal * span
+  spec leg = leg_of<deal, span>(words, start, goal)
+  spec is_fair = leg.has_open_ends()
+    and leg.from != leg.to
+    and leg.takes_at_least(at_least)
+    and max(start, goal) / 32 < words.size
+  claim if is_fair { leg.has_length(result) }
 
   var outward = source<deal, span>(words, start), homeward = source<deal, span>(words, goal)
   var steps = Int(is_color_1(words, start)) + Int(is_color_1(words, goal))
+  prove if is_fair {
+    leg.out(steps) == color_of(leg.from) and not leg.has_walk(0) and not leg.has_walk(steps - 1)
+  }
+
   loop {
+    invariant if is_fair { is_under_way<deal, span>(outward, homeward, 0, leg, steps) }
+
     for _ in 0..2 {
-      if advance<deal, span>(edit outward, edit homeward, edit steps, at_least, words) {
+      invariant if is_fair { is_under_way<deal, span>(outward, homeward, 0, leg, steps) }
+
+      if advance<deal, span>(
+        edit outward,
+        edit homeward,
+        edit steps,
+        at_least,
+        words,
+        proof_only(leg),
+      ) {
         return steps
       }
     }
 
     (outward_before, homeward_before) = (outward, homeward)
-    if advance<deal, span>(edit outward, edit homeward, edit steps, at_least, words) {
+    if advance<deal, span>(
+      edit outward,
+      edit homeward,
+      edit steps,
+      at_least,
+      words,
+      proof_only(leg),
+    ) {
       return steps
     }
 
@@ -139,13 +162,24 @@ simd fn flood<deal, span>(words: [u32], start: u16, goal: u16, at_least: Int) ->
     // compiler only makes an AVX-512 version of a function that has such a loop of its own.
     var outward_gain = [u32(0); lanes], homeward_gain = [u32(0); lanes]
     for k in 0..deal * span {
+      invariant is_gain(outward_gain, outward, outward_before, k, 0)
+        and is_gain(homeward_gain, homeward, homeward_before, k, 0)
+
       for lane in 0..lanes {
+        invariant is_gain(outward_gain, outward, outward_before, k, lane)
+          and is_gain(homeward_gain, homeward, homeward_before, k, lane)
+
         outward_gain[lane] |= outward[k][lane] ^ outward_before[k][lane]
         homeward_gain[lane] |= homeward[k][lane] ^ homeward_before[k][lane]
       }
     }
 
-    if is_empty(outward_gain) or is_empty(homeward_gain) { return none }
+    if is_empty(outward_gain) or is_empty(homeward_gain) {
+      proof no_gain_means_no_way<deal, span>(
+        outward, homeward, outward_before, homeward_before, leg, steps,
+      )
+      return none
+    }
   }
 }
 
@@ -156,16 +190,53 @@ inline fn advance<deal, span>(
   edit steps: Int,
   at_least: Int,
   words: [u32],
+  leg: ProofOnly<Leg>,
 ) -> Bool {
   require words.size == 2 * lanes * deal * span
+  proved require leg.land == land_of<deal, span>(words)
+  claim if leg.takes_at_least(at_least)
+      and is_under_way<deal, span>(old outward, old homeward, 0, leg, old steps) {
+    if result {
+      leg.has_length(steps)
+    } else {
+      steps == old steps + 4 and is_under_way<deal, span>(outward, homeward, 0, leg, steps)
+    }
+  }
 
+  meet_or_step<deal, span>(edit outward, edit homeward, edit steps, 0, at_least, words, leg)
+    or meet_or_step<deal, span>(edit outward, edit homeward, edit steps, 1, at_least, words, leg)
+}
+
+inline fn meet_or_step<deal, span>(
+  edit outward: Board<deal, span>,
+  edit homeward: Board<deal, span>,
+  edit steps: Int,
+  color: Int,
+  at_least: Int,
+  words: [u32],
+  leg: ProofOnly<Leg>,
+) -> Bool {
+  require 0 <= color <= 1, words.size == 2 * lanes * deal * span
+  proved require leg.land == land_of<deal, span>(words)
+  claim if leg.takes_at_least(at_least)
+      and is_under_way<deal, span>(old outward, old homeward, color, leg, old steps) {
+    if result {
+      leg.has_length(steps)
+    } else {
+      steps == old steps + 2 and is_under_way<deal, span>(outward, homeward, 1 - color, leg, steps)
+    }
+  }
+
+  proof overlap_is_a_walk<deal, span>(outward, homeward, color, leg, steps)
   if steps >= at_least and overlap(outward, homeward) { return true }
-  outward = step<deal, span>(outward, 0, words)
-  homeward = step<deal, span>(homeward, 0, words)
-  steps += 2
-  if steps >= at_least and overlap(outward, homeward) { return true }
-  outward = step<deal, span>(outward, 1, words)
-  homeward = step<deal, span>(homeward, 1, words)
+  outward = step<deal, span>(outward, color, words)
+  homeward = step<deal, span>(homeward, color, words)
+  proof a_step_spreads<deal, span>(outward, old outward, color, words, leg.from, leg.out(steps))
+  proof a_step_spreads<deal, span>(homeward, old homeward, color, words, leg.to, leg.back(steps))
+  prove if leg.is_in_step(steps) {
+    leg.out(steps + 2) == leg.out(steps) + 1 and leg.out(steps) >= 0 and leg.back(steps) >= 0
+  }
+
   steps += 2
   false
 }
@@ -220,8 +291,35 @@ inline fn is_color_1(words: [u32], at: u16) -> Bool { at >> 5 >= words.size / 2 
 // Starts a flood on color 0, which takes a step if the square is of the other.
 inline fn source<deal, span>(words: [u32], at: u16) -> Board<deal, span> {
   require words.size == 2 * lanes * deal * span
+  spec from = point_at(deal, span, at)
+  spec land = land_of<deal, span>(words)
+  claim if at / 32 < words.size { Int(is_color_1(words, at)) == color_of(from) }
+  claim if at / 32 < words.size and land.is_open(from.x, from.y) {
+    shows<deal, span>(result, 0, land, from, color_of(from))
+  }
 
-  // Indexing the board by the square's word would force it out of registers.
+  wet = only<deal, span>(at)
+  beside = step<deal, span>(wet, 1, words)
+  prove if at / 32 < words.size { Int(is_color_1(words, at)) == color_of(from) }
+  prove if at / 32 < words.size and land.is_open(from.x, from.y) {
+    shows<deal, span>(wet, color_of(from), land, from, 0)
+  }
+
+  proof a_step_spreads<deal, span>(beside, wet, 1, words, from, 0)
+  either(is_color_1(words, at), beside, wet)
+}
+
+// Indexing the board by the square's word would force it out of registers.
+inline fn only<deal, span>(at: u16) -> Board<deal, span> {
+  spec from = point_at(deal, span, at)
+  claim if at / 32 < 2 * lanes * deal * span {
+    every x: Int {
+      every y: Int {
+        is_wet<deal, span>(result, color_of(from), x, y) == (x == from.x and y == from.y)
+      }
+    }
+  }
+
   (word, bit) = (u32(at >> 5) % u32(lanes * deal * span), u32(1) << (at & 31))
   var wet = [[u32(0); lanes]; deal * span]
   for k in 0..deal * span {
@@ -230,67 +328,189 @@ inline fn source<deal, span>(words: [u32], at: u16) -> Board<deal, span> {
     }
   }
 
-  var beside = step<deal, span>(wet, 1, words)
-  keep = u32(is_color_1(words, at)) -% 1
-  for k in 0..deal * span {
-    for lane in 0..lanes {
-      beside[k][lane] = (wet[k][lane] & keep) | (beside[k][lane] & ~keep)
+  prove every k in 0..deal * span {
+    every lane in 0..lanes {
+      wet[k][lane] == if k * lanes + lane == word { bit } else { 0 }
     }
   }
 
-  beside
+  proof bits_of_one(at & 31)
+  prove every k: Int {
+    every lane: Int {
+      every i: Int {
+        board_bit(wet, k, lane, i)
+          == (k == at / 32 / lanes % (deal * span) and lane == at / 32 % lanes and i == at % 32)
+      }
+    }
+  }
+
+  prove every x: Int {
+    every y: Int {
+      if at / 32 < 2 * lanes * deal * span {
+        is_wet<deal, span>(wet, color_of(from), x, y) == (x == from.x and y == from.y)
+      }
+    }
+  } by {
+    a_bit_has_one_square<deal, span>(at, x, y)
+  }
+
+  wet
+}
+
+// This takes no branch.
+inline fn either<count>(
+  is_first: Bool,
+  first: [Vector; count],
+  second: [Vector; count],
+) -> [Vector; count] {
+  claim result == if is_first { first } else { second }
+
+  var chosen = [[u32(0); lanes]; count]
+  mask = u32(is_first) -% 1
+  for k in 0..count {
+    for lane in 0..lanes {
+      word = (second[k][lane] & mask) | (first[k][lane] & ~mask)
+      prove word == if is_first { first[k][lane] } else { second[k][lane] }
+      chosen[k][lane] = word
+    }
+  }
+
+  prove every k in 0..count {
+    every lane in 0..lanes {
+      chosen[k][lane] == if is_first { first[k][lane] } else { second[k][lane] }
+    }
+  }
+
+  chosen
 }
 
 inline fn step<deal, span>(wet: Board<deal, span>, color: Int, words: [u32]) -> Board<deal, span> {
   require 0 <= color <= 1, words.size == 2 * lanes * deal * span
+  claim every x: Int {
+    every y: Int { is_step_at<deal, span>(result, wet, color, words, x, y) }
+  }
 
-  count = deal * span
   var next = [[u32(0); lanes]; deal * span]
-  for k in 0..count {
-    (row, part) = (k / span, k % span)
-    for lane in 0..lanes {
-      above = if row > 0 {
-        wet[k - span][lane]
-      } else if lane > 0 {
-        wet[k + count - span][lane - 1]
-      } else {
-        0
+  for k in 0..deal * span {
+    invariant every j in 0..k {
+      every i in 0..lanes {
+        is_next_word<deal, span>(next[j][i], wet, color, words, j, i)
       }
-
-      below = if row < deal - 1 {
-        wet[k + span][lane]
-      } else if lane < lanes - 1 {
-        wet[part][lane + 1]
-      } else {
-        0
-      }
-
-      // One neighbor in the row has the same bit, and the row's first color says where the other
-      // is.
-      beside = if row & 1 == color {
-        if part < span - 1 { wet[k + 1][lane] } else { wet[k - part][lane] >> 1 }
-      } else {
-        if part > 0 { wet[k - 1][lane] } else { wet[k + span - 1][lane] <<% 1 }
-      }
-
-      open = words[((1 - color) * count + k) * lanes + lane]
-      next[k][lane] = (wet[k][lane] | beside | above | below) & open
     }
+
+    for lane in 0..lanes {
+      invariant every j in 0..k {
+        every i in 0..lanes {
+          is_next_word<deal, span>(next[j][i], wet, color, words, j, i)
+        }
+      }
+
+      invariant every i in 0..lane {
+        is_next_word<deal, span>(next[k][i], wet, color, words, k, i)
+      }
+
+      next[k][lane] = next_word<deal, span>(wet, color, words, k, lane)
+    }
+  }
+
+  prove every x: Int {
+    every y: Int { is_step_at<deal, span>(next, wet, color, words, x, y) }
+  } by {
+    bits_make_a_step<deal, span>(next, wet, color, words, x, y)
   }
 
   next
 }
 
+inline fn next_word<deal, span>(
+  wet: Board<deal, span>,
+  color: Int,
+  words: [u32],
+  k: Int,
+  lane: Int,
+) -> u32 {
+  require 0 <= color <= 1, words.size == 2 * lanes * deal * span
+  require 0 <= k < deal * span, 0 <= lane < lanes
+  claim is_next_word<deal, span>(result, wet, color, words, k, lane)
+
+  count = deal * span
+  (row, part) = (k / span, k % span)
+  above = if row > 0 {
+    wet[k - span][lane]
+  } else if lane > 0 {
+    wet[k + count - span][lane - 1]
+  } else {
+    0
+  }
+
+  below = if row < deal - 1 {
+    wet[k + span][lane]
+  } else if lane < lanes - 1 {
+    wet[part][lane + 1]
+  } else {
+    0
+  }
+
+  // One neighbor in the row has the same bit, and the row's first color says where the other is.
+  beside = if row & 1 == color {
+    if part < span - 1 { wet[k + 1][lane] } else { wet[k - part][lane] >> 1 }
+  } else {
+    if part > 0 { wet[k - 1][lane] } else { wet[k + span - 1][lane] <<% 1 }
+  }
+
+  open = words[((1 - color) * count + k) * lanes + lane]
+  proof bits_of_a_shift(wet[k - part][lane])
+  proof bits_of_a_shift(wet[k - part + span - 1][lane])
+  proof bits_of_a_step(wet[k][lane], beside, above, below, open)
+  prove every bit in 0..32 {
+    is_set(open, bit) == open_bit(words, (1 - color) * deal * span + k, lane, bit)
+  }
+
+  prove (row & 1) == row % 2 and 0 <= row < deal and 0 <= part < span
+  prove every bit in 0..32 {
+    is_fed<deal, span>(wet, color, k, lane, bit)
+      == (is_set(wet[k][lane], bit)
+        or is_set(beside, bit)
+        or is_set(above, bit)
+        or is_set(below, bit))
+  }
+
+  (wet[k][lane] | beside | above | below) & open
+}
+
 inline fn overlap<count>(a: [Vector; count], b: [Vector; count]) -> Bool {
+  claim result == share_a_bit(a, b, 0)
+
   var both = [u32(0); lanes]
   for k in 0..count {
-    for lane in 0..lanes { both[lane] |= a[k][lane] & b[k][lane] }
+    invariant every i in 0..lanes {
+      (both[i] != 0) == any j in 0..k { a[j][i] & b[j][i] != 0 }
+    }
+
+    for lane in 0..lanes {
+      invariant every i in 0..lanes {
+        (both[i] != 0) == any j in 0..k + Int(i < lane) { a[j][i] & b[j][i] != 0 }
+      }
+
+      both[lane] |= a[k][lane] & b[k][lane]
+    }
+  }
+
+  prove every j in 0..count {
+    every i in 0..lanes {
+      (a[j][i] & b[j][i] != 0)
+        == any bit in 0..32 { board_bit(a, j, i, bit) and board_bit(b, j, i, bit) }
+    }
+  } by {
+    bits_in_common(a[j][i], b[j][i])
   }
 
   not is_empty(both)
 }
 
 inline fn is_empty(vector: Vector) -> Bool {
+  claim result == every lane in 0..lanes { vector[lane] == 0 } by bits
+
   var mask: u32 = 0
   for lane in 0..lanes {
     mask |= if vector[lane] != 0 { u32(1) << lane } else { 0 }
