@@ -6,9 +6,9 @@
 // the same lane of the vectors beside it. A wide row's bits are dealt out to two vectors in turn.
 import ./grid { Cell, Grid, Spot, spot_of }
 import ./kit { Kit, Piece }
-import ./reach { Land, Point, a_stall_means_no_way, floods_meet_on_a_walk }
+import ./reach { Land, Point, a_stall_means_no_way, a_walk_can_dawdle, floods_meet_on_a_walk }
 
-part proofs/packed
+part proofs/packed, proofs/narrow
 
 // A vector is as wide as AVX-512's, and takes two registers without it.
 const lanes = 16
@@ -89,6 +89,9 @@ pub inline fn Packed.save(edit self) { @saved.copy_from(@words) }
 // Returns the fewest steps between two open squares, or none if there's no way through. It's
 // quicker if they're known to be `at_least` so far apart.
 pub inline fn Packed.distance(self, from: Spot, to: Spot, at_least: Int = 0) -> Int? {
+  spec leg = @leg_between(from, to)
+  claim if @can_flood(from, to) and leg.takes_at_least(at_least) { leg.has_length(result) }
+
   if from == to { return 0 }
   (start, goal) = (@bits[from], @bits[to])
   match @frame {
@@ -115,10 +118,7 @@ type Board<deal, span> = [Vector; deal * span]
 simd fn flood<deal, span>(words: [u32], start: u16, goal: u16, at_least: Int) -> Int? {
   require words.size == 2 * lanes * deal * span
   spec leg = leg_of<deal, span>(words, start, goal)
-  spec is_fair = leg.has_open_ends()
-    and leg.from != leg.to
-    and leg.takes_at_least(at_least)
-    and max(start, goal) / 32 < words.size
+  spec is_fair = can_flood<deal, span>(words, start, goal) and leg.takes_at_least(at_least)
   claim if is_fair { leg.has_length(result) }
 
   var outward = source<deal, span>(words, start), homeward = source<deal, span>(words, goal)
@@ -244,46 +244,150 @@ inline fn meet_or_step<deal, span>(
 // A narrow row takes at most 15 bits, so the flood from the goal runs in the top half of each lane.
 simd fn narrow_flood(words: [u32], start: u16, goal: u16) -> Int? {
   require words.size == 4 * lanes
+  spec leg = leg_of<2, 1>(words, start, goal)
+  spec is_fair = can_flood<2, 1>(words, start, goal) and is_narrow(leg.land)
+  claim if is_fair { leg.has_length(result) }
 
-  var open = [u32(0); 4 * lanes]
-  for k in 0..4 * lanes { open[k] = words[k] | (words[k] <<% 16) }
-
-  var wet = source<2, 1>(words, start)
-  homeward = source<2, 1>(words, goal)
-  for k in 0..2 {
-    for lane in 0..lanes { wet[k][lane] |= homeward[k][lane] <<% 16 }
-  }
+  open = doubled(words)
+  var wet = side_by_side(source<2, 1>(words, start), source<2, 1>(words, goal))
 
   // Whether they've met is only asked every other step, and then of the step before as well.
   var steps = Int(is_color_1(words, start)) + Int(is_color_1(words, goal))
+  prove if is_fair {
+    leg.out(steps) == color_of(leg.from) and not leg.has_walk(0) and not leg.has_walk(steps - 1)
+  }
+
+  prove if is_fair { has_both_floods(wet, 0, leg, steps) }
+  proof meeting_is_a_walk(wet, 0, leg, steps)
   if have_met(wet) { return steps }
   loop {
+    invariant if is_fair {
+      has_both_floods(wet, 0, leg, steps) and leg.takes_at_least(steps + 2)
+    }
+
     var before = copy wet
-    for _ in 0..3 {
+    for done in 0..3 {
+      invariant if is_fair {
+        has_both_floods(wet, 0, leg, steps) and leg.takes_at_least(steps + 2)
+      }
+
+      invariant if is_fair and done > 0 { has_both_floods(before, 0, leg, steps - 4) }
+
       before = wet
       halfway = step<2, 1>(wet, 0, open)
       wet = step<2, 1>(halfway, 1, open)
+      proof both_floods_spread(halfway, before, 0, open, leg, steps)
+      proof both_floods_spread(wet, halfway, 1, open, leg, steps + 2)
       steps += 4
+      proof meeting_is_a_walk(halfway, 1, leg, steps - 2)
+      proof meeting_is_a_walk(wet, 0, leg, steps)
       if have_met(wet) { return steps - 2 * Int(have_met(halfway)) }
     }
 
     var outward_gain = [u32(0); lanes], homeward_gain = [u32(0); lanes]
     for lane in 0..lanes {
+      invariant every i in 0..lane {
+        outward_gain[i] == gain_in(wet, before, i) & 0xffff
+          and homeward_gain[i] == gain_in(wet, before, i) & 0xffff_0000
+      }
+
       gain = (wet[0][lane] ^ before[0][lane]) | (wet[1][lane] ^ before[1][lane])
       (outward_gain[lane], homeward_gain[lane]) = (gain & 0xffff, gain & 0xffff_0000)
     }
 
-    if is_empty(outward_gain) | is_empty(homeward_gain) { return none }
+    if is_empty(outward_gain) | is_empty(homeward_gain) {
+      prove if is_fair { leg.has_length(none) } by {
+        a_still_half_means_no_way(wet, before, leg, steps, every i in 0..lanes {
+          outward_gain[i] == 0
+        })
+      }
+
+      return none
+    }
   }
 }
 
-inline fn have_met(wet: Board<2, 1>) -> Bool {
-  var both = [u32(0); lanes]
-  for k in 0..2 {
-    for lane in 0..lanes { both[lane] |= wet[k][lane] & (wet[k][lane] >> 16) }
+inline fn doubled(words: [u32]) -> [u32; 4 * lanes] {
+  require words.size == 4 * lanes
+  claim is_double_of(result, land_of<2, 1>(words))
+
+  var open = [u32(0); 4 * lanes]
+  for k in 0..4 * lanes { open[k] = words[k] | (words[k] <<% 16) }
+  prove every k in 0..4 * lanes { is_pair(open[k], words[k], words[k]) } by {
+    bits_of_a_pair(words[k], words[k])
   }
 
-  not is_empty(both)
+  prove every x: Int {
+    every y: Int {
+      is_open<2, 1>(open, x, y)
+        == (x < 64 and (is_open<2, 1>(words, x, y) or is_open<2, 1>(words, x - 32, y)))
+    }
+  } by {
+    prove if x >= 32 and y >= 0 {
+      (x - 32 + y) % 2 == (x + y) % 2 and (x - 32) / 2 == x / 2 - 16
+    }
+  }
+
+  open
+}
+
+inline fn side_by_side(low: Board<2, 1>, high: Board<2, 1>) -> Board<2, 1> {
+  claim every x: Int {
+    every y: Int {
+      is_wet<2, 1>(result, 0, x, y)
+        == (x < 64 and (is_wet<2, 1>(low, 0, x, y) or is_wet<2, 1>(high, 0, x - 32, y)))
+    }
+  }
+
+  var both = copy low
+  for k in 0..2 {
+    for lane in 0..lanes { both[k][lane] = low[k][lane] | (high[k][lane] <<% 16) }
+  }
+
+  prove every k in 0..2 {
+    every lane in 0..lanes { is_pair(both[k][lane], low[k][lane], high[k][lane]) }
+  } by {
+    bits_of_a_pair(low[k][lane], high[k][lane])
+  }
+
+  prove every k: Int {
+    every lane: Int {
+      every bit in 0..32 {
+        board_bit(both, k, lane, bit)
+          == (board_bit(low, k, lane, bit) or board_bit(high, k, lane, bit - 16))
+      }
+    }
+  }
+
+  prove every x in 0..64 {
+    every y in 0..32 {
+      is_wet<2, 1>(high, 0, x - 32, y)
+        == ((x + y) % 2 == 0 and board_bit(high, y % 2, y / 2, x / 2 - 16))
+    }
+  }
+
+  both
+}
+
+inline fn have_met(wet: Board<2, 1>) -> Bool {
+  claim result == share_a_bit(wet, wet, 16)
+
+  var high = copy wet
+  for k in 0..2 {
+    for lane in 0..lanes { high[k][lane] = wet[k][lane] >> 16 }
+  }
+
+  prove every k in 0..2 {
+    every lane in 0..lanes {
+      every bit in 0..32 {
+        board_bit(high, k, lane, bit) == board_bit(wet, k, lane, bit + 16)
+      }
+    }
+  } by {
+    bits_of_a_shift(wet[k][lane])
+  }
+
+  overlap(wet, high)
 }
 
 inline fn is_color_1(words: [u32], at: u16) -> Bool { at >> 5 >= words.size / 2 }

@@ -142,3 +142,17 @@ pub proof fn a_stall_means_no_way(land: Land, from: Point, out: Int, to: Point, 
     }
   }
 }
+
+// A walk can step back and forth.
+pub proof fn a_walk_can_dawdle(land: Land, from: Point, to: Point, steps: Int) {
+  require steps > 0
+  claim if land.reaches(from, steps, to.x, to.y) { land.reaches(from, steps + 2, to.x, to.y) }
+
+  Point { x, y } = to
+  if land.reaches(from, steps, x, y) {
+    prove land.reaches(from, steps + 1, x - 1, y)
+      or land.reaches(from, steps + 1, x + 1, y)
+      or land.reaches(from, steps + 1, x, y - 1)
+      or land.reaches(from, steps + 1, x, y + 1)
+  }
+}

@@ -197,6 +197,8 @@ proof fn bits_of_a_step(here: u32, beside: u32, above: u32, below: u32, open: u3
 }
 
 proof fn bits_of_a_shift(word: u32) {
+  claim every bit in 0..32 { is_set(word >> 16, bit) == is_set(word, bit + 16) } by bits
+
   claim every bit in 0..32 {
     is_set(word >> 1, bit) == is_set(word, bit + 1)
       and is_set(word <<% 1, bit) == is_set(word, bit - 1)
@@ -259,6 +261,11 @@ spec fn leg_of<deal, span>(words: [u32], start: Int, goal: Int) -> Leg {
 
 spec fn Leg.has_open_ends(self) -> Bool {
   @land.is_open(@from.x, @from.y) and @land.is_open(@to.x, @to.y)
+}
+
+spec fn can_flood<deal, span>(words: [u32], start: Int, goal: Int) -> Bool {
+  leg = leg_of<deal, span>(words, start, goal)
+  leg.has_open_ends() and leg.from != leg.to and max(start, goal) / 32 < words.size
 }
 
 spec fn shows<deal, span>(
@@ -359,7 +366,6 @@ proof fn overlap_is_a_walk<deal, span>(
 
 proof fn bits_in_common(a: u32, b: u32) {
   claim (a & b != 0) == any bit in 0..32 { is_set(a, bit) and is_set(b, bit) } by bits
-  claim (a & (b >> 16) != 0) == any bit in 0..32 { is_set(a, bit) and is_set(b, bit + 16) } by bits
 }
 
 proof fn bits_of_one(at: Int) {
@@ -458,4 +464,29 @@ proof fn a_bit_has_one_square<deal, span>(at: Int, x: Int, y: Int) {
       and y % deal * span + x / 2 % span == at / 32 / lanes % (deal * span)
       and y / deal == at / 32 % lanes
       and x / 2 / span == at % 32)
+}
+
+spec fn Packed.leg_between(self, from: Spot, to: Spot) -> Leg {
+  (start, goal) = (@bits.get(from) else 0, @bits.get(to) else 0)
+  match (@frame.deal, @frame.span) {
+    (2, 1) => leg_of<2, 1>(@words, start, goal)
+    (4, 1) => leg_of<4, 1>(@words, start, goal)
+    (8, 1) => leg_of<8, 1>(@words, start, goal)
+    (4, 2) => leg_of<4, 2>(@words, start, goal)
+    else => leg_of<8, 2>(@words, start, goal)
+  }
+}
+
+// Both spots have a bit of their own that's open, and nothing is open beyond the frame's width.
+spec fn Packed.can_flood(self, from: Spot, to: Spot) -> Bool {
+  leg = @leg_between(from, to)
+  max(from, to) < @bits.size
+    and max(@bits[from], @bits[to]) / 32 < @words.size
+    and leg.has_open_ends()
+    and (from == to or leg.from != leg.to)
+    and every x: Int {
+      every y: Int {
+        if leg.land.is_open(x, y) { x < @frame.width }
+      }
+    }
 }
