@@ -130,10 +130,18 @@ fn Chain.keep(edit self, score: Int) {
     if @maze.had_open(spot) { is_listed(@closed, spot) == is_listed(covered, spot) }
   }
 
-  @survey.update(@opened, @closed)
   @maze.keep()
   @accepted = proof_only(@maze.kept_walls())
   proof kept_walls_obey_the_rules(@maze)
+  prove every spot: Int {
+    if is_listed(@closed, spot) { not @maze.had_open(spot) }
+  }
+
+  prove every stop in @maze.kit.puzzle.route {
+    rules.is_open_spot(@maze.kit.puzzle, @accepted, @maze.kit.puzzle.grid.spot_at(stop.cell))
+  }
+
+  @survey.update(@opened, @closed)
   if @survey.score(@maze.kit.puzzle, @accepted) != score { panic("a trial was scored wrongly") }
   @score = score
   if score > @best.score { @best = Proposal { walls: @maze.walls(), score } }

@@ -124,6 +124,13 @@ pub inline fn Atlas.hiding<T: Count, R: Owned>(
 // Returns a bit for each leg that has a shortest route through the square.
 pub inline fn Atlas.legs_through(self, spot: Int) -> u8 { @routes[spot] }
 
+// The change opens only closed squares, and closes no waypoint.
+pub spec fn Atlas.can_follow(self, opened: [Spot], closed: [Spot]) -> Bool {
+  (every spot: Int {
+    if is_listed(opened, spot) { not @has_open(spot) }
+  }) and every stop in @stops { not is_listed(closed, stop) }
+}
+
 pub spec fn Atlas.is_mended_from(self, before: Atlas<T>, opened: [Spot], closed: [Spot]) -> Bool {
   @stride == before.stride and @stops == before.stops and every spot: Int {
     @has_open(spot)
@@ -133,7 +140,7 @@ pub spec fn Atlas.is_mended_from(self, before: Atlas<T>, opened: [Spot], closed:
 
 // Mends the distances after some squares have been opened and others closed.
 pub simd fn Atlas.update(edit self, opened: [Spot], closed: [Spot]) {
-  require opened.all(spot => not @is_open(spot)), @stops.all(stop => not closed.has(stop))
+  proved require @can_follow(opened, closed)
   claim @is_mended_from(old self, opened, closed)
 
   edit ranks = @ranks[..]

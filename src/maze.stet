@@ -219,6 +219,14 @@ pub inline fn Maze.longest_bypass(self, is_beside_waypoint: Bool) -> Int? {
 // latter may have been under a wall that it lifted.
 pub fn Maze.list_changes(self, edit opened: List<Spot>, edit shut: List<Spot>) {
   claim every spot: Int {
+    if is_listed(opened, spot) { not @had_open(spot) }
+  }
+
+  claim every spot: Int {
+    if is_listed(shut, spot) { not @has_open(spot) }
+  }
+
+  claim every spot: Int {
     @has_open(spot) == (is_listed(opened, spot) or (@had_open(spot) and not is_listed(shut, spot)))
   }
 

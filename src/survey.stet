@@ -68,6 +68,8 @@ pub fn Survey.copy_from(edit self, other: Survey<T>) {
 
 // Follows a change that opened some squares and closed others, and cut off no waypoint.
 pub fn Survey.update(edit self, opened: [Spot], closed: [Spot]) {
+  proved require every atlas in @atlases { atlas.can_follow(opened, closed) }
+
   claim @legs.size == old @legs.size and @atlases.size == old @atlases.size
   claim every i in 0..@atlases.size {
     @atlases[i].is_mended_from((old @atlases)[i], opened, closed)
