@@ -48,6 +48,18 @@ test "it finds the highest score there is on small puzzles" {
 test "the model agrees with what it saves, and every wall matters" (seed: Int, trials: u8) {
   var rng = random.new(seed)
   puzzle = model.random_puzzle(edit rng, 6, 5)
+  expect_every_wall_matters(puzzle, trials, seed)
+}
+
+test "that holds with many waypoints and large shapes, and on maps too large to pack" {
+  (width, height) = each((13, 11), (130, 7), (7, 130))
+  var rng = random.new(width + height)
+  puzzle = model.crowded_puzzle(edit rng, width, height)
+  expect model.score(puzzle, []) is not none
+  expect_every_wall_matters(puzzle, 800, 1)
+}
+
+fn expect_every_wall_matters(puzzle: Puzzle, trials: Size, seed: Int) {
   layout = finished_search(puzzle, trials, seed) catch :cut_off(_) { return }
   expect model.score(puzzle, layout.walls) == layout.score
   for index in 0..layout.walls.size {

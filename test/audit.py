@@ -4,43 +4,10 @@ import os
 import random
 import subprocess
 
+from report_check import checked_score
+
 SHAPES = {"stone": ["#"], "fence": ["#####"], "hook": ["###", "#.."]}
 ROUTE = "S12L"
-
-
-def distance(ground, start, goal):
-    front, dry, steps = {start}, ground - {start}, 0
-    while goal not in front:
-        assert front, "a waypoint is cut off"
-        front = {cell + step for cell in front for step in (1, -1, 1j, -1j)} & dry
-        dry -= front
-        steps += 1
-    return steps
-
-
-def score(ground, stops):
-    return sum(distance(ground, start, goal) for start, goal in zip(stops, stops[1:]))
-
-
-def from_corner(cells):
-    corner = complex(min(cell.real for cell in cells), min(cell.imag for cell in cells))
-    return {cell - corner for cell in cells}
-
-
-def find(rows, symbols):
-    """A square is the complex number column + row * i, counting from 1."""
-    return {
-        complex(x, y)
-        for y, row in enumerate(rows, 1)
-        for x, symbol in enumerate(row, 1)
-        if symbol in symbols
-    }
-
-
-def poses(name):
-    drawn = find(SHAPES[name], "#")
-    sides = [drawn, {cell.conjugate() for cell in drawn}]
-    return [from_corner([cell * turn for cell in side]) for side in sides for turn in (1, 1j, -1, -1j)]
 
 
 def audit(width, height, rocks, stock, trials, least_score):
@@ -55,26 +22,8 @@ def audit(width, height, rocks, stock, trials, least_score):
 
     command = [os.environ["PROGRAM"], "--trials", str(trials)]
     report = subprocess.check_output(command, input=puzzle, encoding="utf-8")
-    drawing, summary, table = (part.splitlines() for part in report.split("\n\n"))
-    walls = [
-        (name, int(adds), {complex(*map(int, cell.split(","))) for cell in cells})
-        for _, name, adds, *cells in map(str.split, table[1:])
-    ]
-
-    stops = [find(rows, mark).pop() for mark in ROUTE]
-    ground = bare = find(rows, "." + ROUTE)
-    for name, _, cells in walls:
-        assert from_corner(cells) in poses(name)
-        assert cells <= ground and cells.isdisjoint(stops)
-        assert sum(other == name for other, _, _ in walls) <= stock
-        ground = ground - cells
-    assert find([line[::3] for line in drawing], "▒") == bare - ground
-
-    best = score(ground, stops)
-    assert summary[0] == f"Score: {best} ({score(bare, stops)} with no walls)"
-    for _, adds, cells in walls:
-        assert 0 < adds == best - score(ground | cells, stops)
-    print(f"{width} by {height}: {summary[0]}")
+    best = checked_score(puzzle, report)
+    print(f"{width} by {height}: {best}")
     assert best >= least_score
 
 

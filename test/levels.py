@@ -1,5 +1,6 @@
 #!/usr/bin/env python3
-"""Checks that the built program prints the same reports that it did before it was tuned.
+"""Checks that the built program's reports obey the rules, and are the same as before it was tuned.
+A change to the search will need new digests, but has to pass the first check as it is.
 
 To time the four levels in full instead, run `PROGRAM=tmp/main test/levels.py --time`.
 """
@@ -9,6 +10,8 @@ import random
 import subprocess
 import sys
 import time
+
+from report_check import checked_score
 
 USUAL = {"stone": "#", "plank": "##", "corner": "##\n#.", "fence": "####", "tee": "###\n.#."}
 ODD = {
@@ -46,6 +49,7 @@ def check(name, puzzle, trials, digest):
     report = subprocess.check_output(command, input=puzzle.encode())
     found = hashlib.sha256(report).hexdigest()[:12]
     print(f"{name}: {time.monotonic() - start:.3f} s")
+    checked_score(puzzle, report.decode())
     assert found == digest, f"the report's digest is {found}"
 
 
