@@ -21,6 +21,9 @@ const rounds_between_culls = 2
 // A batch floods at most about this many squares for each chain, so that it's over in a moment.
 const squares_per_batch = 50_000_000
 
+// However small the map is, a trial counts as this many, since making it takes time too.
+const least_squares_per_trial = 500
+
 pub type Search<T: Count> {
   chains: List<Chain<T>>,
   trials: Size,
@@ -46,7 +49,8 @@ pub fn Search.run_batch(edit self, puzzle: Puzzle) {
   require not @is_done()
   claim @best.layout.score >= old @best.layout.score
 
-  squares_per_trial = puzzle.grid.width * puzzle.grid.height() * (puzzle.route.size - 1)
+  squares = puzzle.grid.width * puzzle.grid.height() * (puzzle.route.size - 1)
+  squares_per_trial = max(squares, least_squares_per_trial)
   @run_at_most(puzzle, chain_count * squares_per_batch.ceil_div(squares_per_trial))
 }
 
