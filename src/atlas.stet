@@ -1,8 +1,6 @@
 // Every square's distance from each of up to eight waypoints in a row, which covers seven legs.
 // It's mended as walls come and go, and most changes only reach a few squares.
-import ./grid {
-  Cell, Grid, Spot, is_beside, is_listed, spot_of, spots_are_in_range, spots_match_cells,
-}
+import ./grid { Cell, Grid, Spot, is_beside, is_listed, spot_of, spots_match_cells }
 import ./mending { is_open_at, is_settled, lanes_agree, rank_at }
 import ./puzzle { Puzzle, Wall }
 import ./queue { Queue }
@@ -67,13 +65,7 @@ pub fn Atlas.new(grid: Grid, waypoints: [Cell]) -> Atlas<T> {
   stride = grid.stride()
   size = grid.spot_count().round_up(block_size)
   stops = waypoints.map(cell => spot_of(cell, stride))
-  prove every i in 0..stops.size { stops[i] == grid.spot_at(waypoints[i]) }
   var ranks = grid.by_spot(size, Steps<T>.all(0), Steps<T>.far()), queue = Queue()
-  prove every spot: Int {
-    every k: Int {
-      rank_at(ranks, k, spot) == if grid.has_open(spot) { T.far.int() } else { 0 }
-    }
-  }
 
   mending.start_from(edit ranks, stride, edit queue, stops)
   mending.lower(edit ranks, stride, edit queue)
@@ -117,7 +109,6 @@ pub inline fn Atlas.hiding<T: Count, R: Owned>(
   for k in 0..4 { @ranks[spots[k]] = Steps<T>.all(0) }
   answer = f(View { ranks: @ranks, stride: @stride })
   for k in 0..4 { @ranks[spots[k]] = hidden[k] }
-  prove @ranks == old @ranks
   answer
 }
 
@@ -151,7 +142,6 @@ pub simd fn Atlas.update(edit self, opened: [Spot], closed: [Spot]) {
   mending.open_squares(edit ranks, stride, opened)
   @lost.clear()
   @lost.extend(opened)
-  prove @lost == opened
   mending.forget(
     edit ranks,
     stride,

@@ -27,7 +27,6 @@ fn score_without(puzzle: Puzzle, walls: [Wall], index: Size) -> Int {
 
   var others = copy walls
   _ = others.remove(index)
-  prove others == walls.without(index)
   layout = judge(puzzle, others) catch _ { panic("taking a wall away broke a rule") }
   layout.score
 }

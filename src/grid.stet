@@ -52,16 +52,6 @@ pub proof fn spots_match_cells(grid: Grid, a: Cell, b: Cell) {
 
   (rows, stride) = (b.y - a.y, grid.width + 1)
   prove grid.spot_at(b) - grid.spot_at(a) == rows * stride + b.x - a.x
-  prove if rows >= 2 { rows * stride >= 2 * stride }
-  prove if rows <= -2 { rows * stride <= -2 * stride }
-}
-
-pub proof fn spots_are_in_range(grid: Grid) {
-  claim every cell: Cell {
-    if grid.spans(cell) and 0 <= cell.y < grid.rows.size {
-      0 <= grid.spot_at(cell) < (grid.rows.size + 2) * (grid.width + 1)
-    }
-  }
 }
 
 pub spec fn Grid.has_open(self, spot: Int) -> Bool {
@@ -80,14 +70,11 @@ pub fn Grid.by_spot<T: Plain>(self, size: Size, closed: T, open: T) -> List<T> {
 
   var items = List.filled(size, closed)
   for y, row in @rows {
-    invariant is_filled_up_to(self, items, closed, open, 0, y)
-
     for x, is_open in row {
       invariant is_filled_up_to(self, items, closed, open, x, y)
 
       if not is_open { continue }
       cell = Cell { x, y }
-      prove is_ground(self, cell) and @has_open(@spot_at(cell))
       items[spot_of(cell, @stride())] = open
     }
   }

@@ -1,5 +1,5 @@
 // The stock's poses, laid out for one map so that a wall is quick to place.
-import ./grid { Cell, Grid, Spot, is_listed, spot_of, spots_match_cells }
+import ./grid { Cell, Grid, Spot, is_listed, spot_of }
 import ./puzzle { Puzzle, Wall }
 import ./rules
 import ./shape { Pose }
@@ -59,13 +59,7 @@ pub fn Kit.new(puzzle: Puzzle) -> Kit {
 
   var forms = List<Form>(), first_forms: List<u32> = [0]
   for shape, stocked in puzzle.stock {
-    invariant every form in forms { form.is_from(puzzle) }
-
-    for pose, cells in stocked.poses {
-      invariant every form in forms { form.is_from(puzzle) }
-
-      forms.push(Form(puzzle.grid, shape, pose, cells))
-    }
+    for pose, cells in stocked.poses { forms.push(Form(puzzle.grid, shape, pose, cells)) }
 
     first_forms.push(u32(forms.size))
   }
@@ -107,15 +101,7 @@ fn quads_of(cells: [Cell], stride: Size) -> List<Quad> {
 
   var quads = List<Quad>(), done = 0
   while done < cells.size {
-    invariant 0 <= done <= cells.size and are_quads_of(quads, cells[..done], stride)
-
     end = min(done + 4, cells.size)
-    prove cells[..end] == cells[..done] + cells[done..end]
-    prove every offset: Int {
-      cells_have(cells[..end], stride, offset)
-        == (cells_have(cells[..done], stride, offset)
-          or cells_have(cells[done..end], stride, offset))
-    }
 
     quads.push(Quad(cells[done..end], stride))
     done = end
@@ -209,7 +195,6 @@ pub inline fn Kit.paint(self, piece: Piece, edit squares: [u8], byte: u8) {
     squares[spot] == if @covers(piece, spot) { byte } else { (old squares)[spot] }
   }
 
-  proof quads_cover_the_piece(self, piece)
   for k in 0..4 { squares[piece.spots[k]] = byte }
   if not piece.has_more_quads { return }
   quads = @forms[piece.form].quads[..]
@@ -228,13 +213,7 @@ pub inline fn Kit.paint_all(self, pieces: [Piece], edit squares: [u8], byte: u8)
     squares[spot] == if @depth(pieces, spot) > 0 { byte } else { (old squares)[spot] }
   }
 
-  for at, piece in pieces {
-    invariant every spot in 0..squares.size {
-      squares[spot] == if @depth(pieces[..at], spot) > 0 { byte } else { (old squares)[spot] }
-    }
-
-    @paint(piece, edit squares, byte)
-  }
+  for piece in pieces { @paint(piece, edit squares, byte) }
 }
 
 // Returns true if each of the piece's spots has the byte.
@@ -271,11 +250,7 @@ pub inline fn Kit.list_spots(self, pieces: [Piece], edit spots: List<Spot>) {
   claim every spot: Int { is_listed(spots, spot) == (@depth(pieces, spot) > 0) }
 
   spots.clear()
-  for at, piece in pieces {
-    invariant every spot: Int { is_listed(spots, spot) == (@depth(pieces[..at], spot) > 0) }
-
-    @add_spots(piece, edit spots)
-  }
+  for piece in pieces { @add_spots(piece, edit spots) }
 }
 
 inline fn Kit.add_spots(self, piece: Piece, edit spots: List<Spot>) {
@@ -284,18 +259,5 @@ inline fn Kit.add_spots(self, piece: Piece, edit spots: List<Spot>) {
   }
 
   cells = @forms[piece.form].cells[..]
-  for at, cell in cells {
-    invariant every spot: Int {
-      is_listed(spots, spot)
-        == (is_listed(old spots, spot)
-          or any i in 0..at { offset_of(cells[i], @stride) == spot - piece.spot })
-    }
-
-    spec earlier = spots
-    spots.push(u32(piece.spot + cell.y * @stride + cell.x))
-    prove every spot: Int {
-      is_listed(spots, spot)
-        == (is_listed(earlier, spot) or offset_of(cell, @stride) == spot - piece.spot)
-    }
-  }
+  for cell in cells { spots.push(u32(piece.spot + cell.y * @stride + cell.x)) }
 }

@@ -2,7 +2,7 @@
 // and placed on trial, and then the trial is either kept or undone.
 import ./bitboard { Bitboard }
 import ./flood { Flood }
-import ./grid { Cell, Spot, cell_of, is_listed, spot_of, spots_are_in_range, spots_match_cells }
+import ./grid { Cell, Spot, cell_of, is_listed, spot_of }
 import ./kit { Kit, Piece, piece_is_its_wall }
 import ./packed { Packed }
 import ./puzzle { Puzzle, Wall }
@@ -81,11 +81,9 @@ fn bare_ground(puzzle: Puzzle) -> List<u8> {
     }
 
     spot = spot_of(stop.cell, grid.stride())
-    prove spot == grid.spot_at(stop.cell)
     ground[spot] = waypoint
   }
 
-  prove every stop in puzzle.route { is_ground(grid, stop.cell) }
   ground
 }
 
@@ -119,11 +117,6 @@ pub inline fn Maze.lift(edit self, index: Int) -> Piece {
   last = @pieces.size - @lifted_count
   @pieces[index] = @pieces[last]
   @pieces[last] = piece
-  prove every spot: Int { @kit.depth(@pieces, spot) == @kit.depth(old @pieces, spot) }
-  prove every spot: Int {
-    @kit.depth(@pieces[..last], spot) + Int(@kit.covers(piece, spot))
-      == @kit.depth((old @pieces)[..last + 1], spot)
-  }
 
   @kit.paint(piece, edit @ground, free)
   piece
@@ -136,9 +129,6 @@ pub inline fn Maze.place(edit self, piece: Piece) {
   claim @is_trial_of(old self)
 
   @placed.push(piece)
-  prove every spot: Int {
-    @kit.depth(@placed, spot) == @kit.depth(old @placed, spot) + Int(@kit.covers(piece, spot))
-  }
 
   @kit.paint(piece, edit @ground, closed)
 }
@@ -152,21 +142,16 @@ pub fn Maze.keep(edit self) {
   spec standing = @pieces[..@pieces.size - @lifted_count]
   for done in 0..@lifted_count {
     invariant @pieces == (old @pieces)[..old @pieces.size - done]
-    invariant are_spare(@spare, @kit.puzzle, @pieces)
 
     @spare[(@pieces.pop() else panic("a lifted wall is missing")).shape] += 1
   }
 
-  for at, piece in @placed {
-    invariant @pieces == standing + @placed[..at]
-    invariant are_spare(@spare, @kit.puzzle, @pieces)
-
+  for piece in @placed {
     if @spare[piece.shape] == 0 { panic("a wall was out of stock") }
     @spare[piece.shape] -= 1
     @pieces.push(piece)
   }
 
-  prove @pieces == standing + @placed
   prove every spot: Int {
     @kit.depth(@pieces, spot) == @kit.depth(standing, spot) + @kit.depth(@placed, spot)
   }
@@ -181,16 +166,10 @@ pub inline fn Maze.undo(edit self) {
 
   if @board is :banded(_, _) and @is_trial_on_board { @flip_banded() }
   first = @pieces.size - @lifted_count
-  prove every spot: Int {
-    @kit.depth(@pieces, spot)
-      == @kit.depth(@pieces[..first], spot) + @kit.depth(@pieces[first..], spot)
-  }
 
   @kit.paint_all(@placed, edit @ground, free)
   @kit.paint_all(@pieces[first..], edit @ground, closed)
-  prove has_walls(@ground, @kit, @pieces, [])
   if @lifted_count > 1 { reverse_from(edit @pieces, first) }
-  prove every spot: Int { @kit.depth(@pieces, spot) == @kit.depth(old @pieces, spot) }
   @placed.clear()
   (@lifted_count, @is_trial_on_board) = (0, false)
 }
@@ -232,13 +211,6 @@ pub fn Maze.list_changes(self, edit opened: List<Spot>, edit shut: List<Spot>) {
 
   @kit.list_spots(@lifted(), edit opened)
   opened.retain(spot => @is_open(spot))
-  prove every spot: Int {
-    is_listed(opened, spot) == (@kit.depth(@lifted(), spot) > 0 and @has_open(spot))
-  }
-
-  prove every spot: Int {
-    @kit.depth(@pieces, spot) == @kit.depth(@standing(), spot) + @kit.depth(@lifted(), spot)
-  }
 
   @kit.list_spots(@placed, edit shut)
 }

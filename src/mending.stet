@@ -27,16 +27,7 @@ inline fn put_all<T: Count>(edit ranks: [Steps<T>], spots: [Spot], rank: Steps<T
     }
   }
 
-  for at, next in spots {
-    invariant every spot: Int {
-      every k: Int {
-        rank_at(ranks, k, spot)
-          == if is_listed(spots[..at], spot) { rank.at(k) } else { rank_at(old ranks, k, spot) }
-      }
-    }
-
-    put(edit ranks, next, rank)
-  }
+  for next in spots { put(edit ranks, next, rank) }
 }
 
 pub inline fn is_open<T: Count>(ranks: [Steps<T>], spot: Int) -> Bool {
@@ -128,7 +119,6 @@ pub fn start_from<T: Count>(
       }
     }
 
-    invariant queued_are_open(old ranks, queue)
     invariant every k in 0..stops.size {
       every spot: Int {
         (rank_at(ranks, k, spot) == 1) == (k < lane and spot == stops[k])
@@ -190,11 +180,7 @@ pub inline fn open_squares<T: Count>(edit ranks: [Steps<T>], stride: Size, opene
     accept_best(edit ranks, stride, spot)
   }
 
-  for spot in reverse opened {
-    invariant is_opened(ranks, old ranks, opened) and none_became_too_low(ranks, old ranks, stride)
-
-    accept_best(edit ranks, stride, spot)
-  }
+  for spot in reverse opened { accept_best(edit ranks, stride, spot) }
 }
 
 // Returns each of a square's ranks that no neighbor leads to, and far in the other lanes.
@@ -227,6 +213,8 @@ pub inline fn forget<T: Count>(
   claim is_forgetting(ranks, stride, queue, lost) and is_same_map(ranks, old ranks)
 
   while not queue.is_empty() {
+    // Each rank that's too low is queued, and each that could be lowered is at or beside a lost
+    // square.
     invariant is_forgetting(ranks, stride, queue, lost) and is_same_map(ranks, old ranks)
 
     spot = queue.pop()
@@ -288,7 +276,6 @@ inline fn forget_square<T: Count>(
 
   put(edit ranks, spot, raised)
   prove every k: Int { gone.at(k) > 1 }
-  prove is_same_map(ranks, old ranks)
   prove lanes_agree(ranks)
 
   // Only a neighbor with a higher rank, which is still known, can have depended on this one.
@@ -333,7 +320,6 @@ pub simd fn forget_all_beyond<T: Count>(edit ranks: [Steps<T>], stride: Size, ed
 
   last_known = least_unsupported(ranks, stride, queue).wrap_down()
   forget_above(edit ranks, edit queue, last_known)
-  prove is_same_map(ranks, old ranks)
 }
 
 inline fn least_unsupported<T: Count>(ranks: [Steps<T>], stride: Size, queue: Queue) -> Steps<T> {
@@ -346,18 +332,7 @@ inline fn least_unsupported<T: Count>(ranks: [Steps<T>], stride: Size, queue: Qu
   }
 
   var least = Steps<T>.far()
-  waiting = queue.waiting()
-  for at, spot in waiting {
-    invariant every k: Int { least.at(k) > 1 }
-    invariant every i in 0..at {
-      every k: Int {
-        if is_too_low(ranks, stride, k, waiting[i]) { least.at(k) <= rank_at(ranks, k, waiting[i]) }
-      }
-    }
-
-    prove queue.holds(spot)
-    least = least.least(unsupported(ranks, stride, spot))
-  }
+  for spot in queue.waiting() { least = least.least(unsupported(ranks, stride, spot)) }
 
   least
 }
@@ -370,10 +345,6 @@ inline fn forget_above<T: Count>(edit ranks: [Steps<T>], edit queue: Queue, limi
   queue.drop_all()
   var first = 0
   while first < ranks.size {
-    invariant 0 <= first <= ranks.size
-    invariant is_swept(ranks, old ranks, limit, first)
-    invariant has_edge(queue, old ranks, limit, first)
-
     queue_matches(ranks, edit queue, first, limit)
     cap_block(edit ranks, first, limit)
     first += block_size
@@ -396,14 +367,10 @@ inline fn queue_matches<T: Count>(
   prove every k in 0..block_size {
     (u8.wrap(on_edge >> (lane_count * k)) != 0)
       == any lane in 0..lane_count { ranks[first + k].lanes[lane] == limit.lanes[lane] }
-  } by {
-    cases k
   }
 
   prove every k in 0..block_size {
     (u8.wrap(on_edge >> (lane_count * k)) != 0) == is_on_edge(ranks, limit, first + k)
-  } by {
-    cases k
   }
 
   if on_edge == 0 { return }
@@ -446,24 +413,13 @@ pub inline fn recover<T: Count>(
 
   // They were lost from near to far, so in that order most of them are right the first time.
   for at, spot in lost {
-    invariant is_same_map(ranks, old ranks) and none_is_too_low(ranks, stride)
     invariant shortcuts_are_noted(ranks, stride, queue, lost, lost[at..])
-
-    prove is_listed(lost, spot)
-    prove every other: Int {
-      if is_listed(lost[at..], other) { other == spot or is_listed(lost[at + 1..], other) }
-    }
 
     accept_best(edit ranks, stride, spot)
   }
 
   for at, spot in lost {
-    invariant queued_are_open(ranks, queue)
     invariant shortcuts_are_noted(ranks, stride, queue, lost[at..], [])
-
-    prove every other: Int {
-      if is_listed(lost[at..], other) { other == spot or is_listed(lost[at + 1..], other) }
-    }
 
     queue.push_if(spot, can_lower_a_neighbor(ranks, stride, spot))
   }
@@ -486,7 +442,6 @@ pub simd fn lower<T: Count>(edit ranks: [Steps<T>], stride: Size, edit queue: Qu
   claim is_same_map(ranks, old ranks) and is_settled(ranks, stride)
 
   while not queue.is_empty() {
-    invariant is_same_map(ranks, old ranks) and queued_are_open(ranks, queue)
     invariant none_is_too_low(ranks, stride) and shortcuts_are_noted(ranks, stride, queue, [], [])
 
     spot = queue.pop()

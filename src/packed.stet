@@ -6,7 +6,7 @@
 // the same lane of the vectors beside it. A wide row's bits are dealt out to two vectors in turn.
 import ./grid { Cell, Grid, Spot, spot_of }
 import ./kit { Kit, Piece }
-import ./reach { Land, Point, a_stall_means_no_way, a_walk_can_dawdle, floods_meet_on_a_walk }
+import ./reach { Land, Point, a_stall_means_no_way, floods_meet_on_a_walk }
 
 part proofs/packed, proofs/narrow
 
@@ -62,8 +62,8 @@ fn Frame.locate(self, cell: Cell) -> u16 {
   require @holds(cell)
 
   // Each square has a bit of its own, in the part of a lane that its row may take.
-  claim point_at(@deal, @span, result) == Point { x: cell.x, y: cell.y } by { cases self }
-  claim result / 32 < 2 * @height() * @span and result % 32 < @row_bits() by { cases self }
+  claim point_at(@deal, @span, result) == Point { x: cell.x, y: cell.y }
+  claim result / 32 < 2 * @height() * @span and result % 32 < @row_bits()
 
   (color, half) = ((cell.x ^ cell.y) & 1, cell.x / 2)
   vector = (color * @deal + cell.y % @deal) * @span + half % @span
@@ -166,9 +166,6 @@ simd fn flood<deal, span>(words: [u32], start: u16, goal: u16, at_least: Int) ->
         and is_gain(homeward_gain, homeward, homeward_before, k, 0)
 
       for lane in 0..lanes {
-        invariant is_gain(outward_gain, outward, outward_before, k, lane)
-          and is_gain(homeward_gain, homeward, homeward_before, k, lane)
-
         outward_gain[lane] |= outward[k][lane] ^ outward_before[k][lane]
         homeward_gain[lane] |= homeward[k][lane] ^ homeward_before[k][lane]
       }
@@ -233,9 +230,6 @@ inline fn meet_or_step<deal, span>(
   homeward = step<deal, span>(homeward, color, words)
   proof a_step_spreads<deal, span>(outward, old outward, color, words, leg.from, leg.out(steps))
   proof a_step_spreads<deal, span>(homeward, old homeward, color, words, leg.to, leg.back(steps))
-  prove if leg.is_in_step(steps) {
-    leg.out(steps + 2) == leg.out(steps) + 1 and leg.out(steps) >= 0 and leg.back(steps) >= 0
-  }
 
   steps += 2
   false
@@ -313,9 +307,7 @@ inline fn doubled(words: [u32]) -> [u32; 4 * lanes] {
 
   var open = [u32(0); 4 * lanes]
   for k in 0..4 * lanes { open[k] = words[k] | (words[k] <<% 16) }
-  prove every k in 0..4 * lanes { is_pair(open[k], words[k], words[k]) } by {
-    bits_of_a_pair(words[k], words[k])
-  }
+  prove every k in 0..4 * lanes { is_pair(open[k], words[k], words[k]) }
 
   prove every x: Int {
     every y: Int {
@@ -346,8 +338,6 @@ inline fn side_by_side(low: Board<2, 1>, high: Board<2, 1>) -> Board<2, 1> {
 
   prove every k in 0..2 {
     every lane in 0..lanes { is_pair(both[k][lane], low[k][lane], high[k][lane]) }
-  } by {
-    bits_of_a_pair(low[k][lane], high[k][lane])
   }
 
   prove every k: Int {
@@ -356,13 +346,6 @@ inline fn side_by_side(low: Board<2, 1>, high: Board<2, 1>) -> Board<2, 1> {
         board_bit(both, k, lane, bit)
           == (board_bit(low, k, lane, bit) or board_bit(high, k, lane, bit - 16))
       }
-    }
-  }
-
-  prove every x in 0..64 {
-    every y in 0..32 {
-      is_wet<2, 1>(high, 0, x - 32, y)
-        == ((x + y) % 2 == 0 and board_bit(high, y % 2, y / 2, x / 2 - 16))
     }
   }
 
@@ -383,8 +366,6 @@ inline fn have_met(wet: Board<2, 1>) -> Bool {
         board_bit(high, k, lane, bit) == board_bit(wet, k, lane, bit + 16)
       }
     }
-  } by {
-    bits_of_a_shift(wet[k][lane])
   }
 
   overlap(wet, high)
@@ -404,7 +385,6 @@ inline fn source<deal, span>(words: [u32], at: u16) -> Board<deal, span> {
 
   wet = only<deal, span>(at)
   beside = step<deal, span>(wet, 1, words)
-  prove if at / 32 < words.size { Int(is_color_1(words, at)) == color_of(from) }
   prove if at / 32 < words.size and land.is_open(from.x, from.y) {
     shows<deal, span>(wet, color_of(from), land, from, 0)
   }
@@ -474,7 +454,6 @@ inline fn either<count>(
   for k in 0..count {
     for lane in 0..lanes {
       word = (second[k][lane] & mask) | (first[k][lane] & ~mask)
-      prove word == if is_first { first[k][lane] } else { second[k][lane] }
       chosen[k][lane] = word
     }
   }
@@ -503,12 +482,6 @@ inline fn step<deal, span>(wet: Board<deal, span>, color: Int, words: [u32]) -> 
     }
 
     for lane in 0..lanes {
-      invariant every j in 0..k {
-        every i in 0..lanes {
-          is_next_word<deal, span>(next[j][i], wet, color, words, j, i)
-        }
-      }
-
       invariant every i in 0..lane {
         is_next_word<deal, span>(next[k][i], wet, color, words, k, i)
       }
@@ -571,13 +544,6 @@ inline fn next_word<deal, span>(
   }
 
   prove (row & 1) == row % 2 and 0 <= row < deal and 0 <= part < span
-  prove every bit in 0..32 {
-    is_fed<deal, span>(wet, color, k, lane, bit)
-      == (is_set(wet[k][lane], bit)
-        or is_set(beside, bit)
-        or is_set(above, bit)
-        or is_set(below, bit))
-  }
 
   (wet[k][lane] | beside | above | below) & open
 }
@@ -591,13 +557,7 @@ inline fn overlap<count>(a: [Vector; count], b: [Vector; count]) -> Bool {
       (both[i] != 0) == any j in 0..k { a[j][i] & b[j][i] != 0 }
     }
 
-    for lane in 0..lanes {
-      invariant every i in 0..lanes {
-        (both[i] != 0) == any j in 0..k + Int(i < lane) { a[j][i] & b[j][i] != 0 }
-      }
-
-      both[lane] |= a[k][lane] & b[k][lane]
-    }
+    for lane in 0..lanes { both[lane] |= a[k][lane] & b[k][lane] }
   }
 
   prove every j in 0..count {
@@ -605,8 +565,6 @@ inline fn overlap<count>(a: [Vector; count], b: [Vector; count]) -> Bool {
       (a[j][i] & b[j][i] != 0)
         == any bit in 0..32 { board_bit(a, j, i, bit) and board_bit(b, j, i, bit) }
     }
-  } by {
-    bits_in_common(a[j][i], b[j][i])
   }
 
   not is_empty(both)

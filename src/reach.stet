@@ -55,19 +55,6 @@ pub spec fn Land.floods_meet(self, from: Point, out: Int, to: Point, back: Int) 
 proof fn meeting_can_move(land: Land, from: Point, out: Int, to: Point, back: Int) {
   require out >= 0, back >= 0, land.floods_meet(from, out + 1, to, back)
   claim land.floods_meet(from, out, to, back + 1)
-
-  prove every x: Int {
-    every y: Int {
-      if land.reaches(from, out + 1, x, y) and land.reaches(to, back, x, y) {
-        land.floods_meet(from, out, to, back + 1)
-      }
-    }
-  } by {
-    prove if land.reaches(from, out, x - 1, y) { land.reaches(to, back + 1, x - 1, y) }
-    prove if land.reaches(from, out, x + 1, y) { land.reaches(to, back + 1, x + 1, y) }
-    prove if land.reaches(from, out, x, y - 1) { land.reaches(to, back + 1, x, y - 1) }
-    prove if land.reaches(from, out, x, y + 1) { land.reaches(to, back + 1, x, y + 1) }
-  }
 }
 
 pub proof fn floods_meet_on_a_walk(land: Land, from: Point, out: Int, to: Point, back: Int) {
@@ -75,9 +62,8 @@ pub proof fn floods_meet_on_a_walk(land: Land, from: Point, out: Int, to: Point,
   decreases back
   claim land.floods_meet(from, out, to, back) == land.reaches(from, out + back, to.x, to.y)
 
-  if back == 0 {
-    prove land.reaches(to, 0, to.x, to.y) == land.is_open(to.x, to.y)
-  } else {
+  // Move the meeting a step at a time, until it's at the goal.
+  if back > 0 {
     floods_meet_on_a_walk(land, from, out + 1, to, back - 1)
     if land.floods_meet(from, out + 1, to, back - 1) {
       meeting_can_move(land, from, out, to, back - 1)
@@ -90,10 +76,7 @@ pub proof fn floods_meet_on_a_walk(land: Land, from: Point, out: Int, to: Point,
 proof fn walks_reverse(land: Land, from: Point, to: Point, steps: Int) {
   claim land.reaches(from, steps, to.x, to.y) == land.reaches(to, steps, from.x, from.y)
 
-  if steps >= 0 {
-    floods_meet_on_a_walk(land, from, steps, to, 0)
-    floods_meet_on_a_walk(land, to, 0, from, steps)
-  }
+  if steps >= 0 { floods_meet_on_a_walk(land, to, 0, from, steps) }
 }
 
 // Two more steps reach nothing new.
@@ -130,6 +113,7 @@ pub proof fn a_stall_means_no_way(land: Land, from: Point, out: Int, to: Point, 
   claim land.has_distance(from, to, none)
 
   prove every steps: Int { not land.reaches(from, steps, to.x, to.y) } by {
+    // If it's the goal's flood that stalled, look at each walk backward.
     if land.has_stalled(from, out) {
       never_arrives(land, from, to, out, steps)
     } else {
@@ -138,21 +122,6 @@ pub proof fn a_stall_means_no_way(land: Land, from: Point, out: Int, to: Point, 
       }
 
       never_arrives(land, to, from, back, steps)
-      walks_reverse(land, from, to, steps)
     }
-  }
-}
-
-// A walk can step back and forth.
-pub proof fn a_walk_can_dawdle(land: Land, from: Point, to: Point, steps: Int) {
-  require steps > 0
-  claim if land.reaches(from, steps, to.x, to.y) { land.reaches(from, steps + 2, to.x, to.y) }
-
-  Point { x, y } = to
-  if land.reaches(from, steps, x, y) {
-    prove land.reaches(from, steps + 1, x - 1, y)
-      or land.reaches(from, steps + 1, x + 1, y)
-      or land.reaches(from, steps + 1, x, y - 1)
-      or land.reaches(from, steps + 1, x, y + 1)
   }
 }

@@ -57,10 +57,14 @@ pub fn judge(puzzle: Puzzle, walls: [Wall]) -> Layout {
   var legs = List<Walk>()
   for index, walk in walks { legs.push(walk else fail Foul.cut_off(index + 1)) }
 
-  spec lengths = legs.map(leg => leg.size - 1)
-  prove every leg in 0..legs.size { rules.is_way(puzzle, walls, leg, legs[leg]) }
-  prove rules.are_leg_lengths(puzzle, walls, lengths)
-  prove lengths.sum() == legs.sum(leg => leg.size - 1)
+  // The walks show that the score is the shortest route's length.
+  prove rules.has_score(puzzle, walls, legs.sum(leg => leg.size - 1)) by {
+    lengths = legs.map(leg => leg.size - 1)
+    prove every leg in 0..legs.size { rules.is_way(puzzle, walls, leg, legs[leg]) }
+    prove rules.are_leg_lengths(puzzle, walls, lengths)
+    prove lengths.sum() == legs.sum(leg => leg.size - 1)
+  }
+
   Layout { walls, score: legs.sum(leg => leg.size - 1), legs, grid }
 }
 

@@ -160,7 +160,6 @@ pub inline fn Steps.matches(self, other: Steps<T>) -> u8 {
 pub inline fn Steps.differs(self, other: Steps<T>) -> Bool {
   claim result == any k: Int { @at(k) != other.at(k) }
 
-  prove every k in 0..lane_count { (@lanes[k] == other.lanes[k]) == (@at(k) == other.at(k)) }
   @matches(other) < 0xff
 }
 

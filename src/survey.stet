@@ -47,11 +47,7 @@ pub fn Survey.new(puzzle: Puzzle) -> Survey<T> {
     puzzle.grid.has_open(spot) == rules.is_open_spot(puzzle, [], spot)
   }
 
-  for index in 0..survey.atlases.size {
-    invariant survey.shows(puzzle, [])
-
-    survey.mend_routes(index, [])
-  }
+  for index in 0..survey.atlases.size { survey.mend_routes(index, []) }
 
   survey
 }
@@ -158,7 +154,6 @@ pub fn Survey.score(self, puzzle: ProofOnly<Puzzle>, walls: ProofOnly<List<Wall>
     total += length
   }
 
-  prove rules.are_leg_lengths(puzzle, walls, lengths)
   total
 }
 

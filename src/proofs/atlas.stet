@@ -35,8 +35,6 @@ proof fn no_walk_beats_a_rank<T: Count>(
   require is_walk_among(puzzle, walls, cells, from, to), 0 <= steps < cells.size
   claim 0 < rank_at(ranks, lane, puzzle.grid.spot_at(cells[steps])) <= steps + 1
 
-  spots_are_in_range(puzzle.grid)
-  prove rules.is_open_spot(puzzle, walls, puzzle.grid.spot_at(cells[steps]))
   if steps > 0 {
     no_walk_beats_a_rank(ranks, lane, puzzle, walls, cells, from, to, steps - 1)
     spots_match_cells(puzzle.grid, cells[steps - 1], cells[steps])
@@ -71,15 +69,9 @@ proof fn some_walk_meets_a_rank<T: Count>(
   claim has_walk_of(puzzle, walls, from, to, rank)
 
   grid = puzzle.grid
-  spots_are_in_range(grid)
   if rank == 1 {
-    spots_match_cells(grid, from, to)
     walk_is_found(puzzle, walls, [to], from, to)
   } else {
-    prove any spot: Int {
-      is_beside(spot, grid.spot_at(to), grid.width + 1) and rank_at(ranks, lane, spot) == rank - 1
-    }
-
     prove every last: Cell {
       if is_left_open(puzzle, walls, last)
           and is_beside(grid.spot_at(last), grid.spot_at(to), grid.width + 1)
@@ -87,7 +79,6 @@ proof fn some_walk_meets_a_rank<T: Count>(
         has_walk_of(puzzle, walls, from, to, rank)
       }
     } by {
-      spots_match_cells(grid, last, to)
       some_walk_meets_a_rank(ranks, lane, puzzle, walls, from, last, rank - 1)
       walk_goes_on(puzzle, walls, from, last, to, rank - 1)
     }
@@ -121,7 +112,6 @@ pub proof fn rank_gives_the_length<T: Count>(
   claim rules.is_leg_length(puzzle, walls, first + lane, length)
 
   (from, to) = (puzzle.route[first + lane].cell, puzzle.route[first + lane + 1].cell)
-  prove are_ranks_from(atlas.ranks, lane, puzzle, walls, from)
   some_walk_meets_a_rank(atlas.ranks, lane, puzzle, walls, from, to, length + 1)
   prove every cells: List<Cell> {
     if is_walk_among(puzzle, walls, cells, from, to) { cells.size - 1 >= length }

@@ -118,8 +118,4 @@ proof fn offset_leads_to(grid: Grid, corner: Cell, offset: Cell, cell: Cell) {
   claim (corner.x + offset.x == cell.x and corner.y + offset.y == cell.y)
     == (grid.spans(cell)
       and offset_of(offset, grid.width + 1) == grid.spot_at(cell) - grid.spot_at(corner))
-
-  target = Cell { x: corner.x + offset.x, y: corner.y + offset.y }
-  prove grid.spot_at(target) == grid.spot_at(corner) + offset_of(offset, grid.width + 1)
-  if grid.spans(cell) { spots_match_cells(grid, target, cell) }
 }

@@ -87,11 +87,6 @@ pub proof fn kept_walls_obey_the_rules(maze: Maze) {
     piece_is_its_wall(maze.kit, pieces[i])
   }
 
-  prove every shape: Int {
-    walls.count(wall => wall.shape == shape) == used(pieces, shape)
-  }
-
-  spots_are_in_range(maze.kit.puzzle.grid)
   walls_are_apart(maze.kit, pieces, walls)
   walls_leave_open(maze.kit, pieces, walls)
   prove every stop in maze.kit.puzzle.route {
@@ -109,7 +104,6 @@ proof fn walls_are_apart(kit: Kit, pieces: [Piece], walls: [Wall]) {
   require every spot: Int { kit.depth(pieces, spot) <= room_at(kit.puzzle, spot) }
   claim rules.stand_on_open_ground(kit.puzzle, walls)
 
-  spots_are_in_range(kit.puzzle.grid)
   prove every i in 0..walls.size {
     every cell: Cell {
       if rules.covers(kit.puzzle, walls[i], cell) {
@@ -118,18 +112,7 @@ proof fn walls_are_apart(kit: Kit, pieces: [Piece], walls: [Wall]) {
     }
   } by {
     spot = kit.puzzle.grid.spot_at(cell)
-    prove kit.covers(pieces[i], spot)
-    prove kit.depth(pieces, spot) == kit.depth(pieces[..i], spot) + kit.depth(pieces[i..], spot)
-    prove kit.depth(pieces[i..], spot) > 0
     prove kit.depth(pieces[..i], spot) == 0 and kit.puzzle.grid.has_open(spot)
-    prove every j in 0..i { not kit.covers(pieces[j], spot) }
-    prove every other: Cell {
-      if is_ground(kit.puzzle.grid, other) and kit.puzzle.grid.spot_at(other) == spot {
-        other == cell
-      }
-    } by {
-      spots_match_cells(kit.puzzle.grid, other, cell)
-    }
   }
 }
 

@@ -15,10 +15,6 @@ spec fn is_pair(word: u32, low: u32, high: u32) -> Bool {
   }
 }
 
-proof fn bits_of_a_pair(low: u32, high: u32) {
-  claim is_pair(low | (high <<% 16), low, high) by bits
-}
-
 spec fn is_double_of(words: [u32], land: Land) -> Bool {
   every x: Int {
     every y: Int {
@@ -59,14 +55,10 @@ proof fn both_floods_spread(
   }
 
   if has_both_floods(wet, color, leg, steps) {
-    prove leg.out(steps + 2) == leg.out(steps) + 1 and leg.out(steps) >= 0 and leg.back(steps) >= 0
     prove every x: Int {
       every y: Int {
         is_wet<2, 1>(next, 1 - color, x, y) == leg.is_flooded(steps + 2, x, y)
       }
-    } by {
-      prove is_step_at<2, 1>(next, wet, color, open, x, y)
-      cases x < 31
     }
   }
 }
@@ -79,7 +71,6 @@ proof fn meeting_is_a_walk(wet: Board<2, 1>, color: Int, leg: Leg, steps: Int) {
 
   claim if steps > 0 and leg.has_walk(steps) { leg.has_walk(steps + 2) }
 
-  if steps > 0 { a_walk_can_dawdle(leg.land, leg.from, leg.to, steps) }
   if has_both_floods(wet, color, leg, steps) {
     bits_are_squares<2, 1>(wet, wet, color, 16)
     floods_meet_on_a_walk(leg.land, leg.from, leg.out(steps), leg.to, leg.back(steps))
@@ -155,7 +146,5 @@ proof fn a_still_half_means_no_way(
   }
 
   halves_are_floods(wet, 0, leg, steps)
-  halves_are_floods(before, 0, leg, steps - 4)
-  prove leg.out(steps) == leg.out(steps - 4) + 2
   a_stall_means_no_way(leg.land, leg.from, leg.out(steps - 4), leg.to, leg.back(steps - 4))
 }

@@ -139,50 +139,10 @@ proof fn bits_make_a_step<deal, span>(
   if 0 <= x < 64 * span and 0 <= y < lanes * deal and (x + y) % 2 != color {
     (row, part, lane, bit) = (y % deal, x / 2 % span, y / deal, x / 2 / span)
     k = row * span + part
-    prove k / span == row
-      and k % span == part
-      and 0 <= k < deal * span
-      and 0 <= lane < lanes
-      and 0 <= bit < 32
     prove is_next_word<deal, span>(next[k][lane], wet, color, words, k, lane)
     prove board_bit(next, k, lane, bit)
       == (is_fed<deal, span>(wet, color, k, lane, bit)
         and open_bit(words, (1 - color) * deal * span + k, lane, bit))
-    prove is_wet<deal, span>(next, 1 - color, x, y) == board_bit(next, k, lane, bit)
-    prove is_open<deal, span>(words, x, y)
-      == open_bit(words, (1 - color) * deal * span + k, lane, bit)
-    prove (row % 2 == color) == (x % 2 == 1)
-    prove is_wet<deal, span>(wet, color, x, y - 1)
-      == if row > 0 {
-        board_bit(wet, k - span, lane, bit)
-      } else {
-        board_bit(wet, k + deal * span - span, lane - 1, bit)
-      }
-
-    prove is_wet<deal, span>(wet, color, x, y + 1)
-      == if row < deal - 1 {
-        board_bit(wet, k + span, lane, bit)
-      } else {
-        board_bit(wet, part, lane + 1, bit)
-      }
-
-    prove is_wet<deal, span>(wet, color, x + 1, y)
-      == if x % 2 == 0 {
-        board_bit(wet, k, lane, bit)
-      } else if part < span - 1 {
-        board_bit(wet, k + 1, lane, bit)
-      } else {
-        board_bit(wet, k - part, lane, bit + 1)
-      }
-
-    prove is_wet<deal, span>(wet, color, x - 1, y)
-      == if x % 2 == 1 {
-        board_bit(wet, k, lane, bit)
-      } else if part > 0 {
-        board_bit(wet, k - 1, lane, bit)
-      } else {
-        board_bit(wet, k + span - 1, lane, bit - 1)
-      }
   }
 }
 
@@ -337,12 +297,7 @@ proof fn bits_are_squares<deal, span>(
   } by {
     y = lane * deal + k / span
     x = 2 * (bit * span + k % span) + (color + y) % 2
-    prove y % deal == k / span
-      and y / deal == lane
-      and x / 2 == bit * span + k % span
-      and (x + y) % 2 == color
     prove is_wet<deal, span>(a, color, x, y)
-    prove is_wet<deal, span>(b, color, x + 2 * span * shift, y)
   }
 }
 
@@ -362,10 +317,6 @@ proof fn overlap_is_a_walk<deal, span>(
     bits_are_squares<deal, span>(outward, homeward, color, 0)
     floods_meet_on_a_walk(leg.land, leg.from, leg.out(steps), leg.to, leg.back(steps))
   }
-}
-
-proof fn bits_in_common(a: u32, b: u32) {
-  claim (a & b != 0) == any bit in 0..32 { is_set(a, bit) and is_set(b, bit) } by bits
 }
 
 proof fn bits_of_one(at: Int) {
@@ -404,7 +355,6 @@ proof fn no_gain_means_no_way<deal, span>(
 
   if is_under_way<deal, span>(outward, homeward, 0, leg, steps)
       and is_under_way<deal, span>(outward_before, homeward_before, 0, leg, steps - 4) {
-    prove leg.out(steps) == leg.out(steps - 4) + 2
     a_stall_means_no_way(leg.land, leg.from, leg.out(steps - 4), leg.to, leg.back(steps - 4))
   }
 }
@@ -438,18 +388,6 @@ proof fn a_step_spreads<deal, span>(
 
   claim if steps >= 0 and shows<deal, span>(wet, color, land_of<deal, span>(words), from, steps) {
     shows<deal, span>(next, 1 - color, land_of<deal, span>(words), from, steps + 1)
-  }
-
-  land = land_of<deal, span>(words)
-  if steps >= 0 and shows<deal, span>(wet, color, land, from, steps) {
-    prove every x: Int {
-      every y: Int {
-        is_wet<deal, span>(next, 1 - color, x, y) == land.reaches(from, steps + 1, x, y)
-      }
-    } by {
-      prove is_step_at<deal, span>(next, wet, color, words, x, y)
-      cases land.is_open(x, y)
-    }
   }
 }
 
