@@ -12,12 +12,12 @@
 4. The score is exactly the length of the shortest route through the waypoints in order.
 5. The saved best score never falls as the search continues.
 6. A wall's contribution is exactly what the score would lose if that wall alone were taken away.
+7. Every printed wall adds something, so some stock may be left over.
+8. A map is refused for having no way through if, and only if, it cuts off a waypoint with no walls.
 
 ## Other rules that a user would notice
 - Marchers may cross any waypoint at any time, but it only counts when its turn has come.
 - A shape's squares needn't touch. A shape that fits nowhere is left in stock, and isn't an error.
-- A map that cuts off a waypoint before any wall is placed is refused.
-- The final maze has no wall that adds nothing, so some stock may be left over.
 - Walls are lettered in reading order, starting again after z. Columns and rows count from 1.
 - The same puzzle, seed and number of trials give the same maze, on any number of cores.
 - A trial counts even if its wall finds nowhere to fit.

@@ -79,21 +79,42 @@ first four rows, run `PROGRAM=tmp/main test/levels.py --time`.
 
 ## What's proved and what's tested
 
-**Proved:** the saved best score never falls.
+src/rules.stet states the rules. The proofs start from the puzzle as it was read, and are about runs
+that don't panic. They don't show that a run ends.
 
-**Checked at run time:** a referee, which uses no bitboards, judges every layout before it's saved as
-the best or printed. The program panics if the referee and the search disagree. It's proved that the
-referee is never skipped, and that in any layout it passes:
-- no waypoint is cut off, and no shape is used more often than it's stocked
-- no wall is off the map, or on a rock, a waypoint or another wall
-- the score is exactly the length of the shortest route through the waypoints in order
+**Proved:**
+- The saved best score never falls.
+- In every layout that a chain accepts, no wall is off the map, or on a rock, a waypoint or another
+  wall. Its spare walls and those in use add up to the stock.
+- A leg's length, as read off a chain's kept distances, is exactly that of its shortest walk,
+  however the walls have moved.
+- The referee, which uses no bitboards, passes just the legal layouts, and each foul that it names
+  is real. So you're only told that there's no way through if there's none. Its score is exactly the
+  length of the shortest route through the waypoints in order. Its own distances are checked on
+  every call, and these proofs rest on that check.
+- The flood for maps of up to 128 by 128 gives the fewest steps between two open squares of its
+  board, and finds no way only if there's none, provided that the lower bound it's given is true.
+  Each frame's rows fit its lanes, and each square has a bit of its own. Putting the map and the
+  walls on that board is only tested.
 
-**Only tested,** mostly against a slow model: that the floods, the kept distances and the bounds that
-spare a flood are right, that the layouts which the search accepts on its way obey the same rules,
-that the referee passes every legal layout, and that contributions are right. So are reading the
-puzzle, turning its shapes, aiming walls, the report's text, and how good the mazes are, which is
-compared with trying every layout on small maps. A chain is also compared, trial by trial, with a
-plain one that measures every leg afresh.
+**Checked at run time,** with a panic if it fails. It's proved that none of these is skipped, and
+that each is enough for its rule.
+- Whenever a chain accepts a trial: no shape is used more often than it's stocked, no waypoint is
+  cut off, and the score is exact. So a wrong bound or flood could stop the program or refuse a good
+  trial, but can't get a bad one accepted.
+- Before a layout is saved as the best or printed, the referee has to pass it with the same score.
+- The referee works out each wall's contribution, by judging the layout without that wall, and each
+  has to be more than 0.
+
+**Only tested,** mostly against a slow model or the referee:
+- that those checks never fail
+- the flood for larger maps, the bounds that spare a flood, and the routes that walls are aimed at.
+  The tests have up to 16 waypoints, shapes up to 9 long, legs of over 250 steps and every frame
+- reading the puzzle, turning its shapes, dropping walls that add nothing, and the report's text
+- how good the mazes are, which is compared with trying every layout on small maps
+
+A chain is also compared, trial by trial, with a plain one that measures every leg afresh. The
+scripts in test/ work out the built program's reports again, on maps of up to 1000 by 1000.
 
 ## The code
 
@@ -102,10 +123,11 @@ plain one that measures every leg afresh.
 | grid, shape, puzzle, parse | The puzzle, and how it's read |
 | bitboard, flood | A flood for maps of any size, with a diagonal in each word |
 | packed | A quicker flood in vectors, for maps of up to 128 by 128 |
-| steps, queue, atlas | Each square's distance from eight waypoints at once, mended as walls move |
+| steps, queue, mending, atlas | Each square's distance from eight waypoints at once, mended as walls move |
 | routes, survey | All of each leg's shortest routes, and whether a wall cuts across them |
 | kit, maze | The stock's poses laid out for the map, and the working layout |
 | window, bounds, screen | Bounds on a trial's legs, and the floods that settle the rest |
 | anneal, turns, search | One chain's trials, and eight chains that share the cores |
-| rules, walk, referee, best | The rules, the referee and the saved best |
+| rules, walk, referee, best, contribution | The rules, the referee, the saved best and what each wall adds |
 | report, main | The output and the command |
+| reach, proofs/ | Terms and lemmas for the proofs, none of which runs |

@@ -44,12 +44,13 @@ pub type Chain<T: Count> {
   // Every layout that a chain accepts obeys the rules, and its score is exact.
   claim rules.is_legal(@maze.kit.puzzle, @accepted)
     and rules.has_score(@maze.kit.puzzle, @accepted, @score)
+  // The survey and the maze both hold that layout.
   claim @survey.shows(@maze.kit.puzzle, @accepted)
   claim is_permutation(@accepted, @maze.kept_walls())
   claim every spot: Int {
     @maze.had_open(spot) == rules.is_open_spot(@maze.kit.puzzle, @accepted, spot)
   }
-  // So does the best of them.
+  // Its best layout obeys the rules too, and only gets worse if the chain adopts another's.
   claim rules.is_legal(@maze.kit.puzzle, @best.walls)
     and rules.has_score(@maze.kit.puzzle, @best.walls, @best.score)
   claim every method except [adopt] {

@@ -20,7 +20,8 @@ const free: u8 = 3
 // The open squares, as a flood needs them.
 type Board = packed(Packed) | banded(Bitboard, Flood)
 
-// Its walls are always in stock and on free ground, but on trial they may cut off a waypoint.
+// Its walls are always on free ground, and those that it keeps are in stock. It doesn't know
+// whether they cut off a waypoint.
 pub type Maze {
   pub readonly kit: Frozen<Kit>,
   pieces: List<Piece>,  // As of the last trial that was kept, but with any that are lifted last.
@@ -36,6 +37,7 @@ pub type Maze {
   claim @lifted_count <= @pieces.size
   claim (every piece in @pieces { @kit.has_made(piece) })
     and every piece in @placed { @kit.has_made(piece) }
+  // There's room for the walls that it last kept, and for those of this trial.
   claim every spot: Int { @kit.depth(@pieces, spot) <= room_at(@kit.puzzle, spot) }
   claim every spot: Int {
     bare(@kit.puzzle, spot) == closed or 0 <= spot < @ground.size

@@ -125,7 +125,7 @@ inline fn each_bit(mask: u8, visit: fn(Int)) {
   }
 }
 
-// Panics if a waypoint is cut off.
+// Reads the score off the distances, and panics if a waypoint is cut off.
 pub fn Survey.score(self, puzzle: ProofOnly<Puzzle>, walls: ProofOnly<List<Wall>>) -> Int {
   proved require @shows(puzzle, walls),
     rules.is_well_formed(puzzle),

@@ -53,6 +53,7 @@ pub spec fn is_settled<T: Count>(ranks: [Steps<T>], stride: Int) -> Bool {
   }
 }
 
+// No neighbor leads to the rank, so there may be no walk that short.
 pub spec fn is_too_low<T: Count>(ranks: [Steps<T>], stride: Int, lane: Int, spot: Int) -> Bool {
   opaque
 
@@ -132,6 +133,7 @@ pub spec fn none_became_too_low<T: Count>(
   }
 }
 
+// Wherever one square could lower another, one of the two is among the spots.
 pub spec fn shortcuts_touch<T: Count>(ranks: [Steps<T>], stride: Int, spots: [u32]) -> Bool {
   every from: Int {
     every to: Int {
@@ -144,6 +146,7 @@ pub spec fn shortcuts_touch<T: Count>(ranks: [Steps<T>], stride: Int, spots: [u3
   }
 }
 
+// The opened squares have ranks now, and no other has changed.
 pub spec fn is_opened<T: Count>(ranks: [Steps<T>], before: [Steps<T>], opened: [u32]) -> Bool {
   every spot: Int {
     every k: Int {
@@ -174,6 +177,7 @@ pub spec fn is_forgetting<T: Count>(
     and shortcuts_touch(ranks, stride, lost)
 }
 
+// Before `end`, each rank above the limit has been forgotten.
 pub spec fn is_swept<T: Count>(
   ranks: [Steps<T>],
   before: [Steps<T>],
@@ -196,6 +200,7 @@ pub spec fn is_on_edge<T: Count>(ranks: [Steps<T>], limit: Steps<T>, spot: Int) 
   any lane: Int { rank_at(ranks, lane, spot) == limit.at(lane) }
 }
 
+// The queue has the squares before `end` that have a rank just at the limit.
 pub spec fn has_edge<T: Count>(queue: Queue, ranks: [Steps<T>], limit: Steps<T>, end: Int) -> Bool {
   every spot: Int {
     queue.holds(spot) == (spot < end and is_on_edge(ranks, limit, spot))

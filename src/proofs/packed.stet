@@ -21,6 +21,7 @@ spec fn open_bit(words: [u32], k: Int, lane: Int, bit: Int) -> Bool {
   0 <= k * lanes + lane < words.size and is_set(words[k * lanes + lane], bit)
 }
 
+// The board holds squares of this color, and has this one.
 spec fn is_wet<deal, span>(board: Board<deal, span>, color: Int, x: Int, y: Int) -> Bool {
   opaque
 
@@ -109,6 +110,7 @@ spec fn is_next_board<deal, span>(
   }
 }
 
+// After a step, a square is wet if it's open and a neighbor was wet.
 spec fn is_step_at<deal, span>(
   next: Board<deal, span>,
   wet: Board<deal, span>,
@@ -197,6 +199,7 @@ spec fn color_of(point: Point) -> Int {
   if (point.x + point.y) % 2 == 0 { 0 } else { 1 }
 }
 
+// The outward flood's share of the steps that the two have taken.
 spec fn Leg.out(self, steps: Int) -> Int { (steps + color_of(@from) - color_of(@to)) / 2 }
 
 spec fn Leg.back(self, steps: Int) -> Int { steps - @out(steps) }
@@ -228,6 +231,7 @@ spec fn can_flood<deal, span>(words: [u32], start: Int, goal: Int) -> Bool {
   leg.has_open_ends() and leg.from != leg.to and max(start, goal) / 32 < words.size
 }
 
+// The board has just the squares that a walk of so many steps can end on.
 spec fn shows<deal, span>(
   board: Board<deal, span>,
   color: Int,
