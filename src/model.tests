@@ -111,7 +111,7 @@ pub fn winding_puzzle(edit rng: random.Rng, width: Size, bends: Size) -> Puzzle 
 // Scatters the waypoints that aren't on the map yet. The shapes are on both sides of the largest
 // that a window holds, which is 6 by 6, and some have holes or loose squares.
 fn with_odd_stock(edit rng: random.Rng, map: [u8], width: Size, waypoints: Size) -> Puzzle {
-  require waypoints <= map.size
+  require waypoints <= map.count(square => square is '.' | '#')
 
   var squares = copy map, route = "route"
   for mark in "ABCDEFGHIJKLMNOP".bytes[..waypoints] {
