@@ -70,7 +70,7 @@ with AVX-512, with a tenth of the squares rock. With only AVX2, the first four t
 | 27 by 19 | 5 | 40 | 5,500,000 | 3.5 MB |
 | 64 by 64 | 4 | 80 | 1,900,000 | 5.5 MB |
 | 128 by 128 | 4 | 150 | 360,000 | 12 MB |
-| 256 by 256 | 3 | 250 | 28,000 | 24 MB |
+| 256 by 256 | 3 | 250 | 28,000 | 27 MB |
 | 1000 by 1000 | 3 | 250 | 900 | 300 MB |
 
 Each chain keeps every square's distance from each waypoint. Those bound what a trial can score, so a
@@ -107,7 +107,7 @@ that each is enough for its rule.
   has to be more than 0.
 
 **Only tested,** mostly against a slow model or the referee:
-- that those checks never fail
+- that those checks never fail, and that a chain accepts the trials that it should
 - the flood for larger maps, the bounds that spare a flood, and the routes that walls are aimed at.
   The tests have up to 16 waypoints, shapes up to 9 long, legs of over 250 steps and every frame
 - reading the puzzle, turning its shapes, dropping walls that add nothing, and the report's text
