@@ -98,3 +98,13 @@ test "stopping partway through a round keeps what it has found" {
   expect search.rounds_done == 0 and search.best.layout.score > 8
   expect search.chains.map(chain => chain.best.score).max() == search.best.layout.score
 }
+
+// A corridor with a row of bays. A stone in each bay adds 2 steps, and nothing else adds any.
+fn corridor(bays: Size, gap: Size) -> List<Text> {
+  ["S{".".repeat((3 + gap) * bays)}L", "#{"...{"#".repeat(gap)}".repeat(bays)}#"]
+}
+
+test "it puts a stone in every bay of a long corridor" {
+  puzzle = parse("map\n{corridor(12, 6).join("\n")}\n\nroute S L\n\nwall stone 12\n#")
+  expect finished_search(puzzle, 200_000, 1).score == judge(puzzle, []).score + 2 * 12
+}
