@@ -16,6 +16,20 @@ fn finished_search(puzzle: Puzzle, trials: Size, seed: Int) -> Layout {
   search.best.layout
 }
 
+// Each pose of each shape, with its corner on each square, whether or not it fits there.
+fn every_wall(puzzle: Puzzle) -> List<Wall> {
+  var walls = List<Wall>()
+  for index, shape in puzzle.stock {
+    for pose in 0..shape.poses.size {
+      for y, row in puzzle.grid.rows {
+        for x in 0..row.size { walls.push(model.wall_at(index, pose, x, y)) }
+      }
+    }
+  }
+
+  walls
+}
+
 // Tries every way to add some of the choices to the walls.
 fn highest_score(puzzle: Puzzle, walls: [Wall], choices: [Wall]) -> Int? {
   var highest = try model.score(puzzle, walls)
@@ -35,14 +49,7 @@ fn highest_score(puzzle: Puzzle, walls: [Wall], choices: [Wall]) -> Int? {
 test "it finds the highest score there is on small puzzles" {
   map = each("S....\n..1..\n.....\n....L", "S.#..\n....1\n.....\nL....", "..1..\n.S.L.\n.....")
   puzzle = parse("map\n{map}\n\nroute S 1 L\n\nwall dot 2\n#\n\nwall corner 1\n##\n#.")
-  var choices = List<Wall>()
-  for index, shape in puzzle.stock {
-    for pose in 0..shape.poses.size {
-      for at in 0..20 { choices.push(model.wall_at(index, pose, at % 5, at / 5)) }
-    }
-  }
-
-  expect highest_score(puzzle, [], choices) == finished_search(puzzle, 20_000, 1).score
+  expect highest_score(puzzle, [], every_wall(puzzle)) == finished_search(puzzle, 20_000, 1).score
 }
 
 test "the model agrees with what it saves, and every wall matters" (seed: Int, trials: u8) {
@@ -107,4 +114,28 @@ fn corridor(bays: Size, gap: Size) -> List<Text> {
 test "it puts a stone in every bay of a long corridor" {
   puzzle = parse("map\n{corridor(12, 6).join("\n")}\n\nroute S L\n\nwall stone 12\n#")
   expect finished_search(puzzle, 200_000, 1).score == judge(puzzle, []).score + 2 * 12
+}
+
+test "no wall that's left in stock would beat the score, however little it adds to a large one" {
+  (rows, route) = each(
+    (corridor(8, 1), "S L"),
+    (corridor(8, 12), "S L"),                  // The map is long.
+    (corridor(8, 1), "S L S L S L"),           // The route is long.
+    (with_way_around(corridor(8, 6)), "S L"),  // One wall adds most of the score.
+  )
+
+  puzzle = parse("map\n{rows.join("\n")}\n\nroute {route}\n\nwall stone 12\n#")
+  layout = finished_search(puzzle, 100_000, each(1, 2))
+  missed = every_wall(puzzle).filter(wall => {
+    rival = judge(puzzle, layout.walls + [wall]) catch _ { return false }
+    rival.score > layout.score
+  })
+
+  expect missed == []
+}
+
+// Bends a corridor's end back to its start, so that it's only walked if a stone shuts the shortcut.
+fn with_way_around(rows: [Text]) -> List<Text> {
+  width = rows[0].size
+  ["L{".".repeat(width - 1)}", ".{"#".repeat(width - 2)}.", rows[0].replace("L", "."), rows[1]]
 }
