@@ -11,10 +11,13 @@ import ./turns { run_in_turns }
 const chain_count = 8
 const round_count = 100
 
-// The temperature in the first and last rounds, as a share of the score per wall. Measuring it that
-// way lets one schedule suit maps and stocks of any size.
+// The temperature in the first round, as a share of the score per wall. Measuring it that way suits
+// maps and stocks of any size.
 const first_heat = 0.6
-const last_heat = 0.06
+
+// The temperature in the last round, in steps. However large the score is, a wall may add only 2,
+// and this is cold enough to keep it.
+const last_temperature = 0.2
 
 const rounds_between_culls = 2
 
@@ -57,7 +60,7 @@ pub fn Search.run_batch(edit self, puzzle: Puzzle) {
 fn Search.run_at_most(edit self, puzzle: Puzzle, limit: Size) {
   left_in_round = share(@trials, round_count, @rounds_done) - @done_this_round
   trials = min(left_in_round, limit)
-  heat = first_heat * (last_heat / first_heat).pow(F64(@rounds_done) / F64(round_count - 1))
+  heat = heat_in(@rounds_done, @best.layout)
   run_in_turns(
     edit @chains,
     List.filled_by(chain_count, index => share(trials, chain_count, index)),
@@ -87,6 +90,13 @@ pub fn Search.finish(edit self, puzzle: Puzzle) {
 fn Search.save_best(edit self, puzzle: Puzzle) {
   leader = @chains.max_by(chain => chain.best.score) else panic("there are no chains")
   @best.offer(puzzle, leader.best)
+}
+
+// Returns a round's temperature, as a share of the score per wall.
+fn heat_in(round: Size, best: Layout) -> F64 {
+  score_per_wall = F64(max(best.score, 1)) / F64(best.walls.size + 1)
+  last_heat = last_temperature / score_per_wall
+  first_heat * (last_heat / first_heat).pow(F64(round) / F64(round_count - 1))
 }
 
 // The chain that's furthest behind gives up its layout for the leader's.

@@ -54,24 +54,24 @@ def check(name, puzzle, trials, digest):
 
 
 if sys.argv[1:] == ["--time"]:
-    check("20 by 15", level(20, 15, 4, 20), 10_000_000, "b0fc2590b174")
-    check("27 by 19", level(27, 19, 6, 40), 10_000_000, "775c0d8ea313")
-    check("64 by 64", level(64, 64, 5, 80), 2_000_000, "e8af5cab19d7")
-    check("128 by 128", level(128, 128, 5, 150), 200_000, "ffe345999bda")
+    check("20 by 15", level(20, 15, 4, 20), 10_000_000, "9eaf71fe8aee")
+    check("27 by 19", level(27, 19, 6, 40), 10_000_000, "94b1eb89ee68")
+    check("64 by 64", level(64, 64, 5, 80), 2_000_000, "8d63bc319060")
+    check("128 by 128", level(128, 128, 5, 150), 200_000, "219cfb535784")
 else:
-    check("20 by 15", level(20, 15, 4, 20), 1_000_000, "5f2503a3abc3")
-    check("27 by 19", level(27, 19, 6, 40), 1_000_000, "803643e77c15")
-    check("64 by 64", level(64, 64, 5, 80), 200_000, "6bbcd1902c7d")
-    check("128 by 128", level(128, 128, 5, 150), 20_000, "3ec30543736b")
+    check("20 by 15", level(20, 15, 4, 20), 1_000_000, "ba1b33dbf235")
+    check("27 by 19", level(27, 19, 6, 40), 1_000_000, "0a3d152ccc4a")
+    check("64 by 64", level(64, 64, 5, 80), 200_000, "7735ad391bfc")
+    check("128 by 128", level(128, 128, 5, 150), 20_000, "d389c0202235")
     check("tiny", level(4, 3, 2, 5), 1_000_000, "c318988106a4")
-    check("no rocks", level(40, 40, 3, 50, rocks=0), 100_000, "bad5238be673")
-    check("odd shapes", level(33, 24, 4, 30, shapes=ODD), 300_000, "ba21960cb574")
-    check("long route", level(24, 20, 12, 30, laps=3), 100_000, "791db3e212fc")
-    check("tall", level(12, 300, 4, 60), 30_000, "018a1942da9d")
-    check("wide", level(300, 12, 4, 60), 30_000, "2a2503a9ea68")
-    check("large", level(300, 300, 4, 100), 3_000, "608ea4c736c7")
-    check("winding", winding(120), 20_000, "be0c0a66bc33")
-    check("winding and large", winding(500), 1_000, "2756470f8814")
+    check("no rocks", level(40, 40, 3, 50, rocks=0), 100_000, "314953a378ce")
+    check("odd shapes", level(33, 24, 4, 30, shapes=ODD), 300_000, "7464b62b5bb7")
+    check("long route", level(24, 20, 12, 30, laps=3), 100_000, "c442ad26fecb")
+    check("tall", level(12, 300, 4, 60), 30_000, "b04e50415ddc")
+    check("wide", level(300, 12, 4, 60), 30_000, "c8b6d65023ce")
+    check("large", level(300, 300, 4, 100), 3_000, "0efb487d1b3f")
+    check("winding", winding(120), 20_000, "2b8b8a75dd87")
+    check("winding and large", winding(500), 1_000, "03f125c520c4")
 
     # Distances are kept in 16 bits up to the first of these sizes.
     check("strip of 65533", strip(65_533), 2_000, "33a5f2382ad5")
