@@ -1,0 +1,37 @@
+#!/usr/bin/env python3
+"""Once the puzzle has been read, a signal to stop doesn't lose the maze."""
+import os
+import signal
+import subprocess
+
+from report_check import checked_score
+
+# A corridor with bays, above so much rock that the puzzle and its report overfill a pipe.
+ROWS = ["S" + "." * 80 + "L", "#" + "...#" * 20 + "#"] + [""] * 1200
+MAP = "\n".join(row.ljust(1200, "#") for row in ROWS)
+PUZZLE = f"map\n{MAP}\n\nroute S L\n\nwall stone 20\n#"
+
+
+def start():
+    program = subprocess.Popen(
+        [os.environ["PROGRAM"], "--trials", "300"],
+        stdin=subprocess.PIPE,
+        stdout=subprocess.PIPE,
+        encoding="utf-8",
+        preexec_fn=lambda: signal.signal(signal.SIGINT, signal.SIG_DFL),  # As at a terminal.
+    )
+    program.stdin.write(PUZZLE)
+    program.stdin.close()
+    return program
+
+
+def stop_while_printing(sign):
+    program = start()
+    report = program.stdout.read(1)
+    program.send_signal(sign)
+    checked_score(PUZZLE, report + program.stdout.read())
+    assert program.wait() == -sign
+
+
+stop_while_printing(signal.SIGINT)
+stop_while_printing(signal.SIGTERM)
