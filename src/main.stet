@@ -24,6 +24,10 @@ Options is cli.Cli {
   file as "PUZZLE", trials as "-n --trials", seed as "-s --seed"
 }
 
+// From reading the puzzle's text to printing its report, a signal to stop can't lose the work.
+claim before parse(_) inside sockets.until_signal { true }
+claim before io.write_stdout(_) inside sockets.until_signal { parse returned _ }
+
 fn bare_layout(puzzle: Puzzle) -> Layout {
   claim if succeeds { result.walls.is_empty() and is_fair(puzzle, result) }
 
