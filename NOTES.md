@@ -24,4 +24,5 @@
 - Cooling is spread over the trials that were asked for. So a longer run is a different search, and
   can end lower than a shorter one. Rule 5 is about one run.
 - Each new best score is shown on standard error, but only if that's a terminal.
-- After SIGINT or SIGTERM it prints its report, and then ends by that signal.
+- Once the puzzle has been read, SIGINT or SIGTERM only cuts the trials short. It prints its whole
+  report, and then ends by that signal. A second SIGINT ends it at once.

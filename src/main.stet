@@ -3,7 +3,7 @@ import cli
 import io
 import sockets
 import system
-import unix
+import tasks
 import ./contribution { contributions }
 import ./parse { Mistake, parse }
 import ./puzzle { Puzzle }
@@ -43,26 +43,28 @@ fn bare_layout(puzzle: Puzzle) -> Layout {
   }
 }
 
-// Returns the signal that stopped the search early, if one did.
-fn run_search<T: Count>(puzzle: Puzzle, edit search: Search<T>) -> unix.SignalKind? {
+// It stops early if the task is canceled.
+fn run_search<T: Count>(puzzle: Puzzle, edit search: Search<T>) {
   shows_progress = Terminal.is_terminal(:error)
-  sockets.receive_signals([:int, :term], signals => {
-    while not search.is_done() {
-      if signals.next(wait: 0s) is some(signal) { return some(signal) }
-      before = search.best.layout.score
-      search.run_batch(puzzle)
-      score = search.best.layout.score
-      if shows_progress and score > before {
-        io.print_error("{score} after {search.trials_done.with_commas()} trials")
-      }
+  while not search.is_done() and tasks.yield_now() {
+    before = search.best.layout.score
+    search.run_batch(puzzle)
+    score = search.best.layout.score
+    if shows_progress and score > before {
+      io.print_error("{score} after {search.trials_done.with_commas()} trials")
     }
-
-    none
-  })
+  }
 }
 
-fn solve(options: Options) -> u8 {
+// A signal only cuts the trials short, and the program ends by it once the report is out.
+fn read_and_solve(options: Options) -> u8 {
   input = io.reader_or_stdin(options.file?.path()).read_all()
+  (exit_code, received) = sockets.until_signal([:int, :term], forever, () => solve(input, options))
+  if exit_code == 0 and received is some(signal) { Signals.exit_with_signal(signal) }
+  exit_code
+}
+
+fn solve(input: [u8], options: Options) -> u8 {
   puzzle = parse(input.utf8() else fail Mistake { line: none, message: "the puzzle isn't UTF-8" })
 
   // No walk is longer than the map is large, and narrower numbers take less time and memory.
@@ -77,16 +79,18 @@ fn solve(options: Options) -> u8 {
 fn search_and_report<T: Count>(puzzle: Puzzle, options: Options) -> u8 {
   bare = bare_layout(puzzle)
   var search = Search<T>.new(puzzle, bare, options.trials, options.seed)
-  interruption = run_search(puzzle, edit search)
+  run_search(puzzle, edit search)
   search.finish(puzzle)
 
   adds = contributions(puzzle, search.best.layout)
   if adds.any(steps => steps <= 0) { panic("a wall that adds nothing was kept") }
   text = report(puzzle, search.best.layout, adds, bare.score)
-  io.write_stdout(text) catch e { return io.report(3, "detour: output was lost: {e}") }
-  if interruption is some(signal) {
+  tasks.uncanceled(forever, () => io.write_stdout(text)) catch e {
+    return io.report(3, "detour: output was lost: {e}")
+  }
+
+  if not search.is_done() {
     io.print_error("detour: stopped after {search.trials_done.with_commas()} trials")
-    Signals.exit_with_signal(signal)
   }
 
   0
@@ -94,7 +98,7 @@ fn search_and_report<T: Count>(puzzle: Puzzle, options: Options) -> u8 {
 
 fn main() -> u8 {
   options = cli.read<Options>("detour") catch e { return cli.report(e) }
-  solve(options) catch e {
+  read_and_solve(options) catch e {
     match e {
       Mistake(mistake) => {
         place = if mistake.line is some(number) { "line {number}: " } else { "" }

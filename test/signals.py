@@ -3,6 +3,7 @@
 import os
 import signal
 import subprocess
+import time
 
 from report_check import checked_score
 
@@ -35,3 +36,11 @@ def stop_while_printing(sign):
 
 stop_while_printing(signal.SIGINT)
 stop_while_printing(signal.SIGTERM)
+
+# A second Ctrl-C quits at once, even though nobody is reading the report.
+stuck = start()
+stuck.stdout.read(1)
+for _ in range(2):
+    stuck.send_signal(signal.SIGINT)
+    time.sleep(2)
+assert stuck.wait(30) == -signal.SIGINT
