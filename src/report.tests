@@ -25,3 +25,8 @@ test "legs that cross are both drawn" {
   puzzle = parse("map\n#1#\nS.2\n#L#\n\nroute S 1 2 L")
   expect drawing(puzzle, judge(puzzle, [])) == "███(1)███\n(S)─┼─(2)\n███(L)███\n"
 }
+
+test "a mark that's two columns wide doesn't push its row out of line" {
+  puzzle = parse("map\n🐌#🥬\n...\n\nroute 🐌 🥬")
+  expect drawing(puzzle, judge(puzzle, [])).lines() == [" 🐌███ 🥬", " └─────┘"]
+}
