@@ -1,3 +1,4 @@
+import unicode
 import ./contribution { contributions }
 import ./model { wall_at }
 import ./parse { parse }
@@ -29,4 +30,10 @@ test "legs that cross are both drawn" {
 test "a mark that's two columns wide doesn't push its row out of line" {
   puzzle = parse("map\n🐌#🥬\n...\n\nroute 🐌 🥬")
   expect drawing(puzzle, judge(puzzle, [])).lines() == [" 🐌███ 🥬", " └─────┘"]
+}
+
+test "every square is drawn three columns wide, whatever its mark" (drawn: Char) {
+  mark = each(drawn, 'S', '始', '\u{301}')
+  puzzle = parse("map\n{mark}#\n\nroute {mark} {mark}") catch _ { return }
+  expect drawing(puzzle, judge(puzzle, [])).lines().map(unicode.display_width) == [6]
 }
