@@ -19,6 +19,7 @@
 - Marchers may cross any waypoint at any time, but it only counts when its turn has come.
 - A shape's squares needn't touch. A shape that fits nowhere is left in stock, and isn't an error.
 - Walls are lettered in reading order, starting again after z. Columns and rows count from 1.
+- A mark that's two columns wide, such as an emoji, is drawn without its brackets.
 - The same puzzle, seed and number of trials give the same maze, on any number of cores.
 - A trial counts even if its wall finds nowhere to fit.
 - Cooling is spread over the trials that were asked for. So a longer run is a different search, and

@@ -43,7 +43,7 @@ fn drawing(puzzle: Puzzle, layout: Layout) -> Text {
 
   // What stands on a square, if it's neither rock nor bare ground.
   var symbols = Map<Cell, Text>()
-  for stop in puzzle.route { symbols[stop.cell] = "({stop.mark})" }
+  for stop in puzzle.route { symbols[stop.cell] = draw_mark(stop.mark) }
   for index, wall in layout.walls {
     for cell in puzzle.cells_of(wall) { symbols[cell] = "▒{label(index)}▒" }
   }
@@ -65,6 +65,15 @@ fn drawing(puzzle: Puzzle, layout: Layout) -> Text {
   }
 
   text
+}
+
+// Like every square, it takes three columns.
+fn draw_mark(mark: Char) -> Text {
+  match unicode.char_width(mark) {
+    0 => "( {mark})"
+    1 => "({mark})"
+    else => " {mark}"
+  }
 }
 
 // The letters start again after z.
