@@ -12,7 +12,7 @@ type Line { number: Int, text: Str }
 type Section { heading: Line, drawing: List<Line> }
 
 pub fn parse(text: Str) -> Puzzle {
-  var map: Section? = none, route: Section? = none, stock = List<Shape>()
+  var map: Section? = none, route: Section? = none, stock = List<Shape>(), names = Set<Text>()
   for section in sections_of(text) {
     heading = section.heading
     match heading.text.words().list() {
@@ -25,10 +25,8 @@ pub fn parse(text: Str) -> Puzzle {
         route = section
       }
       ["wall", name, count] => {
-        if stock.any(shape => shape.name == name) {
-          fail heading.mistake("there's already a wall named {name}")
-        }
-
+        if names.has(name) { fail heading.mistake("there's already a wall named {name}") }
+        names.add(name)
         stock.push(read_shape(section, name, count))
       }
       else => fail heading.mistake("expected `map`, `route MARK MARK...` or `wall NAME COUNT`")
