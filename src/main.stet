@@ -45,6 +45,8 @@ fn bare_layout(puzzle: Puzzle) -> Layout {
 
 // It stops early if the task is canceled.
 fn run_search<T: Count>(puzzle: Puzzle, edit search: Search<T>) {
+  claim search.best.layout.score >= old search.best.layout.score
+
   shows_progress = Terminal.is_terminal(:error)
   while not search.is_done() and tasks.yield_now() {
     before = search.best.layout.score

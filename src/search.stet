@@ -69,7 +69,12 @@ fn Search.run_at_most(edit self, puzzle: Puzzle, limit: Size) {
 
   @trials_done += trials
   @done_this_round += trials
-  if trials < left_in_round { return }
+  if trials == left_in_round { @end_round(puzzle) }
+}
+
+fn Search.end_round(edit self, puzzle: Puzzle) {
+  // A cull never throws away a better layout than the one that's saved.
+  claim every chain in old @chains { @best.layout.score >= chain.best.score }
 
   @save_best(puzzle)
   @rounds_done += 1
