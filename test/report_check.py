@@ -62,7 +62,19 @@ def checked_score(puzzle, report):
         ground = ground - cells
     assert find([line[::3] for line in drawing], "▒") == bare - ground
 
-    best = score(ground, stops)
+    for (letter, *_), (_, _, cells) in zip(table[1:], walls):
+        assert {drawing[int(cell.imag) - 1][3 * int(cell.real) - 2] for cell in cells} == {letter}
+    names = [name for name, _, _ in walls]
+    used = [f"{names.count(name)} of {count} {name}" for name, (count, _) in stock.items()]
+    assert summary[2] == "Used: " + ", ".join(used)
+
+    lengths = [distance(ground, start, goal) for start, goal in zip(stops, stops[1:])]
+    legs = [f"{start} to {goal} is {steps}" for start, goal, steps in zip(marks, marks[1:], lengths)]
+    assert summary[1] == "Legs: " + ", ".join(legs)
+
+    best = sum(lengths)
+    line = find([row[1::3] for row in drawing], "─│┌┐└┘├┤┬┴┼")
+    assert line <= ground and score(line | set(stops), stops) == best
     assert summary[0] == f"Score: {best} ({score(bare, stops)} with no walls)"
     for _, adds, cells in walls:
         assert 0 < adds == best - score(ground | cells, stops)
