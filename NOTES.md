@@ -24,6 +24,7 @@
 - A trial counts even if its wall finds nowhere to fit.
 - Cooling is spread over the trials that were asked for. So a longer run is a different search, and
   can end lower than a shorter one. Rule 5 is about one run.
-- Each new best score is shown on standard error, but only if that's a terminal.
+- After each hundredth of the trials, a new best score is shown on standard error, if that's a
+  terminal.
 - Once the puzzle has been read, SIGINT or SIGTERM only cuts the trials short. It prints its whole
   report, and then ends by that signal. A second SIGINT ends it at once.

@@ -30,8 +30,9 @@ work together, so these needn't add up to the gain.
     tmp/main --trials 30000000 --seed 7 < puzzles/garden.txt
 
 By default it runs ten million trials, with seed 1. The score is one to beat, and may not be the
-highest there is, so on a hard map try several seeds. Ctrl-C prints the best maze so far. It exits
-with 1 for a mistake in the puzzle, 2 for a bad option or an unreadable file, and 3 if output is lost.
+highest there is, so on a hard map try several seeds. Ctrl-C prints the best maze so far, and a second
+one quits without it. It exits with 1 for a mistake in the puzzle, 2 for a bad option or an
+unreadable file, and 3 if output is lost.
 
 ## A puzzle
 
@@ -55,7 +56,7 @@ wall corner 1
 
 Blank lines separate the sections, and a line that starts with `//` is a comment.
 - `map` has `.` for ground and `#` for rock. Any other character marks a waypoint, apart from `a` to
-  `z`, `/` and spaces.
+  `z`, `/`, spaces and control characters.
 - `route` lists the waypoints in order. It has to name each one, and may return to one.
 - `wall NAME COUNT` stocks a shape that's drawn with `#`. It may be turned and flipped.
 
@@ -73,6 +74,9 @@ with AVX-512, with a tenth of the squares rock. With only AVX2, the first four t
 | 256 by 256 | 3 | 250 | 28,000 | 27 MB |
 | 1000 by 1000 | 3 | 250 | 900 | 300 MB |
 
+Memory grows with the map's area times its legs, so 256 by 256 with 69 legs takes 120 MB. The report
+measures every leg again for each wall, which takes 12 s at that size with 9 legs and 2,000 walls.
+
 Each chain keeps every square's distance from each waypoint. Those bound what a trial can score, so a
 leg is flooded unless its length is already certain or the trial is sure to be refused. To time the
 first four rows, run `PROGRAM=tmp/main test/levels.py --time`.
@@ -83,7 +87,8 @@ src/rules.stet states the rules. The proofs start from the puzzle as it was read
 that don't panic. They don't show that a run ends.
 
 **Proved:**
-- The saved best score never falls.
+- The saved best score never falls. At the end of each round, and before it's printed, it's at
+  least every chain's best.
 - In every layout that a chain accepts, no wall is off the map, or on a rock, a waypoint or another
   wall. Its spare walls and those in use add up to the stock.
 - A leg's length, as read off a chain's kept distances, is exactly that of its shortest walk,
@@ -111,7 +116,10 @@ that each is enough for its rule.
 - the flood for larger maps, the bounds that spare a flood, and the routes that walls are aimed at.
   The tests have up to 16 waypoints, shapes up to 9 long, legs of over 250 steps and every frame
 - reading the puzzle, turning its shapes, dropping walls that add nothing, and the report's text
-- how good the mazes are, which is compared with trying every layout on small maps
+- how good the mazes are, which is compared with trying every layout on small maps, and with
+  adding one more wall in long corridors
+- that Ctrl-C gives a whole report. It's only proved that parsing and printing are both inside the
+  call that catches it
 
 A chain is also compared, trial by trial, with a plain one that measures every leg afresh. The
 scripts in test/ work out the built program's reports again, on maps of up to 1000 by 1000.
