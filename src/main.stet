@@ -24,7 +24,7 @@ Options is cli.Cli {
   file as "PUZZLE", trials as "-n --trials", seed as "-s --seed"
 }
 
-// From reading the puzzle's text to printing its report, a signal to stop can't lose the work.
+// Signals are caught all the way from parsing the puzzle to printing its report.
 claim before parse(_) inside sockets.until_signal { true }
 claim before io.write_stdout(_) inside sockets.until_signal { parse returned _ }
 
