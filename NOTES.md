@@ -1,9 +1,7 @@
 # Notes
 
 ## Open questions about the spec
-- May a wall be turned? The spec only says "wall shapes". Here each may be turned and flipped.
-- How do marchers move? Here they step up, down, left or right, and each step scores 1.
-- Is the "saved best" a file? Here it's the record that one run keeps. Nothing is written to disk.
+None.
 
 ## Rules that must always hold
 1. No accepted layout cuts off a waypoint.
@@ -12,15 +10,22 @@
 4. The score is exactly the length of the shortest route through the waypoints in order.
 5. The saved best score never falls as the search continues.
 6. A wall's contribution is exactly what the score would lose if that wall alone were taken away.
-7. Every printed wall adds something, so some stock may be left over.
+7. Every wall that a search prints adds something, so some stock may be left over. Only `--score`
+   shows a wall that adds nothing.
 8. A map is refused for having no way through if, and only if, it cuts off a waypoint with no walls.
+9. A search from a maze never prints a lower score than that maze's, even when it's interrupted.
+10. A well-formed maze is refused if, and only if, it breaks a rule of the game.
+11. Any report, given back to `--score` with its puzzle, gives the same walls, score and
+    contributions.
 
 ## Other rules that a user would notice
+- Marchers step up, down, left or right, and each step scores 1.
 - Marchers may cross any waypoint at any time, but it only counts when its turn has come.
 - A shape's squares needn't touch. A shape that fits nowhere is left in stock, and isn't an error.
 - Walls are lettered in reading order, starting again after z. Columns and rows count from 1.
 - A mark that's two columns wide, such as an emoji, is drawn without its brackets.
 - The same puzzle, seed and number of trials give the same maze, on any number of cores.
+- The saved best lasts one run. Nothing is written to disk.
 - A trial counts even if its wall finds nowhere to fit.
 - Cooling is spread over the trials that were asked for. So a longer run is a different search, and
   can end lower than a shorter one. Rule 5 is about one run.
@@ -28,3 +33,12 @@
   terminal.
 - Once the puzzle has been read, SIGINT or SIGTERM only cuts the trials short. It prints its whole
   report, and then ends by that signal. A second SIGINT ends it at once.
+- With `--from`, the same puzzle, walls, seed and trials give the same report, whichever form and
+  order the walls came in. Walls that add nothing are dropped from the last in reading order.
+- The maze file isn't opened until the puzzle has passed, including rule 8. So a bad puzzle with a
+  missing maze file exits with 1.
+- A report's table is all that follows its `Wall Shape Adds Squares` heading. A row needs some word
+  under Wall, and its Adds may be left blank.
+- A line with several faults is refused for its wording, then its shape, then its first bad square
+  in reading order, and then its stock. A number too large for any map is off the map at once.
+- Bytes in a maze file that aren't UTF-8 only matter in a shape's name or a square.
