@@ -162,6 +162,22 @@ pub fn random_walls(edit rng: random.Rng, puzzle: Puzzle) -> List<Wall> {
   walls
 }
 
+// Writes a maze file with a line for each wall, whose squares are shuffled.
+pub fn as_list(edit rng: random.Rng, puzzle: Puzzle, walls: [Wall]) -> Text {
+  var text = ""
+  for wall in walls {
+    shape = puzzle.stock[wall.shape]
+    var squares = shape.poses[wall.pose].map(offset => {
+      "{wall.corner.x + offset.x + 1},{wall.corner.y + offset.y + 1}"
+    })
+
+    rng.shuffle(edit squares)
+    text.add("{shape.name} {squares.join(" ")}\n")
+  }
+
+  text
+}
+
 // Opens and closes a few squares, without cutting off a waypoint. Returns the two lists.
 pub fn change_ground(
   puzzle: Puzzle,

@@ -22,11 +22,17 @@ pub fn poses_of(squares: [Cell]) -> List<Pose> {
   poses
 }
 
-fn to_pose(squares: [Cell]) -> Pose {
+pub fn to_pose(squares: [Cell]) -> Pose {
+  corner = corner_of(squares)
+  squares.map(cell => cell.minus(corner)).sorted_by(cell => (cell.y, cell.x))
+}
+
+// Returns the top left corner of the box around the squares.
+pub fn corner_of(squares: [Cell]) -> Cell {
   var corner = squares[0]
   for cell in squares {
     corner = Cell { x: min(corner.x, cell.x), y: min(corner.y, cell.y) }
   }
 
-  squares.map(cell => cell.minus(corner)).sorted_by(cell => (cell.y, cell.x))
+  corner
 }

@@ -1,0 +1,63 @@
+import random
+import ./model { wall_at }
+import ./parse { parse }
+
+const yard = "map\nS...L\n.....\n\nroute S L\n\nwall dot 1\n#\n\nwall bar 2\n##\n\nwall Score: 1\n#"
+const summary = "(S)───(L)\n\nScore: 9 (4 with no walls)\nLegs: S to L is 9\n"
+const heading = "Wall  Shape  Adds  Squares (column,row)\n"
+
+fn walls_in(text: Str) -> List<Wall> {
+  listing = read_listing(parse(yard), text)
+  expect listing.mistake is none
+  listing.entries.map(entry => entry.wall)
+}
+
+test "a list may have comments, blank lines, extra spaces and Windows line endings" {
+  expect walls_in(each("", " \n// nothing\n")) == []
+  expect walls_in("\u{feff}// mine\r\n\r\n bar\t3,2   3,1 \r\ndot 2,1")
+    == [wall_at(1, 1, 2, 0), wall_at(0, 0, 1, 0)]
+}
+
+test "only the shapes and squares in a report's table count" {
+  row = each("a     bar       4  3,1 3,2", "? bar ? 3,2 3,1", "dot bar 3,1 3,2")
+  expect walls_in("{summary}dot 2,1\n{heading}\n// b dot 2 2,1\n{row}\n") == [wall_at(1, 1, 2, 0)]
+  expect walls_in(summary + each("", heading)) == []
+}
+
+test "only a whole Score line makes a report" {
+  expect walls_in("// Score: 9 (4 with no walls)\nScore: 2,1") == [wall_at(2, 0, 1, 0)]
+  expect read_listing(parse(yard), "Score: x (4 with no walls)").mistake?.line == 1
+}
+
+test "reading stops at the first line that isn't a wall" {
+  (line, message) = each(
+    ("dot", "this line can't be understood: expected `SHAPE COLUMN,ROW...`"),
+    ("dot 2", "2 can't be understood: expected `COLUMN,ROW`"),
+    ("dot 2, 1", "2, can't be understood: expected `COLUMN,ROW`"),
+    ("dot 2,1,1", "2,1,1 can't be understood: expected `COLUMN,ROW`"),
+    ("Dot 2,1", "the puzzle has no such shape as Dot"),
+    ("bar 2,1", "the squares aren't the shape bar, however it's turned or flipped"),
+    ("bar 2,1 3,2", "the squares aren't the shape bar, however it's turned or flipped"),
+    ("bar 2,1 3,1 2,1", "the square 2,1 is repeated"),
+    ("dot 1,-9223372036854775808", "1,-9223372036854775808 is off the map"),
+    ("dot 99999999999999999999,1", "99999999999999999999,1 is off the map"),
+  )
+
+  expect read_listing(parse(yard), "// mine\ndot 2,2\n\n{line}\ndot 3,2\n?") == Listing {
+    entries: [Entry { line: 2, wall: wall_at(0, 0, 1, 1) }],
+    mistake: Mistake { line: 4, message },
+  }
+}
+
+test "a bad row is known by its line in the whole report" {
+  row = each("a", "a dot 2", "a dot 2 x", "a cat 2 2,1")
+  expect read_listing(parse(yard), "{summary}\n{heading}{row}").mistake?.line == 7
+}
+
+test "any wall reads back from its squares, in any order" (seed: u64) {
+  var rng = random.new(seed)
+  puzzle = model.crowded_puzzle(edit rng, 6, 5)
+  walls = List.filled_by(5, _ => model.random_wall(edit rng, puzzle))
+  listing = read_listing(puzzle, model.as_list(edit rng, puzzle, walls))
+  expect listing.mistake is none and listing.entries.map(entry => entry.wall) == walls
+}
