@@ -10,6 +10,8 @@ pub data Entry { line: Int, wall: Wall }
 // since an earlier wall may break a rule of the game.
 pub data Listing { entries: List<Entry>, mistake: Mistake? = none }
 
+pub fn Listing.walls(self) -> List<Wall> { @entries.map(entry => entry.wall) }
+
 pub fn read_listing(puzzle: Puzzle, text: Str) -> Listing {
   lines = lines_of(text)
   is_report = lines.any(is_score_line)

@@ -46,6 +46,11 @@ pub fn judge(puzzle: Puzzle, walls: [Wall]) -> Layout {
 
   claim if fails :cut_off(next) { rules.is_cut(puzzle, walls, next - 1) }
 
+  // Of the legs that are cut, it names the first.
+  claim if fails :cut_off(next) {
+    every leg in 0..next - 1 { not rules.is_cut(puzzle, walls, leg) }
+  }
+
   if not is_in_stock(puzzle, walls) { fail Foul.out_of_stock }
   grid = build(puzzle, walls) else fail Foul.misplaced
   if not puzzle.route.all(stop => grid.is_open(stop.cell)) { fail Foul.misplaced }
@@ -92,7 +97,7 @@ fn build(puzzle: Puzzle, walls: [Wall]) -> Grid? {
 }
 
 // Closes one wall's squares. Returns false if one of them isn't open.
-fn close(edit grid: Grid, offsets: [Cell], corner: Cell) -> Bool {
+pub fn close(edit grid: Grid, offsets: [Cell], corner: Cell) -> Bool {
   claim if result { is_closed_at(grid, old grid, offsets, corner) }
   claim if not result {
     any cell: Cell {

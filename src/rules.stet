@@ -68,6 +68,16 @@ pub spec fn leave_waypoints_open(puzzle: Puzzle, walls: [Wall]) -> Bool {
   every stop in puzzle.route { is_left_open(puzzle, walls, stop.cell) }
 }
 
+// The earlier walls have left one of its shape in stock, and room for it.
+pub spec fn may_follow(puzzle: Puzzle, earlier: [Wall], wall: Wall) -> Bool {
+  is_stocked(puzzle, wall)
+    and earlier.count(other => other.shape == wall.shape) < puzzle.stock[wall.shape].count
+    and (every stop in puzzle.route { not covers(puzzle, wall, stop.cell) })
+    and every cell: Cell {
+      if covers(puzzle, wall, cell) { is_left_open(puzzle, earlier, cell) }
+    }
+}
+
 pub spec fn is_walk_among(
   puzzle: Puzzle,
   walls: [Wall],
