@@ -1,7 +1,7 @@
 // The best layout that the search has saved.
 import ./anneal { Proposal }
 import ./maze { needed_walls }
-import ./puzzle { Puzzle }
+import ./puzzle { Puzzle, Wall }
 import ./referee { Layout, is_fair, judge }
 
 pub type Best { pub readonly layout: Layout }
@@ -22,12 +22,19 @@ pub fn Best.offer(edit self, puzzle: Puzzle, proposal: Proposal) {
 pub fn Best.tidy(edit self, puzzle: Puzzle) {
   claim @layout.score == old @layout.score and is_fair(puzzle, @layout)
 
-  walls = needed_walls(puzzle, @layout).sorted_by(wall => {
+  @layout = in_reading_order(puzzle, needed_walls(puzzle, @layout), @layout.score)
+}
+
+// The walls have to be legal, and have that score.
+pub fn in_reading_order(puzzle: Puzzle, walls: [Wall], score: Int) -> Layout {
+  claim result.score == score and is_fair(puzzle, result) and is_permutation(result.walls, walls)
+
+  sorted = walls.sorted_by(wall => {
     first = wall.corner.plus(puzzle.pose_of(wall)[0])
     (first.y, first.x)
   })
 
-  @layout = confirm(puzzle, Proposal { walls, score: @layout.score })
+  confirm(puzzle, Proposal { walls: sorted, score })
 }
 
 // A proposal that the referee disputes can only come from a bug.

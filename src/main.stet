@@ -1,14 +1,17 @@
-// detour [PUZZLE] [--trials N] [--seed N]
+// detour [PUZZLE] [--trials N] [--seed N] [--score MAZE]
 import cli
 import io
 import sockets
 import system
 import tasks
+import ./admit { admit }
+import ./best { in_reading_order }
 import ./contribution { contributions }
+import ./listing { read_listing }
 import ./parse { Mistake, parse }
 import ./puzzle { Puzzle }
 import ./referee { Layout, is_fair, judge }
-import ./report { report }
+import ./report { Origin, report }
 import ./rules { is_cut }
 import ./search { Search }
 import ./steps { Count }
@@ -18,11 +21,14 @@ data Options {
   file: cli.File?,            // the puzzle, or standard input if there's none
   trials: Size = 10_000_000,  // how many changes to try
   seed: Int = 1,              // another seed gives another search
+  score: cli.File?,           // score this maze, and don't search
 }
 
 Options is cli.Cli {
-  file as "PUZZLE", trials as "-n --trials", seed as "-s --seed"
+  file as "PUZZLE", trials as "-n --trials", seed as "-s --seed", score as "--score MAZE"
 }
+
+type BadMaze { file: Text, mistake: Mistake }
 
 // Signals are caught all the way from parsing the puzzle to printing its report.
 claim before parse(_) inside sockets.until_signal { true }
@@ -41,6 +47,18 @@ fn bare_layout(puzzle: Puzzle) -> Layout {
     (from, to) = (puzzle.route[next - 1].mark, puzzle.route[next].mark)
     fail Mistake { line: none, message: "there's no way from {from} to {to}, even with no walls" }
   }
+}
+
+// Its walls are sorted, so that the order they came in makes no difference.
+fn given_layout(puzzle: Puzzle, file: cli.File) -> Layout {
+  claim if succeeds { is_fair(puzzle, result) }
+
+  bytes = tasks.uncanceled(forever, () => io.read(file.path()))
+  layout = admit(puzzle, read_listing(puzzle, bytes.utf8_lossy())) catch mistake {
+    fail BadMaze { file: file.text(), mistake }
+  }
+
+  in_reading_order(puzzle, layout.walls, layout.score)
 }
 
 // It stops early if the task is canceled.
@@ -68,44 +86,59 @@ fn read_and_solve(options: Options) -> u8 {
 
 fn solve(input: [u8], options: Options) -> u8 {
   puzzle = parse(input.utf8() else fail Mistake { line: none, message: "the puzzle isn't UTF-8" })
+  bare = bare_layout(puzzle)
+  if options.score is some(file) {
+    return print_report(puzzle, given_layout(puzzle, file), bare, :given)
+  }
 
   // No walk is longer than the map is large, and narrower numbers take less time and memory.
   is_small = puzzle.grid.rows.sum(row => row.count(is_open => is_open)) < u16.max_value() - 1
   if is_small {
-    search_and_report<u16>(puzzle, options)
+    search_and_report<u16>(puzzle, bare, options)
   } else {
-    search_and_report<u32>(puzzle, options)
+    search_and_report<u32>(puzzle, bare, options)
   }
 }
 
-fn search_and_report<T: Count>(puzzle: Puzzle, options: Options) -> u8 {
-  bare = bare_layout(puzzle)
+fn search_and_report<T: Count>(puzzle: Puzzle, bare: Layout, options: Options) -> u8 {
   var search = Search<T>.new(puzzle, bare, options.trials, options.seed)
   run_search(puzzle, edit search)
   search.finish(puzzle)
 
-  adds = contributions(puzzle, search.best.layout)
-  if adds.any(steps => steps <= 0) { panic("a wall that adds nothing was kept") }
-  text = report(puzzle, search.best.layout, adds, bare.score)
-  tasks.uncanceled(forever, () => io.write_stdout(text)) catch e {
-    return io.report(3, "detour: output was lost: {e}")
+  exit_code = print_report(puzzle, search.best.layout, bare, :search)
+  if exit_code == 0 and not search.is_done() {
+    io.print_error("detour: stopped after {search.trials_done.with_commas()} trials")
   }
 
-  if not search.is_done() {
-    io.print_error("detour: stopped after {search.trials_done.with_commas()} trials")
+  exit_code
+}
+
+fn print_report(puzzle: Puzzle, layout: Layout, bare: Layout, origin: Origin) -> u8 {
+  adds = contributions(puzzle, layout)
+  if origin is not :given and adds.any(steps => steps <= 0) {
+    panic("a wall that adds nothing was kept")
+  }
+
+  text = report(puzzle, layout, adds, bare.score, origin)
+  tasks.uncanceled(forever, () => io.write_stdout(text)) catch e {
+    return io.report(3, "detour: output was lost: {e}")
   }
 
   0
 }
 
+fn describe(mistake: Mistake) -> Text {
+  if mistake.line is some(number) { "line {number}: {mistake.message}" } else { mistake.message }
+}
+
+fn refuse(message: Str) -> u8 { io.report(1, "detour: {system.unquoted_line(message)}") }
+
 fn main() -> u8 {
   options = cli.read<Options>("detour") catch e { return cli.report(e) }
   read_and_solve(options) catch e {
     match e {
-      Mistake(mistake) => {
-        place = if mistake.line is some(number) { "line {number}: " } else { "" }
-        io.report(1, "detour: {system.unquoted_line(place + mistake.message)}")
-      }
+      Mistake(mistake) => refuse(describe(mistake))
+      BadMaze(bad) => refuse("{bad.file}: {describe(bad.mistake)}")
       io.Error(reason) => io.report(2, "detour: {reason}")
     }
   }

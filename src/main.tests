@@ -60,3 +60,123 @@ test "bad input is refused" with scenarios {
     expect run_command("yard -n -1").exit_code == 2
   })
 }
+
+const lawn = "map\nS.....\n......\n....L.\n\nroute S L\n\nwall plank 2\n##\n\nwall stone 1\n#\n"
+const lawn_entry = "// an entry\nstone 6,1\n\nplank 4,3 4,2\nplank  2,1  2,2\n"
+
+const rockery = "map\nS....#.\n.......\n..#..1.\n.......\nL......\n\nroute S 1 L\n\n"
+  + "wall stone 2\n#\n\nwall corner 1\n##\n#.\n"
+
+// The options can name the maze as maze.txt.
+fn run_with(level: Str, maze: Str, options: Str) -> CommandResult {
+  write_file("level.txt", level)
+  write_file("maze.txt", maze)
+  run_command("level.txt {options}")
+}
+
+test "--score shows exactly the given walls, whatever the trials and seed" with scenarios {
+  stdout = """
+    (S)▒a▒ ┌─────┐ ▒b▒
+     │ ▒a▒ │ ▒c▒ │  ·
+     └─────┘ ▒c▒(L) ·
+
+    Score: 10 (6 with no walls)
+    Legs: S to L is 10
+    Used: 2 of 2 plank, 1 of 1 stone
+
+    Wall  Shape  Adds  Squares (column,row)
+    a     plank     4  2,1 2,2
+    b     stone     0  6,1
+    c     plank     4  4,2 4,3
+
+    """
+
+  options = each("", "--trials 0", "--trials 99999999999 --seed 5")
+  with_tool(() => {
+    expect run_with(lawn, lawn_entry, "--score maze.txt {options}") == CommandResult { stdout }
+  })
+}
+
+test "a saved report is scored afresh on a changed level" with scenarios {
+  saved = """
+    (S)▒a▒ ┌─────┐
+     │ ▒a▒ │ ▒b▒ │
+     └─────┘ ▒b▒(L)
+
+    Score: 10 (6 with no walls)
+    Legs: S to L is 10
+    Used: 2 of 2 plank
+
+    Wall  Shape  Adds  Squares (column,row)
+    a     plank     4  2,1 2,2
+    b     plank     4  4,2 4,3
+
+    """
+
+  stdout = """
+    (S)▒a▒ ┌─────┐  ·
+     │ ▒a▒ │ ▒b▒ │  ·
+     └─────┘ ▒b▒(L) ·
+
+    Score: 20 (12 with no walls)
+    Legs: S to L is 10, L to S is 10
+    Used: 2 of 2 plank, 0 of 1 stone
+
+    Wall  Shape  Adds  Squares (column,row)
+    a     plank     8  2,1 2,2
+    b     plank     8  4,2 4,3
+
+    """
+
+  level = lawn.replace("route S L", "route S L S")
+  with_tool(() => {
+    expect run_with(level, saved, "--score maze.txt") == CommandResult { stdout }
+  })
+}
+
+test "a report scores as itself, whatever its shapes are called" with scenarios {
+  name = each("bar", "//", "Score:", "Shape", "1,1", "7", "石", "\u{a0}", "\u{feff}")
+  level = yard.replace("bar 1", "{name} {each(0, 1)}")
+  with_tool(() => {
+    found = run_with(level, "", "-n 200")
+    expect found.exit_code == 0 and run_with(level, found.stdout, "--score maze.txt") == found
+  })
+}
+
+test "a bad maze is refused by its file and line" with scenarios {
+  (maze, message) = each(
+    (
+      "stone 6,4\n// two more\nstone 2,5\nstone 2,2\ncorner 9,9\n",
+      "line 4: the stock of stone has run out",
+    ),
+    ("stone 6,4\ncorner 1,4 2,4 2,5\n", "the walls leave no way from 1 to L"),
+    (
+      "stone 6,4\ncorner 2,2 3,2 4,2\n",
+      "line 2: the squares aren't the shape corner, however it's turned or flipped",
+    ),
+  )
+
+  option = "--score"
+  with_tool(() => {
+    expect run_with(rockery, maze, "{option} maze.txt") == refusal(1, "maze.txt: {message}")
+  })
+}
+
+test "a mistake in the puzzle is told before any in the maze" with scenarios {
+  options = "--score {each("maze.txt", "missing")}"
+  with_tool(() => {
+    expect run_with("map\nS.L", "?", options) == refusal(1, "there's no route")
+    expect run_with("map\nS#L\n\nroute S L", "?", options)
+      == refusal(1, "there's no way from S to L, even with no walls")
+  })
+}
+
+test "a maze file that's missing exits with 2, and one that isn't text with 1" with scenarios {
+  option = "--score"
+  with_tool(() => {
+    expect run_command("yard {option} x") == refusal(2, "\"x\": no such file or folder")
+    write_file("binary", [u8('/'), '/', 0xff, '\n', 0xff])
+    expect run_command("yard {option} binary")
+      == refusal(1, "binary: line 2: this line can't be understood: expected `SHAPE COLUMN,ROW...`")
+  })
+}

@@ -6,9 +6,19 @@ import ./puzzle { Puzzle }
 import ./referee { Layout, is_fair }
 import ./rules { has_score }
 
-pub fn report(puzzle: Puzzle, layout: Layout, adds: [Int], bare_score: Int) -> Text {
+// Where a report's maze came from.
+pub type Origin = given | search
+
+pub fn report(
+  puzzle: Puzzle,
+  layout: Layout,
+  adds: [Int],
+  bare_score: Int,
+  origin: Origin,
+) -> Text {
   proved require is_fair(puzzle, layout), has_score(puzzle, [], bare_score)
-  proved require are_contributions(puzzle, layout, adds), every steps in adds { steps > 0 }
+  proved require are_contributions(puzzle, layout, adds)
+  proved require origin is :given or every steps in adds { steps > 0 }
 
   var text = drawing(puzzle, layout)
   text.add("\nScore: {layout.score} ({bare_score} with no walls)\n")
