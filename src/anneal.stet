@@ -5,6 +5,7 @@ import ./grid { Cell, Spot, is_listed }
 import ./kit { Kit, Piece }
 import ./maze { Maze, kept_walls_obey_the_rules }
 import ./puzzle { Puzzle, Wall }
+import ./referee { Layout }
 import ./rules
 import ./screen { Screen }
 import ./steps { Count }
@@ -75,6 +76,14 @@ pub fn Chain.new(puzzle: Puzzle, take rng: random.Rng) -> Chain<T> {
     survey,
     rng,
   }
+}
+
+// Puts a whole layout on a new chain's map, as one trial that's kept.
+pub fn Chain.start_from(edit self, layout: Layout) {
+  claim @score == layout.score
+
+  @maze.place_all(layout.walls)
+  @keep(layout.score)
 }
 
 // `heat` is the temperature, as a share of the best score per wall.

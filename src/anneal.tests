@@ -4,6 +4,7 @@ import tasks
 import ./model
 import ./parse { parse }
 import ./plain
+import ./referee { judge }
 
 test "after every trial the layout is legal, its score is exact and the best hasn't fallen" (
   seed: u64,
@@ -51,9 +52,16 @@ test "scores are exact on a map that's too wide to pack" {
   expect chain.best.score > 129
 }
 
-fn expect_plain_agrees(puzzle: Puzzle, rng: random.Rng, temperature: F64, trials: Size) {
+fn expect_plain_agrees(
+  puzzle: Puzzle,
+  rng: random.Rng,
+  temperature: F64,
+  trials: Size,
+  start: [Wall] = [],
+) {
   if model.score(puzzle, []) is none { return }
-  var chain = Chain<u16>.new(puzzle, rng), slow = plain.Chain(puzzle, rng)
+  var chain = Chain<u16>.new(puzzle, rng), slow = plain.Chain(puzzle, rng, start)
+  if not start.is_empty() { chain.start_from(judge(puzzle, start)) }
   for _ in 0..trials {
     chain.run_trial(temperature)
     slow.run_trial(temperature)
@@ -140,3 +148,19 @@ test "a trial is never kept with a wrong score, a blocked route or too many wall
 }
 
 fn dots(squares: [(Int, Int)]) -> List<Wall> { squares.map(((x, y)) => model.wall_at(0, 0, x, y)) }
+
+test "a chain that starts from a layout makes the same choices as the plain chain" (seed: u64) {
+  var rng = random.new(seed)
+  puzzle = model.random_puzzle(edit rng, 7, 6)
+  walls = model.random_walls(edit rng, puzzle)
+  expect_plain_agrees(puzzle, rng, 1.0, 15, walls)
+}
+
+test "it does so with many waypoints, and on a map too large to pack" {
+  (width, height) = each((13, 11), (131, 6))
+  var rng = random.new(each(0..3))
+  puzzle = model.crowded_puzzle(edit rng, width, height)
+  walls = model.random_walls(edit rng, puzzle)
+  expect not walls.is_empty()
+  expect_plain_agrees(puzzle, rng, 2.0, 30, walls)
+}

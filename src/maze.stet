@@ -135,6 +135,16 @@ pub inline fn Maze.place(edit self, piece: Piece) {
   @kit.paint(piece, edit @ground, closed)
 }
 
+pub fn Maze.place_all(edit self, walls: [Wall]) {
+  claim @is_trial_of(old self)
+
+  for wall in walls {
+    piece = @kit.piece_of(wall) else panic("a wall is off the map")
+    if not @has_room_for(piece) { panic("a wall has no room") }
+    @place(piece)
+  }
+}
+
 pub fn Maze.keep(edit self) {
   claim @is_at_rest() and @kit == old @kit
   claim every spot: Int { @had_open(spot) == (old self).has_open(spot) }
@@ -271,12 +281,7 @@ pub fn needed_walls(puzzle: Puzzle, layout: Layout) -> List<Wall> {
 
 fn Maze.of(puzzle: Puzzle, layout: Layout) -> Maze {
   var maze = Maze(puzzle)
-  for wall in layout.walls {
-    piece = maze.kit.piece_of(wall) else panic("a wall is off the map")
-    if not maze.has_room_for(piece) { panic("a wall has no room") }
-    maze.place(piece)
-  }
-
+  maze.place_all(layout.walls)
   maze.keep()
   maze
 }

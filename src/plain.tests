@@ -75,9 +75,9 @@ pub data Chain {
   legs: List<List<Layer>> = [],
 }
 
-pub fn Chain.new(puzzle: Puzzle, take rng: random.Rng) -> Chain {
-  score = model.score(puzzle, []) else panic("the bare map cuts off a waypoint")
-  var chain = Chain { puzzle, rng, score }
+pub fn Chain.new(puzzle: Puzzle, take rng: random.Rng, walls: [Wall]) -> Chain {
+  score = model.score(puzzle, walls) else panic("the first walls break a rule")
+  var chain = Chain { puzzle, rng, score, walls }
   chain.trace_routes()
   chain
 }
