@@ -1,4 +1,4 @@
-// detour [PUZZLE] [--trials N] [--seed N] [--score MAZE]
+// detour [PUZZLE] [--trials N] [--seed N] [--score MAZE | --from MAZE]
 import cli
 import io
 import sockets
@@ -22,10 +22,15 @@ data Options {
   trials: Size = 10_000_000,  // how many changes to try
   seed: Int = 1,              // another seed gives another search
   score: cli.File?,           // score this maze, and don't search
-}
+  from: cli.File?,            // search on from this maze
+} where score is none or from is none, "--score and --from can't be used together"
 
 Options is cli.Cli {
-  file as "PUZZLE", trials as "-n --trials", seed as "-s --seed", score as "--score MAZE"
+  file as "PUZZLE",
+  trials as "-n --trials",
+  seed as "-s --seed",
+  score as "--score MAZE",
+  from as "--from MAZE"
 }
 
 type BadMaze { file: Text, mistake: Mistake }
@@ -101,11 +106,13 @@ fn solve(input: [u8], options: Options) -> u8 {
 }
 
 fn search_and_report<T: Count>(puzzle: Puzzle, bare: Layout, options: Options) -> u8 {
-  var search = Search<T>.new(puzzle, bare, options.trials, options.seed)
+  start = if options.from is some(file) { given_layout(puzzle, file) } else { bare }
+  var search = Search<T>.new(puzzle, start, options.trials, options.seed)
   run_search(puzzle, edit search)
   search.finish(puzzle)
 
-  exit_code = print_report(puzzle, search.best.layout, bare, :search)
+  origin: Origin = if options.from is none { :fresh_search } else { :search_from(start.score) }
+  exit_code = print_report(puzzle, search.best.layout, bare, origin)
   if exit_code == 0 and not search.is_done() {
     io.print_error("detour: stopped after {search.trials_done.with_commas()} trials")
   }

@@ -156,14 +156,14 @@ test "a bad maze is refused by its file and line" with scenarios {
     ),
   )
 
-  option = "--score"
+  option = each("--score", "--from")
   with_tool(() => {
     expect run_with(rockery, maze, "{option} maze.txt") == refusal(1, "maze.txt: {message}")
   })
 }
 
 test "a mistake in the puzzle is told before any in the maze" with scenarios {
-  options = "--score {each("maze.txt", "missing")}"
+  options = "{each("--score", "--from")} {each("maze.txt", "missing")}"
   with_tool(() => {
     expect run_with("map\nS.L", "?", options) == refusal(1, "there's no route")
     expect run_with("map\nS#L\n\nroute S L", "?", options)
@@ -172,11 +172,98 @@ test "a mistake in the puzzle is told before any in the maze" with scenarios {
 }
 
 test "a maze file that's missing exits with 2, and one that isn't text with 1" with scenarios {
-  option = "--score"
+  option = each("--score", "--from")
   with_tool(() => {
     expect run_command("yard {option} x") == refusal(2, "\"x\": no such file or folder")
     write_file("binary", [u8('/'), '/', 0xff, '\n', 0xff])
     expect run_command("yard {option} binary")
       == refusal(1, "binary: line 2: this line can't be understood: expected `SHAPE COLUMN,ROW...`")
+  })
+}
+
+test "--score and --from don't go together" with scenarios {
+  with_tool(() => {
+    result = run_with(yard, "", "--score maze.txt --from maze.txt")
+    expect result.exit_code == 2 and result.stdout == ""
+    expect result.stderr.contains("--score and --from can't be used together")
+  })
+}
+
+test "with no trials, --from prints the given maze without its idle walls" with scenarios {
+  stdout = """
+    (S)▒a▒ ┌─────┐  ·
+     │ ▒a▒ │ ▒b▒ │  ·
+     └─────┘ ▒b▒(L) ·
+
+    Score: 10 (6 with no walls)
+    Start: 10 (not beaten)
+    Legs: S to L is 10
+    Used: 2 of 2 plank, 0 of 1 stone
+
+    Wall  Shape  Adds  Squares (column,row)
+    a     plank     4  2,1 2,2
+    b     plank     4  4,2 4,3
+
+    """
+
+  with_tool(() => {
+    expect run_with(lawn, lawn_entry, "--from maze.txt --trials 0") == CommandResult { stdout }
+  })
+}
+
+test "--from moves walls and adds spare ones" with scenarios {
+  level = "map\nS....\n.....\n....L\n\nroute S L\n\nwall plank 2\n##\n"
+  stdout = """
+    (S)▒a▒ ┌─────┐
+     │ ▒a▒ │ ▒b▒ │
+     └─────┘ ▒b▒(L)
+
+    Score: 10 (6 with no walls)
+    Start: 6 (beaten by 4)
+    Legs: S to L is 10
+    Used: 2 of 2 plank
+
+    Wall  Shape  Adds  Squares (column,row)
+    a     plank     4  2,1 2,2
+    b     plank     4  4,2 4,3
+
+    """
+
+  with_tool(() => {
+    expect run_with(level, "plank 3,2 4,2\n", "--from maze.txt --trials 100000")
+      == CommandResult { stdout }
+  })
+}
+
+test "--from keeps the given maze when another only ties" with scenarios {
+  level = "map\nS.......L\n#...#...#\n\nroute S L\n\nwall stone 1\n#\n"
+  stdout = """
+    (S)─┐ ▒a▒ ┌─────────────(L)
+    ███ └─────┘ ███ ·  ·  · ███
+
+    Score: 10 (8 with no walls)
+    Start: 10 (not beaten)
+    Legs: S to L is 10
+    Used: 1 of 1 stone
+
+    Wall  Shape  Adds  Squares (column,row)
+    a     stone     2  3,1
+
+    """
+
+  with_tool(() => {
+    expect run_with(level, "stone 3,1\n", "--from maze.txt --trials 100000")
+      == CommandResult { stdout }
+  })
+}
+
+test "the form and order of the walls don't change the report" with scenarios {
+  options = "--from maze.txt --trials {each(0, 500)}"
+  list = "stone 2,1\nstone 3,2\ncorner 5,3 5,4 6,4"
+  with_tool(() => {
+    first = run_with(rockery, list, options)
+    expect first.exit_code == 0
+    expect run_with(rockery, "corner 6,4 5,3 5,4\nstone 3,2\nstone 2,1", options) == first
+    expect run_with(rockery, run_with(rockery, list, "--score maze.txt").stdout, options) == first
   })
 }

@@ -7,7 +7,7 @@ import ./referee { Layout, is_fair }
 import ./rules { has_score }
 
 // Where a report's maze came from.
-pub type Origin = given | search
+pub type Origin = given | fresh_search | search_from(start_score: Int)
 
 pub fn report(
   puzzle: Puzzle,
@@ -19,9 +19,15 @@ pub fn report(
   proved require is_fair(puzzle, layout), has_score(puzzle, [], bare_score)
   proved require are_contributions(puzzle, layout, adds)
   proved require origin is :given or every steps in adds { steps > 0 }
+  proved require if origin is :search_from(start_score) { layout.score >= start_score }
 
   var text = drawing(puzzle, layout)
   text.add("\nScore: {layout.score} ({bare_score} with no walls)\n")
+  if origin is :search_from(start_score) {
+    gain = layout.score - start_score
+    text.add("Start: {start_score} ({if gain > 0 { "beaten by {gain}" } else { "not beaten" }})\n")
+  }
+
   text.add("Legs: {legs(puzzle, layout).join(", ")}\n")
   if not puzzle.stock.is_empty() { text.add("Used: {stock_used(puzzle, layout).join(", ")}\n") }
   if not layout.walls.is_empty() { text.add("\n{wall_table(puzzle, layout, adds)}") }

@@ -38,11 +38,14 @@ pub type Search<T: Count> {
   // The saved best score never falls as the search continues.
   claim every method { @best.layout.score >= old @best.layout.score }
 
-// `bare` is the layout with no walls.
-pub fn Search.new(puzzle: Puzzle, bare: Layout, trials: Size, seed: Int) -> Search<T> {
+// Every chain begins with `start`, which has no walls in a fresh search.
+pub fn Search.new(puzzle: Puzzle, start: Layout, trials: Size, seed: Int) -> Search<T> {
+  claim result.best.layout == start
+
   var chains: List<Chain<T>> = [Chain<T>.new(puzzle, random.stream(seed, 0))]
+  if not start.walls.is_empty() { chains[0].start_from(start) }
   for index in 1..chain_count { chains.push(chains[0].fork(random.stream(seed, index))) }
-  Search { chains, trials, best: Best(bare) }
+  Search { chains, trials, best: Best(start) }
 }
 
 pub fn Search.is_done(self) -> Bool { @trials_done == @trials }

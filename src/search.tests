@@ -3,8 +3,8 @@ import ./parse { parse }
 import ./puzzle { Wall }
 import ./referee { judge }
 
-fn finished_search(puzzle: Puzzle, trials: Size, seed: Int) -> Layout {
-  var search = Search<u16>.new(puzzle, judge(puzzle, []), trials, seed)
+fn finished_search(puzzle: Puzzle, trials: Size, seed: Int, start: [Wall] = []) -> Layout {
+  var search = Search<u16>.new(puzzle, judge(puzzle, start), trials, seed)
   while not search.is_done() {
     before = search.best.layout.score
     search.run_batch(puzzle)
@@ -73,6 +73,28 @@ fn expect_every_wall_matters(puzzle: Puzzle, trials: Size, seed: Int) {
     others = layout.walls[..index] + layout.walls[index + 1..]
     expect model.score(puzzle, others) is some(lower) and lower < layout.score
   }
+}
+
+test "a search from a maze either beats it or only drops walls from it" (seed: Int, trials: u8) {
+  var rng = random.new(seed)
+  puzzle = model.random_puzzle(edit rng, 6, 5)
+  start = model.random_walls(edit rng, puzzle)
+  start_score = model.score(puzzle, start) else return
+  layout = finished_search(puzzle, trials, seed, start)
+  expect model.score(puzzle, layout.walls) == layout.score and layout.score >= start_score
+  expect layout.score > start_score or layout.walls.all(wall => start.has(wall))
+}
+
+test "of two walls that stand in for each other, one is kept" {
+  puzzle = parse("map\nS..L\n.##.\n....\n\nroute S L\n\nwall dot 2\n#")
+  start = [model.wall_at(0, 0, 1, 0), model.wall_at(0, 0, 2, 0)]
+  expect finished_search(puzzle, each(0, 500), 1, start).walls == [start[0]]
+}
+
+test "every chain begins with the given maze" {
+  puzzle = parse("map\nS.L\n...\n\nroute S L\n\nwall dot 1\n#")
+  search = Search<u16>.new(puzzle, judge(puzzle, [model.wall_at(0, 0, 1, 0)]), 9, 1)
+  expect search.chains.all(chain => chain.score == 4)
 }
 
 test "no trial is lost in the sharing" (total: Size) {
