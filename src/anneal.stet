@@ -28,6 +28,14 @@ table Move | weight: Int {
 
 const weighted_moves: List<Move> = Move.all.flat_map(move => List.filled(move.weight, move))
 
+// In a good maze most walls are links in a barrier, and can only move to where they still close it.
+// So a careful chain looks through `gap_attempts` placements for one that does. It also has walls
+// trade places more often, which frees a large wall from a small gap.
+pub table Style | gap_attempts: Int | extra_exchange_weight: Int {
+  quick         | 0                 | 0
+  careful       | 16                | 5
+}
+
 // Walls, and what the search says that they score.
 pub data Proposal { walls: List<Wall>, score: Int }
 
@@ -38,6 +46,7 @@ pub type Chain<T: Count> {
   pub readonly best: Proposal,
   survey: Survey<T>,  // As of the last trial that was kept.
   rng: random.Rng,
+  style: Style,
   screen: Screen<T>,
   opened: List<Spot> = [],  // This and `closed` are working space.
   closed: List<Spot> = [],
@@ -60,7 +69,7 @@ pub type Chain<T: Count> {
   claim @best.score >= @score
 
 // The bare map mustn't cut off a waypoint.
-pub fn Chain.new(puzzle: Puzzle, take rng: random.Rng) -> Chain<T> {
+pub fn Chain.new(puzzle: Puzzle, take rng: random.Rng, style: Style = :quick) -> Chain<T> {
   claim result.maze.kit.puzzle == puzzle
 
   maze = Maze(puzzle)
@@ -75,6 +84,7 @@ pub fn Chain.new(puzzle: Puzzle, take rng: random.Rng) -> Chain<T> {
     best: Proposal { walls: [], score },
     survey,
     rng,
+    style,
   }
 }
 
@@ -94,7 +104,8 @@ pub simd fn Chain.run_trials(edit self, count: Size, heat: F64) {
 }
 
 pub inline fn Chain.run_trial(edit self, temperature: F64) {
-  move = weighted_moves[@rng.below(weighted_moves.size)]
+  drawn = @rng.below(weighted_moves.size + @style.extra_exchange_weight)
+  move = weighted_moves.get(drawn) else Move.exchange
   if @make(move) and @judge(temperature) is some(score) { @keep(score) } else { @maze.undo() }
 }
 
@@ -213,12 +224,13 @@ fn Chain.place_across_routes(edit self, shape: Size) -> Bool {
 
 // Places a wall within `reach` squares of another, which may have been lifted.
 fn Chain.place_near(edit self, shape: Size, other: Piece, reach: Size) -> Bool {
-  for _ in 0..fit_attempts {
+  for attempt in 0..@style.gap_attempts + fit_attempts {
     cells = @maze.kit.forms[other.form].cells[..]
     shift = Cell { x: @rng.between(-reach, reach), y: @rng.between(-reach, reach) }
     target = other.corner().plus(cells[@rng.below(cells.size)]).plus(shift)
     piece = piece_over(@maze.kit, shape, target, edit @rng) else continue
     if ((piece.form != other.form) | (piece.spot != other.spot)) & @maze.has_room_for(piece) {
+      if attempt < @style.gap_attempts and not @maze.may_close_gap(piece) { continue }
       @maze.place(piece)
       return true
     }

@@ -9,11 +9,12 @@ import ./referee { judge }
 test "after every trial the layout is legal, its score is exact and the best hasn't fallen" (
   seed: u64,
   is_hot: Bool,
+  style: Style,
 ) {
   var rng = random.new(seed)
   puzzle = model.random_puzzle(edit rng, 6, 5)
   var highest = model.score(puzzle, []) else return
-  var chain = Chain<u16>.new(puzzle, rng)
+  var chain = Chain<u16>.new(puzzle, rng, style)
   for _ in 0..40 {
     chain.run_trial(if is_hot { 10.0 } else { 0.5 })
     highest = max(highest, chain.score)
@@ -38,6 +39,21 @@ test "aiming favors the few squares that every shortest route crosses" {
 
   // They're 3 of the 39 free squares.
   expect in_the_gap > 500
+}
+
+test "a careful chain moves a wall to where it still closes a gap" {
+  rows = "S...#....\n....#....\n.........\n....#....\n....#...L"
+  puzzle = parse("map\n{rows}\n\nroute S L\n\nwall dot 1\n#")
+  style = each(Style.all)
+  var chain = Chain<u16>.new(puzzle, random.new(1), style), in_the_gap = 0
+  plug = chain.maze.kit.piece_of(model.wall_at(0, 0, 4, 2)) else panic("it's off the map")
+  for _ in 0..1000 {
+    if chain.place_near(0, plug, 1) and chain.maze.placed[0].y == 2 { in_the_gap += 1 }
+    chain.maze.undo()
+  }
+
+  // Of the six free squares around the gap, two close it.
+  expect if style is :careful { in_the_gap > 950 } else { in_the_gap < 400 }
 }
 
 test "scores are exact on a map that's too wide to pack" {

@@ -196,6 +196,13 @@ inline fn reverse_from(edit pieces: [Piece], first: Int) {
 // through it, if that can be told from the squares nearby.
 pub inline fn Maze.longest_bypass(self, is_beside_waypoint: Bool) -> Int? {
   [piece] = @placed else return none
+  @bypass_of(piece, is_beside_waypoint)
+}
+
+// Returns false if the squares nearby show a way around the wall, which needn't have been placed.
+pub inline fn Maze.may_close_gap(self, piece: Piece) -> Bool { @bypass_of(piece, false) is none }
+
+inline fn Maze.bypass_of(self, piece: Piece, is_beside_waypoint: Bool) -> Int? {
   form = @kit.forms[piece.form]
   if form.window == 0 { return none }
 
@@ -203,7 +210,8 @@ pub inline fn Maze.longest_bypass(self, is_beside_waypoint: Bool) -> Int? {
   up = min(form.margin.y, Int(piece.y) + 1)
   left = min(form.margin.x, piece.spot - up * @kit.stride)
   open = read_window(@ground[piece.spot - up * @kit.stride - left..], @kit.stride)
-  longest_bypass(open, form.window << (window_side * left + up), is_beside_waypoint)
+  wall = form.window << (window_side * left + up)
+  longest_bypass(open & ~wall, wall, is_beside_waypoint)
 }
 
 // Lists the squares that the trial has opened, and those that it has put walls on. Some of the

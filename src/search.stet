@@ -1,6 +1,6 @@
 // Cools several chains side by side, in rounds, and saves the best layout after each round.
 import random
-import ./anneal { Chain }
+import ./anneal { Chain, Style }
 import ./best { Best }
 import ./puzzle { Puzzle }
 import ./referee { Layout, is_fair }
@@ -42,7 +42,8 @@ pub type Search<T: Count> {
 pub fn Search.new(puzzle: Puzzle, start: Layout, trials: Size, seed: Int) -> Search<T> {
   claim result.best.layout == start
 
-  var chains: List<Chain<T>> = [Chain<T>.new(puzzle, random.stream(seed, 0))]
+  style: Style = if start.walls.is_empty() { :quick } else { :careful }
+  var chains: List<Chain<T>> = [Chain<T>.new(puzzle, random.stream(seed, 0), style)]
   if not start.walls.is_empty() { chains[0].start_from(start) }
   for index in 1..chain_count { chains.push(chains[0].fork(random.stream(seed, index))) }
   Search { chains, trials, best: Best(start) }
