@@ -42,3 +42,6 @@ None.
 - A line with several faults is refused for its wording, then its shape, then its first bad square
   in reading order, and then its stock. A number too large for any map is off the map at once.
 - Bytes in a maze file that aren't UTF-8 only matter in a shape's name or a square.
+- `--from` spends 70% of its trials on rebuilding a patch of the maze, and the rest on refining the
+  best so far. So a run that's stopped early may not have tried small changes to the given maze.
+  From a maze with no walls, it's the same search as a fresh one.

@@ -2,21 +2,31 @@
 import random
 import ./anneal { Chain, Style }
 import ./best { Best }
+import ./grid { Cell }
 import ./puzzle { Puzzle }
-import ./referee { Layout, is_fair }
+import ./referee { Layout, is_fair, judge }
 import ./steps { Count }
 import ./turns { run_in_turns }
 
 // This is fixed, so that a seed gives the same maze on any number of cores.
 const chain_count = 8
 const round_count = 100
+const rebuild_rounds = 70
 
-// The temperature in the first round, as a share of the score per wall. Measuring it that way suits
-// maps and stocks of any size.
-const first_heat = 0.6
+// Each stage cools its chains once, and a fresh search has only one. Heat alone seldom changes a
+// maze's plan, so a search from a maze first clears a patch of it and rebuilds that. Then it
+// refines the best maze so far, which may still be the given one.
+//
+// `first_heat` is the temperature in the stage's first round, as a share of the score per wall.
+// Measuring it that way suits maps and stocks of any size.
+table Stage | first_round: Int | end_round: Int | first_heat: F64 | style: Style {
+  fresh     | 0                | round_count    | 0.6             | :quick
+  rebuild   | 0                | rebuild_rounds | 0.6             | :careful
+  refine    | rebuild_rounds   | round_count    | 0.12            | :careful
+}
 
-// The temperature in the last round, in steps. However large the score is, a wall may add only 2,
-// and this is cold enough to keep it.
+// The temperature in a stage's last round, in steps. However large the score is, a wall may add
+// only 2, and this is cold enough to keep it.
 const last_temperature = 0.2
 
 const rounds_between_culls = 2
@@ -29,7 +39,9 @@ const least_squares_per_trial = 500
 
 pub type Search<T: Count> {
   chains: List<Chain<T>>,
+  stage: Stage,
   trials: Size,
+  seed: Int,
   rounds_done: Size = 0,
   done_this_round: Size = 0,
   pub readonly trials_done: Size = 0,
@@ -38,15 +50,46 @@ pub type Search<T: Count> {
   // The saved best score never falls as the search continues.
   claim every method { @best.layout.score >= old @best.layout.score }
 
-// Every chain begins with `start`, which has no walls in a fresh search.
+// `start` is the layout to beat, which has no walls in a fresh search.
 pub fn Search.new(puzzle: Puzzle, start: Layout, trials: Size, seed: Int) -> Search<T> {
   claim result.best.layout == start
 
-  style: Style = if start.walls.is_empty() { :quick } else { :careful }
-  var chains: List<Chain<T>> = [Chain<T>.new(puzzle, random.stream(seed, 0), style)]
-  if not start.walls.is_empty() { chains[0].start_from(start) }
+  stage: Stage = if start.walls.is_empty() { :fresh } else { :rebuild }
+  layout = if stage is :fresh { start } else { clear_patch(puzzle, start, seed) }
+  Search {
+    chains: chains_from<T>(puzzle, layout, stage, seed),
+    stage,
+    trials,
+    seed,
+    best: Best(start),
+  }
+}
+
+fn chains_from<T: Count>(
+  puzzle: Puzzle,
+  layout: Layout,
+  stage: Stage,
+  seed: Int,
+) -> List<Chain<T>> {
+  var chains: List<Chain<T>> = [Chain<T>.new(puzzle, random.stream(seed, 0), stage.style)]
+  if not layout.walls.is_empty() { chains[0].start_from(layout) }
   for index in 1..chain_count { chains.push(chains[0].fork(random.stream(seed, index))) }
-  Search { chains, trials, best: Best(start) }
+  chains
+}
+
+// Picks a wall, and takes away those nearest to it: from a quarter to three quarters of them all.
+fn clear_patch(puzzle: Puzzle, layout: Layout, seed: Int) -> Layout {
+  require not layout.walls.is_empty()
+
+  var rng = random.stream(seed, chain_count)
+  middle = layout.walls[rng.below(layout.walls.size)].corner
+  walls = layout.walls.sorted_by(wall => {
+    Cell { x, y } = wall.corner.minus(middle)
+    x * x + y * y
+  })
+
+  cleared = rng.between(walls.size / 4, (3 * walls.size).ceil_div(4))
+  judge(puzzle, walls[cleared..]) catch _ { panic("taking walls away broke a rule") }
 }
 
 pub fn Search.is_done(self) -> Bool { @trials_done == @trials }
@@ -64,7 +107,7 @@ pub fn Search.run_batch(edit self, puzzle: Puzzle) {
 fn Search.run_at_most(edit self, puzzle: Puzzle, limit: Size) {
   left_in_round = share(@trials, round_count, @rounds_done) - @done_this_round
   trials = min(left_in_round, limit)
-  heat = heat_in(@rounds_done, @best.layout)
+  heat = heat_in(@stage, @rounds_done, @best.layout)
   run_in_turns(
     edit @chains,
     List.filled_by(chain_count, index => share(trials, chain_count, index)),
@@ -84,6 +127,11 @@ fn Search.end_round(edit self, puzzle: Puzzle) {
   @rounds_done += 1
   @done_this_round = 0
   if @rounds_done % rounds_between_culls == 0 { cull(edit @chains) }
+  if @stage is :rebuild and @rounds_done == rebuild_rounds {
+    @stage = :refine
+    @chains.clear()  // This frees their memory for the new ones.
+    @chains = chains_from<T>(puzzle, @best.layout, @stage, @seed)
+  }
 }
 
 // Readies the best layout for printing, whether or not all of the trials have run.
@@ -102,10 +150,11 @@ fn Search.save_best(edit self, puzzle: Puzzle) {
 }
 
 // Returns a round's temperature, as a share of the score per wall.
-fn heat_in(round: Size, best: Layout) -> F64 {
+fn heat_in(stage: Stage, round: Size, best: Layout) -> F64 {
   score_per_wall = F64(max(best.score, 1)) / F64(best.walls.size + 1)
   last_heat = last_temperature / score_per_wall
-  first_heat * (last_heat / first_heat).pow(F64(round) / F64(round_count - 1))
+  progress = F64(round - stage.first_round) / F64(stage.end_round - stage.first_round - 1)
+  stage.first_heat * (last_heat / stage.first_heat).pow(progress)
 }
 
 // The chain that's furthest behind gives up its layout for the leader's.

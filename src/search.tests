@@ -91,10 +91,31 @@ test "of two walls that stand in for each other, one is kept" {
   expect finished_search(puzzle, each(0, 500), 1, start).walls == [start[0]]
 }
 
-test "every chain begins with the given maze" {
-  puzzle = parse("map\nS.L\n...\n\nroute S L\n\nwall dot 1\n#")
-  search = Search<u16>.new(puzzle, judge(puzzle, [model.wall_at(0, 0, 1, 0)]), 9, 1)
-  expect search.chains.all(chain => chain.score == 4)
+// Twelve bays, with a stone in each of the first eleven.
+fn nearly_solved_corridor() -> (Puzzle, Layout) {
+  puzzle = parse("map\n{corridor(12, 1).join("\n")}\n\nroute S L\n\nwall stone 12\n#")
+  start = judge(puzzle, List.filled_by(11, bay => model.wall_at(0, 0, 4 * bay + 2, 0)))
+  (puzzle, start)
+}
+
+test "the chains rebuild from a part of the given maze, and refine the best so far" {
+  (puzzle, start) = nearly_solved_corridor()
+  var search = Search<u16>.new(puzzle, start, 100, each(0..5))
+  for chain in search.chains {
+    expect 2 <= chain.best.walls.size <= 9 and chain.best.walls.all(wall => start.walls.has(wall))
+  }
+
+  while search.stage is :rebuild { search.run_batch(puzzle) }
+  expect search.chains.all(chain => chain.score == search.best.layout.score)
+}
+
+test "stopping at any stage never loses the given maze's score" {
+  (puzzle, start) = nearly_solved_corridor()
+  var search = Search<u16>.new(puzzle, start, 1000, 1)
+  stop_at = each(0, 5, 695, 700, 705)
+  while search.trials_done < stop_at { search.run_at_most(puzzle, 5) }
+  search.finish(puzzle)
+  expect search.best.layout.score > start.score or search.best.layout == start
 }
 
 test "no trial is lost in the sharing" (total: Size) {
