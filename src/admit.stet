@@ -21,6 +21,13 @@ pub fn admit(puzzle: Puzzle, listing: Listing) -> Layout {
   claim succeeds == (listing.mistake is none and rules.is_legal(puzzle, listing.walls()))
   claim if succeeds { result.walls == listing.walls() and is_fair(puzzle, result) }
 
+  // If a wall is misplaced or out of stock, the first such wall's line is named.
+  claim every i in 0..listing.entries.size {
+    if is_first_fault(puzzle, listing.walls(), i) {
+      fails Mistake { line: some(number), .. } and number == listing.entries[i].line
+    }
+  }
+
   walls = listing.walls()
   if first_fault(puzzle, walls) is some((index, fault)) {
     message = match fault {
@@ -39,24 +46,39 @@ pub fn admit(puzzle: Puzzle, listing: Listing) -> Layout {
   }
 }
 
-// Finds the first wall that can't be built after those before it.
+// The wall is the first that can't be built after those before it.
+spec fn is_first_fault(puzzle: Puzzle, walls: [Wall], index: Int) -> Bool {
+  0 <= index < walls.size
+    and not may_follow(puzzle, walls[..index], walls[index])
+    and every i in 0..index { may_follow(puzzle, walls[..i], walls[i]) }
+}
+
 fn first_fault(puzzle: Puzzle, walls: [Wall]) -> (Size, Fault)? {
-  spec built = if result is some((index, _)) { index } else { walls.size }
-  claim built <= walls.size and every i in 0..built { may_follow(puzzle, walls[..i], walls[i]) }
-  claim if result is not none {
-    built < walls.size and not may_follow(puzzle, walls[..built], walls[built])
+  claim if result is some((index, _)) {
+    is_first_fault(puzzle, walls, index)
+  } else {
+    every i in 0..walls.size { may_follow(puzzle, walls[..i], walls[i]) }
   }
 
   waypoints = Set.of(puzzle.route.map(stop => stop.cell))
   var grid = copy puzzle.grid, used = List.filled(puzzle.stock.size, 0)
   for index, wall in walls {
-    for cell in puzzle.cells_of(wall) {
+    invariant rules.is_map_with_walls(grid, puzzle, walls[..index])
+    invariant every i in 0..index { may_follow(puzzle, walls[..i], walls[i]) }
+    invariant used.size == puzzle.stock.size and every shape in 0..used.size {
+      used[shape] == walls[..index].count(other => other.shape == shape)
+    }
+
+    for offset in puzzle.pose_of(wall) {
+      cell = wall.corner.plus(offset)
       if obstacle_at(puzzle.grid, grid, waypoints, cell) is some(obstacle) {
         return (index, :blocked(cell, obstacle))
       }
     }
 
     if used[wall.shape] >= puzzle.stock[wall.shape].count { return (index, :out_of_stock) }
+    prove every stop in puzzle.route { waypoints.has(stop.cell) }
+    prove may_follow(puzzle, walls[..index], wall)
     used[wall.shape] += 1
     if not close(edit grid, puzzle.pose_of(wall), wall.corner) { panic("an obstacle was missed") }
   }

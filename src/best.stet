@@ -13,6 +13,7 @@ pub fn Best.new(take layout: Layout) -> Best { Best { layout } }
 // Saves a proposal if it scores more.
 pub fn Best.offer(edit self, puzzle: Puzzle, proposal: Proposal) {
   claim @layout.score == max(old @layout.score, proposal.score)
+  claim if proposal.score <= old @layout.score { @layout == old @layout }
   claim if is_fair(puzzle, old @layout) { is_fair(puzzle, @layout) }
 
   if proposal.score > @layout.score { @layout = confirm(puzzle, proposal) }

@@ -39,6 +39,11 @@ type BadMaze { file: Text, mistake: Mistake }
 claim before parse(_) inside sockets.until_signal { true }
 claim before io.write_stdout(_) inside sockets.until_signal { parse returned _ }
 
+// No report has a lower score than the maze that was given, even if the search was interrupted.
+claim before report(_, layout, _, _, _) {
+  every admit returned given { layout.score >= given.score }
+}
+
 fn bare_layout(puzzle: Puzzle) -> Layout {
   claim if succeeds { result.walls.is_empty() and is_fair(puzzle, result) }
 
@@ -106,6 +111,8 @@ fn solve(input: [u8], options: Options) -> u8 {
 }
 
 fn search_and_report<T: Count>(puzzle: Puzzle, bare: Layout, options: Options) -> u8 {
+  proved require bare.walls.is_empty() and is_fair(puzzle, bare)
+
   start = if options.from is some(file) { given_layout(puzzle, file) } else { bare }
   var search = Search<T>.new(puzzle, start, options.trials, options.seed)
   run_search(puzzle, edit search)
@@ -121,6 +128,9 @@ fn search_and_report<T: Count>(puzzle: Puzzle, bare: Layout, options: Options) -
 }
 
 fn print_report(puzzle: Puzzle, layout: Layout, bare: Layout, origin: Origin) -> u8 {
+  proved require is_fair(puzzle, layout), rules.has_score(puzzle, [], bare.score)
+  proved require if origin is :search_from(start_score) { layout.score >= start_score }
+
   adds = contributions(puzzle, layout)
   if origin is not :given and adds.any(steps => steps <= 0) {
     panic("a wall that adds nothing was kept")
