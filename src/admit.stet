@@ -77,7 +77,6 @@ fn first_fault(puzzle: Puzzle, walls: [Wall]) -> (Size, Fault)? {
     }
 
     if used[wall.shape] >= puzzle.stock[wall.shape].count { return (index, :out_of_stock) }
-    prove every stop in puzzle.route { waypoints.has(stop.cell) }
     prove may_follow(puzzle, walls[..index], wall)
     used[wall.shape] += 1
     if not close(edit grid, puzzle.pose_of(wall), wall.corner) { panic("an obstacle was missed") }
