@@ -1,0 +1,95 @@
+#!/usr/bin/env python3
+"""Gives the built program its own reports back, to score and to search on from."""
+import os
+import random
+import re
+import signal
+import subprocess
+import time
+from pathlib import Path
+
+from report_check import checked_score
+from sample_levels import ODD, level, strip, winding
+
+
+def run(*options):
+    command = [os.environ["PROGRAM"], "puzzle", *map(str, options)]
+    return subprocess.check_output(command, encoding="utf-8")
+
+
+def save(name, text):
+    Path(name).write_text(text, encoding="utf-8")
+
+
+def shuffled_list(report):
+    rng = random.Random(1)
+    rows = [row.split() for row in report.partition("(column,row)\n")[2].splitlines()]
+    rng.shuffle(rows)
+    return "\n".join(" ".join([name, *rng.sample(cells, len(cells))]) for _, name, _, *cells in rows)
+
+
+def checked_gain(puzzle, start, report):
+    (line,) = re.findall(r"(?<=with no walls\)\n)Start: .*\n", report)
+    gain = checked_score(puzzle, report.replace(line, "")) - start
+    assert gain >= 0
+    assert line == f"Start: {start} ({f'beaten by {gain}' if gain else 'not beaten'})\n"
+    return gain
+
+
+def give_back(puzzle, trials):
+    """Returns what a second search gains on the first."""
+    save("puzzle", puzzle)
+    report = run("--trials", trials)
+    start = checked_score(puzzle, report)
+    save("report", report)
+    save("list", shuffled_list(report))
+    unbeaten = report.replace("\nLegs:", f"\nStart: {start} (not beaten)\nLegs:")
+    for maze in "report", "list":
+        assert run("--score", maze) == report
+        assert run("--from", maze, "--trials", 0) == unbeaten
+
+    second = run("--from", "report", "--trials", trials, "--seed", 2)
+    assert run("--from", "list", "--trials", trials, "--seed", 2) == second
+    gain = checked_gain(puzzle, start, second)
+    assert gain > 0 or second == unbeaten
+    print(f"{start}, and then {gain} more")
+    return gain
+
+
+def interrupt(sign, delay):
+    """The maze comes through a named pipe. With no delay, the signal comes before it does."""
+    puzzle, report = (Path(name).read_text(encoding="utf-8") for name in ("puzzle", "report"))
+    program = subprocess.Popen(
+        [os.environ["PROGRAM"], "puzzle", "--from", "pipe", "--trials", "1000000000"],
+        stdout=subprocess.PIPE,
+        encoding="utf-8",
+        preexec_fn=lambda: signal.signal(signal.SIGINT, signal.SIG_DFL),  # As at a terminal.
+    )
+    with open("pipe", "w", encoding="utf-8") as pipe:
+        if not delay:
+            program.send_signal(sign)
+            time.sleep(0.5)
+        pipe.write(report)
+    if delay:
+        time.sleep(delay)
+        program.send_signal(sign)
+    checked_gain(puzzle, checked_score(puzzle, report), program.stdout.read())
+    assert program.wait() == -sign
+
+
+give_back(level(33, 24, 4, 30, shapes=ODD), 50_000)
+give_back(level(24, 20, 12, 30, laps=3), 20_000)
+give_back(level(300, 12, 4, 60), 10_000)
+give_back(winding(45), 5_000)
+give_back(strip(20), 0)  # Its report has no table.
+give_back(level(320, 320, 3, 5, rocks=0.25), 300)  # Its distances take 32 bits.
+assert give_back(level(64, 64, 5, 80), 200_000) > 0
+
+os.mkfifo("pipe")
+for sign in signal.SIGINT, signal.SIGTERM:
+    for delay in 0, 0.1:
+        interrupt(sign, delay)
+
+# Runs of a tenth as many trials can only beat the maze by building on it. About half of them do.
+short_runs = [run("--from", "report", "--trials", 20_000, "--seed", seed) for seed in range(1, 11)]
+assert sum("(beaten by" in report for report in short_runs) >= 3
