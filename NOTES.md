@@ -39,8 +39,9 @@ None.
   missing maze file exits with 1.
 - A report's table is all that follows its `Wall Shape Adds Squares` heading. A row needs some word
   under Wall, and its Adds may be left blank.
-- A line with several faults is refused for its wording, then its shape, then its first bad square
-  in reading order, and then its stock. A number too large for any map is off the map at once.
+- A line with several faults is refused for its first bad word, then for not being that shape, then
+  for its first blocked square in reading order, and then for its stock. A repeated square is a bad
+  word, and so is one that's too far off for any map.
 - Bytes in a maze file that aren't UTF-8 only matter in a shape's name or a square.
 - `--from` spends 70% of its trials on rebuilding a patch of the maze, and the rest on refining the
   best so far. So a run that's stopped early may not have tried small changes to the given maze.

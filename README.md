@@ -31,8 +31,8 @@ work together, so these needn't add up to the gain.
 
 By default it runs ten million trials, with seed 1. The score is one to beat, and may not be the
 highest there is, so on a hard map try several seeds. Ctrl-C prints the best maze so far, and a second
-one quits without it. It exits with 1 for a mistake in the puzzle, 2 for a bad option or an
-unreadable file, and 3 if output is lost.
+one quits without it. It exits with 1 for a mistake in the puzzle or a given maze, 2 for a bad option
+or an unreadable file, and 3 if output is lost.
 
 ## A puzzle
 
@@ -59,6 +59,48 @@ Blank lines separate the sections, and a line that starts with `//` is a comment
   `z`, `/`, spaces and control characters.
 - `route` lists the waypoints in order. It has to name each one, and may return to one.
 - `wall NAME COUNT` stocks a shape that's drawn with `#`. It may be turned and flipped.
+
+## A given maze
+
+    tmp/main puzzles/yard.txt --score entry.txt
+    tmp/main puzzles/garden.txt > first.txt
+    tmp/main puzzles/garden.txt --from first.txt --seed 2 > second.txt
+
+`--score` doesn't search. It reports on exactly the given walls, even those that add nothing.
+
+`--from` searches on from them, and adds a line such as `Start: 20 (beaten by 4)`. If it says
+`not beaten`, the maze is the given one, less any walls that add nothing. Give each run a new seed,
+and send it to a new file, since `>` empties a file before it's read.
+
+A maze file is a saved report, of which only the table's shapes and squares count, or a list:
+
+```text
+// A shape, and then its squares as column,row, in any order.
+corner 4,2 5,2 5,3
+stone 6,4
+```
+
+Blank lines and lines that start with `//` are skipped. A bad maze is refused with its first bad
+line, or else its first blocked leg. The two options can't be used together.
+
+A search from a maze clears a patch of it and rebuilds that, and then refines the best maze so far.
+These are its scores on ten levels that it wasn't tuned on, each 64 by 64 with 4 legs and 80 walls.
+Each pair is for seeds 1 to 10 and 11 to 20, and slow/carry_on.py measures them again.
+
+| Level | Best of ten fresh runs of a million | Ten in a row, each from the last | One run of ten million |
+|-|-:|-:|-:|
+| 11 | 1533, 1419 | 1417, 1547 | 1419, 1429 |
+| 12 | 1712, 1680 | 1810, 1818 | 1824, 1778 |
+| 13 | 1745, 1603 | 1779, 1779 | 1879, 1713 |
+| 14 | 1772, 1812 | 1830, 1790 | 1844, 1902 |
+| 15 | 1545, 1571 | 1779, 1737 | 1701, 1715 |
+| 16 | 1779, 1751 | 1859, 1839 | 1757, 1759 |
+| 17 | 1716, 1634 | 1776, 1824 | 1800, 1766 |
+| 18 | 1797, 1795 | 1833, 1839 | 1831, 1921 |
+| 19 | 1775, 1705 | 1837, 1919 | 1891, 1863 |
+| 20 | 1650, 1704 | 1778, 1832 | 1864, 1792 |
+
+Ten in a row beat the best fresh run 18 times out of 20, and averaged 96 steps more.
 
 ## Speed
 
@@ -89,14 +131,18 @@ that don't panic. They don't show that a run ends.
 **Proved:**
 - The saved best score never falls. At the end of each round, and before it's printed, it's at
   least every chain's best.
+- No report has a lower score than the walls that were read from a maze file, even if the search is
+  interrupted.
+- If every line of a maze file was read as a wall, it's refused if, and only if, it breaks a rule of
+  the game. If a wall that was read is misplaced or out of stock, the first such wall's line is named.
 - In every layout that a chain accepts, no wall is off the map, or on a rock, a waypoint or another
   wall. Its spare walls and those in use add up to the stock.
 - A leg's length, as read off a chain's kept distances, is exactly that of its shortest walk,
   however the walls have moved.
 - The referee, which uses no bitboards, passes just the legal layouts, and each foul that it names
-  is real. So you're only told that there's no way through if there's none. Its score is exactly the
-  length of the shortest route through the waypoints in order. Its own distances are checked on
-  every call, and these proofs rest on that check.
+  is real. So you're only told that there's no way through if there's none, and it's for the first
+  such leg. Its score is exactly the length of the shortest route through the waypoints in order.
+  Its own distances are checked on every call, and these proofs rest on that check.
 - The flood for maps of up to 128 by 128 gives the fewest steps between two open squares of its
   board, and finds no way only if there's none, provided that the lower bound it's given is true.
   Each frame's rows fit its lanes, and each square has a bit of its own. Putting the map and the
@@ -109,19 +155,24 @@ that each is enough for its rule.
   trial, but can't get a bad one accepted.
 - Before a layout is saved as the best or printed, the referee has to pass it with the same score.
 - The referee works out each wall's contribution, by judging the layout without that wall, and each
-  has to be more than 0.
+  has to be more than 0, except with `--score`.
 
 **Only tested,** mostly against a slow model or the referee:
 - that those checks never fail, and that a chain accepts the trials that it should
 - the flood for larger maps, the bounds that spare a flood, and the routes that walls are aimed at.
   The tests have up to 16 waypoints, shapes up to 9 long, legs of over 250 steps and every frame
 - reading the puzzle, turning its shapes, dropping walls that add nothing, and the report's text
+- reading a maze file, the square and the reason that a refusal gives, and that a report scores as
+  itself when it's given back
+- that a maze's form and order make no difference, that one that isn't beaten is the one printed,
+  and that a search builds on it
 - how good the mazes are, which is compared with trying every layout on small maps, and with
   adding one more wall in long corridors
 - that Ctrl-C gives a whole report. It's only proved that parsing and printing are both inside the
   call that catches it
 
 A chain is also compared, trial by trial, with a plain one that measures every leg afresh. The
+careful chain that `--from` uses only has its layouts and scores checked against the model. The
 scripts in test/ work out the built program's reports again, on maps of up to 1000 by 1000.
 
 ## The code
@@ -129,6 +180,7 @@ scripts in test/ work out the built program's reports again, on maps of up to 10
 | In src/ | What it has |
 |-|-|
 | grid, shape, puzzle, parse | The puzzle, and how it's read |
+| listing, admit | How a maze file is read, and why it may be refused |
 | bitboard, flood | A flood for maps of any size, with a diagonal in each word |
 | packed | A quicker flood in vectors, for maps of up to 128 by 128 |
 | steps, queue, mending, atlas | Each square's distance from eight waypoints at once, mended as walls move |
