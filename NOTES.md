@@ -1,7 +1,12 @@
 # Notes
 
 ## Open questions about the spec
-None.
+What should `--from` do with a maze that has more walls than `--walls` allows? The ticket doesn't
+say. Cutting it down to the cap would usually break rule 9, and refusing it would break rule 10, so
+those two are kept. The search stays within the cap, and its maze is printed if it scores at least
+as much as the given one. Otherwise the given maze is printed as `not beaten`, **over the cap**, with
+a warning on standard error and exit code 0. If you'd rather have a refusal or a lower score there,
+one of those rules needs an exception.
 
 ## Rules that must always hold
 1. No accepted layout cuts off a waypoint.
@@ -17,6 +22,9 @@ None.
 10. A well-formed maze is refused if, and only if, it breaks a rule of the game.
 11. Any report, given back to `--score` with its puzzle, gives the same walls, score and
     contributions.
+12. A search never builds a maze with more walls than the cap. A report only has more if it shows
+    the given maze, for the sake of rule 9 or with `--score`.
+13. A cap that's at least the whole stock gives exactly the report that no cap gives.
 
 ## Other rules that a user would notice
 - Marchers step up, down, left or right, and each step scores 1.
@@ -46,3 +54,6 @@ None.
 - `--from` spends 70% of its trials on rebuilding a patch of the maze, and the rest on refining the
   best so far. So a run that's stopped early may not have tried small changes to the given maze.
   From a maze with no walls, it's the same search as a fresh one.
+- A given maze that's over the cap first loses its walls that add nothing. If it's still over, the
+  search starts from those that add the most, and the scores that it shows as it goes are its own.
+- `--walls` takes a whole number of any size. A bad one exits with 2, even with `--score`.
