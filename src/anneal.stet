@@ -17,6 +17,9 @@ const aim_attempts = 4
 // How many placements a move looks through for one that fits.
 const fit_attempts = 8
 
+// A cap on the walls that no maze could reach.
+pub const no_cap: Size = Size.largest()
+
 table Move | weight: Int {
   add      | 1  // Take a wall from stock, and aim it at the routes.
   remove   | 1  // Put a wall back in stock.
@@ -47,6 +50,7 @@ pub type Chain<T: Count> {
   survey: Survey<T>,  // As of the last trial that was kept.
   rng: random.Rng,
   style: Style,
+  cap: Size,  // The most walls that it may use in all.
   screen: Screen<T>,
   opened: List<Spot> = [],  // This and `closed` are working space.
   closed: List<Spot> = [],
@@ -69,7 +73,12 @@ pub type Chain<T: Count> {
   claim @best.score >= @score
 
 // The bare map mustn't cut off a waypoint.
-pub fn Chain.new(puzzle: Puzzle, take rng: random.Rng, style: Style = :quick) -> Chain<T> {
+pub fn Chain.new(
+  puzzle: Puzzle,
+  take rng: random.Rng,
+  style: Style = :quick,
+  cap: Size = no_cap,
+) -> Chain<T> {
   claim result.maze.kit.puzzle == puzzle
 
   maze = Maze(puzzle)
@@ -85,11 +94,13 @@ pub fn Chain.new(puzzle: Puzzle, take rng: random.Rng, style: Style = :quick) ->
     survey,
     rng,
     style,
+    cap,
   }
 }
 
 // Puts a whole layout on a new chain's map, as one trial that's kept.
 pub fn Chain.start_from(edit self, layout: Layout) {
+  require layout.walls.size <= @cap
   claim @score == layout.score
 
   @maze.place_all(layout.walls)
@@ -111,6 +122,8 @@ pub inline fn Chain.run_trial(edit self, temperature: F64) {
 
 // Carries on from another chain's layout, with this one's own random numbers.
 pub fn Chain.adopt(edit self, leader: Chain<T>) {
+  require leader.cap == @cap
+
   (@maze, @accepted) = (leader.maze, leader.accepted)
   @survey.copy_from(leader.survey)
   (@score, @best) = (leader.score, leader.best)
@@ -174,7 +187,7 @@ inline fn Chain.make(edit self, move: Move) -> Bool {
     :add => {
       if @maze.spare.is_empty() { return false }
       shape = @rng.below(@maze.spare.size)
-      @maze.spare[shape] > 0 and @place_across_routes(shape)
+      @maze.spare[shape] > 0 and @make_room() and @place_across_routes(shape)
     }
     :remove => @lift() is not none
     :jump => @lift() is some(piece) and @place_across_routes(piece.shape)
@@ -183,7 +196,7 @@ inline fn Chain.make(edit self, move: Move) -> Bool {
       if @maze.standing().is_empty() { return false }
       barrier = @maze.standing()[@rng.below(@maze.standing().size)]
       shape = @rng.below(@maze.spare.size)
-      if @maze.spare[shape] > 0 { return @place_near(shape, barrier, 1) }
+      if @maze.spare[shape] > 0 { return @make_room() and @place_near(shape, barrier, 1) }
       @lift() is some(piece) and @place_near(piece.shape, barrier, 1)
     }
     :exchange => {
@@ -195,6 +208,10 @@ inline fn Chain.make(edit self, move: Move) -> Bool {
     }
   }
 }
+
+// At the cap, a spare wall can only come in if another is lifted for it. That's how a chain chooses
+// its shapes. A cap of the whole stock changes nothing, since by then no wall is spare.
+inline fn Chain.make_room(edit self) -> Bool { @maze.standing().size < @cap or @lift() is not none }
 
 inline fn Chain.lift(edit self) -> Piece? {
   if @maze.standing().is_empty() { return none }

@@ -74,9 +74,10 @@ fn expect_plain_agrees(
   temperature: F64,
   trials: Size,
   start: [Wall] = [],
+  cap: Size = no_cap,
 ) {
   if model.score(puzzle, []) is none { return }
-  var chain = Chain<u16>.new(puzzle, rng), slow = plain.Chain(puzzle, rng, start)
+  var chain = Chain<u16>.new(puzzle, rng, :quick, cap), slow = plain.Chain(puzzle, rng, start, cap)
   if not start.is_empty() { chain.start_from(judge(puzzle, start)) }
   for _ in 0..trials {
     chain.run_trial(temperature)
@@ -179,4 +180,39 @@ test "it does so with many waypoints, and on a map too large to pack" {
   walls = model.random_walls(edit rng, puzzle)
   expect not walls.is_empty()
   expect_plain_agrees(puzzle, rng, 2.0, 30, walls)
+}
+
+test "it does so under a cap, which the first walls count toward" (seed: u64) {
+  var rng = random.new(seed)
+  puzzle = model.random_puzzle(edit rng, 7, 6)
+  cap = rng.below(4)
+  walls = model.random_walls(edit rng, puzzle)
+  expect_plain_agrees(puzzle, rng, 2.0, 30, walls.first_items(rng.between(0, cap)), cap)
+}
+
+test "a chain reaches its cap, never passes it, and still tries every shape" {
+  puzzle =
+    parse("map\nS.....\n......\n......\n.....L\n\nroute S L\n\nwall dot 3\n#\n\nwall bar 3\n##")
+  cap = each(0..4)
+  var chain = Chain<u16>.new(puzzle, random.new(1), each(Style.all), cap)
+  var most = 0, shapes_at_cap = Set<Size>()
+  for _ in 0..500 {
+    chain.run_trial(10.0)
+    walls = chain.maze.walls()
+    most = max(most, walls.size)
+    if walls.size == cap { shapes_at_cap.extend(walls.map(wall => wall.shape)) }
+  }
+
+  expect most == cap and shapes_at_cap.size == if cap == 0 { 0 } else { 2 }
+}
+
+test "a cap of the whole stock changes none of a chain's choices" (seed: u64, style: Style) {
+  puzzle = parse("map\nS....\n.....\n....L\n\nroute S L\n\nwall dot 1\n#\n\nwall bar 1\n##")
+  var capped = Chain<u16>.new(puzzle, random.new(seed), style, 2)
+  var free = Chain<u16>.new(puzzle, random.new(seed), style)
+  for _ in 0..100 {
+    capped.run_trial(2.0)
+    free.run_trial(2.0)
+    expect capped.maze.walls() == free.maze.walls()
+  }
 }

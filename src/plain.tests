@@ -70,14 +70,15 @@ pub data Chain {
   puzzle: Puzzle,
   rng: random.Rng,
   score: Int,
+  cap: Size,
   walls: List<Wall> = [],
   lifted: List<Wall> = [],
   legs: List<List<Layer>> = [],
 }
 
-pub fn Chain.new(puzzle: Puzzle, take rng: random.Rng, walls: [Wall]) -> Chain {
+pub fn Chain.new(puzzle: Puzzle, take rng: random.Rng, walls: [Wall], cap: Size) -> Chain {
   score = model.score(puzzle, walls) else panic("the first walls break a rule")
-  var chain = Chain { puzzle, rng, score, walls }
+  var chain = Chain { puzzle, rng, score, cap, walls }
   chain.trace_routes()
   chain
 }
@@ -108,7 +109,7 @@ fn Chain.make_move(edit self) -> Bool {
     0 => {
       if @puzzle.stock.is_empty() { return false }
       shape = @rng.below(@puzzle.stock.size)
-      @has_spare(shape) and @place_across_routes(shape)
+      @has_spare(shape) and @may_add_one() and @place_across_routes(shape)
     }
     1 => @lift() is not none
     2..=9 => @lift() is some(wall) and @place_across_routes(wall.shape)
@@ -117,7 +118,7 @@ fn Chain.make_move(edit self) -> Bool {
       if @walls.is_empty() { return false }
       barrier = @walls[@rng.below(@walls.size)]
       shape = @rng.below(@puzzle.stock.size)
-      if @has_spare(shape) { return @place_near(shape, barrier, 1) }
+      if @has_spare(shape) { return @may_add_one() and @place_near(shape, barrier, 1) }
       @lift() is some(wall) and @place_near(wall.shape, barrier, 1)
     }
     else => {
@@ -132,6 +133,12 @@ fn Chain.make_move(edit self) -> Bool {
 
 fn Chain.has_spare(self, shape: Size) -> Bool {
   @walls.count(wall => wall.shape == shape) < @puzzle.stock[shape].count
+}
+
+// A wall counts as one, whatever its size, and one that's in use may be traded for it.
+fn Chain.may_add_one(edit self) -> Bool {
+  if @walls.size == @cap { _ = @lift() }
+  @walls.size + 1 <= @cap
 }
 
 fn Chain.add(edit self, wall: Wall) -> Bool {
