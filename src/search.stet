@@ -1,6 +1,6 @@
 // Cools several chains side by side, in rounds, and saves the best layout after each round.
 import random
-import ./anneal { Chain, Style }
+import ./anneal { Chain, Style, no_cap }
 import ./best { Best }
 import ./grid { Cell }
 import ./puzzle { Puzzle }
@@ -42,6 +42,7 @@ pub type Search<T: Count> {
   stage: Stage,
   trials: Size,
   seed: Int,
+  cap: Size,
   rounds_done: Size = 0,
   done_this_round: Size = 0,
   pub readonly trials_done: Size = 0,
@@ -51,16 +52,24 @@ pub type Search<T: Count> {
   claim every method { @best.layout.score >= old @best.layout.score }
 
 // `start` is the layout to beat, which has no walls in a fresh search.
-pub fn Search.new(puzzle: Puzzle, start: Layout, trials: Size, seed: Int) -> Search<T> {
+pub fn Search.new(
+  puzzle: Puzzle,
+  start: Layout,
+  trials: Size,
+  seed: Int,
+  cap: Size = no_cap,
+) -> Search<T> {
+  require start.walls.size <= cap
   claim result.best.layout == start
 
   stage: Stage = if start.walls.is_empty() { :fresh } else { :rebuild }
   layout = if stage is :fresh { start } else { clear_patch(puzzle, start, seed) }
   Search {
-    chains: chains_from<T>(puzzle, layout, stage, seed),
+    chains: chains_from<T>(puzzle, layout, stage, seed, cap),
     stage,
     trials,
     seed,
+    cap,
     best: Best(start),
   }
 }
@@ -70,8 +79,9 @@ fn chains_from<T: Count>(
   layout: Layout,
   stage: Stage,
   seed: Int,
+  cap: Size,
 ) -> List<Chain<T>> {
-  var chains: List<Chain<T>> = [Chain<T>.new(puzzle, random.stream(seed, 0), stage.style)]
+  var chains: List<Chain<T>> = [Chain<T>.new(puzzle, random.stream(seed, 0), stage.style, cap)]
   if not layout.walls.is_empty() { chains[0].start_from(layout) }
   for index in 1..chain_count { chains.push(chains[0].fork(random.stream(seed, index))) }
   chains
@@ -130,7 +140,7 @@ fn Search.end_round(edit self, puzzle: Puzzle) {
   if @stage is :rebuild and @rounds_done == rebuild_rounds {
     @stage = :refine
     @chains.clear()  // This frees their memory for the new ones.
-    @chains = chains_from<T>(puzzle, @best.layout, @stage, @seed)
+    @chains = chains_from<T>(puzzle, @best.layout, @stage, @seed, @cap)
   }
 }
 
@@ -146,6 +156,7 @@ pub fn Search.finish(edit self, puzzle: Puzzle) {
 
 fn Search.save_best(edit self, puzzle: Puzzle) {
   leader = @chains.max_by(chain => chain.best.score) else panic("there are no chains")
+  if leader.best.walls.size > @cap { panic("the search went over its cap") }
   @best.offer(puzzle, leader.best)
 }
 

@@ -3,13 +3,20 @@ import ./parse { parse }
 import ./puzzle { Wall }
 import ./referee { judge }
 
-fn finished_search(puzzle: Puzzle, trials: Size, seed: Int, start: [Wall] = []) -> Layout {
-  var search = Search<u16>.new(puzzle, judge(puzzle, start), trials, seed)
+fn finished_search(
+  puzzle: Puzzle,
+  trials: Size,
+  seed: Int,
+  start: [Wall] = [],
+  cap: Size = no_cap,
+) -> Layout {
+  var search = Search<u16>.new(puzzle, judge(puzzle, start), trials, seed, cap)
   while not search.is_done() {
     before = search.best.layout.score
     search.run_batch(puzzle)
     expect search.best.layout.score >= before
     expect search.chains.all(chain => chain.best.score <= search.best.layout.score)
+    expect search.chains.all(chain => chain.best.walls.size <= cap)
   }
 
   search.finish(puzzle)
@@ -31,14 +38,15 @@ fn every_wall(puzzle: Puzzle) -> List<Wall> {
 }
 
 // Tries every way to add some of the choices to the walls.
-fn highest_score(puzzle: Puzzle, walls: [Wall], choices: [Wall]) -> Int? {
+fn highest_score(puzzle: Puzzle, walls: [Wall], choices: [Wall], cap: Size = no_cap) -> Int? {
   var highest = try model.score(puzzle, walls)
+  if walls.size == cap { return highest }
   for index, wall in choices {
     if walls.count(other => other.shape == wall.shape) == puzzle.stock[wall.shape].count {
       continue
     }
 
-    if highest_score(puzzle, walls + [wall], choices[index + 1..]) is some(score) {
+    if highest_score(puzzle, walls + [wall], choices[index + 1..], cap) is some(score) {
       highest = max(highest, score)
     }
   }
@@ -50,6 +58,32 @@ test "it finds the highest score there is on small puzzles" {
   map = each("S....\n..1..\n.....\n....L", "S.#..\n....1\n.....\nL....", "..1..\n.S.L.\n.....")
   puzzle = parse("map\n{map}\n\nroute S 1 L\n\nwall dot 2\n#\n\nwall corner 1\n##\n#.")
   expect highest_score(puzzle, [], every_wall(puzzle)) == finished_search(puzzle, 20_000, 1).score
+}
+
+test "it finds the highest score there is within a cap, even from a maze that fills the cap" {
+  map = each("S....\n..1..\n.....\n....L", "S.#..\n....1\n.....\nL....")
+  puzzle = parse("map\n{map}\n\nroute S 1 L\n\nwall dot 2\n#\n\nwall bar 1\n###")
+  cap = each(0..3)
+  highest = highest_score(puzzle, [], every_wall(puzzle), cap)
+  dots = [model.wall_at(0, 0, 3, 0), model.wall_at(0, 0, 4, 0)]
+  for start in [dots[..0], dots[..cap]] {
+    expect highest == finished_search(puzzle, 5_000, 1, start, cap).score
+  }
+}
+
+test "a capped search keeps to its cap and its stock, and to the score it began with" (
+  seed: Int,
+  trials: u8,
+) {
+  var rng = random.new(seed)
+  puzzle = model.random_puzzle(edit rng, 6, 5)
+  cap = rng.below(4)
+  walls = model.random_walls(edit rng, puzzle)
+  start = walls.first_items(rng.between(0, cap))
+  start_score = model.score(puzzle, start) else return
+  layout = finished_search(puzzle, trials, seed, start, cap)
+  expect layout.walls.size <= cap
+  expect model.score(puzzle, layout.walls) == layout.score and layout.score >= start_score
 }
 
 test "the model agrees with what it saves, and every wall matters" (seed: Int, trials: u8) {
