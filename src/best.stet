@@ -19,11 +19,17 @@ pub fn Best.offer(edit self, puzzle: Puzzle, proposal: Proposal) {
   if proposal.score > @layout.score { @layout = confirm(puzzle, proposal) }
 }
 
-// Puts the walls that add nothing back in stock, and the rest in reading order.
 pub fn Best.tidy(edit self, puzzle: Puzzle) {
   claim @layout.score == old @layout.score and is_fair(puzzle, @layout)
 
-  @layout = in_reading_order(puzzle, needed_walls(puzzle, @layout), @layout.score)
+  @layout = tidied(puzzle, @layout)
+}
+
+// Puts the walls that add nothing back in stock, and the rest in reading order.
+pub fn tidied(puzzle: Puzzle, layout: Layout) -> Layout {
+  claim result.score == layout.score and is_fair(puzzle, result)
+
+  in_reading_order(puzzle, needed_walls(puzzle, layout), layout.score)
 }
 
 // The walls have to be legal, and have that score.
