@@ -4,6 +4,21 @@ import ./contribution { contributions }
 import ./puzzle { Puzzle }
 import ./referee { Layout, judge }
 
+pub data Cap { walls: Size }
+
+// Any whole number will do. One that's too large for a Size is more walls than any map holds.
+pub Cap is FromText {
+  misfit = "must be a whole number, 0 or more"
+
+  fn read(text: Str) -> Cap? {
+    Cap { walls: try text.trim_prefix("+").parse_size_clamped() }
+  }
+}
+
+pub Cap is Shown {
+  fn text(self) -> Text { "{@walls}" }
+}
+
 // Returns the part of a given maze that a search can start from. If the maze is over the cap, the
 // walls that add nothing go first, and then those that add the least.
 pub fn cut_down(puzzle: Puzzle, given: Layout, cap: Size) -> Layout {

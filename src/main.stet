@@ -1,11 +1,13 @@
-// detour [PUZZLE] [--trials N] [--seed N] [--score MAZE | --from MAZE]
+// detour [PUZZLE] [--trials N] [--seed N] [--walls N] [--score MAZE | --from MAZE]
 import cli
 import io
 import sockets
 import system
 import tasks
 import ./admit { admit }
-import ./best { in_reading_order }
+import ./anneal { no_cap }
+import ./best { in_reading_order, tidied }
+import ./cap { Cap, cut_down }
 import ./contribution { contributions }
 import ./listing { read_listing }
 import ./parse { Mistake, parse }
@@ -21,6 +23,7 @@ data Options {
   file: cli.File?,            // the puzzle, or standard input if there's none
   trials: Size = 10_000_000,  // how many changes to try
   seed: Int = 1,              // another seed gives another search
+  walls: Cap?,                // use at most this many walls in all
   score: cli.File?,           // score this maze, and don't search
   from: cli.File?,            // search on from this maze
 } where score is none or from is none, "--score and --from can't be used together"
@@ -29,6 +32,7 @@ Options is cli.Cli {
   file as "PUZZLE",
   trials as "-n --trials",
   seed as "-s --seed",
+  walls as "--walls N",
   score as "--score MAZE",
   from as "--from MAZE"
 }
@@ -113,13 +117,26 @@ fn solve(input: [u8], options: Options) -> u8 {
 fn search_and_report<T: Count>(puzzle: Puzzle, bare: Layout, options: Options) -> u8 {
   proved require bare.walls.is_empty() and is_fair(puzzle, bare)
 
-  start = if options.from is some(file) { given_layout(puzzle, file) } else { bare }
-  var search = Search<T>.new(puzzle, start, options.trials, options.seed)
+  given = if options.from is some(file) { given_layout(puzzle, file) } else { bare }
+  cap = options.walls?.walls else no_cap
+  var search =
+    Search<T>.new(puzzle, cut_down(puzzle, given, cap), options.trials, options.seed, cap)
   run_search(puzzle, edit search)
   search.finish(puzzle)
 
-  origin: Origin = if options.from is none { :fresh_search } else { :search_from(start.score) }
-  exit_code = print_report(puzzle, search.best.layout, bare, origin)
+  // The search can only fall short of a maze that's over the cap, and even that one isn't lost.
+  found = search.best.layout
+  layout = if found.score >= given.score { found } else { tidied(puzzle, given) }
+
+  origin: Origin = if options.from is none { :fresh_search } else { :search_from(given.score) }
+  exit_code = print_report(puzzle, layout, bare, origin)
+  if exit_code == 0 and layout.walls.size > cap {
+    io.print_error(
+      "detour: this is the given maze, which has more walls than --walls {cap} allows. "
+        + "The best that was found within the cap scores only {found.score}"
+    )
+  }
+
   if exit_code == 0 and not search.is_done() {
     io.print_error("detour: stopped after {search.trials_done.with_commas()} trials")
   }
