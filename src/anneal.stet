@@ -71,6 +71,8 @@ pub type Chain<T: Count> {
     @maze.kit.puzzle == old @maze.kit.puzzle and @best.score >= old @best.score
   }
   claim @best.score >= @score
+  // It never has more walls than its cap, even partway through a trial.
+  claim @maze.wall_count() <= @cap and @accepted.size <= @cap and @best.walls.size <= @cap
 
 // The bare map mustn't cut off a waypoint.
 pub fn Chain.new(
@@ -79,7 +81,7 @@ pub fn Chain.new(
   style: Style = :quick,
   cap: Size = no_cap,
 ) -> Chain<T> {
-  claim result.maze.kit.puzzle == puzzle
+  claim result.maze.kit.puzzle == puzzle and result.cap == cap
 
   maze = Maze(puzzle)
   survey = Survey<T>.new(puzzle)
@@ -100,7 +102,7 @@ pub fn Chain.new(
 
 // Puts a whole layout on a new chain's map, as one trial that's kept.
 pub fn Chain.start_from(edit self, layout: Layout) {
-  require layout.walls.size <= @cap
+  require @maze.wall_count() + layout.walls.size <= @cap
   claim @score == layout.score
 
   @maze.place_all(layout.walls)
@@ -211,9 +213,15 @@ inline fn Chain.make(edit self, move: Move) -> Bool {
 
 // At the cap, a spare wall can only come in if another is lifted for it. That's how a chain chooses
 // its shapes. A cap of the whole stock changes nothing, since by then no wall is spare.
-inline fn Chain.make_room(edit self) -> Bool { @maze.standing().size < @cap or @lift() is not none }
+inline fn Chain.make_room(edit self) -> Bool {
+  claim if result { @maze.wall_count() < @cap }
+
+  @maze.wall_count() < @cap or @lift() is not none
+}
 
 inline fn Chain.lift(edit self) -> Piece? {
+  claim @maze.wall_count() == (old self).maze.wall_count() - Int(result is not none)
+
   if @maze.standing().is_empty() { return none }
   @maze.lift(@rng.below(@maze.standing().size))
 }
@@ -221,6 +229,8 @@ inline fn Chain.lift(edit self) -> Piece? {
 // Prefers a placement that cuts all of a leg's shortest routes. It settles for one that cuts only
 // some, since on open ground it takes several walls to cut them all.
 fn Chain.place_across_routes(edit self, shape: Size) -> Bool {
+  proved require @maze.wall_count() < @cap
+
   // In a corridor, a wall that cuts every route often cuts off the waypoint too, and it's the other
   // placements that prepare the next detour. Always insisting scored a third less on open maps.
   strict_attempts = if @rng.chance(0.5) { aim_attempts } else { 0 }
@@ -241,6 +251,9 @@ fn Chain.place_across_routes(edit self, shape: Size) -> Bool {
 
 // Places a wall within `reach` squares of another, which may have been lifted.
 fn Chain.place_near(edit self, shape: Size, other: Piece, reach: Size) -> Bool {
+  proved require @maze.wall_count() < @cap
+  claim @maze.wall_count() <= (old self).maze.wall_count() + 1
+
   for attempt in 0..@style.gap_attempts + fit_attempts {
     cells = @maze.kit.forms[other.form].cells[..]
     shift = Cell { x: @rng.between(-reach, reach), y: @rng.between(-reach, reach) }

@@ -14,6 +14,7 @@ pub fn Best.new(take layout: Layout) -> Best { Best { layout } }
 pub fn Best.offer(edit self, puzzle: Puzzle, proposal: Proposal) {
   claim @layout.score == max(old @layout.score, proposal.score)
   claim if proposal.score <= old @layout.score { @layout == old @layout }
+  claim if proposal.score > old @layout.score { @layout.walls == proposal.walls }
   claim if is_fair(puzzle, old @layout) { is_fair(puzzle, @layout) }
 
   if proposal.score > @layout.score { @layout = confirm(puzzle, proposal) }
@@ -21,6 +22,7 @@ pub fn Best.offer(edit self, puzzle: Puzzle, proposal: Proposal) {
 
 pub fn Best.tidy(edit self, puzzle: Puzzle) {
   claim @layout.score == old @layout.score and is_fair(puzzle, @layout)
+  claim @layout.walls.size <= old @layout.walls.size
 
   @layout = tidied(puzzle, @layout)
 }
@@ -28,6 +30,7 @@ pub fn Best.tidy(edit self, puzzle: Puzzle) {
 // Puts the walls that add nothing back in stock, and the rest in reading order.
 pub fn tidied(puzzle: Puzzle, layout: Layout) -> Layout {
   claim result.score == layout.score and is_fair(puzzle, result)
+  claim result.walls.size <= layout.walls.size
 
   in_reading_order(puzzle, needed_walls(puzzle, layout), layout.score)
 }

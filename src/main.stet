@@ -77,7 +77,7 @@ fn given_layout(puzzle: Puzzle, file: cli.File) -> Layout {
 
 // It stops early if the task is canceled.
 fn run_search<T: Count>(puzzle: Puzzle, edit search: Search<T>) {
-  claim search.best.layout.score >= old search.best.layout.score
+  claim search.best.layout.score >= old search.best.layout.score and search.cap == old search.cap
 
   shows_progress = Terminal.is_terminal(:error)
   while not search.is_done() and tasks.yield_now() {
@@ -116,6 +116,15 @@ fn solve(input: [u8], options: Options) -> u8 {
 
 fn search_and_report<T: Count>(puzzle: Puzzle, bare: Layout, options: Options) -> u8 {
   proved require bare.walls.is_empty() and is_fair(puzzle, bare)
+
+  // A report is within the cap, unless it keeps the score of a given maze that was over it too.
+  claim before print_report(_, layout, _, _) {
+    if options.walls is some(limit) and layout.walls.size > limit.walls {
+      any given_layout returned start {
+        start.walls.size >= layout.walls.size and start.score == layout.score
+      }
+    }
+  }
 
   given = if options.from is some(file) { given_layout(puzzle, file) } else { bare }
   cap = options.walls?.walls else no_cap

@@ -48,7 +48,7 @@ pub type Maze {
 pub fn Maze.new(puzzle: Puzzle) -> Maze {
   require puzzle.is_well_formed()
   claim result.kit.puzzle == puzzle
-  claim result.kept_walls().size == 0
+  claim result.kept_walls().size == 0 and result.wall_count() == 0
 
   grid = puzzle.grid
   Maze {
@@ -100,6 +100,9 @@ pub inline fn Maze.standing(self) -> [Piece] { @pieces[..@pieces.size - @lifted_
 
 pub inline fn Maze.lifted(self) -> [Piece] { @pieces[@pieces.size - @lifted_count..] }
 
+// How many walls there are, as this trial has left them so far.
+pub inline fn Maze.wall_count(self) -> Int { @standing().size + @placed.size }
+
 pub inline fn Maze.is_open(self, spot: Int) -> Bool { @ground[spot] != closed }
 
 pub inline fn Maze.has_room_for(self, piece: Piece) -> Bool {
@@ -137,6 +140,7 @@ pub inline fn Maze.place(edit self, piece: Piece) {
 
 pub fn Maze.place_all(edit self, walls: [Wall]) {
   claim @is_trial_of(old self)
+  claim @wall_count() == (old self).wall_count() + walls.size
 
   for wall in walls {
     piece = @kit.piece_of(wall) else panic("a wall is off the map")
@@ -146,7 +150,7 @@ pub fn Maze.place_all(edit self, walls: [Wall]) {
 }
 
 pub fn Maze.keep(edit self) {
-  claim @is_at_rest() and @kit == old @kit
+  claim @is_at_rest() and @kit == old @kit and @wall_count() == (old self).wall_count()
   claim every spot: Int { @had_open(spot) == (old self).has_open(spot) }
 
   @put_trial_on_board()
@@ -279,8 +283,12 @@ pub fn Maze.score(edit self) -> Int? {
 // Drops walls one at a time while the score stays the same, and returns the rest. One pass is
 // enough, since dropping a wall never makes another matter less.
 pub fn needed_walls(puzzle: Puzzle, layout: Layout) -> List<Wall> {
+  claim result.size <= layout.walls.size
+
   var maze = Maze.of(puzzle, layout)
   for index in reverse 0..layout.walls.size {
+    invariant maze.is_at_rest() and maze.wall_count() <= layout.walls.size
+
     if maze.score_without(index) == layout.score { maze.keep() } else { maze.undo() }
   }
 

@@ -42,7 +42,7 @@ pub type Search<T: Count> {
   stage: Stage,
   trials: Size,
   seed: Int,
-  cap: Size,
+  pub readonly cap: Size,
   rounds_done: Size = 0,
   done_this_round: Size = 0,
   pub readonly trials_done: Size = 0,
@@ -50,6 +50,9 @@ pub type Search<T: Count> {
 }
   // The saved best score never falls as the search continues.
   claim every method { @best.layout.score >= old @best.layout.score }
+  // It never saves a layout with more walls than the cap that it was given.
+  claim @best.layout.walls.size <= @cap
+  claim every method { @cap == old @cap }
 
 // `start` is the layout to beat, which has no walls in a fresh search.
 pub fn Search.new(
@@ -60,7 +63,7 @@ pub fn Search.new(
   cap: Size = no_cap,
 ) -> Search<T> {
   require start.walls.size <= cap
-  claim result.best.layout == start
+  claim result.best.layout == start and result.cap == cap
 
   stage: Stage = if start.walls.is_empty() { :fresh } else { :rebuild }
   layout = if stage is :fresh { start } else { clear_patch(puzzle, start, seed) }
