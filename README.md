@@ -69,8 +69,9 @@ Blank lines separate the sections, and a line that starts with `//` is a comment
 `--score` doesn't search. It reports on exactly the given walls, even those that add nothing.
 
 `--from` searches on from them, and adds a line such as `Start: 20 (beaten by 4)`. If it says
-`not beaten`, the maze is the given one, less any walls that add nothing. Give each run a new seed,
-and send it to a new file, since `>` empties a file before it's read.
+`not beaten`, the maze is the given one, less any walls that add nothing, unless that's over a cap
+(see below). Give each run a new seed, and send it to a new file, since `>` empties a file before
+it's read.
 
 A maze file is a saved report, of which only the table's shapes and squares count, or a list:
 
@@ -101,6 +102,24 @@ Each pair is for seeds 1 to 10 and 11 to 20, and slow/carry_on.py measures them 
 | 20 | 1650, 1704 | 1778, 1832 | 1864, 1792 |
 
 Ten in a row beat the best fresh run 18 times out of 20, and averaged 96 steps more.
+
+## A cap on the walls
+
+    tmp/main puzzles/garden.txt --walls 5 > five.txt
+    tmp/main puzzles/garden.txt --walls 5 --from five.txt --seed 2 > better.txt
+
+`--walls N` has the search use at most N walls in all, and choose their shapes. A wall counts as one,
+whatever its size, and each shape's own stock still applies. N may be 0. A cap of at least the whole
+stock changes nothing, and nor does any cap with `--score`.
+
+With `--from`, the given walls count toward N, and may be traded for other shapes. **A given maze
+that's already over the cap may be printed as it is,** since `--from` never lowers a score. That
+happens, with a warning on standard error, unless the search finds a maze within the cap that scores
+at least as much. So to set a challenge with fewer walls, start without `--from`.
+
+On ten 20 by 15 levels with 20 walls, which it wasn't tuned on, one default run of `--walls 5` always
+equaled the best of the 121 ways to cut the stock down to five, at a million trials each.
+slow/cut_stocks.py measures that again.
 
 ## Speed
 
@@ -137,6 +156,9 @@ that don't panic. They don't show that a run ends.
   the game. If a wall that was read is misplaced or out of stock, the first such wall's line is named.
 - In every layout that a chain accepts, no wall is off the map, or on a rock, a waypoint or another
   wall. Its spare walls and those in use add up to the stock.
+- A chain never has more walls than its cap, even partway through a trial. No search's report has
+  more than `--walls` allows, unless the given maze had at least as many and the same score. For
+  reports, this rests on the check of each saved layout, below.
 - A leg's length, as read off a chain's kept distances, is exactly that of its shortest walk,
   however the walls have moved.
 - The referee, which uses no bitboards, passes just the legal layouts, and each foul that it names
@@ -154,6 +176,7 @@ that each is enough for its rule.
   cut off, and the score is exact. So a wrong bound or flood could stop the program or refuse a good
   trial, but can't get a bad one accepted.
 - Before a layout is saved as the best or printed, the referee has to pass it with the same score.
+- Before a chain's layout is saved as the best, it has to be within the cap.
 - The referee works out each wall's contribution, by judging the layout without that wall, and each
   has to be more than 0, except with `--score`.
 
@@ -166,6 +189,8 @@ that each is enough for its rule.
   itself when it's given back
 - that a maze's form and order make no difference, that one that isn't beaten is the one printed,
   and that a search builds on it
+- reading `--walls`, that a cap of the whole stock changes nothing, that shapes are traded, and which
+  maze and warning are printed when the given one is over the cap
 - how good the mazes are, which is compared with trying every layout on small maps, and with
   adding one more wall in long corridors
 - that Ctrl-C gives a whole report. It's only proved that parsing and printing are both inside the
@@ -180,6 +205,7 @@ scripts in test/ work out the built program's reports again, on maps of up to 10
 | In src/ | What it has |
 |-|-|
 | grid, shape, puzzle, parse | The puzzle, and how it's read |
+| cap | The cap on the walls, and how a given maze is cut down to it |
 | listing, admit | How a maze file is read, and why it may be refused |
 | bitboard, flood | A flood for maps of any size, with a diagonal in each word |
 | packed | A quicker flood in vectors, for maps of up to 128 by 128 |
