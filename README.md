@@ -144,43 +144,43 @@ first four rows, run `PROGRAM=tmp/main test/levels.py --time`.
 
 ## What's proved and what's tested
 
-src/rules.stet states the rules. The proofs start from the puzzle as it was read, and are about runs
-that don't panic. They don't show that a run ends.
+A search runs eight *chains*, each of which anneals a layout of its own, and saves the best that they
+find. A *referee*, which uses no bitboards, judges each maze that's given, saved or printed.
+
+src/rules.stet states the rules. The proofs start from the puzzle, the options and any given walls as
+they were read, and are about runs that don't panic. They don't show that a run ends.
 
 **Proved:**
-- The saved best score never falls. At the end of each round, and before it's printed, it's at
-  least every chain's best.
-- No report has a lower score than the walls that were read from a maze file, even if the search is
-  interrupted.
-- If every line of a maze file was read as a wall, it's refused if, and only if, it breaks a rule of
-  the game. If a wall that was read is misplaced or out of stock, the first such wall's line is named.
+- The saved best score never falls. When the search ends, it's at least every chain's best. That the
+  report shows this saved maze is only tested.
+- No report has a lower score than the given maze, even if the search is interrupted.
+- The check of a given maze refuses it if, and only if, it breaks a rule of the game. It names the
+  line of the first wall that's misplaced or out of stock. That the command then accepts or refuses
+  the maze accordingly is only tested.
 - In every layout that a chain accepts, no wall is off the map, or on a rock, a waypoint or another
   wall. Its spare walls and those in use add up to the stock.
-- A chain never has more walls than its cap, even partway through a trial. No search's report has
-  more than `--walls` allows, unless the given maze had at least as many and the same score. For
-  reports, this rests on the check of each saved layout, below.
-- A leg's length, as read off a chain's kept distances, is exactly that of its shortest walk,
-  however the walls have moved.
-- The referee, which uses no bitboards, passes just the legal layouts, and each foul that it names
-  is real. So you're only told that there's no way through if there's none, and it's for the first
-  such leg. Its score is exactly the length of the shortest route through the waypoints in order.
-  Its own distances are checked on every call, and these proofs rest on that check.
-- The flood for maps of up to 128 by 128 gives the fewest steps between two open squares of its
-  board, and finds no way only if there's none, provided that the lower bound it's given is true.
-  Each frame's rows fit its lanes, and each square has a bit of its own. Putting the map and the
-  walls on that board is only tested.
+- A chain never has more walls than its cap, even partway through a trial. That each chain gets the
+  cap from `--walls` is only tested.
+- The distances that a chain keeps give each leg's exact length, however the walls have moved.
+- On maps of up to 128 by 128, a flood gives the fewest steps between two open squares, and finds no
+  way only if there's none. It has to be given the right open squares and a true lower bound on the
+  steps, and that's only tested.
 
 **Checked at run time,** with a panic if it fails. It's proved that none of these is skipped, and
 that each is enough for its rule.
+- The referee checks its own distances on every call. So it passes just the legal layouts, and its
+  score is exactly the length of the shortest route through the waypoints in order. If it finds no
+  way through, there's none, and it names the first such leg.
 - Whenever a chain accepts a trial: no shape is used more often than it's stocked, no waypoint is
   cut off, and the score is exact. So a wrong bound or flood could stop the program or refuse a good
   trial, but can't get a bad one accepted.
 - Before a layout is saved as the best or printed, the referee has to pass it with the same score.
-- Before a chain's layout is saved as the best, it has to be within the cap.
+- Before a chain's layout is saved as the best, it has to be within `--walls`. So a search's report
+  can only be over the cap if the given maze was. It then has that maze's score, and no more walls.
 - The referee works out each wall's contribution, by judging the layout without that wall, and each
   has to be more than 0, except with `--score`.
 
-**Only tested,** mostly against a slow model or the referee:
+**Also only tested,** mostly against a slow model or the referee:
 - that those checks never fail, and that a chain accepts the trials that it should
 - the flood for larger maps, the bounds that spare a flood, and the routes that walls are aimed at.
   The tests have up to 16 waypoints, shapes up to 9 long, legs of over 250 steps and every frame
@@ -196,9 +196,9 @@ that each is enough for its rule.
 - that Ctrl-C gives a whole report. It's only proved that parsing and printing are both inside the
   call that catches it
 
-A chain is also compared, trial by trial, with a plain one that measures every leg afresh. The
-careful chain that `--from` uses only has its layouts and scores checked against the model. The
-scripts in test/ work out the built program's reports again, on maps of up to 1000 by 1000.
+A fresh search's chain is also compared, trial by trial, with a plain one that measures every leg
+afresh. With `--from`, only its layouts and scores are checked against the model. The scripts in
+test/ work out the built program's reports again, on maps of up to 1000 by 1000.
 
 ## The code
 
