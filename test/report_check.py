@@ -1,10 +1,15 @@
 """Works out a report again from its puzzle and its walls, whichever maze the search found."""
 
 
+class CutOff(Exception):
+    """There's no way to a waypoint."""
+
+
 def distance(ground, start, goal):
     behind, front, steps = set(), {start}, 0
     while goal not in front:
-        assert front, "a waypoint is cut off"
+        if not front:
+            raise CutOff
         beside = {cell + step for cell in front for step in (1, -1, 1j, -1j)}
         behind, front = front, (beside & ground) - behind
         steps += 1
@@ -13,6 +18,16 @@ def distance(ground, start, goal):
 
 def score(ground, stops):
     return sum(distance(ground, start, goal) for start, goal in zip(stops, stops[1:]))
+
+
+def score_with(cells, ground, stops):
+    """Returns the score once the cells are walled up, or 0 if that breaks a rule."""
+    if not ground.issuperset(cells) or any(stop in cells for stop in stops):
+        return 0
+    try:
+        return score(ground.difference(cells), stops)
+    except CutOff:
+        return 0
 
 
 def from_corner(cells):
