@@ -25,6 +25,8 @@ one of those rules needs an exception.
 12. A search never builds a maze with more walls than the cap. A report only has more if it shows
     the given maze, for the sake of rule 9 or with `--score`.
 13. A cap that's at least the whole stock gives exactly the report that no cap gives.
+14. An uninterrupted search of a million trials or more scores at least as much as any legal maze
+    within the cap that just fills one gate with walls of one straight shape, end to end.
 
 ## Other rules that a user would notice
 - Marchers step up, down, left or right, and each step scores 1.
@@ -33,6 +35,8 @@ one of those rules needs an exception.
 - Walls are lettered in reading order, starting again after z. Columns and rows count from 1.
 - A mark that's two columns wide, such as an emoji, is drawn without its brackets.
 - The same puzzle, seed and number of trials give the same maze, on any number of cores.
+- A straight shape is one unbroken row of squares. A waypoint doesn't end a gate, so a gate that has
+  one can't be filled.
 - The saved best lasts one run. Nothing is written to disk.
 - A trial counts even if its wall finds nowhere to fit.
 - Cooling is spread over the trials that were asked for. So a longer run is a different search, and

@@ -34,6 +34,20 @@ highest there is, so on a hard map try several seeds. Ctrl-C prints the best maz
 one quits without it. It exits with 1 for a mistake in the puzzle or a given maze, 2 for a bad option
 or an unreadable file, and 3 if output is lost.
 
+## What a search may miss
+
+A *gate* is a stretch of ground along one row or column, between rocks or the map's edges. After a
+million trials or more, a search tries filling each gate of the bare map with walls of one straight
+shape, end to end. So it scores at least as much as any such maze that's legal and within the cap.
+
+It may still miss other barriers that add nothing until their last wall is in, and more seeds seldom
+help with those:
+- two or more wide gates at once, or a wide gate together with the best use of the other walls
+- a gate that takes a mix of shapes, or shapes that aren't straight
+- a barrier that bends or runs diagonally, or that ends at another wall
+
+If you can see such a maze, give it to `--from`.
+
 ## A puzzle
 
 ```text
@@ -214,6 +228,7 @@ test/ work out the built program's reports again, on maps of up to 1000 by 1000.
 | kit, maze | The stock's poses laid out for the map, and the working layout |
 | window, bounds, screen | Bounds on a trial's legs, and the floods that settle the rest |
 | anneal, turns, search | One chain's trials, and eight chains that share the cores |
+| gates | Filling one gate, which is tried after the trials |
 | rules, walk, referee, best, contribution | The rules, the referee, the saved best and what each wall adds |
 | report, main | The output and the command |
 | reach, proofs/ | Terms and lemmas for the proofs, none of which runs |

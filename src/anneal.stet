@@ -109,6 +109,30 @@ pub fn Chain.start_from(edit self, layout: Layout) {
   @keep(layout.score)
 }
 
+// Returns the score with some spare walls added, if they fit, keep to the cap, cut off no waypoint
+// and beat a score. The layout is left as it was.
+pub simd fn Chain.score_with(edit self, walls: [Wall], to_beat: Int) -> Int? {
+  score = if @place_all(walls) {
+    @screen.score(edit @maze, edit @survey, to_beat + 1)
+  } else {
+    none
+  }
+
+  @maze.undo()
+  if score is some(steps) and steps > to_beat { steps } else { none }
+}
+
+// Returns false if a wall has no room or would be over the cap, which may leave others placed.
+inline fn Chain.place_all(edit self, walls: [Wall]) -> Bool {
+  for wall in walls {
+    piece = @maze.kit.piece_of(wall) else return false
+    if @maze.wall_count() >= @cap or not @maze.has_room_for(piece) { return false }
+    @maze.place(piece)
+  }
+
+  true
+}
+
 // `heat` is the temperature, as a share of the best score per wall.
 pub simd fn Chain.run_trials(edit self, count: Size, heat: F64) {
   for _ in 0..count {

@@ -37,6 +37,9 @@ Options is cli.Cli {
   from as "--from MAZE"
 }
 
+// A shorter search isn't polished, since that could take longer than its trials.
+const least_trials_to_polish = 1_000_000
+
 type BadMaze { file: Text, mistake: Mistake }
 
 // Signals are caught all the way from parsing the puzzle to printing its report.
@@ -131,6 +134,10 @@ fn search_and_report<T: Count>(puzzle: Puzzle, bare: Layout, options: Options) -
   var search =
     Search<T>.new(puzzle, cut_down(puzzle, given, cap), options.trials, options.seed, cap)
   run_search(puzzle, edit search)
+  if search.is_done() and options.trials >= least_trials_to_polish {
+    search.polish(puzzle, tasks.yield_now)
+  }
+
   search.finish(puzzle)
 
   // The search can only fall short of a maze that's over the cap, and even that one isn't lost.

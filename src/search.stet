@@ -1,7 +1,8 @@
 // Cools several chains side by side, in rounds, and saves the best layout after each round.
 import random
-import ./anneal { Chain, Style, no_cap }
+import ./anneal { Chain, Proposal, Style, no_cap }
 import ./best { Best }
+import ./gates { best_filled_gate }
 import ./grid { Cell }
 import ./puzzle { Puzzle }
 import ./referee { Layout, is_fair, judge }
@@ -147,6 +148,17 @@ fn Search.end_round(edit self, puzzle: Puzzle) {
   }
 }
 
+// Follows the trials with what a player would try first, for as long as it may go on.
+pub fn Search.polish(edit self, puzzle: Puzzle, may_go_on: fn() -> Bool) {
+  claim @best.layout.score >= old @best.layout.score
+
+  @save_best(puzzle)
+  @chains.truncate(1)  // This frees their memory for the chains that polishing uses.
+  if best_filled_gate<T>(puzzle, @best.layout.score, @cap, may_go_on) is some(gate) {
+    @save(puzzle, gate)
+  }
+}
+
 // Readies the best layout for printing, whether or not all of the trials have run.
 pub fn Search.finish(edit self, puzzle: Puzzle) {
   claim @best.layout.score >= old @best.layout.score
@@ -159,8 +171,12 @@ pub fn Search.finish(edit self, puzzle: Puzzle) {
 
 fn Search.save_best(edit self, puzzle: Puzzle) {
   leader = @chains.max_by(chain => chain.best.score) else panic("there are no chains")
-  if leader.best.walls.size > @cap { panic("the search went over its cap") }
-  @best.offer(puzzle, leader.best)
+  @save(puzzle, leader.best)
+}
+
+fn Search.save(edit self, puzzle: Puzzle, proposal: Proposal) {
+  if proposal.walls.size > @cap { panic("the search went over its cap") }
+  @best.offer(puzzle, proposal)
 }
 
 // Returns a round's temperature, as a share of the score per wall.

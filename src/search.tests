@@ -152,6 +152,22 @@ test "stopping at any stage never loses the given maze's score" {
   expect search.best.layout.score > start.score or search.best.layout == start
 }
 
+test "polishing fills a gate, unless it's stopped or the maze so far is as good" {
+  puzzle = parse("map\nS...L\n.....\n.#.#.\n.....\n\nroute S L\n\nwall dot 2\n#")
+  gate = [model.wall_at(0, 0, 1, 0), model.wall_at(0, 0, 1, 1)]
+  rival = [model.wall_at(0, 0, 3, 0), model.wall_at(0, 0, 3, 1)]
+  expect polished(puzzle, []).walls == gate
+  expect polished(puzzle, [], may_go_on: false).walls == []
+  expect polished(puzzle, rival).walls == rival
+}
+
+fn polished(puzzle: Puzzle, start: [Wall], cap: Size = no_cap, may_go_on: Bool = true) -> Layout {
+  var search = Search<u16>.new(puzzle, judge(puzzle, start), 0, 1, cap)
+  search.polish(puzzle, () => may_go_on)
+  search.finish(puzzle)
+  search.best.layout
+}
+
 test "no trial is lost in the sharing" (total: Size) {
   expect List.filled_by(round_count, round => share(total, round_count, round)).sum() == total
 }
