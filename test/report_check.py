@@ -51,7 +51,7 @@ def poses(drawing):
     return [from_corner([cell * turn for cell in side]) for side in sides for turn in (1, 1j, -1, -1j)]
 
 
-def checked_score(puzzle, report):
+def read_puzzle(puzzle):
     """The puzzle has its map first, then its route, and then its walls."""
     (_, *rows), (route,), *shapes = (part.splitlines() for part in puzzle.split("\n\n"))
     marks = route.split()[1:]
@@ -59,13 +59,21 @@ def checked_score(puzzle, report):
     for heading, *drawing in shapes:
         _, name, count = heading.split()
         stock[name] = int(count), poses(drawing)
+    return rows, marks, stock
 
-    drawing, summary, *rest = (part.splitlines() for part in report.split("\n\n"))
-    (table,) = rest or [[]]  # A maze with no walls has no table.
-    walls = [
+
+def read_walls(table):
+    return [
         (name, int(adds), {complex(*map(int, cell.split(","))) for cell in cells})
         for _, name, adds, *cells in map(str.split, table[1:])
     ]
+
+
+def checked_score(puzzle, report):
+    rows, marks, stock = read_puzzle(puzzle)
+    drawing, summary, *rest = (part.splitlines() for part in report.split("\n\n"))
+    (table,) = rest or [[]]  # A maze with no walls has no table.
+    walls = read_walls(table)
 
     stops = [find(rows, mark).pop() for mark in marks]
     ground = bare = find(rows, [".", *marks])

@@ -1,10 +1,12 @@
 #!/usr/bin/env python3
 """After a million trials, no one spare wall raises the built program's score."""
 import os
+import re
 import subprocess
+from pathlib import Path
 
-from report_check import checked_score
-from sample_levels import level
+from report_check import checked_score, find, read_puzzle, read_walls, score_with
+from sample_levels import ODD, level
 
 
 def run(puzzle, *options):
@@ -15,3 +17,36 @@ def run(puzzle, *options):
 # Annealing alone scores 253 here, and one more stone at 14,7 makes that 255.
 puzzle = level(27, 19, 2, 999, {"stone": "#"}, seed=4)
 assert checked_score(puzzle, run(puzzle, "--trials", 1_000_000)) >= 255
+
+
+def can_be_beaten(puzzle, report, cap):
+    """Tries each pose of each spare shape on every square."""
+    best = checked_score(puzzle, re.sub("Start: .*\n", "", report))
+    rows, marks, stock = read_puzzle(puzzle)
+    walls = read_walls(report.split("\n\n")[2].splitlines())
+    ground = find(rows, [".", *marks]).difference(*(cells for _, _, cells in walls))
+    stops = [find(rows, mark).pop() for mark in marks]
+    spare_poses = {
+        frozenset(pose)
+        for name, (count, poses) in stock.items()
+        for pose in poses
+        if len(walls) < cap and sum(used == name for used, _, _ in walls) < count
+    }
+    return any(
+        score_with({corner + cell for cell in pose}, ground, stops) > best
+        for pose in spare_poses
+        for corner in find(rows, [".", "#", *marks])
+    )
+
+
+# Each level has more walls than a maze can use. The given maze is one that a short search found.
+STOCKS = [{"stone": "#"}, {"stone": "#", "corner": "##\n#."}, {"plank": "##", "pair": ODD["pair"]}]
+beaten = []
+for number in range(18):
+    puzzle = level(36, 30, 2 + number % 2, 900, STOCKS[number % 3], seed=number)
+    Path("maze").write_text(run(puzzle, "--trials", 2000), encoding="utf-8")
+    start = ["--from", "maze"] if number % 4 == 3 else []
+    cap = 250 if number % 5 == 4 else 900
+    if can_be_beaten(puzzle, run(puzzle, "--trials", 1_000_000, "--walls", cap, *start), cap):
+        beaten.append(number)
+assert not beaten, f"one spare wall beats the search on levels {beaten}"
