@@ -27,6 +27,8 @@ one of those rules needs an exception.
 13. A cap that's at least the whole stock gives exactly the report that no cap gives.
 14. An uninterrupted search of a million trials or more scores at least as much as any legal maze
     within the cap that just fills one gate with walls of one straight shape, end to end.
+15. No one spare wall that the stock and the cap allow raises the score of an uninterrupted search
+    of a million trials or more.
 
 ## Other rules that a user would notice
 - Marchers step up, down, left or right, and each step scores 1.

@@ -40,8 +40,12 @@ A *gate* is a stretch of ground along one row or column, between rocks or the ma
 million trials or more, a search tries filling each gate of the bare map with walls of one straight
 shape, end to end. So it scores at least as much as any such maze that's legal and within the cap.
 
-It may still miss other barriers that add nothing until their last wall is in, and more seeds seldom
-help with those:
+Then it tries each spare wall in every place, adds those that raise the score and drops any that are
+left idle, until no one wall that the stock and the cap allow would raise it. A shorter or interrupted
+search promises neither of these.
+
+It may still miss a gain that takes moving a wall, and other barriers that add nothing until their
+last wall is in. More seeds seldom help with these:
 - two or more wide gates at once, or a wide gate together with the best use of the other walls
 - a gate that takes a mix of shapes, or shapes that aren't straight
 - a barrier that bends or runs diagonally, or that ends at another wall
@@ -228,7 +232,7 @@ test/ work out the built program's reports again, on maps of up to 1000 by 1000.
 | kit, maze | The stock's poses laid out for the map, and the working layout |
 | window, bounds, screen | Bounds on a trial's legs, and the floods that settle the rest |
 | anneal, turns, search | One chain's trials, and eight chains that share the cores |
-| gates | Filling one gate, which is tried after the trials |
+| gates, spares | The polish that follows the trials: filling one gate, and adding spare walls |
 | rules, walk, referee, best, contribution | The rules, the referee, the saved best and what each wall adds |
 | report, main | The output and the command |
 | reach, proofs/ | Terms and lemmas for the proofs, none of which runs |

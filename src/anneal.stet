@@ -122,6 +122,15 @@ pub simd fn Chain.score_with(edit self, walls: [Wall], to_beat: Int) -> Int? {
   if score is some(steps) and steps > to_beat { steps } else { none }
 }
 
+pub inline fn Chain.has_spare(self, shape: Size) -> Bool { @maze.spare[shape] > 0 }
+
+// Adds a spare wall, if it may go there and raises the score.
+pub fn Chain.add_if_better(edit self, wall: Wall) {
+  score = @score_with([wall], @score) else return
+  if not @place_all([wall]) { panic("a wall lost its room") }
+  @keep(score)
+}
+
 // Returns false if a wall has no room or would be over the cap, which may leave others placed.
 inline fn Chain.place_all(edit self, walls: [Wall]) -> Bool {
   for wall in walls {

@@ -6,6 +6,7 @@ import ./gates { best_filled_gate }
 import ./grid { Cell }
 import ./puzzle { Puzzle }
 import ./referee { Layout, is_fair, judge }
+import ./spares { with_spare_walls }
 import ./steps { Count }
 import ./turns { run_in_turns }
 
@@ -156,6 +157,15 @@ pub fn Search.polish(edit self, puzzle: Puzzle, may_go_on: fn() -> Bool) {
   @chains.truncate(1)  // This frees their memory for the chains that polishing uses.
   if best_filled_gate<T>(puzzle, @best.layout.score, @cap, may_go_on) is some(gate) {
     @save(puzzle, gate)
+  }
+
+  // A new wall can make a place for another. It can also leave others idle, and dropping those
+  // frees their stock and their ground. So this only ends when a tidy layout gains nothing.
+  while may_go_on() {
+    @best.tidy(puzzle)
+    grown = with_spare_walls<T>(puzzle, @best.layout, @cap, may_go_on)
+    if grown.score <= @best.layout.score { break }
+    @save(puzzle, grown)
   }
 }
 

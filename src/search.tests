@@ -102,6 +102,10 @@ test "that holds with many waypoints and large shapes, and on maps too large to 
 
 fn expect_every_wall_matters(puzzle: Puzzle, trials: Size, seed: Int) {
   layout = finished_search(puzzle, trials, seed) catch :cut_off(_) { return }
+  expect_tidy(puzzle, layout)
+}
+
+fn expect_tidy(puzzle: Puzzle, layout: Layout) {
   expect model.score(puzzle, layout.walls) == layout.score
   for index in 0..layout.walls.size {
     others = layout.walls[..index] + layout.walls[index + 1..]
@@ -166,6 +170,49 @@ fn polished(puzzle: Puzzle, start: [Wall], cap: Size = no_cap, may_go_on: Bool =
   search.polish(puzzle, () => may_go_on)
   search.finish(puzzle)
   search.best.layout
+}
+
+test "once a maze is polished, every wall matters and no spare one would add a step" (
+  seed: u64,
+  is_crowded: Bool,
+) {
+  var rng = random.new(seed)
+  puzzle = if is_crowded {
+    model.crowded_puzzle(edit rng, 6, 5)
+  } else {
+    model.random_puzzle(edit rng, 6, 5)
+  }
+
+  cap = [0, 1, 2, 3, no_cap, no_cap][rng.below(6)]
+  walls = model.random_walls(edit rng, puzzle)
+  start_score = model.score(puzzle, walls.first_items(cap)) else return
+  layout = polished(puzzle, walls.first_items(cap), cap)
+  expect layout.walls.size <= cap and layout.score >= start_score
+  expect_tidy(puzzle, layout)
+  if layout.walls.size == cap { return }
+  for wall in every_wall(puzzle) {
+    if model.score(puzzle, layout.walls + [wall]) is some(score) { expect score <= layout.score }
+  }
+}
+
+test "an idle wall's stock and its share of the cap go to a wall that adds something" {
+  (stock, cap) = each((3, no_cap), (9, 3))
+  puzzle = parse("map\n{corridor(3, 1).join("\n")}\n\nroute S L\n\nwall stone {stock}\n#")
+  start = [model.wall_at(0, 0, 2, 0), model.wall_at(0, 0, 6, 0), model.wall_at(0, 0, 9, 1)]
+  expect polished(puzzle, start, cap).walls == start[..2] + [model.wall_at(0, 0, 10, 0)]
+}
+
+test "polishing a map that's too large to pack can be stopped partway, and keeps what it has" {
+  puzzle = parse("map\n{corridor(40, 1).join("\n")}\n\nroute S L\n\nwall stone 99\n#")
+  (limit, least, most) = each((300, 1, 39), (9999, 40, 40))
+  var search = Search<u16>.new(puzzle, judge(puzzle, []), 0, 1), asked = 0
+  search.polish(puzzle, () => {
+    asked += 1
+    asked <= limit
+  })
+
+  search.finish(puzzle)
+  expect least <= search.best.layout.walls.size <= most and asked <= limit + 2
 }
 
 test "no trial is lost in the sharing" (total: Size) {
