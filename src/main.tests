@@ -162,6 +162,72 @@ test "a bad maze is refused by its file and line" with scenarios {
   })
 }
 
+const rockery_summary = """
+  (S)─┐  ·  ·  · ███ ·
+   ·  │  · ▒a▒▒a▒ ·  ·
+   ·  │ ███ · ▒a▒(1)─┐
+   ┌──┴────────┐ ▒b▒ │
+  (L)▒c▒ ·  ·  └─────┘
+
+  Score: 24 (14 with no walls)
+  Legs: S to 1 is 13, 1 to L is 11
+  Used: 2 of 2 stone, 1 of 1 corner
+
+  """
+
+const bare_rockery = """
+  (S)──────────┐ ███ ·
+   ·  ·  ·  ·  └──┐  ·
+   ·  · ███ ┌────(1) ·
+   ┌────────┘  ·  ·  ·
+  (L) ·  ·  ·  ·  ·  ·
+
+  Score: 14 (14 with no walls)
+  Legs: S to 1 is 7, 1 to L is 7
+  Used: 0 of 2 stone, 0 of 1 corner
+
+  """
+
+test "a report's row that's outside its table is refused" with scenarios {
+  (a, b, c) =
+    ("a     corner    10  4,2 5,2 5,3\n", "b     stone      8  6,4\n", "c     stone      2  2,5\n")
+  (maze, line) = each(
+    ("{rockery_summary}\n{a}{b}{c}", 11),
+    ("{rockery_summary}\nWall  Shape   Squares (column,row)\n{a}{b}{c}", 12),
+    ("{bare_rockery}\n// my entry, at 6,4\na     stone      0  6,4\n", 12),
+    ("stone 6,4\n{rockery_summary}\nWall  Shape   Adds  Squares (column,row)\n{a}{c}", 1),
+  )
+
+  option = each("--score", "--from")
+  with_tool(() => {
+    expect run_with(rockery, maze, "{option} maze.txt -n 0")
+      == refusal(1, "maze.txt: line {line}: {outside_table}")
+  })
+}
+
+const outside_table = "this row is outside the table, which starts at `Wall Shape Adds Squares`"
+
+test "comments, the Used line and other text above the table are skipped" with scenarios {
+  level = "map\nS.L\n...\n\nroute S L\n\nwall a//b 1\n#\n\nwall 4,2 1\n##\n"
+  stdout = """
+    (S)▒a▒(L)
+     └─────┘
+
+    Score: 4 (2 with no walls)
+    Legs: S to L is 4
+    Used: 1 of 1 a//b, 0 of 1 4,2
+
+    Wall  Shape  Adds  Squares (column,row)
+    a     a//b      2  2,1
+
+    """
+
+  with_tool(() => {
+    expect run_with(level, "4 after 100,000 trials\n// it was at 2,1\n{stdout}", "--score maze.txt")
+      == CommandResult { stdout }
+  })
+}
+
 test "a mistake in the puzzle is told before any in the maze" with scenarios {
   options = "{each("--score", "--from")} {each("maze.txt", "missing")}"
   with_tool(() => {
