@@ -13,6 +13,15 @@ pub data Listing { entries: List<Entry>, mistake: Mistake? = none }
 pub fn Listing.walls(self) -> List<Wall> { @entries.map(entry => entry.wall) }
 
 pub fn read_listing(puzzle: Puzzle, text: Str) -> Listing {
+  // No row is skipped silently. Wherever it is, it's read as a wall or the file is refused.
+  claim if result.mistake is none {
+    every line in lines_of(text) {
+      if is_row(line) {
+        any entry in result.entries { entry.line == line.number }
+      }
+    }
+  }
+
   lines = lines_of(text)
   is_report = lines.any(is_score_line)
   rows = if is_report { table_rows(lines) } else { lines[..] }
@@ -42,6 +51,21 @@ fn lines_of(text: Str) -> List<Line> {
 fn is_score_line(line: Line) -> Bool {
   ["Score:", score, bare, "with", "no", "walls)"] = line.text.words().list() else return false
   is_digits(score) and bare.strip_prefix("(") is some(digits) and is_digits(digits)
+}
+
+// A row ends in a square. So may the Used line, since a shape's name can look like one.
+fn is_row(line: Line) -> Bool {
+  words = line.text.words().list()
+  last = words.last() else return false
+  (column, some(row)) = last.cut(',') else return false
+  is_digits(column) and is_digits(row) and not is_used_line(words)
+}
+
+// Its first word isn't enough to tell, since a shape may be named `Used:`.
+fn is_used_line(words: [Str]) -> Bool {
+  words.first() == "Used:" and words[1..].chunks(4).all(part => {
+    part is [used, "of", stocked, _] and is_digits(used) and is_digits(stocked)
+  })
 }
 
 fn is_digits(word: Str) -> Bool {

@@ -54,6 +54,42 @@ test "a bad row is known by its line in the whole report" {
   expect read_listing(parse(yard), "{summary}\n{heading}{row}").mistake?.line == 7
 }
 
+// Lines of a report, as it was printed or as it might be edited.
+table Fragment   | text: Str                                 | is_row: Bool {
+  drawing        | "(S)─┐ ▒a▒(1)(,)(2)"                      | false
+  used           | "Used: 1 of 1 dot, 0 of 2 4,2"            | false
+  heading        | "Wall  Shape  Adds  Squares (column,row)" | false
+  edited_heading | "Wall  Shape  Squares (column,row)"       | false
+  joined_heading | "Wall Shape Adds Squares a dot 2 2,1"     | true
+  joined_used    | "Used: 1 of 1 dot a dot 2 2,1"            | true
+  row            | "a     bar       4  3,1 3,2"              | true
+  spaced_row     | "\tb dot 02,1 \r"                         | true
+  listed_wall    | "dot 2,1"                                 | true
+  used_as_name   | "Used: 2,1"                               | true
+  far_square     | "99999999999999999999,1"                  | true
+  comment        | "// it was at 2,1"                        | false
+  progress       | "4 after 100,000 trials"                  | false
+  prose          | "at 2,1, or 3,1,1 or 4,"                  | false
+  blank          | ""                                        | false
+}
+
+test "however a report is edited, each row is read or refused" (fragments: List<Fragment>) {
+  lines = ["Score: 9 (4 with no walls)"] + fragments.map(fragment => fragment.text)
+  listing = read_listing(parse(yard), lines.join("\n"))
+  for index, fragment in fragments {
+    number = index + 2
+    if listing.mistake?.line == number {
+      // Other text is only refused in the table.
+      expect fragment.is_row or fragments[..index].has(:heading)
+      return
+    }
+
+    expect listing.entries.any(entry => entry.line == number) == fragment.is_row
+  }
+
+  expect listing.mistake is none
+}
+
 test "any wall reads back from its squares, in any order" (seed: u64) {
   var rng = random.new(seed)
   puzzle = model.crowded_puzzle(edit rng, 6, 5)
