@@ -29,6 +29,8 @@ one of those rules needs an exception.
     within the cap that just fills one gate with walls of one straight shape, end to end.
 15. No one spare wall that the stock and the cap allow raises the score of an uninterrupted search
     of a million trials or more.
+16. No row of a report is skipped silently. A line whose last word is a square is refused unless
+    it's under the table's heading, or is a comment or the Used line.
 
 ## Other rules that a user would notice
 - Marchers step up, down, left or right, and each step scores 1.
@@ -53,6 +55,8 @@ one of those rules needs an exception.
   missing maze file exits with 1.
 - A report's table is all that follows its `Wall Shape Adds Squares` heading. A row needs some word
   under Wall, and its Adds may be left blank.
+- The Used line is known by its whole form, `Used: N of N NAME, …`. So `Used: 6,4`, or a row that's
+  been joined to the end of that line or of the heading, is a row outside the table.
 - A line with several faults is refused for its first bad word, then for not being that shape, then
   for its first blocked square in reading order, and then for its stock. A repeated square is a bad
   word, and so is one that's too far off for any map.

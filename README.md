@@ -102,6 +102,11 @@ stone 6,4
 Blank lines and lines that start with `//` are skipped. A bad maze is refused with its first bad
 line, or else its first blocked leg. The two options can't be used together.
 
+In a report, a line that ends in a square, such as `6,4`, is refused unless it's under the table's
+`Wall Shape Adds Squares` heading. Comments, the Used line and other text above the table are skipped.
+**Rows that were cut off the end can't be told from rows that you removed,** so the rest are still
+scored, with no warning.
+
 A search from a maze clears a patch of it and rebuilds that, and then refines the best maze so far.
 These are its scores on ten levels that it wasn't tuned on, each 64 by 64 with 4 legs and 80 walls.
 Each pair is for seeds 1 to 10 and 11 to 20, and slow/carry_on.py measures them again.

@@ -12,6 +12,8 @@ pub data Listing { entries: List<Entry>, mistake: Mistake? = none }
 
 pub fn Listing.walls(self) -> List<Wall> { @entries.map(entry => entry.wall) }
 
+const outside_table = "this row is outside the table, which starts at `Wall Shape Adds Squares`"
+
 pub fn read_listing(puzzle: Puzzle, text: Str) -> Listing {
   // No row is skipped silently. Wherever it is, it's read as a wall or the file is refused.
   claim if result.mistake is none {
@@ -24,10 +26,18 @@ pub fn read_listing(puzzle: Puzzle, text: Str) -> Listing {
 
   lines = lines_of(text)
   is_report = lines.any(is_score_line)
-  rows = if is_report { table_rows(lines) } else { lines[..] }
-  var shapes = Map<Text, Size>(), entries = List<Entry>()
+  var shapes = Map<Text, Size>(), entries = List<Entry>(), is_above_table = is_report
   for index, shape in puzzle.stock { shapes[shape.name] = index }
-  for line in rows {
+  for line in lines {
+    if is_above_table {
+      if is_row(line) {
+        return Listing { entries, mistake: line.mistake(outside_table) }
+      }
+
+      is_above_table = not is_heading(line)
+      continue
+    }
+
     wall = read_wall(puzzle, shapes, line, is_report) catch mistake {
       return Listing { entries, mistake }
     }
@@ -72,12 +82,8 @@ fn is_digits(word: Str) -> Bool {
   not word.is_empty() and word.bytes.all(byte => byte.is_digit())
 }
 
-fn table_rows(lines: [Line]) -> [Line] {
-  heading = lines.find_where(line => {
-    line.text.words().list() is ["Wall", "Shape", "Adds", "Squares", ..]
-  })
-
-  if heading is some(at) { lines[at + 1..] } else { [] }
+fn is_heading(line: Line) -> Bool {
+  line.text.words().list() is ["Wall", "Shape", "Adds", "Squares", ..]
 }
 
 // `shapes` has each name's position in the stock.

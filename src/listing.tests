@@ -20,7 +20,8 @@ test "a list may have comments, blank lines, extra spaces and Windows line endin
 
 test "only the shapes and squares in a report's table count" {
   row = each("a     bar       4  3,1 3,2", "? bar ? 3,2 3,1", "dot bar 3,1 3,2")
-  expect walls_in("{summary}dot 2,1\n{heading}\n// b dot 2 2,1\n{row}\n") == [wall_at(1, 1, 2, 0)]
+  expect walls_in("{summary}dot at 2,1?\n{heading}\n// b dot 2 2,1\n{row}\n")
+    == [wall_at(1, 1, 2, 0)]
   expect walls_in(summary + each("", heading)) == []
 }
 
