@@ -3,13 +3,13 @@
 import os
 import random
 import re
-import signal
 import subprocess
 import time
 from pathlib import Path
 
 from report_check import checked_score
 from sample_levels import ODD, level, strip, winding
+from stop_signals import STOP_SIGNALS, as_at_a_terminal
 
 
 def run(*options):
@@ -63,7 +63,7 @@ def interrupt(sign, delay):
         [os.environ["PROGRAM"], "puzzle", "--from", "pipe", "--trials", "1000000000"],
         stdout=subprocess.PIPE,
         encoding="utf-8",
-        preexec_fn=lambda: signal.signal(signal.SIGINT, signal.SIG_DFL),  # As at a terminal.
+        preexec_fn=as_at_a_terminal,
     )
     with open("pipe", "w", encoding="utf-8") as pipe:
         if not delay:
@@ -86,7 +86,7 @@ give_back(level(320, 320, 3, 5, rocks=0.25), 300)  # Its distances take 32 bits.
 assert give_back(level(64, 64, 5, 80), 200_000) > 0
 
 os.mkfifo("pipe")
-for sign in signal.SIGINT, signal.SIGTERM:
+for sign in STOP_SIGNALS:
     for delay in 0, 0.1:
         interrupt(sign, delay)
 

@@ -6,6 +6,7 @@ import subprocess
 import time
 
 from report_check import checked_score
+from stop_signals import STOP_SIGNALS, as_at_a_terminal
 
 # A corridor with bays, above so much rock that the puzzle and its report overfill a pipe.
 ROWS = ["S" + "." * 80 + "L", "#" + "...#" * 20 + "#"] + [""] * 1200
@@ -19,7 +20,7 @@ def start():
         stdin=subprocess.PIPE,
         stdout=subprocess.PIPE,
         encoding="utf-8",
-        preexec_fn=lambda: signal.signal(signal.SIGINT, signal.SIG_DFL),  # As at a terminal.
+        preexec_fn=as_at_a_terminal,
     )
     program.stdin.write(PUZZLE)
     program.stdin.close()
@@ -34,8 +35,17 @@ def stop_while_printing(sign):
     assert program.wait() == -sign
 
 
-stop_while_printing(signal.SIGINT)
-stop_while_printing(signal.SIGTERM)
+for sign in STOP_SIGNALS:
+    stop_while_printing(sign)
+
+# A terminal that closes may send SIGHUP more than once.
+hung_up = start()
+report = hung_up.stdout.read(1)
+for _ in range(2):
+    hung_up.send_signal(signal.SIGHUP)
+    time.sleep(0.5)
+checked_score(PUZZLE, report + hung_up.stdout.read())
+assert hung_up.wait() == -signal.SIGHUP
 
 # A second Ctrl-C quits at once, even though nobody is reading the report.
 stuck = start()
