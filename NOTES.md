@@ -47,8 +47,9 @@ one of those rules needs an exception.
   can end lower than a shorter one. Rule 5 is about one run.
 - After each hundredth of the trials, a new best score is shown on standard error, if that's a
   terminal.
-- Once the puzzle has been read, SIGINT or SIGTERM only cuts the trials short. It prints its whole
-  report, and then ends by that signal. A second SIGINT ends it at once.
+- Once the puzzle has been read, SIGINT, SIGTERM or SIGHUP only cuts the search short. It prints its
+  whole report, and then ends by that signal. A second SIGINT ends it at once. A signal that comes
+  after the last trial stops the gates and spare walls from being tried.
 - With `--from`, the same puzzle, walls, seed and trials give the same report, whichever form and
   order the walls came in. Walls that add nothing are dropped from the last in reading order.
 - The maze file isn't opened until the puzzle has passed, including rule 8. So a bad puzzle with a

@@ -30,9 +30,11 @@ work together, so these needn't add up to the gain.
     tmp/main --trials 30000000 --seed 7 < puzzles/garden.txt
 
 By default it runs ten million trials, with seed 1. The score is one to beat, and may not be the
-highest there is, so on a hard map try several seeds. Ctrl-C prints the best maze so far, and a second
-one quits without it. It exits with 1 for a mistake in the puzzle or a given maze, 2 for a bad option
-or an unreadable file, and 3 if output is lost.
+highest there is, so on a hard map try several seeds. It exits with 1 for a mistake in the puzzle or
+a given maze, 2 for a bad option or an unreadable file, and 3 if output is lost.
+
+Ctrl-C prints the best maze so far, and a second one quits without it. SIGTERM and SIGHUP print it
+too, so a report that's sent to a file survives a closed terminal. Under `nohup`, the search carries on.
 
 ## What a search may miss
 
@@ -216,8 +218,8 @@ that each is enough for its rule.
   maze and warning are printed when the given one is over the cap
 - how good the mazes are, which is compared with trying every layout on small maps, and with
   adding one more wall in long corridors
-- that Ctrl-C gives a whole report. It's only proved that parsing and printing are both inside the
-  call that catches it
+- that Ctrl-C, SIGTERM and SIGHUP give a whole report. It's only proved that parsing and printing are
+  both inside the call that catches them
 
 A fresh search's chain is also compared, trial by trial, with a plain one that measures every leg
 afresh. With `--from`, only its layouts and scores are checked against the model. The scripts in

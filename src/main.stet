@@ -96,7 +96,8 @@ fn run_search<T: Count>(puzzle: Puzzle, edit search: Search<T>) {
 // A signal only cuts the trials short, and the program ends by it once the report is out.
 fn read_and_solve(options: Options) -> u8 {
   input = io.reader_or_stdin(options.file?.path()).read_all()
-  (exit_code, received) = sockets.until_signal([:int, :term], forever, () => solve(input, options))
+  (exit_code, received) =
+    sockets.until_signal([:int, :term, :hup], forever, () => solve(input, options))
   if exit_code == 0 and received is some(signal) { Signals.exit_with_signal(signal) }
   exit_code
 }
