@@ -143,6 +143,13 @@ test "a report scores as itself, whatever its shapes are called" with scenarios 
   })
 }
 
+test "a shape's name can't start a comment" with scenarios {
+  with_tool(() => {
+    expect run_with(rockery.replace("stone", "//"), "// 6,4\n", "--score maze.txt")
+      == refusal(1, "line 10: a name can't start with //, which would make a comment in a list")
+  })
+}
+
 test "a bad maze is refused by its file and line" with scenarios {
   (maze, message) = each(
     (
