@@ -91,6 +91,19 @@ test "however a report is edited, each row is read or refused" (fragments: List<
   expect listing.mistake is none
 }
 
+const name_parts: List<Text> = ["/", "//", "#", "a", "1,1", "Score:", "Used:", "Wall", "\u{a0}"]
+
+test "a shape's name is either refused in the puzzle or can be listed" {
+  name = "{each(name_parts)}{each(name_parts + [""])}{each("", "/", "b")}"
+  puzzle = parse("map\nS.L\n...\n\nroute S L\n\nwall {name} 1\n#") catch mistake {
+    expect mistake.line == 7 and name.starts_with("//")
+    return
+  }
+
+  expect read_listing(puzzle, "{name} 2,1")
+    == Listing { entries: [Entry { line: 1, wall: wall_at(0, 0, 1, 0) }] }
+}
+
 test "any wall reads back from its squares, in any order" (seed: u64) {
   var rng = random.new(seed)
   puzzle = model.crowded_puzzle(edit rng, 6, 5)
