@@ -78,7 +78,8 @@ Blank lines separate the sections, and a line that starts with `//` is a comment
 - `map` has `.` for ground and `#` for rock. Any other character marks a waypoint, apart from `a` to
   `z`, `/`, spaces and control characters.
 - `route` lists the waypoints in order. It has to name each one, and may return to one.
-- `wall NAME COUNT` stocks a shape that's drawn with `#`. It may be turned and flipped.
+- `wall NAME COUNT` stocks a shape that's drawn with `#`. It may be turned and flipped. Its name
+  can't start with `//`.
 
 ## A given maze
 

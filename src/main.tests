@@ -135,7 +135,7 @@ test "a saved report is scored afresh on a changed level" with scenarios {
 }
 
 test "a report scores as itself, whatever its shapes are called" with scenarios {
-  name = each("bar", "//", "Score:", "Shape", "1,1", "7", "石", "\u{a0}", "\u{feff}")
+  name = each("bar", "/", "a//", "Score:", "Used:", "Shape", "1,1", "7", "石", "\u{a0}", "\u{feff}")
   level = yard.replace("bar 1", "{name} {each(0, 1)}")
   with_tool(() => {
     found = run_with(level, "", "-n 200")

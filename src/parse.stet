@@ -116,6 +116,10 @@ fn read_shape(section: Section, name: Str, digits: Str) -> Shape {
     fail heading.mistake("a name can't have control characters")
   }
 
+  if name.starts_with("//") {
+    fail heading.mistake("a name can't start with //, which would make a comment in a list")
+  }
+
   count = digits.to_int() else fail heading.mistake("{digits} isn't a count")
   if count < 0 { fail heading.mistake("a count can't be negative") }
 
