@@ -1,12 +1,7 @@
 # Notes
 
 ## Open questions about the spec
-What should `--from` do with a maze that has more walls than `--walls` allows? The ticket doesn't
-say. Cutting it down to the cap would usually break rule 9, and refusing it would break rule 10, so
-those two are kept. The search stays within the cap, and its maze is printed if it scores at least
-as much as the given one. Otherwise the given maze is printed as `not beaten`, **over the cap**, with
-a warning on standard error and exit code 0. If you'd rather have a refusal or a lower score there,
-one of those rules needs an exception.
+None.
 
 ## Rules that must always hold
 1. No accepted layout cuts off a waypoint.
@@ -52,6 +47,7 @@ one of those rules needs an exception.
   after the last trial stops the gates and spare walls from being tried.
 - With `--from`, the same puzzle, walls, seed and trials give the same report, whichever form and
   order the walls came in. Walls that add nothing are dropped from the last in reading order.
+- An empty maze file is a maze with no walls.
 - The maze file isn't opened until the puzzle has passed, including rule 8. So a bad puzzle with a
   missing maze file exits with 1.
 - A report's table is all that follows its `Wall Shape Adds Squares` heading. A row needs some word

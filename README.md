@@ -35,6 +35,7 @@ a given maze, 2 for a bad option or an unreadable file, and 3 if output is lost.
 
 Ctrl-C prints the best maze so far, and a second one quits without it. SIGTERM and SIGHUP print it
 too, so a report that's sent to a file survives a closed terminal. Under `nohup`, the search carries on.
+**An interrupted run doesn't cool first, so it may score well below a shorter one that finished.**
 
 ## What a search may miss
 
