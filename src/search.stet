@@ -152,6 +152,7 @@ fn Search.end_round(edit self, puzzle: Puzzle) {
 // Follows the trials with what a player would try first, for as long as it may go on.
 pub fn Search.polish(edit self, puzzle: Puzzle, may_go_on: fn() -> Bool) {
   claim @best.layout.score >= old @best.layout.score
+  claim every chain in old @chains { @best.layout.score >= chain.best.score }
 
   @save_best(puzzle)
   @chains.truncate(1)  // This frees their memory for the chains that polishing uses.
