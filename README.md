@@ -34,8 +34,9 @@ highest there is, so on a hard map try several seeds. It exits with 1 for a mist
 a given maze, 2 for a bad option or an unreadable file, and 3 if output is lost.
 
 Ctrl-C prints the best maze so far, and a second one quits without it. SIGTERM and SIGHUP print it
-too, so a report that's sent to a file survives a closed terminal. Under `nohup`, the search carries on.
-**An interrupted run doesn't cool first, so it may score well below a shorter one that finished.**
+too, so a report that's sent to a file survives a closed terminal. Under `nohup`, the search carries
+on. **An interrupted run doesn't cool first, so it may score well below a shorter one that
+finished.**
 
 ## What a search may miss
 
@@ -44,11 +45,11 @@ million trials or more, a search tries filling each gate of the bare map with wa
 shape, end to end. So it scores at least as much as any such maze that's legal and within the cap.
 
 Then it tries each spare wall in every place, adds those that raise the score and drops any that are
-left idle, until no one wall that the stock and the cap allow would raise it. A shorter or interrupted
-search promises neither of these.
+left idle, until no one wall that the stock and the cap allow would raise it. A shorter or
+interrupted search promises neither of these.
 
 It may still miss a gain that takes moving a wall, and other barriers that add nothing until their
-last wall is in. More seeds seldom help with these:
+last wall is in. More seeds may not help with these:
 - two or more wide gates at once, or a wide gate together with the best use of the other walls
 - a gate that takes a mix of shapes, or shapes that aren't straight
 - a barrier that bends or runs diagonally, or that ends at another wall
@@ -107,9 +108,9 @@ Blank lines and lines that start with `//` are skipped. A bad maze is refused wi
 line, or else its first blocked leg. The two options can't be used together.
 
 In a report, a line that ends in a square, such as `6,4`, is refused unless it's under the table's
-`Wall Shape Adds Squares` heading. Comments, the Used line and other text above the table are skipped.
-**Rows that were cut off the end can't be told from rows that you removed,** so the rest are still
-scored, with no warning.
+`Wall Shape Adds Squares` heading. Comments, the Used line and other text above the table are
+skipped. **Rows that were cut off the end can't be told from rows that you removed,** so the rest
+are still scored, with no warning.
 
 A search from a maze clears a patch of it and rebuilds that, and then refines the best maze so far.
 These are its scores on ten levels that it wasn't tuned on, each 64 by 64 with 4 legs and 80 walls.
@@ -118,17 +119,17 @@ Each pair is for seeds 1 to 10 and 11 to 20, and slow/carry_on.py measures them 
 | Level | Best of ten fresh runs of a million | Ten in a row, each from the last | One run of ten million |
 |-|-:|-:|-:|
 | 11 | 1533, 1419 | 1417, 1547 | 1419, 1429 |
-| 12 | 1712, 1680 | 1810, 1818 | 1824, 1778 |
+| 12 | 1712, 1680 | 1822, 1818 | 1824, 1778 |
 | 13 | 1745, 1603 | 1779, 1779 | 1879, 1713 |
 | 14 | 1772, 1812 | 1830, 1790 | 1844, 1902 |
 | 15 | 1545, 1571 | 1779, 1737 | 1701, 1715 |
 | 16 | 1779, 1751 | 1859, 1839 | 1757, 1759 |
 | 17 | 1716, 1634 | 1776, 1824 | 1800, 1766 |
 | 18 | 1797, 1795 | 1833, 1839 | 1831, 1921 |
-| 19 | 1775, 1705 | 1837, 1919 | 1891, 1863 |
+| 19 | 1775, 1705 | 1837, 1869 | 1891, 1863 |
 | 20 | 1650, 1704 | 1778, 1832 | 1864, 1792 |
 
-Ten in a row beat the best fresh run 18 times out of 20, and averaged 96 steps more.
+Ten in a row beat the best fresh run 18 times out of 20, and averaged 94 steps more.
 
 ## A cap on the walls
 
@@ -165,6 +166,10 @@ with AVX-512, with a tenth of the squares rock. With only AVX2, the first four t
 Memory grows with the map's area times its legs, so 256 by 256 with 69 legs takes 120 MB. The report
 measures every leg again for each wall, which takes 12 s at that size with 9 legs and 2,000 walls.
 
+Trying the gates and spare walls takes under 1% of a default run on the first five of these. It's
+slower when a maze has thousands of walls and more to spare: about 4 s at 128 by 128, and a minute
+at 256 by 256.
+
 Each chain keeps every square's distance from each waypoint. Those bound what a trial can score, so a
 leg is flooded unless its length is already certain or the trial is sure to be refused. To time the
 first four rows, run `PROGRAM=tmp/main test/levels.py --time`.
@@ -184,6 +189,8 @@ they were read, and are about runs that don't panic. They don't show that a run 
 - The check of a given maze refuses it if, and only if, it breaks a rule of the game. It names the
   line of the first wall that's misplaced or out of stock. That the command then accepts or refuses
   the maze accordingly is only tested.
+- Each line of a maze file that's taken for a row is read as a wall, or else reading gives a
+  mistake. Telling a row from a comment, the Used line or other text is only tested.
 - In every layout that a chain accepts, no wall is off the map, or on a rock, a waypoint or another
   wall. Its spare walls and those in use add up to the stock.
 - A chain never has more walls than its cap, even partway through a trial. That each chain gets the
@@ -218,10 +225,12 @@ that each is enough for its rule.
   and that a search builds on it
 - reading `--walls`, that a cap of the whole stock changes nothing, that shapes are traded, and which
   maze and warning are printed when the given one is over the cap
+- that no one filled gate or spare wall beats a search of a million trials, which is compared with
+  trying each of them
 - how good the mazes are, which is compared with trying every layout on small maps, and with
   adding one more wall in long corridors
-- that Ctrl-C, SIGTERM and SIGHUP give a whole report. It's only proved that parsing and printing are
-  both inside the call that catches them
+- that Ctrl-C, SIGTERM and SIGHUP give a whole report. It's only proved that parsing and printing
+  are both inside the call that catches them
 
 A fresh search's chain is also compared, trial by trial, with a plain one that measures every leg
 afresh. With `--from`, only its layouts and scores are checked against the model. The scripts in
