@@ -3,33 +3,31 @@
 
 It prints README.md's table, in about six minutes: `PROGRAM=tmp/main slow/carry_on.py`.
 """
-import os
 import re
-import subprocess
 import sys
 import tempfile
 from pathlib import Path
 
 sys.dont_write_bytecode = True
 sys.path.append(str(Path(__file__).parent.parent / "test"))
+from program import run, save
 from sample_levels import level
 
 
-def run(puzzle, seed, *options, trials=1_000_000):
-    command = [os.environ["PROGRAM"], "--trials", str(trials), "--seed", str(seed), *options]
-    return subprocess.check_output(command, input=puzzle.encode())
+def search(puzzle, seed, *options, trials=1_000_000):
+    return run(puzzle, "--trials", trials, "--seed", seed, *options)
 
 
 def score(report):
-    return int(re.search(rb"Score: (\d+)", report)[1])
+    return int(re.search(r"Score: (\d+)", report)[1])
 
 
 def in_a_row(puzzle, seeds):
-    report = run(puzzle, seeds[0])
+    report = search(puzzle, seeds[0])
     with tempfile.NamedTemporaryFile() as maze:
         for seed in seeds[1:]:
-            Path(maze.name).write_bytes(report)
-            report = run(puzzle, seed, "--from", maze.name)
+            save(maze.name, report)
+            report = search(puzzle, seed, "--from", maze.name)
     return score(report)
 
 
@@ -39,9 +37,9 @@ for number in range(11, 21):
     puzzle = level(64, 64, 5, 80, seed=number)
     rows = []
     for seeds in range(1, 11), range(11, 21):
-        fresh = max(score(run(puzzle, seed)) for seed in seeds)
+        fresh = max(score(search(puzzle, seed)) for seed in seeds)
         carried = in_a_row(puzzle, seeds)
-        rows.append((fresh, carried, score(run(puzzle, seeds[0], trials=10_000_000))))
+        rows.append((fresh, carried, score(search(puzzle, seeds[0], trials=10_000_000))))
         gains.append(carried - fresh)
     print(f"| {number} |", " | ".join(f"{a}, {b}" for a, b in zip(*rows)), "|", flush=True)
 

@@ -4,20 +4,18 @@
 It takes about eight minutes: `PROGRAM=tmp/main slow/cut_stocks.py`.
 """
 import itertools
-import os
 import re
-import subprocess
 import sys
 from pathlib import Path
 
 sys.dont_write_bytecode = True
 sys.path.append(str(Path(__file__).parent.parent / "test"))
+from program import run
 from sample_levels import USUAL, level
 
 
 def score(puzzle, *options):
-    report = subprocess.check_output([os.environ["PROGRAM"], *options], input=puzzle.encode())
-    return int(re.search(rb"Score: (\d+)", report)[1])
+    return int(re.search(r"Score: (\d+)", run(puzzle, *options))[1])
 
 
 def with_stock(puzzle, counts):
@@ -31,7 +29,7 @@ stocks = [counts for counts in itertools.product(range(5), repeat=5) if sum(coun
 # The search wasn't tuned on these levels.
 for number in range(11, 21):
     puzzle = level(20, 15, 4, 20, seed=number)
-    best = max(score(with_stock(puzzle, counts), "--trials", "1000000") for counts in stocks)
-    capped = score(puzzle, "--walls", "5")
+    best = max(score(with_stock(puzzle, counts), "--trials", 1_000_000) for counts in stocks)
+    capped = score(puzzle, "--walls", 5)
     print(f"Level {number}: {capped}, and the best of {len(stocks)} stocks is {best}", flush=True)
     assert capped >= 0.95 * best

@@ -1,17 +1,10 @@
 #!/usr/bin/env python3
 """Runs the built program with --walls, on levels of real sizes."""
-import os
 import re
-import subprocess
-from pathlib import Path
 
+from program import run, run_with_warnings, save
 from report_check import checked_score
 from sample_levels import ODD, level
-
-
-def run(puzzle, *options):
-    command = [os.environ["PROGRAM"], *map(str, options)]
-    return subprocess.run(command, input=puzzle, capture_output=True, encoding="utf-8", check=True)
 
 
 def wall_count(report):
@@ -20,21 +13,21 @@ def wall_count(report):
 
 def capped_score(puzzle, cap, *options):
     """Saves the report as `maze`, once it has been checked."""
-    result = run(puzzle, "--walls", cap, *options)
-    assert wall_count(result.stdout) <= cap and result.stderr == ""
-    Path("maze").write_text(result.stdout, encoding="utf-8")
-    return checked_score(puzzle, re.sub("Start: .*\n", "", result.stdout))
+    report, warnings = run_with_warnings(puzzle, "--walls", cap, *options)
+    assert wall_count(report) <= cap and warnings == ""
+    save("maze", report)
+    return checked_score(puzzle, re.sub("Start: .*\n", "", report))
 
 
 def check(puzzle, stock, cap, trials):
-    full = run(puzzle, "--trials", trials).stdout
-    assert run(puzzle, "--trials", trials, "--walls", stock).stdout == full
+    full = run(puzzle, "--trials", trials)
+    assert run(puzzle, "--trials", trials, "--walls", stock) == full
 
     # The full maze is over the cap, and nothing within the cap is as good.
-    Path("full").write_text(full, encoding="utf-8")
-    kept = run(puzzle, "--trials", trials, "--walls", cap, "--from", "full")
-    assert re.sub(r"Start: \d+ \(not beaten\)\n", "", kept.stdout) == full
-    assert f"more walls than --walls {cap} allows" in kept.stderr
+    save("full", full)
+    kept, warnings = run_with_warnings(puzzle, "--trials", trials, "--walls", cap, "--from", "full")
+    assert re.sub(r"Start: \d+ \(not beaten\)\n", "", kept) == full
+    assert f"more walls than --walls {cap} allows" in warnings
 
     first = capped_score(puzzle, cap, "--trials", trials // 100)
     second = capped_score(puzzle, cap, "--trials", trials, "--from", "maze")

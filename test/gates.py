@@ -1,17 +1,10 @@
 #!/usr/bin/env python3
 """The built program scores at least as much as a player who just fills one gate."""
-import os
 import random
 import re
-import subprocess
-from pathlib import Path
 
+from program import run, save
 from report_check import checked_score, find, score, score_with
-
-
-def run(puzzle, *options):
-    command = [os.environ["PROGRAM"], *map(str, options)]
-    return subprocess.check_output(command, input=puzzle, encoding="utf-8")
 
 
 def search(puzzle, *options):
@@ -19,7 +12,7 @@ def search(puzzle, *options):
 
 
 def save_stones(count):
-    Path("maze").write_text("".join(f"stone 21,{row + 1}\n" for row in range(count)))
+    save("maze", "".join(f"stone 21,{row + 1}\n" for row in range(count)))
 
 
 # A ridge runs down a field, with a gate of eight squares at the top and a gap of one at the bottom.
@@ -79,7 +72,7 @@ for number in range(24):
     route, cap = rng.choice(["SL", "LSL"]), rng.choice([gate // length, 99])
     shapes = [f"wall bar{length} {count}\n{'#' * length}" for length, count in stock.items()]
     puzzle = "\n\n".join(["\n".join(["map", *rows]), "route " + " ".join(route), *shapes])
-    Path("maze").write_text(run(puzzle, "--trials", 2000), encoding="utf-8")
+    save("maze", run(puzzle, "--trials", 2000))
     start = rng.choice([[], ["--from", "maze"]])
     found = search(puzzle, "--trials", 1_000_000, "--walls", cap, "--seed", number, *start)
     if found < best_gate(rows, route, stock, cap):

@@ -7,18 +7,10 @@ import subprocess
 import time
 from pathlib import Path
 
+from program import command, run, save
 from report_check import checked_score
 from sample_levels import ODD, level, strip, winding
 from stop_signals import STOP_SIGNALS, as_at_a_terminal
-
-
-def run(*options):
-    command = [os.environ["PROGRAM"], "puzzle", *map(str, options)]
-    return subprocess.check_output(command, encoding="utf-8")
-
-
-def save(name, text):
-    Path(name).write_text(text, encoding="utf-8")
 
 
 def shuffled_list(report):
@@ -39,17 +31,17 @@ def checked_gain(puzzle, start, report):
 def give_back(puzzle, trials):
     """Returns what a second search gains on the first."""
     save("puzzle", puzzle)
-    report = run("--trials", trials)
+    report = run(puzzle, "--trials", trials)
     start = checked_score(puzzle, report)
     save("report", report)
     save("list", shuffled_list(report))
     unbeaten = report.replace("\nLegs:", f"\nStart: {start} (not beaten)\nLegs:")
     for maze in "report", "list":
-        assert run("--score", maze) == report
-        assert run("--from", maze, "--trials", 0) == unbeaten
+        assert run(puzzle, "--score", maze) == report
+        assert run(puzzle, "--from", maze, "--trials", 0) == unbeaten
 
-    second = run("--from", "report", "--trials", trials, "--seed", 2)
-    assert run("--from", "list", "--trials", trials, "--seed", 2) == second
+    second = run(puzzle, "--from", "report", "--trials", trials, "--seed", 2)
+    assert run(puzzle, "--from", "list", "--trials", trials, "--seed", 2) == second
     gain = checked_gain(puzzle, start, second)
     assert gain > 0 or second == unbeaten
     print(f"{start}, and then {gain} more")
@@ -60,7 +52,7 @@ def interrupt(sign, delay):
     """The maze comes through a named pipe. With no delay, the signal comes before it does."""
     puzzle, report = (Path(name).read_text(encoding="utf-8") for name in ("puzzle", "report"))
     program = subprocess.Popen(
-        [os.environ["PROGRAM"], "puzzle", "--from", "pipe", "--trials", "1000000000"],
+        command("puzzle", "--from", "pipe", "--trials", 1_000_000_000),
         stdout=subprocess.PIPE,
         encoding="utf-8",
         preexec_fn=as_at_a_terminal,
@@ -83,7 +75,8 @@ give_back(level(300, 12, 4, 60), 10_000)
 give_back(winding(45), 5_000)
 give_back(strip(20), 0)  # Its report has no table.
 give_back(level(320, 320, 3, 5, rocks=0.25), 300)  # Its distances take 32 bits.
-assert give_back(level(64, 64, 5, 80), 200_000) > 0
+puzzle = level(64, 64, 5, 80)
+assert give_back(puzzle, 200_000) > 0
 
 os.mkfifo("pipe")
 for sign in STOP_SIGNALS:
@@ -91,5 +84,7 @@ for sign in STOP_SIGNALS:
         interrupt(sign, delay)
 
 # Runs of a tenth as many trials can only beat the maze by building on it. About half of them do.
-short_runs = [run("--from", "report", "--trials", 20_000, "--seed", seed) for seed in range(1, 11)]
+short_runs = [
+    run(puzzle, "--from", "report", "--trials", 20_000, "--seed", seed) for seed in range(1, 11)
+]
 assert sum("(beaten by" in report for report in short_runs) >= 3

@@ -7,11 +7,12 @@ import subprocess
 import termios
 from pathlib import Path
 
+from program import command, run, save
 from report_check import checked_score
 from sample_levels import level
 
 PUZZLE = level(20, 15, 4, 20)
-Path("puzzle").write_text(PUZZLE)
+save("puzzle", PUZZLE)
 
 
 def hang_up(trials, action):
@@ -24,7 +25,7 @@ def hang_up(trials, action):
     window, terminal = os.openpty()
     with open("report", "w") as report:
         program = subprocess.Popen(
-            [os.environ["PROGRAM"], "puzzle", "--trials", str(trials)],
+            command("puzzle", "--trials", trials),
             stdin=terminal,
             stdout=report,
             stderr=terminal,
@@ -42,5 +43,4 @@ assert code == -signal.SIGHUP and report != ""
 checked_score(PUZZLE, report)
 
 # Under nohup, the search runs to its end.
-undisturbed = subprocess.check_output([os.environ["PROGRAM"], "puzzle"], encoding="utf-8")
-assert hang_up(10_000_000, signal.SIG_IGN) == (0, undisturbed)
+assert hang_up(10_000_000, signal.SIG_IGN) == (0, run(PUZZLE))

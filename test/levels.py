@@ -5,22 +5,20 @@ A change to the search will need new digests, but has to pass the first check as
 To time the four levels in full instead, run `PROGRAM=tmp/main test/levels.py --time`.
 """
 import hashlib
-import os
-import subprocess
 import sys
 import time
 
+from program import run
 from report_check import checked_score
 from sample_levels import ODD, level, strip, winding
 
 
 def check(name, puzzle, trials, digest):
     start = time.monotonic()
-    command = [os.environ["PROGRAM"], "--trials", str(trials)]
-    report = subprocess.check_output(command, input=puzzle.encode())
-    found = hashlib.sha256(report).hexdigest()[:12]
+    report = run(puzzle, "--trials", trials)
+    found = hashlib.sha256(report.encode()).hexdigest()[:12]
     print(f"{name}: {time.monotonic() - start:.3f} s")
-    checked_score(puzzle, report.decode())
+    checked_score(puzzle, report)
     assert found == digest, f"the report's digest is {found}"
 
 

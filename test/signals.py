@@ -1,10 +1,10 @@
 #!/usr/bin/env python3
 """Once the puzzle has been read, a signal to stop doesn't lose the maze."""
-import os
 import signal
 import subprocess
 import time
 
+from program import command
 from report_check import checked_score
 from stop_signals import STOP_SIGNALS, as_at_a_terminal
 
@@ -16,7 +16,7 @@ PUZZLE = f"map\n{MAP}\n\nroute S L\n\nwall stone 20\n#"
 
 def start():
     program = subprocess.Popen(
-        [os.environ["PROGRAM"], "--trials", "300"],
+        command("--trials", 300),
         stdin=subprocess.PIPE,
         stdout=subprocess.PIPE,
         encoding="utf-8",

@@ -1,18 +1,10 @@
 #!/usr/bin/env python3
 """After a million trials, no one spare wall raises the built program's score."""
-import os
 import re
-import subprocess
-from pathlib import Path
 
+from program import run, save
 from report_check import checked_score, find, read_puzzle, read_walls, score_with
 from sample_levels import ODD, level
-
-
-def run(puzzle, *options):
-    command = [os.environ["PROGRAM"], *map(str, options)]
-    return subprocess.check_output(command, input=puzzle, encoding="utf-8")
-
 
 # Annealing alone scores 253 here, and one more stone at 14,7 makes that 255.
 puzzle = level(27, 19, 2, 999, {"stone": "#"}, seed=4)
@@ -44,7 +36,7 @@ STOCKS = [{"stone": "#"}, {"stone": "#", "corner": "##\n#."}, {"plank": "##", "p
 beaten = []
 for number in range(18):
     puzzle = level(36, 30, 2 + number % 2, 900, STOCKS[number % 3], seed=number)
-    Path("maze").write_text(run(puzzle, "--trials", 2000), encoding="utf-8")
+    save("maze", run(puzzle, "--trials", 2000))
     start = ["--from", "maze"] if number % 4 == 3 else []
     cap = 250 if number % 5 == 4 else 900
     if can_be_beaten(puzzle, run(puzzle, "--trials", 1_000_000, "--walls", cap, *start), cap):
