@@ -3,7 +3,6 @@
 
 It prints README.md's table, in about six minutes: `PROGRAM=tmp/main slow/carry_on.py`.
 """
-import re
 import sys
 import tempfile
 from pathlib import Path
@@ -11,15 +10,12 @@ from pathlib import Path
 sys.dont_write_bytecode = True
 sys.path.append(str(Path(__file__).parent.parent / "test"))
 from program import run, save
+from report_check import printed_score
 from sample_levels import level
 
 
 def search(puzzle, seed, *options, trials=1_000_000):
     return run(puzzle, "--trials", trials, "--seed", seed, *options)
-
-
-def score(report):
-    return int(re.search(r"Score: (\d+)", report)[1])
 
 
 def in_a_row(puzzle, seeds):
@@ -28,7 +24,7 @@ def in_a_row(puzzle, seeds):
         for seed in seeds[1:]:
             save(maze.name, report)
             report = search(puzzle, seed, "--from", maze.name)
-    return score(report)
+    return printed_score(report)
 
 
 # The search wasn't tuned on these levels.
@@ -37,9 +33,9 @@ for number in range(11, 21):
     puzzle = level(64, 64, 5, 80, seed=number)
     rows = []
     for seeds in range(1, 11), range(11, 21):
-        fresh = max(score(search(puzzle, seed)) for seed in seeds)
+        fresh = max(printed_score(search(puzzle, seed)) for seed in seeds)
         carried = in_a_row(puzzle, seeds)
-        rows.append((fresh, carried, score(search(puzzle, seeds[0], trials=10_000_000))))
+        rows.append((fresh, carried, printed_score(search(puzzle, seeds[0], trials=10_000_000))))
         gains.append(carried - fresh)
     print(f"| {number} |", " | ".join(f"{a}, {b}" for a, b in zip(*rows)), "|", flush=True)
 

@@ -4,18 +4,18 @@
 It takes about eight minutes: `PROGRAM=tmp/main slow/cut_stocks.py`.
 """
 import itertools
-import re
 import sys
 from pathlib import Path
 
 sys.dont_write_bytecode = True
 sys.path.append(str(Path(__file__).parent.parent / "test"))
 from program import run
+from report_check import printed_score
 from sample_levels import USUAL, level
 
 
 def score(puzzle, *options):
-    return int(re.search(r"Score: (\d+)", run(puzzle, *options))[1])
+    return printed_score(run(puzzle, *options))
 
 
 def with_stock(puzzle, counts):

@@ -1,22 +1,16 @@
 #!/usr/bin/env python3
 """Runs the built program with --walls, on levels of real sizes."""
-import re
-
 from program import run, run_with_warnings, save
-from report_check import checked_score
+from report_check import as_not_beaten, checked_score, walls_in
 from sample_levels import ODD, level
 
 
-def wall_count(report):
-    return len(report.partition("(column,row)\n")[2].splitlines())
-
-
-def capped_score(puzzle, cap, *options):
+def capped_score(puzzle, cap, *options, start=None):
     """Saves the report as `maze`, once it has been checked."""
     report, warnings = run_with_warnings(puzzle, "--walls", cap, *options)
-    assert wall_count(report) <= cap and warnings == ""
+    assert len(walls_in(report)) <= cap and warnings == ""
     save("maze", report)
-    return checked_score(puzzle, re.sub("Start: .*\n", "", report))
+    return checked_score(puzzle, report, start)
 
 
 def check(puzzle, stock, cap, trials):
@@ -26,11 +20,11 @@ def check(puzzle, stock, cap, trials):
     # The full maze is over the cap, and nothing within the cap is as good.
     save("full", full)
     kept, warnings = run_with_warnings(puzzle, "--trials", trials, "--walls", cap, "--from", "full")
-    assert re.sub(r"Start: \d+ \(not beaten\)\n", "", kept) == full
+    assert kept == as_not_beaten(full)
     assert f"more walls than --walls {cap} allows" in warnings
 
     first = capped_score(puzzle, cap, "--trials", trials // 100)
-    second = capped_score(puzzle, cap, "--trials", trials, "--from", "maze")
+    second = capped_score(puzzle, cap, "--trials", trials, "--from", "maze", start=first)
     print(f"{first}, and then {second}")
     assert second > first
 

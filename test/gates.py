@@ -1,14 +1,13 @@
 #!/usr/bin/env python3
 """The built program scores at least as much as a player who just fills one gate."""
 import random
-import re
 
 from program import run, save
-from report_check import checked_score, find, score, score_with
+from report_check import checked_score, find, printed_score, score, score_with
 
 
-def search(puzzle, *options):
-    return checked_score(puzzle, re.sub("Start: .*\n", "", run(puzzle, *options)))
+def search(puzzle, *options, start=None):
+    return checked_score(puzzle, run(puzzle, *options), start)
 
 
 def save_stones(count):
@@ -27,7 +26,7 @@ for seed in 1, 2, 3:
     assert search(STONES, "--seed", seed) >= 110
 
 save_stones(7)
-assert search(STONES, "--from", "maze") >= 110
+assert search(STONES, "--from", "maze", start=46) >= 110
 assert search(FIELD + "\n\nwall plank 4\n##") >= 110
 
 
@@ -72,9 +71,11 @@ for number in range(24):
     route, cap = rng.choice(["SL", "LSL"]), rng.choice([gate // length, 99])
     shapes = [f"wall bar{length} {count}\n{'#' * length}" for length, count in stock.items()]
     puzzle = "\n\n".join(["\n".join(["map", *rows]), "route " + " ".join(route), *shapes])
-    save("maze", run(puzzle, "--trials", 2000))
-    start = rng.choice([[], ["--from", "maze"]])
-    found = search(puzzle, "--trials", 1_000_000, "--walls", cap, "--seed", number, *start)
+    given = run(puzzle, "--trials", 2000)
+    save("maze", given)
+    origin, start = rng.choice([([], None), (["--from", "maze"], printed_score(given))])
+    options = ["--trials", 1_000_000, "--walls", cap, "--seed", number, *origin]
+    found = search(puzzle, *options, start=start)
     if found < best_gate(rows, route, stock, cap):
         missed.append(number)
 assert not missed, f"one gate beats the search on levels {missed}"

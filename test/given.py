@@ -2,30 +2,22 @@
 """Gives the built program its own reports back, to score and to search on from."""
 import os
 import random
-import re
 import subprocess
 import time
 from pathlib import Path
 
 from program import command, run, save
-from report_check import checked_score
+from report_check import as_not_beaten, checked_score, walls_in
 from sample_levels import ODD, level, strip, winding
 from stop_signals import STOP_SIGNALS, as_at_a_terminal
 
 
 def shuffled_list(report):
     rng = random.Random(1)
-    rows = [row.split() for row in report.partition("(column,row)\n")[2].splitlines()]
-    rng.shuffle(rows)
-    return "\n".join(" ".join([name, *rng.sample(cells, len(cells))]) for _, name, _, *cells in rows)
-
-
-def checked_gain(puzzle, start, report):
-    (line,) = re.findall(r"(?<=with no walls\)\n)Start: .*\n", report)
-    gain = checked_score(puzzle, report.replace(line, "")) - start
-    assert gain >= 0
-    assert line == f"Start: {start} ({f'beaten by {gain}' if gain else 'not beaten'})\n"
-    return gain
+    walls = walls_in(report)
+    rng.shuffle(walls)
+    lines = ([wall.name, *rng.sample(wall.squares, len(wall.squares))] for wall in walls)
+    return "\n".join(map(" ".join, lines))
 
 
 def give_back(puzzle, trials):
@@ -35,14 +27,14 @@ def give_back(puzzle, trials):
     start = checked_score(puzzle, report)
     save("report", report)
     save("list", shuffled_list(report))
-    unbeaten = report.replace("\nLegs:", f"\nStart: {start} (not beaten)\nLegs:")
+    unbeaten = as_not_beaten(report)
     for maze in "report", "list":
         assert run(puzzle, "--score", maze) == report
         assert run(puzzle, "--from", maze, "--trials", 0) == unbeaten
 
     second = run(puzzle, "--from", "report", "--trials", trials, "--seed", 2)
     assert run(puzzle, "--from", "list", "--trials", trials, "--seed", 2) == second
-    gain = checked_gain(puzzle, start, second)
+    gain = checked_score(puzzle, second, start) - start
     assert gain > 0 or second == unbeaten
     print(f"{start}, and then {gain} more")
     return gain
@@ -65,7 +57,7 @@ def interrupt(sign, delay):
     if delay:
         time.sleep(delay)
         program.send_signal(sign)
-    checked_gain(puzzle, checked_score(puzzle, report), program.stdout.read())
+    checked_score(puzzle, program.stdout.read(), start=checked_score(puzzle, report))
     assert program.wait() == -sign
 
 

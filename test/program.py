@@ -9,7 +9,7 @@ def command(*options):
 
 
 def run_with_warnings(puzzle, *options, timeout=None):
-    """Sends the puzzle to standard input, and returns the report and what went to standard error."""
+    """Sends the puzzle to standard input. Returns the report and what went to standard error."""
     result = subprocess.run(
         command(*options), input=puzzle.encode(), capture_output=True, timeout=timeout
     )

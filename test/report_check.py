@@ -1,4 +1,5 @@
 """Works out a report again from its puzzle and its walls, whichever maze the search found."""
+from typing import NamedTuple
 
 
 class CutOff(Exception):
@@ -62,43 +63,78 @@ def read_puzzle(puzzle):
     return rows, marks, stock
 
 
-def read_walls(table):
-    return [
-        (name, int(adds), {complex(*map(int, cell.split(","))) for cell in cells})
-        for _, name, adds, *cells in map(str.split, table[1:])
-    ]
+class Wall(NamedTuple):
+    letter: str
+    name: str
+    adds: int
+    squares: list  # As they were printed, such as "6,4".
+
+    @property
+    def cells(self):
+        return {complex(*map(int, square.split(","))) for square in self.squares}
 
 
-def checked_score(puzzle, report):
-    rows, marks, stock = read_puzzle(puzzle)
+def read_report(report):
+    """Returns the lines of the drawing and of the summary, and the table's walls."""
     drawing, summary, *rest = (part.splitlines() for part in report.split("\n\n"))
     (table,) = rest or [[]]  # A maze with no walls has no table.
-    walls = read_walls(table)
+    rows = map(str.split, table[1:])
+    walls = [Wall(letter, name, int(adds), squares) for letter, name, adds, *squares in rows]
+    return drawing, summary, walls
+
+
+def walls_in(report):
+    return read_report(report)[2]
+
+
+def printed_score(report):
+    """Takes the report's word for it."""
+    return int(read_report(report)[1][0].split()[1])
+
+
+def start_line(start, best):
+    return f"Start: {start} ({f'beaten by {best - start}' if best > start else 'not beaten'})"
+
+
+def checked_score(puzzle, report, start=None):
+    """`start` is the score of the maze that was given to --from, if there was one."""
+    rows, marks, stock = read_puzzle(puzzle)
+    drawing, summary, walls = read_report(report)
+    names = [wall.name for wall in walls]
 
     stops = [find(rows, mark).pop() for mark in marks]
     ground = bare = find(rows, [".", *marks])
-    for name, _, cells in walls:
-        count, ways_to_lay = stock[name]
-        assert from_corner(cells) in ways_to_lay
-        assert cells <= ground and cells.isdisjoint(stops)
-        assert sum(other == name for other, _, _ in walls) <= count
-        ground = ground - cells
+    for wall in walls:
+        count, ways_to_lay = stock[wall.name]
+        assert from_corner(wall.cells) in ways_to_lay
+        assert wall.cells <= ground and wall.cells.isdisjoint(stops)
+        assert names.count(wall.name) <= count
+        letters = {drawing[int(cell.imag) - 1][3 * int(cell.real) - 2] for cell in wall.cells}
+        assert letters == {wall.letter}
+        ground = ground - wall.cells
     assert find([line[::3] for line in drawing], "▒") == bare - ground
 
-    for (letter, *_), (_, _, cells) in zip(table[1:], walls):
-        assert {drawing[int(cell.imag) - 1][3 * int(cell.real) - 2] for cell in cells} == {letter}
-    names = [name for name, _, _ in walls]
-    used = [f"{names.count(name)} of {count} {name}" for name, (count, _) in stock.items()]
-    assert summary[2] == "Used: " + ", ".join(used)
-
-    lengths = [distance(ground, start, goal) for start, goal in zip(stops, stops[1:])]
-    legs = [f"{start} to {goal} is {steps}" for start, goal, steps in zip(marks, marks[1:], lengths)]
-    assert summary[1] == "Legs: " + ", ".join(legs)
-
+    lengths = [distance(ground, here, goal) for here, goal in zip(stops, stops[1:])]
     best = sum(lengths)
     line = find([row[1::3] for row in drawing], "─│┌┐└┘├┤┬┴┼")
     assert line <= ground and score(line | set(stops), stops) == best
-    assert summary[0] == f"Score: {best} ({score(bare, stops)} with no walls)"
-    for _, adds, cells in walls:
-        assert 0 < adds == best - score(ground | cells, stops)
+    assert start is None or best >= start
+
+    legs = [f"{here} to {goal} is {steps}" for here, goal, steps in zip(marks, marks[1:], lengths)]
+    used = [f"{names.count(name)} of {count} {name}" for name, (count, _) in stock.items()]
+    assert summary == [
+        f"Score: {best} ({score(bare, stops)} with no walls)",
+        *([] if start is None else [start_line(start, best)]),
+        "Legs: " + ", ".join(legs),
+        "Used: " + ", ".join(used),
+    ]
+
+    for wall in walls:
+        assert 0 < wall.adds == best - score(ground | wall.cells, stops)
     return best
+
+
+def as_not_beaten(report):
+    """Returns what --from prints when it keeps this report's maze."""
+    start = printed_score(report)
+    return report.replace("\nLegs:", f"\n{start_line(start, start)}\nLegs:")

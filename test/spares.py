@@ -1,9 +1,7 @@
 #!/usr/bin/env python3
 """After a million trials, no one spare wall raises the built program's score."""
-import re
-
 from program import run, save
-from report_check import checked_score, find, read_puzzle, read_walls, score_with
+from report_check import checked_score, find, printed_score, read_puzzle, score_with, walls_in
 from sample_levels import ODD, level
 
 # Annealing alone scores 253 here, and one more stone at 14,7 makes that 255.
@@ -11,18 +9,18 @@ puzzle = level(27, 19, 2, 999, {"stone": "#"}, seed=4)
 assert checked_score(puzzle, run(puzzle, "--trials", 1_000_000)) >= 255
 
 
-def can_be_beaten(puzzle, report, cap):
+def can_be_beaten(puzzle, report, cap, start):
     """Tries each pose of each spare shape on every square."""
-    best = checked_score(puzzle, re.sub("Start: .*\n", "", report))
+    best = checked_score(puzzle, report, start)
     rows, marks, stock = read_puzzle(puzzle)
-    walls = read_walls(report.split("\n\n")[2].splitlines())
-    ground = find(rows, [".", *marks]).difference(*(cells for _, _, cells in walls))
+    walls = walls_in(report)
+    ground = find(rows, [".", *marks]).difference(*(wall.cells for wall in walls))
     stops = [find(rows, mark).pop() for mark in marks]
     spare_poses = {
         frozenset(pose)
         for name, (count, poses) in stock.items()
         for pose in poses
-        if len(walls) < cap and sum(used == name for used, _, _ in walls) < count
+        if len(walls) < cap and sum(wall.name == name for wall in walls) < count
     }
     return any(
         score_with({corner + cell for cell in pose}, ground, stops) > best
@@ -36,9 +34,11 @@ STOCKS = [{"stone": "#"}, {"stone": "#", "corner": "##\n#."}, {"plank": "##", "p
 beaten = []
 for number in range(18):
     puzzle = level(36, 30, 2 + number % 2, 900, STOCKS[number % 3], seed=number)
-    save("maze", run(puzzle, "--trials", 2000))
-    start = ["--from", "maze"] if number % 4 == 3 else []
+    given = run(puzzle, "--trials", 2000)
+    save("maze", given)
+    origin, start = (["--from", "maze"], printed_score(given)) if number % 4 == 3 else ([], None)
     cap = 250 if number % 5 == 4 else 900
-    if can_be_beaten(puzzle, run(puzzle, "--trials", 1_000_000, "--walls", cap, *start), cap):
+    report = run(puzzle, "--trials", 1_000_000, "--walls", cap, *origin)
+    if can_be_beaten(puzzle, report, cap, start):
         beaten.append(number)
 assert not beaten, f"one spare wall beats the search on levels {beaten}"
