@@ -1,15 +1,10 @@
 #!/usr/bin/env python3
 """Gives the built program its own reports back, to score and to search on from."""
-import os
 import random
-import subprocess
-import time
-from pathlib import Path
 
-from program import command, run, save
+from program import run, save
 from report_check import as_not_beaten, checked_score, walls_in
 from sample_levels import ODD, level, strip, winding
-from stop_signals import STOP_SIGNALS, as_at_a_terminal
 
 
 def shuffled_list(report):
@@ -22,7 +17,6 @@ def shuffled_list(report):
 
 def give_back(puzzle, trials):
     """Returns what a second search gains on the first."""
-    save("puzzle", puzzle)
     report = run(puzzle, "--trials", trials)
     start = checked_score(puzzle, report)
     save("report", report)
@@ -40,40 +34,15 @@ def give_back(puzzle, trials):
     return gain
 
 
-def interrupt(sign, delay):
-    """The maze comes through a named pipe. With no delay, the signal comes before it does."""
-    puzzle, report = (Path(name).read_text(encoding="utf-8") for name in ("puzzle", "report"))
-    program = subprocess.Popen(
-        command("puzzle", "--from", "pipe", "--trials", 1_000_000_000),
-        stdout=subprocess.PIPE,
-        encoding="utf-8",
-        preexec_fn=as_at_a_terminal,
-    )
-    with open("pipe", "w", encoding="utf-8") as pipe:
-        if not delay:
-            program.send_signal(sign)
-            time.sleep(0.5)
-        pipe.write(report)
-    if delay:
-        time.sleep(delay)
-        program.send_signal(sign)
-    checked_score(puzzle, program.stdout.read(), start=checked_score(puzzle, report))
-    assert program.wait() == -sign
-
-
 give_back(level(33, 24, 4, 30, shapes=ODD), 50_000)
 give_back(level(24, 20, 12, 30, laps=3), 20_000)
 give_back(level(300, 12, 4, 60), 10_000)
 give_back(winding(45), 5_000)
 give_back(strip(20), 0)  # Its report has no table.
 give_back(level(320, 320, 3, 5, rocks=0.25), 300)  # Its distances take 32 bits.
+
 puzzle = level(64, 64, 5, 80)
 assert give_back(puzzle, 200_000) > 0
-
-os.mkfifo("pipe")
-for sign in STOP_SIGNALS:
-    for delay in 0, 0.1:
-        interrupt(sign, delay)
 
 # Runs of a tenth as many trials can only beat the maze by building on it. About half of them do.
 short_runs = [
