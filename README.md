@@ -172,7 +172,7 @@ at 256 by 256.
 
 Each chain keeps every square's distance from each waypoint. Those bound what a trial can score, so a
 leg is flooded unless its length is already certain or the trial is sure to be refused. To time the
-first four rows, run `PROGRAM=tmp/main test/levels.py --time`.
+first four rows, run `PROGRAM=tmp/main test/report_digests.py --time`.
 
 ## What's proved and what's tested
 

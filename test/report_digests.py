@@ -1,8 +1,10 @@
 #!/usr/bin/env python3
-"""Checks that the built program's reports obey the rules, and are the same as before it was tuned.
-A change to the search will need new digests, but has to pass the first check as it is.
+"""The built program's reports obey the rules, and are byte for byte the ones that were recorded.
 
-To time the four levels in full instead, run `PROGRAM=tmp/main test/levels.py --time`.
+The digests catch any change to a seed's maze. One that's meant needs new digests, but has to pass
+`checked_score` as it is.
+
+To time the first four levels in full instead, run `PROGRAM=tmp/main test/report_digests.py --time`.
 """
 import hashlib
 import sys
