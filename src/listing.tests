@@ -104,6 +104,14 @@ test "a shape's name is either refused in the puzzle or can be listed" {
     == Listing { entries: [Entry { line: 1, wall: wall_at(0, 0, 1, 0) }] }
 }
 
+test "a list's first line loses a byte order mark, even if it's part of a name" {
+  puzzle = parse("map\nS.L\n...\n\nroute S L\n\nwall \u{feff}dot 1\n#\n\nwall \u{feff}//x 1\n#")
+  expect read_listing(puzzle, "\u{feff}dot 2,1").mistake?.message
+    == "the puzzle has no such shape as dot"
+  expect read_listing(puzzle, "\u{feff}//x 2,1") == Listing { entries: [] }
+  expect read_listing(puzzle, "\n\u{feff}//x 2,1").walls() == [wall_at(1, 0, 1, 0)]
+}
+
 test "any wall reads back from its squares, in any order" (seed: u64) {
   var rng = random.new(seed)
   puzzle = model.crowded_puzzle(edit rng, 6, 5)

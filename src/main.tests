@@ -48,6 +48,27 @@ test "a route that goes nowhere scores 0" with scenarios {
   })
 }
 
+test "a shape's squares needn't touch, and one that fits nowhere stays in stock" with scenarios {
+  level = "map\nS.......L\n#...#...#\n\nroute S L S\n\n"
+    + "wall pair 1\n#...#\n\nwall block 1\n###\n###\n###\n"
+  stdout = """
+    (S)─┐ ▒a▒ ┌─────┐ ▒a▒ ┌─(L)
+    ███ └─────┘ ███ └─────┘ ███
+
+    Score: 24 (16 with no walls)
+    Legs: S to L is 12, L to S is 12
+    Used: 1 of 1 pair, 0 of 1 block
+
+    Wall  Shape  Adds  Squares (column,row)
+    a     pair      8  3,1 7,1
+
+    """
+
+  with_tool(() => {
+    expect run_command("--trials 100000 --seed -3", input: level) == CommandResult { stdout }
+  })
+}
+
 test "bad input is refused" with scenarios {
   with_tool(() => {
     write_file("binary", [u8(0xff)])
@@ -134,6 +155,59 @@ test "a saved report is scored afresh on a changed level" with scenarios {
   })
 }
 
+const bays = "map\nS.......L\n#...#...#\n\nroute S L\n\nwall stone 3\n#\n"
+
+test "an empty maze file is a maze with no walls" with scenarios {
+  stdout = """
+    (S)─────────────────────(L)
+    ███ ·  ·  · ███ ·  ·  · ███
+
+    Score: 8 (8 with no walls)
+    Legs: S to L is 8
+    Used: 0 of 3 stone
+
+    """
+
+  with_tool(() => {
+    expect run_with(bays, "", "--score maze.txt") == CommandResult { stdout }
+  })
+}
+
+test "a row can be added to a report that has Windows line endings" with scenarios {
+  edited = """
+    (S)─┐ ▒a▒ ┌─────────────(L)
+    ███ └─────┘ ███ ·  ·  · ███
+
+    Score: 10 (8 with no walls)
+    Legs: S to L is 10
+    Used: 1 of 3 stone
+
+    Wall  Shape  Adds  Squares (column,row)
+    a     stone     2  3,1
+    new   stone        7,1
+
+    """
+
+  stdout = """
+    (S)─┐ ▒a▒ ┌─────┐ ▒b▒ ┌─(L)
+    ███ └─────┘ ███ └─────┘ ███
+
+    Score: 12 (8 with no walls)
+    Legs: S to L is 12
+    Used: 2 of 3 stone
+
+    Wall  Shape  Adds  Squares (column,row)
+    a     stone     2  3,1
+    b     stone     2  7,1
+
+    """
+
+  with_tool(() => {
+    expect run_with(bays, edited.replace("\n", "\r\n"), "--score maze.txt")
+      == CommandResult { stdout }
+  })
+}
+
 test "a report scores as itself, whatever its shapes are called" with scenarios {
   name = each("bar", "/", "a//", "Score:", "Used:", "Shape", "1,1", "7", "石", "\u{a0}", "\u{feff}")
   level = yard.replace("bar 1", "{name} {each(0, 1)}")
@@ -166,6 +240,14 @@ test "a bad maze is refused by its file and line" with scenarios {
   option = each("--score", "--from")
   with_tool(() => {
     expect run_with(rockery, maze, "{option} maze.txt") == refusal(1, "maze.txt: {message}")
+  })
+}
+
+test "a wall is refused for its first blocked square, ahead of its stock" with scenarios {
+  level = "map\nS...\n.#1.\n...L\n\nroute S 1 L\n\nwall plank 0\n###\n"
+  with_tool(() => {
+    expect run_with(level, "plank 4,2 3,2 2,2\n", "--score maze.txt")
+      == refusal(1, "maze.txt: line 1: 2,2 is on a rock")
   })
 }
 
@@ -241,6 +323,8 @@ test "a mistake in the puzzle is told before any in the maze" with scenarios {
     expect run_with("map\nS.L", "?", options) == refusal(1, "there's no route")
     expect run_with("map\nS#L\n\nroute S L", "?", options)
       == refusal(1, "there's no way from S to L, even with no walls")
+    expect run_with("map\nS.1#L\n\nroute S 1 L\n", "?", options)
+      == refusal(1, "there's no way from 1 to L, even with no walls")
   })
 }
 
@@ -255,8 +339,9 @@ test "a maze file that's missing exits with 2, and one that isn't text with 1" w
 }
 
 test "--score and --from don't go together" with scenarios {
+  (level, maze) = each((yard, ""), (bays, "stone 3,1\n"))
   with_tool(() => {
-    result = run_with(yard, "", "--score maze.txt --from maze.txt")
+    result = run_with(level, maze, "--score maze.txt --from maze.txt")
     expect result.exit_code == 2 and result.stdout == ""
     expect result.stderr.contains("--score and --from can't be used together")
   })

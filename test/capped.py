@@ -29,6 +29,25 @@ def check(puzzle, stock, cap, trials):
     assert second > first
 
 
+# Polishing doesn't lose a given maze that's over the cap, though its idle stone goes.
+BAYS = "map\nS.......L.\n#...#...#.\n\nroute S L\n\nwall stone 3\n#\n"
+save("maze", "stone 10,2\nstone 7,1\nstone 3,1\n")
+report, warnings = run_with_warnings(BAYS, "--from", "maze", "--walls", 1, "--trials", 1_000_000)
+assert warnings.endswith("scores only 10\n")
+assert report == """\
+(S)─┐ ▒a▒ ┌─────┐ ▒b▒ ┌─(L) ·
+███ └─────┘ ███ └─────┘ ███ ·
+
+Score: 12 (8 with no walls)
+Start: 12 (not beaten)
+Legs: S to L is 12
+Used: 2 of 3 stone
+
+Wall  Shape  Adds  Squares (column,row)
+a     stone     2  3,1
+b     stone     2  7,1
+"""
+
 # Each score is the best that any of the 121 ways to cut the stock down to five walls gave.
 for seed, best_of_cut_stocks in (1, 141), (2, 163), (5, 145):
     assert capped_score(level(20, 15, 4, 20, seed=seed), 5) >= best_of_cut_stocks

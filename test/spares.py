@@ -1,5 +1,7 @@
 #!/usr/bin/env python3
 """After a million trials, no one spare wall raises the built program's score."""
+from string import ascii_lowercase
+
 from program import run, save
 from report_check import checked_score, find, printed_score, read_puzzle, score_with, walls_in
 from sample_levels import ODD, level
@@ -7,6 +9,21 @@ from sample_levels import ODD, level
 # Annealing alone scores 253 here, and one more stone at 14,7 makes that 255.
 puzzle = level(27, 19, 2, 999, {"stone": "#"}, seed=4)
 assert checked_score(puzzle, run(puzzle, "--trials", 1_000_000)) >= 255
+
+# Each of 27 bays gets a stone, and the last is lettered a again. The other three stay in stock.
+puzzle = f"map\nS{'.' * 107}L\n#{'...#' * 27}\n\nroute S L\n\nwall stone 30\n#\n"
+letters = ascii_lowercase + "a"
+assert run(puzzle, "--trials", 1_000_000).splitlines() == [
+    "(S)─┐ " + " ┌─────┐ ".join(f"▒{letter}▒" for letter in letters) + " ┌─(L)",
+    "███" + " └─────┘ ███" * 27,
+    "",
+    "Score: 162 (108 with no walls)",
+    "Legs: S to L is 162",
+    "Used: 27 of 30 stone",
+    "",
+    "Wall  Shape  Adds  Squares (column,row)",
+    *(f"{letter}     stone     2  {4 * bay + 3},1" for bay, letter in enumerate(letters)),
+]
 
 
 def can_be_beaten(puzzle, report, cap, start):
