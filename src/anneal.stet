@@ -1,6 +1,7 @@
 // One chain of simulated annealing. Each trial changes a wall or two and scores the result. A
 // change that loses steps is sometimes kept, less often as the temperature falls.
 import random
+import ./cap { Cap }
 import ./grid { Cell, Spot, is_listed }
 import ./kit { Kit, Piece }
 import ./maze { Maze, kept_walls_obey_the_rules }
@@ -16,9 +17,6 @@ const aim_attempts = 4
 
 // How many placements a move looks through for one that fits.
 const fit_attempts = 8
-
-// A cap on the walls that no maze could reach.
-pub const no_cap: Size = Size.largest()
 
 table Move | weight: Int {
   add      | 1  // Take a wall from stock, and aim it at the routes.
@@ -50,7 +48,7 @@ pub type Chain<T: Count> {
   survey: Survey<T>,  // As of the last trial that was kept.
   rng: random.Rng,
   style: Style,
-  cap: Size,  // The most walls that it may use in all.
+  cap: Cap,
   screen: Screen<T>,
   opened: List<Spot> = [],  // This and `closed` are working space.
   closed: List<Spot> = [],
@@ -72,14 +70,16 @@ pub type Chain<T: Count> {
   }
   claim @best.score >= @score
   // It never has more walls than its cap, even partway through a trial.
-  claim @maze.wall_count() <= @cap and @accepted.size <= @cap and @best.walls.size <= @cap
+  claim @maze.wall_count() <= @cap.walls
+    and @accepted.size <= @cap.walls
+    and @best.walls.size <= @cap.walls
 
 // The bare map mustn't cut off a waypoint.
 pub fn Chain.new(
   puzzle: Puzzle,
+  cap: Cap,
   take rng: random.Rng,
   style: Style = :quick,
-  cap: Size = no_cap,
 ) -> Chain<T> {
   claim result.maze.kit.puzzle == puzzle and result.cap == cap
 
@@ -102,7 +102,7 @@ pub fn Chain.new(
 
 // Puts a whole layout on a new chain's map, as one trial that's kept.
 pub fn Chain.start_from(edit self, layout: Layout) {
-  require @maze.wall_count() + layout.walls.size <= @cap
+  require @maze.wall_count() + layout.walls.size <= @cap.walls
   claim @score == layout.score
 
   @maze.place_all(layout.walls)
@@ -135,7 +135,7 @@ pub fn Chain.add_if_better(edit self, wall: Wall) {
 inline fn Chain.place_all(edit self, walls: [Wall]) -> Bool {
   for wall in walls {
     piece = @maze.kit.piece_of(wall) else return false
-    if @maze.wall_count() >= @cap or not @maze.has_room_for(piece) { return false }
+    if @maze.wall_count() >= @cap.walls or not @maze.has_room_for(piece) { return false }
     @maze.place(piece)
   }
 
@@ -247,9 +247,9 @@ inline fn Chain.make(edit self, move: Move) -> Bool {
 // At the cap, a spare wall can only come in if another is lifted for it. That's how a chain chooses
 // its shapes. A cap of the whole stock changes nothing, since by then no wall is spare.
 inline fn Chain.make_room(edit self) -> Bool {
-  claim if result { @maze.wall_count() < @cap }
+  claim if result { @maze.wall_count() < @cap.walls }
 
-  @maze.wall_count() < @cap or @lift() is not none
+  @maze.wall_count() < @cap.walls or @lift() is not none
 }
 
 inline fn Chain.lift(edit self) -> Piece? {
@@ -262,7 +262,7 @@ inline fn Chain.lift(edit self) -> Piece? {
 // Prefers a placement that cuts all of a leg's shortest routes. It settles for one that cuts only
 // some, since on open ground it takes several walls to cut them all.
 fn Chain.place_across_routes(edit self, shape: Size) -> Bool {
-  proved require @maze.wall_count() < @cap
+  proved require @maze.wall_count() < @cap.walls
 
   // In a corridor, a wall that cuts every route often cuts off the waypoint too, and it's the other
   // placements that prepare the next detour. Always insisting scored a third less on open maps.
@@ -284,7 +284,7 @@ fn Chain.place_across_routes(edit self, shape: Size) -> Bool {
 
 // Places a wall within `reach` squares of another, which may have been lifted.
 fn Chain.place_near(edit self, shape: Size, other: Piece, reach: Size) -> Bool {
-  proved require @maze.wall_count() < @cap
+  proved require @maze.wall_count() < @cap.walls
   claim @maze.wall_count() <= (old self).maze.wall_count() + 1
 
   for attempt in 0..@style.gap_attempts + fit_attempts {

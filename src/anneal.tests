@@ -1,6 +1,7 @@
 import runtime
 import sim
 import tasks
+import ./cap { no_cap }
 import ./model
 import ./parse { parse }
 import ./plain
@@ -14,7 +15,7 @@ test "after every trial the layout is legal, its score is exact and the best has
   var rng = random.new(seed)
   puzzle = model.random_puzzle(edit rng, 6, 5)
   var highest = model.score(puzzle, []) else return
-  var chain = Chain<u16>.new(puzzle, rng, style)
+  var chain = Chain<u16>.new(puzzle, no_cap, rng, style)
   for _ in 0..40 {
     chain.run_trial(if is_hot { 10.0 } else { 0.5 })
     highest = max(highest, chain.score)
@@ -29,7 +30,7 @@ test "aiming favors the few squares that every shortest route crosses" {
   puzzle = parse(
     "map\nS...#....\n....#....\n.........\n....#....\n....#...L\n\nroute S L\n\nwall dot 1\n#"
   )
-  var chain = Chain<u16>.new(puzzle, random.new(1)), in_the_gap = 0
+  var chain = Chain<u16>.new(puzzle, no_cap, random.new(1)), in_the_gap = 0
   for _ in 0..1000 {
     if not chain.place_across_routes(0) { continue }
     Cell { x, y } = chain.maze.placed[0].corner()
@@ -45,7 +46,7 @@ test "a careful chain moves a wall to where it still closes a gap" {
   rows = "S...#....\n....#....\n.........\n....#....\n....#...L"
   puzzle = parse("map\n{rows}\n\nroute S L\n\nwall dot 1\n#")
   style = each(Style.all)
-  var chain = Chain<u16>.new(puzzle, random.new(1), style), in_the_gap = 0
+  var chain = Chain<u16>.new(puzzle, no_cap, random.new(1), style), in_the_gap = 0
   plug = chain.maze.kit.piece_of(model.wall_at(0, 0, 4, 2)) else panic("it's off the map")
   for _ in 0..1000 {
     if chain.place_near(0, plug, 1) and chain.maze.placed[0].y == 2 { in_the_gap += 1 }
@@ -59,7 +60,7 @@ test "a careful chain moves a wall to where it still closes a gap" {
 test "scores are exact on a map that's too wide to pack" {
   dots = ".".repeat(128)
   puzzle = parse("map\nS{dots}L\n.{dots}.\n.{dots}.\n\nroute S L\n\nwall bar 9\n##")
-  var chain = Chain<u16>.new(puzzle, random.new(1))
+  var chain = Chain<u16>.new(puzzle, no_cap, random.new(1))
   for _ in 0..200 {
     chain.run_trial(0.5)
     expect model.score(puzzle, chain.maze.walls()) == chain.score
@@ -74,10 +75,10 @@ fn expect_plain_agrees(
   temperature: F64,
   trials: Size,
   start: [Wall] = [],
-  cap: Size = no_cap,
+  cap: Cap = no_cap,
 ) {
   if model.score(puzzle, []) is none { return }
-  var chain = Chain<u16>.new(puzzle, rng, :quick, cap), slow = plain.Chain(puzzle, rng, start, cap)
+  var chain = Chain<u16>.new(puzzle, cap, rng), slow = plain.Chain(puzzle, rng, start, cap.walls)
   if not start.is_empty() { chain.start_from(judge(puzzle, start)) }
   for _ in 0..trials {
     chain.run_trial(temperature)
@@ -127,7 +128,7 @@ test "a chain that adopts another's layout carries on just as a copy of it would
   var rng = random.new(seed)
   puzzle = model.random_puzzle(edit rng, 7, 6)
   if model.score(puzzle, []) is none { return }
-  var leader = Chain<u16>.new(puzzle, rng), follower = leader.fork(random.new(rng.next()))
+  var leader = Chain<u16>.new(puzzle, no_cap, rng), follower = leader.fork(random.new(rng.next()))
   leader.run_trials(30, 0.5)
   follower.run_trials(30, 0.5)
   var twin = leader.fork(follower.rng)
@@ -150,7 +151,7 @@ test "a trial is never kept with a wrong score, a blocked route or too many wall
 
   sim.allow_panics(1)
   outcome = tasks.isolated(() => {
-    var chain = Chain<u16>.new(puzzle, random.new(1))
+    var chain = Chain<u16>.new(puzzle, no_cap, random.new(1))
     for wall in walls {
       chain.maze.place(chain.maze.kit.piece_of(wall) else panic("it's off the map"))
     }
@@ -187,14 +188,16 @@ test "it does so under a cap, which the first walls count toward" (seed: u64) {
   puzzle = model.random_puzzle(edit rng, 7, 6)
   cap = rng.below(4)
   walls = model.random_walls(edit rng, puzzle)
-  expect_plain_agrees(puzzle, rng, 2.0, 30, walls.first_items(rng.between(0, cap)), cap)
+  expect_plain_agrees(puzzle, rng, 2.0, 30, walls.first_items(rng.between(0, cap)), Cap {
+    walls: cap,
+  })
 }
 
 test "a chain reaches its cap, never passes it, and still tries every shape" {
   puzzle =
     parse("map\nS.....\n......\n......\n.....L\n\nroute S L\n\nwall dot 3\n#\n\nwall bar 3\n##")
   cap = each(0..4)
-  var chain = Chain<u16>.new(puzzle, random.new(1), each(Style.all), cap)
+  var chain = Chain<u16>.new(puzzle, Cap { walls: cap }, random.new(1), each(Style.all))
   var most = 0, shapes_at_cap = Set<Size>()
   for _ in 0..500 {
     chain.run_trial(10.0)
@@ -208,8 +211,8 @@ test "a chain reaches its cap, never passes it, and still tries every shape" {
 
 test "a cap of the whole stock changes none of a chain's choices" (seed: u64, style: Style) {
   puzzle = parse("map\nS....\n.....\n....L\n\nroute S L\n\nwall dot 1\n#\n\nwall bar 1\n##")
-  var capped = Chain<u16>.new(puzzle, random.new(seed), style, 2)
-  var free = Chain<u16>.new(puzzle, random.new(seed), style)
+  var capped = Chain<u16>.new(puzzle, Cap { walls: 2 }, random.new(seed), style)
+  var free = Chain<u16>.new(puzzle, no_cap, random.new(seed), style)
   for _ in 0..100 {
     capped.run_trial(2.0)
     free.run_trial(2.0)

@@ -3,6 +3,7 @@
 // them.
 import random
 import ./anneal { Chain, Proposal }
+import ./cap { Cap }
 import ./grid { Cell, Grid }
 import ./puzzle { Puzzle, Wall }
 import ./shape { Pose }
@@ -13,11 +14,11 @@ import ./steps { Count }
 pub fn best_filled_gate<T: Count>(
   puzzle: Puzzle,
   to_beat: Int,
-  cap: Size,
+  cap: Cap,
   may_go_on: fn() -> Bool,
 ) -> Proposal? {
   shapes = straight_shapes(puzzle)
-  var chain = Chain<T>.new(puzzle, random.new(0), cap: cap), best: Proposal? = none
+  var chain = Chain<T>.new(puzzle, cap, random.new(0)), best: Proposal? = none
   for gate in gates_of(puzzle.grid) {
     if not may_go_on() { break }
     walls = filling(puzzle, shapes, gate) else continue

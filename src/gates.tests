@@ -1,10 +1,10 @@
-import ./anneal { no_cap }
+import ./cap { no_cap }
 import ./model
 import ./parse { parse }
 
 // Lays each pose end to end from each square that follows a rock or an edge, until it meets
 // another.
-fn best_by_model(puzzle: Puzzle, cap: Size) -> Int? {
+fn best_by_model(puzzle: Puzzle, cap: Cap) -> Int? {
   var best = try model.score(puzzle, [])
   ground = try model.ground_left(puzzle, [])
   for first in ground {
@@ -24,7 +24,7 @@ fn best_by_model(puzzle: Puzzle, cap: Size) -> Int? {
             next = Cell { x: next.x + dx * cells.size, y: next.y + dy * cells.size }
           }
 
-          if walls.size > min(cap, shape.count) { continue }
+          if walls.size > min(cap.walls, shape.count) { continue }
           if model.score(puzzle, walls) is some(score) { best = max(best, score) }
         }
       }
@@ -34,12 +34,12 @@ fn best_by_model(puzzle: Puzzle, cap: Size) -> Int? {
   best
 }
 
-fn expect_best_gate(puzzle: Puzzle, cap: Size) {
+fn expect_best_gate(puzzle: Puzzle, cap: Cap) {
   bare = model.score(puzzle, []) else return
   found = best_filled_gate<u16>(puzzle, bare, cap, () => true)
     else Proposal { walls: [], score: bare }
   expect found.score == best_by_model(puzzle, cap)
-  expect found.score == model.score(puzzle, found.walls) and found.walls.size <= cap
+  expect found.score == model.score(puzzle, found.walls) and found.walls.size <= cap.walls
 }
 
 test "it finds the best gate that the stock and the cap can fill" (seed: u64, is_crowded: Bool) {
@@ -50,7 +50,7 @@ test "it finds the best gate that the stock and the cap can fill" (seed: u64, is
     model.random_puzzle(edit rng, 6, 5)
   }
 
-  expect_best_gate(puzzle, [0, 1, 2, 3, no_cap][rng.below(5)])
+  expect_best_gate(puzzle, Cap { walls: [0, 1, 2, 3, no_cap.walls][rng.below(5)] })
 }
 
 test "that holds on maps that are too large to pack" {
@@ -77,6 +77,6 @@ test "it takes the fewest walls, of whichever shape there's enough of" {
   )
 
   puzzle = parse("{ridge}\n{stock}")
-  walls = best_filled_gate<u16>(puzzle, 4, cap, () => true)?.walls else []
+  walls = best_filled_gate<u16>(puzzle, 4, Cap { walls: cap }, () => true)?.walls else []
   expect walls.map(wall => puzzle.stock[wall.shape].name).join(" ") == shapes
 }

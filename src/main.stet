@@ -5,9 +5,8 @@ import sockets
 import system
 import tasks
 import ./admit { admit }
-import ./anneal { no_cap }
 import ./best { in_reading_order, tidied }
-import ./cap { Cap, cut_down }
+import ./cap { Cap, cut_down, no_cap }
 import ./contribution { contributions }
 import ./listing { read_listing }
 import ./parse { Mistake, parse }
@@ -131,7 +130,7 @@ fn search_and_report<T: Count>(puzzle: Puzzle, bare: Layout, options: Options) -
   }
 
   given = if options.from is some(file) { given_layout(puzzle, file) } else { bare }
-  cap = options.walls?.walls else no_cap
+  cap = options.walls else no_cap
   var search =
     Search<T>.new(puzzle, cut_down(puzzle, given, cap), options.trials, options.seed, cap)
   run_search(puzzle, edit search)
@@ -147,7 +146,7 @@ fn search_and_report<T: Count>(puzzle: Puzzle, bare: Layout, options: Options) -
 
   origin: Origin = if options.from is none { :fresh_search } else { :search_from(given.score) }
   exit_code = print_report(puzzle, layout, bare, origin)
-  if exit_code == 0 and layout.walls.size > cap {
+  if exit_code == 0 and layout.walls.size > cap.walls {
     io.print_error(
       "detour: this is the given maze, which has more walls than --walls {cap} allows. "
         + "The best that was found within the cap scores only {found.score}"

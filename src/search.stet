@@ -1,7 +1,8 @@
 // Cools several chains side by side, in rounds, and saves the best layout after each round.
 import random
-import ./anneal { Chain, Proposal, Style, no_cap }
+import ./anneal { Chain, Proposal, Style }
 import ./best { Best }
+import ./cap { Cap }
 import ./gates { best_filled_gate }
 import ./grid { Cell }
 import ./puzzle { Puzzle }
@@ -44,7 +45,7 @@ pub type Search<T: Count> {
   stage: Stage,
   trials: Size,
   seed: Int,
-  pub readonly cap: Size,
+  pub readonly cap: Cap,
   rounds_done: Size = 0,
   done_this_round: Size = 0,
   pub readonly trials_done: Size = 0,
@@ -53,18 +54,12 @@ pub type Search<T: Count> {
   // The saved best score never falls as the search continues.
   claim every method { @best.layout.score >= old @best.layout.score }
   // It never saves a layout with more walls than the cap that it was given.
-  claim @best.layout.walls.size <= @cap
+  claim @best.layout.walls.size <= @cap.walls
   claim every method { @cap == old @cap }
 
 // `start` is the layout to beat, which has no walls in a fresh search.
-pub fn Search.new(
-  puzzle: Puzzle,
-  start: Layout,
-  trials: Size,
-  seed: Int,
-  cap: Size = no_cap,
-) -> Search<T> {
-  require start.walls.size <= cap
+pub fn Search.new(puzzle: Puzzle, start: Layout, trials: Size, seed: Int, cap: Cap) -> Search<T> {
+  require start.walls.size <= cap.walls
   claim result.best.layout == start and result.cap == cap
 
   stage: Stage = if start.walls.is_empty() { :fresh } else { :rebuild }
@@ -84,9 +79,9 @@ fn chains_from<T: Count>(
   layout: Layout,
   stage: Stage,
   seed: Int,
-  cap: Size,
+  cap: Cap,
 ) -> List<Chain<T>> {
-  var chains: List<Chain<T>> = [Chain<T>.new(puzzle, random.stream(seed, 0), stage.style, cap)]
+  var chains: List<Chain<T>> = [Chain<T>.new(puzzle, cap, random.stream(seed, 0), stage.style)]
   if not layout.walls.is_empty() { chains[0].start_from(layout) }
   for index in 1..chain_count { chains.push(chains[0].fork(random.stream(seed, index))) }
   chains
@@ -186,7 +181,7 @@ fn Search.save_best(edit self, puzzle: Puzzle) {
 }
 
 fn Search.save(edit self, puzzle: Puzzle, proposal: Proposal) {
-  if proposal.walls.size > @cap { panic("the search went over its cap") }
+  if proposal.walls.size > @cap.walls { panic("the search went over its cap") }
   @best.offer(puzzle, proposal)
 }
 

@@ -1,3 +1,4 @@
+import ./cap { no_cap }
 import ./model
 import ./parse { parse }
 import ./puzzle { Wall }
@@ -8,7 +9,7 @@ fn finished_search(
   trials: Size,
   seed: Int,
   start: [Wall] = [],
-  cap: Size = no_cap,
+  cap: Cap = no_cap,
 ) -> Layout {
   var search = Search<u16>.new(puzzle, judge(puzzle, start), trials, seed, cap)
   while not search.is_done() {
@@ -16,7 +17,7 @@ fn finished_search(
     search.run_batch(puzzle)
     expect search.best.layout.score >= before
     expect search.chains.all(chain => chain.best.score <= search.best.layout.score)
-    expect search.chains.all(chain => chain.best.walls.size <= cap)
+    expect search.chains.all(chain => chain.best.walls.size <= cap.walls)
   }
 
   search.finish(puzzle)
@@ -38,9 +39,9 @@ fn every_wall(puzzle: Puzzle) -> List<Wall> {
 }
 
 // Tries every way to add some of the choices to the walls.
-fn highest_score(puzzle: Puzzle, walls: [Wall], choices: [Wall], cap: Size = no_cap) -> Int? {
+fn highest_score(puzzle: Puzzle, walls: [Wall], choices: [Wall], cap: Cap = no_cap) -> Int? {
   var highest = try model.score(puzzle, walls)
-  if walls.size == cap { return highest }
+  if walls.size == cap.walls { return highest }
   for index, wall in choices {
     if walls.count(other => other.shape == wall.shape) == puzzle.stock[wall.shape].count {
       continue
@@ -63,10 +64,10 @@ test "it finds the highest score there is on small puzzles" {
 test "it finds the highest score there is within a cap, even from a maze that fills the cap" {
   map = each("S....\n..1..\n.....\n....L", "S.#..\n....1\n.....\nL....")
   puzzle = parse("map\n{map}\n\nroute S 1 L\n\nwall dot 2\n#\n\nwall bar 1\n###")
-  cap = each(0..3)
+  cap = Cap { walls: each(0..3) }
   highest = highest_score(puzzle, [], every_wall(puzzle), cap)
   dots = [model.wall_at(0, 0, 3, 0), model.wall_at(0, 0, 4, 0)]
-  for start in [dots[..0], dots[..cap]] {
+  for start in [dots[..0], dots[..cap.walls]] {
     expect highest == finished_search(puzzle, 5_000, 1, start, cap).score
   }
 }
@@ -77,12 +78,12 @@ test "a capped search keeps to its cap and its stock, and to the score it began 
 ) {
   var rng = random.new(seed)
   puzzle = model.random_puzzle(edit rng, 6, 5)
-  cap = rng.below(4)
+  cap = Cap { walls: rng.below(4) }
   walls = model.random_walls(edit rng, puzzle)
-  start = walls.first_items(rng.between(0, cap))
+  start = walls.first_items(rng.between(0, cap.walls))
   start_score = model.score(puzzle, start) else return
   layout = finished_search(puzzle, trials, seed, start, cap)
-  expect layout.walls.size <= cap
+  expect layout.walls.size <= cap.walls
   expect model.score(puzzle, layout.walls) == layout.score and layout.score >= start_score
 }
 
@@ -138,7 +139,7 @@ fn nearly_solved_corridor() -> (Puzzle, Layout) {
 
 test "the chains rebuild from a part of the given maze, and refine the best so far" {
   (puzzle, start) = nearly_solved_corridor()
-  var search = Search<u16>.new(puzzle, start, 100, each(0..5))
+  var search = Search<u16>.new(puzzle, start, 100, each(0..5), no_cap)
   for chain in search.chains {
     expect 2 <= chain.best.walls.size <= 9 and chain.best.walls.all(wall => start.walls.has(wall))
   }
@@ -149,7 +150,7 @@ test "the chains rebuild from a part of the given maze, and refine the best so f
 
 test "stopping at any stage never loses the given maze's score" {
   (puzzle, start) = nearly_solved_corridor()
-  var search = Search<u16>.new(puzzle, start, 1000, 1)
+  var search = Search<u16>.new(puzzle, start, 1000, 1, no_cap)
   stop_at = each(0, 5, 695, 700, 705)
   while search.trials_done < stop_at { search.run_at_most(puzzle, 5) }
   search.finish(puzzle)
@@ -165,7 +166,7 @@ test "polishing fills a gate, unless it's stopped or the maze so far is as good"
   expect polished(puzzle, rival).walls == rival
 }
 
-fn polished(puzzle: Puzzle, start: [Wall], cap: Size = no_cap, may_go_on: Bool = true) -> Layout {
+fn polished(puzzle: Puzzle, start: [Wall], cap: Cap = no_cap, may_go_on: Bool = true) -> Layout {
   var search = Search<u16>.new(puzzle, judge(puzzle, start), 0, 1, cap)
   search.polish(puzzle, () => may_go_on)
   search.finish(puzzle)
@@ -183,20 +184,20 @@ test "once a maze is polished, every wall matters and no spare one would add a s
     model.random_puzzle(edit rng, 6, 5)
   }
 
-  cap = [0, 1, 2, 3, no_cap, no_cap][rng.below(6)]
+  cap = Cap { walls: [0, 1, 2, 3, no_cap.walls, no_cap.walls][rng.below(6)] }
   walls = model.random_walls(edit rng, puzzle)
-  start_score = model.score(puzzle, walls.first_items(cap)) else return
-  layout = polished(puzzle, walls.first_items(cap), cap)
-  expect layout.walls.size <= cap and layout.score >= start_score
+  start_score = model.score(puzzle, walls.first_items(cap.walls)) else return
+  layout = polished(puzzle, walls.first_items(cap.walls), cap)
+  expect layout.walls.size <= cap.walls and layout.score >= start_score
   expect_tidy(puzzle, layout)
-  if layout.walls.size == cap { return }
+  if layout.walls.size == cap.walls { return }
   for wall in every_wall(puzzle) {
     if model.score(puzzle, layout.walls + [wall]) is some(score) { expect score <= layout.score }
   }
 }
 
 test "an idle wall's stock and its share of the cap go to a wall that adds something" {
-  (stock, cap) = each((3, no_cap), (9, 3))
+  (stock, cap) = each((3, no_cap), (9, Cap { walls: 3 }))
   puzzle = parse("map\n{corridor(3, 1).join("\n")}\n\nroute S L\n\nwall stone {stock}\n#")
   start = [model.wall_at(0, 0, 2, 0), model.wall_at(0, 0, 6, 0), model.wall_at(0, 0, 9, 1)]
   expect polished(puzzle, start, cap).walls == start[..2] + [model.wall_at(0, 0, 10, 0)]
@@ -205,7 +206,7 @@ test "an idle wall's stock and its share of the cap go to a wall that adds somet
 test "polishing a map that's too large to pack can be stopped partway, and keeps what it has" {
   puzzle = parse("map\n{corridor(40, 1).join("\n")}\n\nroute S L\n\nwall stone 99\n#")
   (limit, least, most) = each((300, 1, 39), (9999, 40, 40))
-  var search = Search<u16>.new(puzzle, judge(puzzle, []), 0, 1), asked = 0
+  var search = Search<u16>.new(puzzle, judge(puzzle, []), 0, 1, no_cap), asked = 0
   search.polish(puzzle, () => {
     asked += 1
     asked <= limit
@@ -221,7 +222,7 @@ test "no trial is lost in the sharing" (total: Size) {
 
 test "a cull copies the leader to the chain that's furthest behind, and to no other" {
   puzzle = parse("map\nS.L\n...\n\nroute S L\n\nwall dot 1\n#")
-  var chains = List.filled_by(3, index => Chain<u16>.new(puzzle, random.new(index)))
+  var chains = List.filled_by(3, index => Chain<u16>.new(puzzle, no_cap, random.new(index)))
   for _ in 0..200 { chains[1].run_trial(0.01) }
   cull(edit chains)
   expect chains.map(chain => chain.score) == [4, 4, 2]
@@ -231,7 +232,7 @@ const field = "map\nS.....\n......\n...1..\n.....L\n\nroute S 1 L\n\nwall bar 3\
 
 test "the size of a batch doesn't change the maze" {
   puzzle = parse(field)
-  var search = Search<u16>.new(puzzle, judge(puzzle, []), 3_210, 5)
+  var search = Search<u16>.new(puzzle, judge(puzzle, []), 3_210, 5, no_cap)
   while not search.is_done() { search.run_at_most(puzzle, chain_count) }
   search.finish(puzzle)
   expect search.best.layout == finished_search(puzzle, 3_210, 5)
@@ -239,7 +240,7 @@ test "the size of a batch doesn't change the maze" {
 
 test "stopping partway through a round keeps what it has found" {
   puzzle = parse(field)
-  var search = Search<u16>.new(puzzle, judge(puzzle, []), 1_000_000, 5)
+  var search = Search<u16>.new(puzzle, judge(puzzle, []), 1_000_000, 5, no_cap)
   search.run_at_most(puzzle, 800)
   search.finish(puzzle)
   expect search.rounds_done == 0 and search.best.layout.score > 8

@@ -1,6 +1,7 @@
 // Annealing only adds walls at random, so it can leave a place where a spare one would add steps.
 import random
 import ./anneal { Chain, Proposal }
+import ./cap { Cap }
 import ./grid { Cell }
 import ./puzzle { Puzzle, Wall }
 import ./referee { Layout }
@@ -11,12 +12,12 @@ import ./steps { Count }
 pub fn with_spare_walls<T: Count>(
   puzzle: Puzzle,
   layout: Layout,
-  cap: Size,
+  cap: Cap,
   may_go_on: fn() -> Bool,
 ) -> Proposal {
-  require layout.walls.size <= cap
+  require layout.walls.size <= cap.walls
 
-  var chain = Chain<T>.new(puzzle, random.new(0), cap: cap)
+  var chain = Chain<T>.new(puzzle, cap, random.new(0))
   chain.start_from(layout)
   for shape, stocked in puzzle.stock {
     for pose in 0..stocked.poses.size {
