@@ -1,8 +1,11 @@
-// A cap on how many walls a search may use in all.
+// A cap on how many walls a search may use in all, and the rule for a given maze that's over it.
+//
+// A search never goes over the cap, so it starts from a part of such a maze (`cut_down`). But a
+// given score is never lost, so the maze itself is printed if the search falls short (`choose`).
 import ./best { tidied }
 import ./contribution { contributions }
 import ./puzzle { Puzzle }
-import ./referee { Layout, judge }
+import ./referee { Layout, is_fair, judge }
 
 pub data Cap { walls: Size }
 
@@ -34,4 +37,24 @@ pub fn cut_down(puzzle: Puzzle, given: Layout, cap: Cap) -> Layout {
   strongest_first = List.filled_by(adds.size, index => index).sorted_by(index => -adds[index])
   walls = strongest_first.first_items(cap.walls).map(index => needed.walls[index])
   judge(puzzle, walls) catch _ { panic("taking walls away broke a rule") }
+}
+
+// The maze to print, and a warning if it's over the cap.
+pub data Choice { layout: Layout, warning: Text? }
+
+// `found` is the best that a search found within the cap. It wins a tie.
+pub fn choose(puzzle: Puzzle, given: Layout, found: Layout, cap: Cap) -> Choice {
+  claim result.layout.score == max(found.score, given.score)
+  claim if is_fair(puzzle, found) { is_fair(puzzle, result.layout) }
+  claim if found.score >= given.score {
+    result.layout == found
+  } else {
+    result.layout.walls.size <= given.walls.size
+  }
+
+  layout = if found.score >= given.score { found } else { tidied(puzzle, given) }
+  if layout.walls.size <= cap.walls { return Choice { layout, warning: none } }
+  warning = "this is the given maze, which has more walls than --walls {cap} allows. "
+    + "The best that was found within the cap scores only {found.score}"
+  Choice { layout, warning }
 }

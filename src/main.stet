@@ -5,8 +5,8 @@ import sockets
 import system
 import tasks
 import ./admit { admit }
-import ./best { in_reading_order, tidied }
-import ./cap { Cap, cut_down, no_cap }
+import ./best { in_reading_order }
+import ./cap { Cap, Choice, choose, cut_down, no_cap }
 import ./contribution { contributions }
 import ./listing { read_listing }
 import ./parse { Mistake, parse }
@@ -36,10 +36,10 @@ Options is cli.Cli {
   from as "--from MAZE"
 }
 
-// A shorter search isn't polished, since that could take longer than its trials.
-const least_trials_to_polish = 1_000_000
-
 type BadMaze { file: Text, mistake: Mistake }
+
+// How a search ended.
+type Outcome { best: Layout, trials_done: Size }
 
 // Signals are caught all the way from parsing the puzzle to printing its report.
 claim before parse(_) inside sockets.until_signal { true }
@@ -77,8 +77,74 @@ fn given_layout(puzzle: Puzzle, file: cli.File) -> Layout {
   in_reading_order(puzzle, layout.walls, layout.score)
 }
 
+// A signal only cuts the trials short, and the program ends by it once the report is out.
+fn read_and_solve(options: Options) -> u8 {
+  input = io.reader_or_stdin(options.file?.path()).read_all()
+  (exit_code, received) =
+    sockets.until_signal([:int, :term, :hup], forever, () => solve(input, options))
+  if exit_code == 0 and received is some(signal) { Signals.exit_with_signal(signal) }
+  exit_code
+}
+
+fn solve(input: [u8], options: Options) -> u8 {
+  // A report is within the cap, unless it keeps the score of a given maze that was over it too.
+  claim before print_report(_, layout, _, _) {
+    if options.walls is some(limit) and layout.walls.size > limit.walls {
+      any given_layout returned start {
+        start.walls.size >= layout.walls.size and start.score == layout.score
+      }
+    }
+  }
+
+  puzzle = parse(input.utf8() else fail Mistake { line: none, message: "the puzzle isn't UTF-8" })
+  bare = bare_layout(puzzle)
+  if options.score is some(file) {
+    return print_report(puzzle, given_layout(puzzle, file), bare, :given)
+  }
+
+  if options.from is some(file) {
+    return search_and_report(puzzle, bare, given_layout(puzzle, file), options)
+  }
+
+  search_and_report(puzzle, bare, bare, options)
+}
+
+// `given` is the maze to beat, which is the bare map in a fresh search.
+fn search_and_report(puzzle: Puzzle, bare: Layout, given: Layout, options: Options) -> u8 {
+  proved require bare.walls.is_empty() and is_fair(puzzle, bare)
+
+  cap = options.walls else no_cap
+  outcome = search_from(puzzle, cut_down(puzzle, given, cap), cap, options)
+  choice = choose(puzzle, given, outcome.best, cap)
+  origin: Origin = if options.from is none { :fresh_search } else { :search_from(given.score) }
+  exit_code = print_report(puzzle, choice.layout, bare, origin)
+  if exit_code == 0 { print_warnings(choice, outcome, options) }
+  exit_code
+}
+
+fn search_from(puzzle: Puzzle, start: Layout, cap: Cap, options: Options) -> Outcome {
+  // No walk is longer than the map is large, and narrower numbers take less time and memory.
+  is_small = puzzle.grid.rows.sum(row => row.count(is_open => is_open)) < u16.max_value() - 1
+  if is_small {
+    run_search<u16>(puzzle, start, cap, options)
+  } else {
+    run_search<u32>(puzzle, start, cap, options)
+  }
+}
+
+fn run_search<T: Count>(puzzle: Puzzle, start: Layout, cap: Cap, options: Options) -> Outcome {
+  claim is_fair(puzzle, result.best) and result.best.score >= start.score
+  claim result.best.walls.size <= cap.walls
+
+  var search = Search<T>.new(puzzle, start, options.trials, options.seed, cap)
+  run_trials(puzzle, edit search)
+  if search.has_earned_polish() { search.polish(puzzle, tasks.yield_now) }
+  search.finish(puzzle)
+  Outcome { best: search.best.layout, trials_done: search.trials_done }
+}
+
 // It stops early if the task is canceled.
-fn run_search<T: Count>(puzzle: Puzzle, edit search: Search<T>) {
+fn run_trials<T: Count>(puzzle: Puzzle, edit search: Search<T>) {
   claim search.best.layout.score >= old search.best.layout.score and search.cap == old search.cap
 
   shows_progress = Terminal.is_terminal(:error)
@@ -92,72 +158,11 @@ fn run_search<T: Count>(puzzle: Puzzle, edit search: Search<T>) {
   }
 }
 
-// A signal only cuts the trials short, and the program ends by it once the report is out.
-fn read_and_solve(options: Options) -> u8 {
-  input = io.reader_or_stdin(options.file?.path()).read_all()
-  (exit_code, received) =
-    sockets.until_signal([:int, :term, :hup], forever, () => solve(input, options))
-  if exit_code == 0 and received is some(signal) { Signals.exit_with_signal(signal) }
-  exit_code
-}
-
-fn solve(input: [u8], options: Options) -> u8 {
-  puzzle = parse(input.utf8() else fail Mistake { line: none, message: "the puzzle isn't UTF-8" })
-  bare = bare_layout(puzzle)
-  if options.score is some(file) {
-    return print_report(puzzle, given_layout(puzzle, file), bare, :given)
+fn print_warnings(choice: Choice, outcome: Outcome, options: Options) {
+  if choice.warning is some(warning) { io.print_error("detour: {warning}") }
+  if outcome.trials_done < options.trials {
+    io.print_error("detour: stopped after {outcome.trials_done.with_commas()} trials")
   }
-
-  // No walk is longer than the map is large, and narrower numbers take less time and memory.
-  is_small = puzzle.grid.rows.sum(row => row.count(is_open => is_open)) < u16.max_value() - 1
-  if is_small {
-    search_and_report<u16>(puzzle, bare, options)
-  } else {
-    search_and_report<u32>(puzzle, bare, options)
-  }
-}
-
-fn search_and_report<T: Count>(puzzle: Puzzle, bare: Layout, options: Options) -> u8 {
-  proved require bare.walls.is_empty() and is_fair(puzzle, bare)
-
-  // A report is within the cap, unless it keeps the score of a given maze that was over it too.
-  claim before print_report(_, layout, _, _) {
-    if options.walls is some(limit) and layout.walls.size > limit.walls {
-      any given_layout returned start {
-        start.walls.size >= layout.walls.size and start.score == layout.score
-      }
-    }
-  }
-
-  given = if options.from is some(file) { given_layout(puzzle, file) } else { bare }
-  cap = options.walls else no_cap
-  var search =
-    Search<T>.new(puzzle, cut_down(puzzle, given, cap), options.trials, options.seed, cap)
-  run_search(puzzle, edit search)
-  if search.is_done() and options.trials >= least_trials_to_polish {
-    search.polish(puzzle, tasks.yield_now)
-  }
-
-  search.finish(puzzle)
-
-  // The search can only fall short of a maze that's over the cap, and even that one isn't lost.
-  found = search.best.layout
-  layout = if found.score >= given.score { found } else { tidied(puzzle, given) }
-
-  origin: Origin = if options.from is none { :fresh_search } else { :search_from(given.score) }
-  exit_code = print_report(puzzle, layout, bare, origin)
-  if exit_code == 0 and layout.walls.size > cap.walls {
-    io.print_error(
-      "detour: this is the given maze, which has more walls than --walls {cap} allows. "
-        + "The best that was found within the cap scores only {found.score}"
-    )
-  }
-
-  if exit_code == 0 and not search.is_done() {
-    io.print_error("detour: stopped after {search.trials_done.with_commas()} trials")
-  }
-
-  exit_code
 }
 
 fn print_report(puzzle: Puzzle, layout: Layout, bare: Layout, origin: Origin) -> u8 {

@@ -34,6 +34,9 @@ const last_temperature = 0.2
 
 const rounds_between_culls = 2
 
+// A shorter search isn't polished, since that could take longer than its trials.
+const least_trials_to_polish = 1_000_000
+
 // A batch floods at most about this many squares for each chain, so that it's over in a moment.
 const squares_per_batch = 50_000_000
 
@@ -103,6 +106,8 @@ fn clear_patch(puzzle: Puzzle, layout: Layout, seed: Int) -> Layout {
 }
 
 pub fn Search.is_done(self) -> Bool { @trials_done == @trials }
+
+pub fn Search.has_earned_polish(self) -> Bool { @is_done() and @trials >= least_trials_to_polish }
 
 // Runs the rest of a round, or on a large map a part of it.
 pub fn Search.run_batch(edit self, puzzle: Puzzle) {
