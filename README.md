@@ -251,6 +251,8 @@ test/ work out the built program's reports again, on maps of up to 1000 by 1000.
 | window, bounds, screen | Bounds on a trial's legs, and the floods that settle the rest |
 | anneal, turns, search | One chain's trials, and eight chains that share the cores |
 | gates, spares | The polish that follows the trials: filling one gate, and adding spare walls |
-| rules, walk, referee, best, contribution | The rules, the referee, the saved best and what each wall adds |
+| rules, walk, referee | The rules, and the referee that applies them |
+| proposal, best | Walls that the referee has yet to confirm, and the saved best |
+| removal, contribution | Taking walls away, and what each wall adds |
 | report, main | The output and the command |
 | reach, proofs/ | Terms and lemmas for the proofs, none of which runs |

@@ -5,6 +5,7 @@ import ./cap { Cap }
 import ./grid { Cell, Spot, is_listed }
 import ./kit { Kit, Piece }
 import ./maze { Maze, kept_walls_obey_the_rules }
+import ./proposal { Proposal }
 import ./puzzle { Puzzle, Wall }
 import ./referee { Layout }
 import ./rules
@@ -36,9 +37,6 @@ pub table Style | gap_attempts: Int | extra_exchange_weight: Int {
   quick         | 0                 | 0
   careful       | 16                | 5
 }
-
-// Walls, and what the search says that they score.
-pub data Proposal { walls: List<Wall>, score: Int }
 
 pub type Chain<T: Count> {
   maze: Maze,

@@ -1,8 +1,8 @@
 // The best layout that the search has saved.
-import ./anneal { Proposal }
-import ./maze { needed_walls }
-import ./puzzle { Puzzle, Wall }
-import ./referee { Layout, is_fair, judge }
+import ./proposal { Proposal, confirm }
+import ./puzzle { Puzzle }
+import ./referee { Layout, is_fair }
+import ./removal { without_idle_walls }
 
 pub type Best { pub readonly layout: Layout }
   // The saved best score never falls.
@@ -20,38 +20,9 @@ pub fn Best.offer(edit self, puzzle: Puzzle, proposal: Proposal) {
   if proposal.score > @layout.score { @layout = confirm(puzzle, proposal) }
 }
 
-pub fn Best.tidy(edit self, puzzle: Puzzle) {
+pub fn Best.drop_idle_walls(edit self, puzzle: Puzzle) {
   claim @layout.score == old @layout.score and is_fair(puzzle, @layout)
   claim @layout.walls.size <= old @layout.walls.size
 
-  @layout = tidied(puzzle, @layout)
-}
-
-// Puts the walls that add nothing back in stock, and the rest in reading order.
-pub fn tidied(puzzle: Puzzle, layout: Layout) -> Layout {
-  claim result.score == layout.score and is_fair(puzzle, result)
-  claim result.walls.size <= layout.walls.size
-
-  in_reading_order(puzzle, needed_walls(puzzle, layout), layout.score)
-}
-
-// The walls have to be legal, and have that score.
-pub fn in_reading_order(puzzle: Puzzle, walls: [Wall], score: Int) -> Layout {
-  claim result.score == score and is_fair(puzzle, result) and is_permutation(result.walls, walls)
-
-  sorted = walls.sorted_by(wall => {
-    first = wall.corner.plus(puzzle.pose_of(wall)[0])
-    (first.y, first.x)
-  })
-
-  confirm(puzzle, Proposal { walls: sorted, score })
-}
-
-// A proposal that the referee disputes can only come from a bug.
-fn confirm(puzzle: Puzzle, proposal: Proposal) -> Layout {
-  claim result.score == proposal.score and is_fair(puzzle, result)
-
-  layout = judge(puzzle, proposal.walls) catch _ { panic("the search broke a rule") }
-  if layout.score != proposal.score { panic("the search got a score wrong") }
-  layout
+  @layout = without_idle_walls(puzzle, @layout)
 }

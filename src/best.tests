@@ -2,6 +2,7 @@ import sim
 import tasks
 import ./model { wall_at }
 import ./parse { parse }
+import ./referee { judge }
 
 const yard = "map\nS.L\n...\n\nroute S L\n\nwall dot 2\n#"
 

@@ -2,10 +2,10 @@
 //
 // A search never goes over the cap, so it starts from a part of such a maze (`cut_down`). But a
 // given score is never lost, so the maze itself is printed if the search falls short (`choose`).
-import ./best { tidied }
 import ./contribution { contributions }
 import ./puzzle { Puzzle }
-import ./referee { Layout, is_fair, judge }
+import ./referee { Layout, is_fair }
+import ./removal { judge_rest, without_idle_walls }
 
 pub data Cap { walls: Size }
 
@@ -32,11 +32,10 @@ pub fn cut_down(puzzle: Puzzle, given: Layout, cap: Cap) -> Layout {
   claim if given.walls.size <= cap.walls { result == given }
 
   if given.walls.size <= cap.walls { return given }
-  needed = tidied(puzzle, given)
+  needed = without_idle_walls(puzzle, given)
   adds = contributions(puzzle, needed)
   strongest_first = List.filled_by(adds.size, index => index).sorted_by(index => -adds[index])
-  walls = strongest_first.first_items(cap.walls).map(index => needed.walls[index])
-  judge(puzzle, walls) catch _ { panic("taking walls away broke a rule") }
+  judge_rest(puzzle, strongest_first.first_items(cap.walls).map(index => needed.walls[index]))
 }
 
 // The maze to print, and a warning if it's over the cap.
@@ -52,7 +51,7 @@ pub fn choose(puzzle: Puzzle, given: Layout, found: Layout, cap: Cap) -> Choice 
     result.layout.walls.size <= given.walls.size
   }
 
-  layout = if found.score >= given.score { found } else { tidied(puzzle, given) }
+  layout = if found.score >= given.score { found } else { without_idle_walls(puzzle, given) }
   if layout.walls.size <= cap.walls { return Choice { layout, warning: none } }
   warning = "this is the given maze, which has more walls than --walls {cap} allows. "
     + "The best that was found within the cap scores only {found.score}"

@@ -1,6 +1,7 @@
 import random
 import ./model { wall_at }
 import ./parse { parse }
+import ./referee { judge }
 
 test "a maze that's over the cap keeps the walls that add the most" {
   puzzle = parse("map\nS...1.L\n.....#.\n.......\n\nroute S 1 L\n\nwall dot 3\n#")

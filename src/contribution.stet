@@ -1,6 +1,7 @@
 // What each wall adds to the score, by the referee's count.
 import ./puzzle { Puzzle, Wall }
-import ./referee { Layout, is_fair, judge }
+import ./referee { Layout }
+import ./removal { judge_rest }
 import ./rules { has_score }
 
 // Each number is how much the score would fall without that wall, if all the others stayed.
@@ -27,6 +28,5 @@ fn score_without(puzzle: Puzzle, walls: [Wall], index: Size) -> Int {
 
   var others = copy walls
   _ = others.remove(index)
-  layout = judge(puzzle, others) catch _ { panic("taking a wall away broke a rule") }
-  layout.score
+  judge_rest(puzzle, others).score
 }

@@ -1,5 +1,6 @@
 import random
 import ./model
+import ./referee { judge }
 
 test "a contribution is what the model loses without that wall" (seed: u64) {
   var rng = random.new(seed)

@@ -2,9 +2,10 @@
 // walls that fill one may add nothing until the last is in, so annealing can't be relied on to find
 // them.
 import random
-import ./anneal { Chain, Proposal }
+import ./anneal { Chain }
 import ./cap { Cap }
 import ./grid { Cell, Grid }
+import ./proposal { Proposal }
 import ./puzzle { Puzzle, Wall }
 import ./shape { Pose }
 import ./steps { Count }

@@ -5,11 +5,11 @@ import sockets
 import system
 import tasks
 import ./admit { admit }
-import ./best { in_reading_order }
 import ./cap { Cap, Choice, choose, cut_down, no_cap }
 import ./contribution { contributions }
 import ./listing { read_listing }
 import ./parse { Mistake, parse }
+import ./proposal { in_reading_order }
 import ./puzzle { Puzzle }
 import ./referee { Layout, is_fair, judge }
 import ./report { Origin, report }

@@ -6,7 +6,6 @@ import ./grid { Cell, Spot, cell_of, is_listed, spot_of }
 import ./kit { Kit, Piece, piece_is_its_wall }
 import ./packed { Packed }
 import ./puzzle { Puzzle, Wall }
-import ./referee { Layout }
 import ./rules { is_ground }
 import ./window { longest_bypass, read_window, window_side }
 
@@ -278,31 +277,4 @@ pub fn Maze.score(edit self) -> Int? {
   var total = 0
   for leg in 0..@stops.size - 1 { total += try @flood(leg) }
   total
-}
-
-// Drops walls one at a time while the score stays the same, and returns the rest. One pass is
-// enough, since dropping a wall never makes another matter less.
-pub fn needed_walls(puzzle: Puzzle, layout: Layout) -> List<Wall> {
-  claim result.size <= layout.walls.size
-
-  var maze = Maze.of(puzzle, layout)
-  for index in reverse 0..layout.walls.size {
-    invariant maze.is_at_rest() and maze.wall_count() <= layout.walls.size
-
-    if maze.score_without(index) == layout.score { maze.keep() } else { maze.undo() }
-  }
-
-  maze.walls()
-}
-
-fn Maze.of(puzzle: Puzzle, layout: Layout) -> Maze {
-  var maze = Maze(puzzle)
-  maze.place_all(layout.walls)
-  maze.keep()
-  maze
-}
-
-fn Maze.score_without(edit self, index: Int) -> Int {
-  _ = @lift(index)
-  @score() else panic("taking a wall away cut off a waypoint")
 }

@@ -1,12 +1,14 @@
 // Cools several chains side by side, in rounds, and saves the best layout after each round.
 import random
-import ./anneal { Chain, Proposal, Style }
+import ./anneal { Chain, Style }
 import ./best { Best }
 import ./cap { Cap }
 import ./gates { best_filled_gate }
 import ./grid { Cell }
+import ./proposal { Proposal }
 import ./puzzle { Puzzle }
-import ./referee { Layout, is_fair, judge }
+import ./referee { Layout, is_fair }
+import ./removal { judge_rest }
 import ./spares { with_spare_walls }
 import ./steps { Count }
 import ./turns { run_in_turns }
@@ -102,7 +104,7 @@ fn clear_patch(puzzle: Puzzle, layout: Layout, seed: Int) -> Layout {
   })
 
   cleared = rng.between(walls.size / 4, (3 * walls.size).ceil_div(4))
-  judge(puzzle, walls[cleared..]) catch _ { panic("taking walls away broke a rule") }
+  judge_rest(puzzle, walls[cleared..])
 }
 
 pub fn Search.is_done(self) -> Bool { @trials_done == @trials }
@@ -161,9 +163,10 @@ pub fn Search.polish(edit self, puzzle: Puzzle, may_go_on: fn() -> Bool) {
   }
 
   // A new wall can make a place for another. It can also leave others idle, and dropping those
-  // frees their stock and their ground. So this only ends when a tidy layout gains nothing.
+  // frees their stock and their ground. So this only ends when a layout with no idle walls gains
+  // nothing.
   while may_go_on() {
-    @best.tidy(puzzle)
+    @best.drop_idle_walls(puzzle)
     grown = with_spare_walls<T>(puzzle, @best.layout, @cap, may_go_on)
     if grown.score <= @best.layout.score { break }
     @save(puzzle, grown)
@@ -177,7 +180,7 @@ pub fn Search.finish(edit self, puzzle: Puzzle) {
   claim is_fair(puzzle, @best.layout)
 
   @save_best(puzzle)
-  @best.tidy(puzzle)
+  @best.drop_idle_walls(puzzle)
 }
 
 fn Search.save_best(edit self, puzzle: Puzzle) {

@@ -103,10 +103,10 @@ test "that holds with many waypoints and large shapes, and on maps too large to 
 
 fn expect_every_wall_matters(puzzle: Puzzle, trials: Size, seed: Int) {
   layout = finished_search(puzzle, trials, seed) catch :cut_off(_) { return }
-  expect_tidy(puzzle, layout)
+  expect_no_idle_walls(puzzle, layout)
 }
 
-fn expect_tidy(puzzle: Puzzle, layout: Layout) {
+fn expect_no_idle_walls(puzzle: Puzzle, layout: Layout) {
   expect model.score(puzzle, layout.walls) == layout.score
   for index in 0..layout.walls.size {
     others = layout.walls[..index] + layout.walls[index + 1..]
@@ -189,7 +189,7 @@ test "once a maze is polished, every wall matters and no spare one would add a s
   start_score = model.score(puzzle, walls.first_items(cap.walls)) else return
   layout = polished(puzzle, walls.first_items(cap.walls), cap)
   expect layout.walls.size <= cap.walls and layout.score >= start_score
-  expect_tidy(puzzle, layout)
+  expect_no_idle_walls(puzzle, layout)
   if layout.walls.size == cap.walls { return }
   for wall in every_wall(puzzle) {
     if model.score(puzzle, layout.walls + [wall]) is some(score) { expect score <= layout.score }

@@ -1,8 +1,9 @@
 // Annealing only adds walls at random, so it can leave a place where a spare one would add steps.
 import random
-import ./anneal { Chain, Proposal }
+import ./anneal { Chain }
 import ./cap { Cap }
 import ./grid { Cell }
+import ./proposal { Proposal }
 import ./puzzle { Puzzle, Wall }
 import ./referee { Layout }
 import ./steps { Count }
