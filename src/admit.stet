@@ -41,8 +41,8 @@ pub fn admit(puzzle: Puzzle, listing: Listing) -> Layout {
   if listing.mistake is some(mistake) { fail mistake }
   judge(puzzle, walls) catch foul {
     :cut_off(next) = foul else panic("a misplaced or unstocked wall was missed")
-    (from, to) = (puzzle.route[next - 1].mark, puzzle.route[next].mark)
-    fail Mistake { line: none, message: "the walls leave no way from {from} to {to}" }
+    leg = puzzle.leg_name(next - 1)
+    fail Mistake { line: none, message: "the walls leave no way from {leg}" }
   }
 }
 

@@ -60,8 +60,8 @@ fn bare_layout(puzzle: Puzzle) -> Layout {
 
   judge(puzzle, []) catch foul {
     :cut_off(next) = foul else panic("only a wall can be misplaced or out of stock")
-    (from, to) = (puzzle.route[next - 1].mark, puzzle.route[next].mark)
-    fail Mistake { line: none, message: "there's no way from {from} to {to}, even with no walls" }
+    leg = puzzle.leg_name(next - 1)
+    fail Mistake { line: none, message: "there's no way from {leg}, even with no walls" }
   }
 }
 

@@ -20,6 +20,9 @@ pub fn Puzzle.cells_of(self, wall: Wall) -> List<Cell> {
   @pose_of(wall).map(offset => wall.corner.plus(offset))
 }
 
+// Names a leg by its two marks, as in "S to 1". The first leg is number 0.
+pub fn Puzzle.leg_name(self, leg: Int) -> Text { "{@route[leg].mark} to {@route[leg + 1].mark}" }
+
 pub fn Puzzle.is_well_formed(self) -> Bool {
   claim result == rules.is_well_formed(self)
 

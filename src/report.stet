@@ -96,9 +96,7 @@ fn draw_mark(mark: Char) -> Text {
 fn label(index: Size) -> Char { Char(u8(index % 26) + 'a') }
 
 fn legs(puzzle: Puzzle, layout: Layout) -> List<Text> {
-  List.filled_by(layout.legs.size, leg => {
-    "{puzzle.route[leg].mark} to {puzzle.route[leg + 1].mark} is {layout.legs[leg].size - 1}"
-  })
+  List.filled_by(layout.legs.size, leg => "{puzzle.leg_name(leg)} is {layout.legs[leg].size - 1}")
 }
 
 fn stock_used(puzzle: Puzzle, layout: Layout) -> List<Text> {
