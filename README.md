@@ -249,6 +249,7 @@ test/ work out the built program's reports again, on maps of up to 1000 by 1000.
 | routes, survey | All of each leg's shortest routes, and whether a wall cuts across them |
 | kit, maze | The stock's poses laid out for the map, and the working layout |
 | window, bounds, screen | Bounds on a trial's legs, and the floods that settle the rest |
+| draft | A legal layout with an exact score, on which annealing and polishing make their trials |
 | anneal, turns, search | One chain's trials, and eight chains that share the cores |
 | gates, spares | The polish that follows the trials: filling one gate, and adding spare walls |
 | rules, walk, referee | The rules, and the referee that applies them |

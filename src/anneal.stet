@@ -2,16 +2,14 @@
 // change that loses steps is sometimes kept, less often as the temperature falls.
 import random
 import ./cap { Cap }
-import ./grid { Cell, Spot, is_listed }
+import ./draft { Draft }
+import ./grid { Cell }
 import ./kit { Kit, Piece }
-import ./maze { Maze, kept_walls_obey_the_rules }
 import ./proposal { Proposal }
-import ./puzzle { Puzzle, Wall }
+import ./puzzle { Puzzle }
 import ./referee { Layout }
 import ./rules
-import ./screen { Screen }
 import ./steps { Count }
-import ./survey { Survey }
 
 // How many placements a move looks through for one that cuts across all of a leg's shortest routes.
 const aim_attempts = 4
@@ -39,38 +37,20 @@ pub table Style | gap_attempts: Int | extra_exchange_weight: Int {
 }
 
 pub type Chain<T: Count> {
-  maze: Maze,
-  accepted: ProofOnly<List<Wall>>,  // The maze's walls, which even a refused trial may reorder.
-  pub readonly score: Int,
+  pub readonly draft: Draft<T>,
   pub readonly best: Proposal,
-  survey: Survey<T>,  // As of the last trial that was kept.
   rng: random.Rng,
   style: Style,
-  cap: Cap,
-  screen: Screen<T>,
-  opened: List<Spot> = [],  // This and `closed` are working space.
-  closed: List<Spot> = [],
 }
-  // Every layout that a chain accepts obeys the rules, and its score is exact.
-  claim rules.is_legal(@maze.kit.puzzle, @accepted)
-    and rules.has_score(@maze.kit.puzzle, @accepted, @score)
-  // The survey and the maze both hold that layout.
-  claim @survey.shows(@maze.kit.puzzle, @accepted)
-  claim is_permutation(@accepted, @maze.kept_walls())
-  claim every spot: Int {
-    @maze.had_open(spot) == rules.is_open_spot(@maze.kit.puzzle, @accepted, spot)
-  }
-  // Its best layout obeys the rules too, and only gets worse if the chain adopts another's.
-  claim rules.is_legal(@maze.kit.puzzle, @best.walls)
-    and rules.has_score(@maze.kit.puzzle, @best.walls, @best.score)
+  // Like its draft, its best layout obeys the rules and keeps to the cap.
+  claim rules.is_legal(@draft.maze.kit.puzzle, @best.walls)
+    and rules.has_score(@draft.maze.kit.puzzle, @best.walls, @best.score)
+  claim @best.walls.size <= @draft.cap.walls
+  // That only gets worse if the chain adopts another's.
   claim every method except [adopt] {
-    @maze.kit.puzzle == old @maze.kit.puzzle and @best.score >= old @best.score
+    @draft.maze.kit.puzzle == old @draft.maze.kit.puzzle and @best.score >= old @best.score
   }
-  claim @best.score >= @score
-  // It never has more walls than its cap, even partway through a trial.
-  claim @maze.wall_count() <= @cap.walls
-    and @accepted.size <= @cap.walls
-    and @best.walls.size <= @cap.walls
+  claim @best.score >= @draft.score
 
 // The bare map mustn't cut off a waypoint.
 pub fn Chain.new(
@@ -79,65 +59,19 @@ pub fn Chain.new(
   take rng: random.Rng,
   style: Style = :quick,
 ) -> Chain<T> {
-  claim result.maze.kit.puzzle == puzzle and result.cap == cap
+  claim result.draft.maze.kit.puzzle == puzzle and result.draft.cap == cap
 
-  maze = Maze(puzzle)
-  survey = Survey<T>.new(puzzle)
-  prove rules.is_well_formed(maze.kit.puzzle)
-  score = survey.score(proof_only(puzzle), proof_only([]))
-  Chain {
-    screen: Screen(survey),
-    maze,
-    accepted: proof_only([]),
-    score,
-    best: Proposal { walls: [], score },
-    survey,
-    rng,
-    style,
-    cap,
-  }
+  draft = Draft<T>.new(puzzle, cap)
+  Chain { best: draft.proposal(), draft, rng, style }
 }
 
-// Puts a whole layout on a new chain's map, as one trial that's kept.
+// Puts a whole layout on a new chain's map.
 pub fn Chain.start_from(edit self, layout: Layout) {
-  require @maze.wall_count() + layout.walls.size <= @cap.walls
-  claim @score == layout.score
+  require @draft.maze.wall_count() + layout.walls.size <= @draft.cap.walls
+  claim @draft.score == layout.score
 
-  @maze.place_all(layout.walls)
-  @keep(layout.score)
-}
-
-// Returns the score with some spare walls added, if they fit, keep to the cap, cut off no waypoint
-// and beat a score. The layout is left as it was.
-pub simd fn Chain.score_with(edit self, walls: [Wall], to_beat: Int) -> Int? {
-  score = if @place_all(walls) {
-    @screen.score(edit @maze, edit @survey, to_beat + 1)
-  } else {
-    none
-  }
-
-  @maze.undo()
-  if score is some(steps) and steps > to_beat { steps } else { none }
-}
-
-pub inline fn Chain.has_spare(self, shape: Size) -> Bool { @maze.spare[shape] > 0 }
-
-// Adds a spare wall, if it may go there and raises the score.
-pub fn Chain.add_if_better(edit self, wall: Wall) {
-  score = @score_with([wall], @score) else return
-  if not @place_all([wall]) { panic("a wall lost its room") }
-  @keep(score)
-}
-
-// Returns false if a wall has no room or would be over the cap, which may leave others placed.
-inline fn Chain.place_all(edit self, walls: [Wall]) -> Bool {
-  for wall in walls {
-    piece = @maze.kit.piece_of(wall) else return false
-    if @maze.wall_count() >= @cap.walls or not @maze.has_room_for(piece) { return false }
-    @maze.place(piece)
-  }
-
-  true
+  @draft.start_from(layout)
+  if layout.score > @best.score { @best = @draft.proposal() }
 }
 
 // `heat` is the temperature, as a share of the best score per wall.
@@ -150,16 +84,19 @@ pub simd fn Chain.run_trials(edit self, count: Size, heat: F64) {
 pub inline fn Chain.run_trial(edit self, temperature: F64) {
   drawn = @rng.below(weighted_moves.size + @style.extra_exchange_weight)
   move = weighted_moves.get(drawn) else Move.exchange
-  if @make(move) and @judge(temperature) is some(score) { @keep(score) } else { @maze.undo() }
+  if @make(move) and @score_if_accepted(temperature) is some(score) {
+    @keep(score)
+  } else {
+    @draft.undo()
+  }
 }
 
 // Carries on from another chain's layout, with this one's own random numbers.
 pub fn Chain.adopt(edit self, leader: Chain<T>) {
-  require leader.cap == @cap
+  require leader.draft.cap == @draft.cap
 
-  (@maze, @accepted) = (leader.maze, leader.accepted)
-  @survey.copy_from(leader.survey)
-  (@score, @best) = (leader.score, leader.best)
+  @draft.copy_from(leader.draft)
+  @best = leader.best
 }
 
 // Returns a chain with the same layout, and other random numbers.
@@ -167,16 +104,20 @@ pub fn Chain.fork(self, take rng: random.Rng) -> Chain<T> { Chain { ..self, rng 
 
 // Returns the trial's score if it's to be kept. A loss is kept by chance, and knowing that chance
 // beforehand spares most losses from being measured.
-inline fn Chain.judge(edit self, temperature: F64) -> Int? {
+inline fn Chain.score_if_accepted(edit self, temperature: F64) -> Int? {
   var rng = copy @rng
   chance = rng.float()
-  floor = @score - greatest_loss(chance, temperature, @score)
-  score = try @screen.score(edit @maze, edit @survey, floor)
-  if score >= @score { return score }
+  floor = @draft.score - greatest_loss(chance, temperature, @draft.score)
+  score = try @draft.score_trial(floor)
+  if score >= @draft.score { return score }
 
   // Only a loss uses up the random number.
   @rng = rng
-  if score >= floor and chance < (F64(score - @score) / temperature).exp() { score } else { none }
+  if score >= floor and chance < (F64(score - @draft.score) / temperature).exp() {
+    score
+  } else {
+    none
+  }
 }
 
 // No greater loss could be kept. That takes the chance's logarithm, which is at least what a
@@ -188,48 +129,27 @@ inline fn greatest_loss(chance: F64, temperature: F64, score: Int) -> Int {
   (0.7 * halvings * temperature).to_int_clamped(0, score)
 }
 
-// The score came from bounds and floods, and the mended distances have to confirm it.
 fn Chain.keep(edit self, score: Int) {
-  @maze.list_changes(edit @opened, edit @closed)
-  spec covered = @closed
-  @closed.retain(spot => @survey.is_open(spot))
-  prove every spot: Int {
-    if @maze.had_open(spot) { is_listed(@closed, spot) == is_listed(covered, spot) }
-  }
-
-  @maze.keep()
-  @accepted = proof_only(@maze.kept_walls())
-  proof kept_walls_obey_the_rules(@maze)
-  prove every spot: Int {
-    if is_listed(@closed, spot) { not @maze.had_open(spot) }
-  }
-
-  prove every stop in @maze.kit.puzzle.route {
-    rules.is_open_spot(@maze.kit.puzzle, @accepted, @maze.kit.puzzle.grid.spot_at(stop.cell))
-  }
-
-  @survey.update(@opened, @closed)
-  if @survey.score(@maze.kit.puzzle, @accepted) != score { panic("a trial was scored wrongly") }
-  @score = score
-  if score > @best.score { @best = Proposal { walls: @maze.walls(), score } }
+  @draft.keep(score)
+  if score > @best.score { @best = @draft.proposal() }
 }
 
 // Returns false if the move couldn't be finished, which may leave it half made.
 inline fn Chain.make(edit self, move: Move) -> Bool {
   match move {
     :add => {
-      if @maze.spare.is_empty() { return false }
-      shape = @rng.below(@maze.spare.size)
-      @maze.spare[shape] > 0 and @make_room() and @place_across_routes(shape)
+      if @draft.maze.spare.is_empty() { return false }
+      shape = @rng.below(@draft.maze.spare.size)
+      @draft.maze.spare[shape] > 0 and @make_room() and @place_across_routes(shape)
     }
     :remove => @lift() is not none
     :jump => @lift() is some(piece) and @place_across_routes(piece.shape)
     :nudge => @lift() is some(piece) and @place_near(piece.shape, piece, 1)
     :extend => {
-      if @maze.standing().is_empty() { return false }
-      barrier = @maze.standing()[@rng.below(@maze.standing().size)]
-      shape = @rng.below(@maze.spare.size)
-      if @maze.spare[shape] > 0 { return @make_room() and @place_near(shape, barrier, 1) }
+      if @draft.maze.standing().is_empty() { return false }
+      barrier = @draft.maze.standing()[@rng.below(@draft.maze.standing().size)]
+      shape = @rng.below(@draft.maze.spare.size)
+      if @draft.maze.spare[shape] > 0 { return @make_room() and @place_near(shape, barrier, 1) }
       @lift() is some(piece) and @place_near(piece.shape, barrier, 1)
     }
     :exchange => {
@@ -245,34 +165,34 @@ inline fn Chain.make(edit self, move: Move) -> Bool {
 // At the cap, a spare wall can only come in if another is lifted for it. That's how a chain chooses
 // its shapes. A cap of the whole stock changes nothing, since by then no wall is spare.
 inline fn Chain.make_room(edit self) -> Bool {
-  claim if result { @maze.wall_count() < @cap.walls }
+  claim if result { @draft.maze.wall_count() < @draft.cap.walls }
 
-  @maze.wall_count() < @cap.walls or @lift() is not none
+  @draft.is_under_cap() or @lift() is not none
 }
 
 inline fn Chain.lift(edit self) -> Piece? {
-  claim @maze.wall_count() == (old self).maze.wall_count() - Int(result is not none)
+  claim @draft.maze.wall_count() == (old self).draft.maze.wall_count() - Int(result is not none)
 
-  if @maze.standing().is_empty() { return none }
-  @maze.lift(@rng.below(@maze.standing().size))
+  if @draft.maze.standing().is_empty() { return none }
+  @draft.lift(@rng.below(@draft.maze.standing().size))
 }
 
 // Prefers a placement that cuts all of a leg's shortest routes. It settles for one that cuts only
 // some, since on open ground it takes several walls to cut them all.
 fn Chain.place_across_routes(edit self, shape: Size) -> Bool {
-  proved require @maze.wall_count() < @cap.walls
+  proved require @draft.maze.wall_count() < @draft.cap.walls
 
   // In a corridor, a wall that cuts every route often cuts off the waypoint too, and it's the other
   // placements that prepare the next detour. Always insisting scored a third less on open maps.
   strict_attempts = if @rng.chance(0.5) { aim_attempts } else { 0 }
   for attempt in 0..strict_attempts + fit_attempts {
-    leg = @rng.below(@survey.legs.size)
-    target = @survey.legs[leg].aim(edit @rng)
-    piece = piece_over(@maze.kit, shape, target.cell, edit @rng) else continue
-    if not @maze.has_room_for(piece) { continue }
+    leg = @rng.below(@draft.survey.legs.size)
+    target = @draft.survey.legs[leg].aim(edit @rng)
+    piece = piece_over(@draft.maze.kit, shape, target.cell, edit @rng) else continue
+    if not @draft.maze.has_room_for(piece) { continue }
     is_good_enough = (attempt >= strict_attempts) | target.is_on_every_route
-    if is_good_enough or @survey.would_cut(leg, @maze.kit, [piece]) {
-      @maze.place(piece)
+    if is_good_enough or @draft.would_cut(leg, piece) {
+      @draft.place(piece)
       return true
     }
   }
@@ -282,17 +202,17 @@ fn Chain.place_across_routes(edit self, shape: Size) -> Bool {
 
 // Places a wall within `reach` squares of another, which may have been lifted.
 fn Chain.place_near(edit self, shape: Size, other: Piece, reach: Size) -> Bool {
-  proved require @maze.wall_count() < @cap.walls
-  claim @maze.wall_count() <= (old self).maze.wall_count() + 1
+  proved require @draft.maze.wall_count() < @draft.cap.walls
+  claim @draft.maze.wall_count() <= (old self).draft.maze.wall_count() + 1
 
   for attempt in 0..@style.gap_attempts + fit_attempts {
-    cells = @maze.kit.forms[other.form].cells[..]
+    cells = @draft.maze.kit.forms[other.form].cells[..]
     shift = Cell { x: @rng.between(-reach, reach), y: @rng.between(-reach, reach) }
     target = other.corner().plus(cells[@rng.below(cells.size)]).plus(shift)
-    piece = piece_over(@maze.kit, shape, target, edit @rng) else continue
-    if ((piece.form != other.form) | (piece.spot != other.spot)) & @maze.has_room_for(piece) {
-      if attempt < @style.gap_attempts and not @maze.may_close_gap(piece) { continue }
-      @maze.place(piece)
+    piece = piece_over(@draft.maze.kit, shape, target, edit @rng) else continue
+    if ((piece.form != other.form) | (piece.spot != other.spot)) & @draft.maze.has_room_for(piece) {
+      if attempt < @style.gap_attempts and not @draft.maze.may_close_gap(piece) { continue }
+      @draft.place(piece)
       return true
     }
   }

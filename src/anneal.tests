@@ -1,10 +1,8 @@
-import runtime
-import sim
-import tasks
 import ./cap { no_cap }
 import ./model
 import ./parse { parse }
 import ./plain
+import ./puzzle { Wall }
 import ./referee { judge }
 
 test "after every trial the layout is legal, its score is exact and the best hasn't fallen" (
@@ -18,8 +16,8 @@ test "after every trial the layout is legal, its score is exact and the best has
   var chain = Chain<u16>.new(puzzle, no_cap, rng, style)
   for _ in 0..40 {
     chain.run_trial(if is_hot { 10.0 } else { 0.5 })
-    highest = max(highest, chain.score)
-    expect model.score(puzzle, chain.maze.walls()) == chain.score
+    highest = max(highest, chain.draft.score)
+    expect model.score(puzzle, chain.draft.maze.walls()) == chain.draft.score
     expect chain.best.score == highest
   }
 
@@ -33,8 +31,8 @@ test "aiming favors the few squares that every shortest route crosses" {
   var chain = Chain<u16>.new(puzzle, no_cap, random.new(1)), in_the_gap = 0
   for _ in 0..1000 {
     if not chain.place_across_routes(0) { continue }
-    Cell { x, y } = chain.maze.placed[0].corner()
-    chain.maze.undo()
+    Cell { x, y } = chain.draft.maze.placed[0].corner()
+    chain.draft.undo()
     if y == 2 and 3 <= x <= 5 { in_the_gap += 1 }
   }
 
@@ -47,10 +45,10 @@ test "a careful chain moves a wall to where it still closes a gap" {
   puzzle = parse("map\n{rows}\n\nroute S L\n\nwall dot 1\n#")
   style = each(Style.all)
   var chain = Chain<u16>.new(puzzle, no_cap, random.new(1), style), in_the_gap = 0
-  plug = chain.maze.kit.piece_of(model.wall_at(0, 0, 4, 2)) else panic("it's off the map")
+  plug = chain.draft.maze.kit.piece_of(model.wall_at(0, 0, 4, 2)) else panic("it's off the map")
   for _ in 0..1000 {
-    if chain.place_near(0, plug, 1) and chain.maze.placed[0].y == 2 { in_the_gap += 1 }
-    chain.maze.undo()
+    if chain.place_near(0, plug, 1) and chain.draft.maze.placed[0].y == 2 { in_the_gap += 1 }
+    chain.draft.undo()
   }
 
   // Of the six free squares around the gap, two close it.
@@ -63,7 +61,7 @@ test "scores are exact on a map that's too wide to pack" {
   var chain = Chain<u16>.new(puzzle, no_cap, random.new(1))
   for _ in 0..200 {
     chain.run_trial(0.5)
-    expect model.score(puzzle, chain.maze.walls()) == chain.score
+    expect model.score(puzzle, chain.draft.maze.walls()) == chain.draft.score
   }
 
   expect chain.best.score > 129
@@ -83,7 +81,7 @@ fn expect_plain_agrees(
   for _ in 0..trials {
     chain.run_trial(temperature)
     slow.run_trial(temperature)
-    expect chain.maze.walls() == slow.walls and chain.score == slow.score
+    expect chain.draft.maze.walls() == slow.walls and chain.draft.score == slow.score
   }
 }
 
@@ -136,36 +134,9 @@ test "a chain that adopts another's layout carries on just as a copy of it would
   for _ in 0..30 {
     follower.run_trials(1, 0.5)
     twin.run_trials(1, 0.5)
-    expect follower.maze.walls() == twin.maze.walls() and follower.best == twin.best
+    expect follower.draft.maze.walls() == twin.draft.maze.walls() and follower.best == twin.best
   }
 }
-
-test "a trial is never kept with a wrong score, a blocked route or too many walls" {
-  puzzle = parse("map\nS.L.\n....\n\nroute S L\n\nwall dot 2\n#")
-  (walls, score, message) = each(
-    (dots([(1, 0)]), 2, "a trial was scored wrongly"),
-    (dots([(1, 0)]), 6, "a trial was scored wrongly"),
-    (dots([(1, 0), (1, 1)]), 4, "a waypoint was cut off"),
-    (dots([(1, 0), (3, 0), (3, 1)]), 4, "a wall was out of stock"),
-  )
-
-  sim.allow_panics(1)
-  outcome = tasks.isolated(() => {
-    var chain = Chain<u16>.new(puzzle, no_cap, random.new(1))
-    for wall in walls {
-      chain.maze.place(chain.maze.kit.piece_of(wall) else panic("it's off the map"))
-    }
-
-    chain.keep(score)
-    "kept {score}"
-  }) catch _ {
-    runtime.last_stop()?.message else ""
-  }
-
-  expect outcome.contains(message)
-}
-
-fn dots(squares: [(Int, Int)]) -> List<Wall> { squares.map(((x, y)) => model.wall_at(0, 0, x, y)) }
 
 test "a chain that starts from a layout makes the same choices as the plain chain" (seed: u64) {
   var rng = random.new(seed)
@@ -201,7 +172,7 @@ test "a chain reaches its cap, never passes it, and still tries every shape" {
   var most = 0, shapes_at_cap = Set<Size>()
   for _ in 0..500 {
     chain.run_trial(10.0)
-    walls = chain.maze.walls()
+    walls = chain.draft.maze.walls()
     most = max(most, walls.size)
     if walls.size == cap { shapes_at_cap.extend(walls.map(wall => wall.shape)) }
   }
@@ -216,6 +187,6 @@ test "a cap of the whole stock changes none of a chain's choices" (seed: u64, st
   for _ in 0..100 {
     capped.run_trial(2.0)
     free.run_trial(2.0)
-    expect capped.maze.walls() == free.maze.walls()
+    expect capped.draft.maze.walls() == free.draft.maze.walls()
   }
 }

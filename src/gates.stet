@@ -1,9 +1,8 @@
 // A gate is a stretch of ground along one row or column, between rocks or the map's edges. The
 // walls that fill one may add nothing until the last is in, so annealing can't be relied on to find
 // them.
-import random
-import ./anneal { Chain }
 import ./cap { Cap }
+import ./draft { Draft }
 import ./grid { Cell, Grid }
 import ./proposal { Proposal }
 import ./puzzle { Puzzle, Wall }
@@ -19,11 +18,11 @@ pub fn best_filled_gate<T: Count>(
   may_go_on: fn() -> Bool,
 ) -> Proposal? {
   shapes = straight_shapes(puzzle)
-  var chain = Chain<T>.new(puzzle, cap, random.new(0)), best: Proposal? = none
+  var draft = Draft<T>.new(puzzle, cap), best: Proposal? = none
   for gate in gates_of(puzzle.grid) {
     if not may_go_on() { break }
     walls = filling(puzzle, shapes, gate) else continue
-    if chain.score_with(walls, best?.score else to_beat) is some(score) {
+    if draft.score_with(walls, best?.score else to_beat) is some(score) {
       best = Proposal { walls, score }
     }
   }

@@ -1,3 +1,4 @@
+import random
 import ./cap { no_cap }
 import ./model
 import ./parse { parse }

@@ -157,7 +157,7 @@ pub fn Search.polish(edit self, puzzle: Puzzle, may_go_on: fn() -> Bool) {
   claim every chain in old @chains { @best.layout.score >= chain.best.score }
 
   @save_best(puzzle)
-  @chains.truncate(1)  // This frees their memory for the chains that polishing uses.
+  @chains.truncate(1)  // This frees their memory for the drafts that polishing uses.
   if best_filled_gate<T>(puzzle, @best.layout.score, @cap, may_go_on) is some(gate) {
     @save(puzzle, gate)
   }
@@ -203,8 +203,8 @@ fn heat_in(stage: Stage, round: Size, best: Layout) -> F64 {
 
 // The chain that's furthest behind gives up its layout for the leader's.
 fn cull<T: Count>(edit chains: [Chain<T>]) {
-  last = chains.find_min_by(chain => chain.score) else panic("there are no chains")
-  leader = chains.find_max_by(chain => chain.score) else panic("there are no chains")
+  last = chains.find_min_by(chain => chain.draft.score) else panic("there are no chains")
+  leader = chains.find_max_by(chain => chain.draft.score) else panic("there are no chains")
   if last != leader {
     chains.edit_two(last, leader, (edit behind, edit ahead) => behind.adopt(ahead))
   }

@@ -145,7 +145,7 @@ test "the chains rebuild from a part of the given maze, and refine the best so f
   }
 
   while search.stage is :rebuild { search.run_batch(puzzle) }
-  expect search.chains.all(chain => chain.score == search.best.layout.score)
+  expect search.chains.all(chain => chain.draft.score == search.best.layout.score)
 }
 
 test "stopping at any stage never loses the given maze's score" {
@@ -225,7 +225,7 @@ test "a cull copies the leader to the chain that's furthest behind, and to no ot
   var chains = List.filled_by(3, index => Chain<u16>.new(puzzle, no_cap, random.new(index)))
   for _ in 0..200 { chains[1].run_trial(0.01) }
   cull(edit chains)
-  expect chains.map(chain => chain.score) == [4, 4, 2]
+  expect chains.map(chain => chain.draft.score) == [4, 4, 2]
 }
 
 const field = "map\nS.....\n......\n...1..\n.....L\n\nroute S 1 L\n\nwall bar 3\n##"

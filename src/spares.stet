@@ -1,7 +1,6 @@
 // Annealing only adds walls at random, so it can leave a place where a spare one would add steps.
-import random
-import ./anneal { Chain }
 import ./cap { Cap }
+import ./draft { Draft }
 import ./grid { Cell }
 import ./proposal { Proposal }
 import ./puzzle { Puzzle, Wall }
@@ -18,19 +17,26 @@ pub fn with_spare_walls<T: Count>(
 ) -> Proposal {
   require layout.walls.size <= cap.walls
 
-  var chain = Chain<T>.new(puzzle, cap, random.new(0))
-  chain.start_from(layout)
+  var draft = Draft<T>.new(puzzle, cap)
+  draft.start_from(layout)
   for shape, stocked in puzzle.stock {
     for pose in 0..stocked.poses.size {
       for y in 0..puzzle.grid.height() {
         for x in 0..puzzle.grid.width {
-          if not chain.has_spare(shape) { break }
-          if not may_go_on() { return chain.best }
-          chain.add_if_better(Wall { shape, pose, corner: Cell { x, y } })
+          if draft.maze.spare[shape] == 0 { break }
+          if not may_go_on() { return draft.proposal() }
+          add_if_better(edit draft, Wall { shape, pose, corner: Cell { x, y } })
         }
       }
     }
   }
 
-  chain.best
+  draft.proposal()
+}
+
+// Adds a spare wall, if it may go there and raises the score.
+fn add_if_better<T: Count>(edit draft: Draft<T>, wall: Wall) {
+  score = draft.score_with([wall], draft.score) else return
+  if not draft.try_to_place([wall]) { panic("a wall lost its room") }
+  draft.keep(score)
 }

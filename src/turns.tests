@@ -12,6 +12,6 @@ test "taking turns gives each chain the trials that it would have run alone" {
   for index, chain in chains {
     var alone = Chain<u16>.new(puzzle, no_cap, random.new(index))
     alone.run_trials(trials[index], 0.3)
-    expect chain.best == alone.best and chain.score == alone.score
+    expect chain.best == alone.best and chain.draft.score == alone.draft.score
   }
 }
