@@ -255,5 +255,6 @@ test/ work out the built program's reports again, on maps of up to 1000 by 1000.
 | rules, walk, referee | The rules, and the referee that applies them |
 | proposal, best | Walls that the referee has yet to confirm, and the saved best |
 | removal, contribution | Taking walls away, and what each wall adds |
-| report, main | The output and the command |
+| report, wording | The output, and the parts of it that a maze file is known by |
+| main | The command |
 | reach, proofs/ | Terms and lemmas for the proofs, none of which runs |

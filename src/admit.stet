@@ -6,6 +6,7 @@ import ./parse { Mistake }
 import ./puzzle { Puzzle, Wall }
 import ./referee { Layout, close, is_fair, judge }
 import ./rules { may_follow }
+import ./wording { square_name }
 
 table Obstacle | place: Str {
   edge         | "off the map"
@@ -31,7 +32,7 @@ pub fn admit(puzzle: Puzzle, listing: Listing) -> Layout {
   walls = listing.walls()
   if first_fault(puzzle, walls) is some((index, fault)) {
     message = match fault {
-      :blocked(cell, obstacle) => "{cell.x + 1},{cell.y + 1} is {obstacle.place}"
+      :blocked(cell, obstacle) => "{square_name(cell)} is {obstacle.place}"
       :out_of_stock => "the stock of {puzzle.stock[walls[index].shape].name} has run out"
     }
 

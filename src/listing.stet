@@ -3,6 +3,9 @@ import ./grid { Cell }
 import ./parse { Line, Mistake }
 import ./puzzle { Puzzle, Wall }
 import ./shape { corner_of, to_pose }
+import ./wording {
+  column_titles, is_digits, is_heading, is_score_line, is_square_name, is_used_line,
+}
 
 pub data Entry { line: Int, wall: Wall }
 
@@ -12,7 +15,7 @@ pub data Listing { entries: List<Entry>, mistake: Mistake? = none }
 
 pub fn Listing.walls(self) -> List<Wall> { @entries.map(entry => entry.wall) }
 
-const outside_table = "this row is outside the table, which starts at `Wall Shape Adds Squares`"
+const outside_table = "this row is outside the table, which starts at `{column_titles.join(" ")}`"
 
 pub fn read_listing(puzzle: Puzzle, text: Str) -> Listing {
   // No row is skipped silently. Wherever it is, it's read as a wall or the file is refused.
@@ -25,7 +28,7 @@ pub fn read_listing(puzzle: Puzzle, text: Str) -> Listing {
   }
 
   lines = lines_of(text)
-  is_report = lines.any(is_score_line)
+  is_report = lines.any(line => is_score_line(line.text.words().list()))
   var shapes = Map<Text, Size>(), entries = List<Entry>(), is_above_table = is_report
   for index, shape in puzzle.stock { shapes[shape.name] = index }
   for line in lines {
@@ -34,7 +37,7 @@ pub fn read_listing(puzzle: Puzzle, text: Str) -> Listing {
         return Listing { entries, mistake: line.mistake(outside_table) }
       }
 
-      is_above_table = not is_heading(line)
+      is_above_table = not is_heading(line.text.words().list())
       continue
     }
 
@@ -58,32 +61,10 @@ fn lines_of(text: Str) -> List<Line> {
   lines
 }
 
-fn is_score_line(line: Line) -> Bool {
-  ["Score:", score, bare, "with", "no", "walls)"] = line.text.words().list() else return false
-  is_digits(score) and bare.strip_prefix("(") is some(digits) and is_digits(digits)
-}
-
 // A row ends in a square. So may the Used line, since a shape's name can look like one.
 fn is_row(line: Line) -> Bool {
   words = line.text.words().list()
-  last = words.last() else return false
-  (column, some(row)) = last.cut(',') else return false
-  is_digits(column) and is_digits(row) and not is_used_line(words)
-}
-
-// Its first word isn't enough to tell, since a shape may be named `Used:`.
-fn is_used_line(words: [Str]) -> Bool {
-  words.first() == "Used:" and words[1..].chunks(4).all(part => {
-    part is [used, "of", stocked, _] and is_digits(used) and is_digits(stocked)
-  })
-}
-
-fn is_digits(word: Str) -> Bool {
-  not word.is_empty() and word.bytes.all(byte => byte.is_digit())
-}
-
-fn is_heading(line: Line) -> Bool {
-  line.text.words().list() is ["Wall", "Shape", "Adds", "Squares", ..]
+  words.last() is some(last) and is_square_name(last) and not is_used_line(words)
 }
 
 // `shapes` has each name's position in the stock.

@@ -5,6 +5,7 @@ import ./grid { Cell }
 import ./puzzle { Puzzle }
 import ./referee { Layout, is_fair }
 import ./rules { has_score }
+import ./wording { Usage, heading, score_line, square_name, used_line }
 
 // Where a report's maze came from.
 pub type Origin = given | fresh_search | search_from(start_score: Int)
@@ -22,14 +23,14 @@ pub fn report(
   proved require if origin is :search_from(start_score) { layout.score >= start_score }
 
   var text = drawing(puzzle, layout)
-  text.add("\nScore: {layout.score} ({bare_score} with no walls)\n")
+  text.add("\n{score_line(layout.score, bare_score)}\n")
   if origin is :search_from(start_score) {
     gain = layout.score - start_score
     text.add("Start: {start_score} ({if gain > 0 { "beaten by {gain}" } else { "not beaten" }})\n")
   }
 
   text.add("Legs: {legs(puzzle, layout).join(", ")}\n")
-  if not puzzle.stock.is_empty() { text.add("Used: {stock_used(puzzle, layout).join(", ")}\n") }
+  if not puzzle.stock.is_empty() { text.add("{used_line(stock_used(puzzle, layout))}\n") }
   if not layout.walls.is_empty() { text.add("\n{wall_table(puzzle, layout, adds)}") }
   text
 }
@@ -99,18 +100,19 @@ fn legs(puzzle: Puzzle, layout: Layout) -> List<Text> {
   List.filled_by(layout.legs.size, leg => "{puzzle.leg_name(leg)} is {layout.legs[leg].size - 1}")
 }
 
-fn stock_used(puzzle: Puzzle, layout: Layout) -> List<Text> {
+fn stock_used(puzzle: Puzzle, layout: Layout) -> List<Usage> {
   List.filled_by(puzzle.stock.size, index => {
     shape = puzzle.stock[index]
-    "{layout.walls.count(wall => wall.shape == index)} of {shape.count} {shape.name}"
+    used = layout.walls.count(wall => wall.shape == index)
+    Usage { used, stocked: shape.count, name: shape.name }
   })
 }
 
 fn wall_table(puzzle: Puzzle, layout: Layout, adds: [Int]) -> Text {
-  var rows: List<List<Text>> = [["Wall", "Shape", "Adds", "Squares (column,row)"]]
+  var rows: List<List<Text>> = [heading()]
   for index, steps in adds {
     wall = layout.walls[index]
-    squares = puzzle.cells_of(wall).map(cell => "{cell.x + 1},{cell.y + 1}")
+    squares = puzzle.cells_of(wall).map(square_name)
     rows.push(["{label(index)}", puzzle.stock[wall.shape].name, "{steps}", squares.join(" ")])
   }
 
