@@ -55,6 +55,22 @@ test "a bad row is known by its line in the whole report" {
   expect read_listing(parse(yard), "{summary}\n{heading}{row}").mistake?.line == 7
 }
 
+test "what counts as a square depends on where it is in a report" {
+  (rest, message) = each(
+    ("it went from 1,-2\n{heading}a dot 2 2,1", ""),
+    ("it went from 1,2\n{heading}a dot 2 2,1", outside_table),
+    ("{heading}a dot 2 1,-9999999999", "1,-9999999999 is off the map"),
+    ("{heading}a dot 2x 2,1", ""),
+    ("{heading}a dot 2,x 2,1", "2,x can't be understood: expected `COLUMN,ROW`"),
+    (
+      "{heading}a dot 2",
+      "this line can't be understood: expected `LETTER SHAPE ADDS COLUMN,ROW...`",
+    ),
+  )
+
+  expect (read_listing(parse(yard), summary + rest).mistake?.message else "") == message
+}
+
 // Lines of a report, as it was printed or as it might be edited.
 table Fragment   | text: Str                                 | is_row: Bool {
   drawing        | "(S)─┐ ▒a▒(1)(,)(2)"                      | false

@@ -6,7 +6,7 @@ import ./shape { poses_of }
 // The line is none if something is missing from the whole file.
 pub data Mistake { line: Int?, message: Text }
 
-pub data Line { number: Int, text: Str }
+type Line { number: Int, text: Str }
 
 // A heading, and the drawing that follows it as far as the next blank line.
 type Section { heading: Line, drawing: List<Line> }
@@ -38,7 +38,7 @@ pub fn parse(text: Str) -> Puzzle {
   Puzzle { grid, route: read_route(order, marks), stock }
 }
 
-pub fn Line.mistake(self, message: Str) -> Mistake { Mistake { line: @number, message } }
+fn Line.mistake(self, message: Str) -> Mistake { Mistake { line: @number, message } }
 
 fn sections_of(text: Str) -> List<Section> {
   var sections = List<Section>(), is_after_blank = true
