@@ -3,9 +3,11 @@ import ./listing { read_listing }
 import ./model
 import ./parse { parse }
 
-const yard = "map\nS.#..\n..1..\n....L\n\nroute S 1 L\n\nwall dot 2\n#\n\nwall bar 2\n##"
+const courtyard = "map\nS.#..\n..1..\n....L\n\nroute S 1 L\n\nwall dot 2\n#\n\nwall bar 2\n##"
 
-fn admit_text(text: Str) -> Layout { admit(parse(yard), read_listing(parse(yard), text)) }
+fn admit_text(text: Str) -> Layout {
+  admit(parse(courtyard), read_listing(parse(courtyard), text))
+}
 
 test "each broken rule is named, with its line and its square" {
   (wall, message) = each(
@@ -40,7 +42,7 @@ test "the first blocked leg is told" {
     == Mistake { line: none, message: "the walls leave no way from S to 1" }
 }
 
-test "it refuses the same mazes as the model, at the same line" (seed: u64) {
+test "admit refuses the same mazes as the model, at the same line" (seed: u64) {
   var rng = random.new(seed)
   puzzle = model.random_puzzle(edit rng, 6, 5)
   var walls = model.random_walls(edit rng, puzzle)

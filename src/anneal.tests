@@ -55,7 +55,7 @@ test "a careful chain moves a wall to where it still closes a gap" {
   expect if style is :careful { in_the_gap > 950 } else { in_the_gap < 400 }
 }
 
-test "scores are exact on a map that's too wide to pack" {
+test "a chain's scores are exact on a map that's too wide to pack" {
   dots = ".".repeat(128)
   puzzle = parse("map\nS{dots}L\n.{dots}.\n.{dots}.\n\nroute S L\n\nwall bar 9\n##")
   var chain = Chain<u16>.new(puzzle, no_cap, random.new(1))
@@ -85,21 +85,21 @@ fn expect_plain_agrees(
   }
 }
 
-test "it makes the same choices as the plain chain" (seed: u64, is_hot: Bool) {
+test "a chain makes the same choices as the plain chain" (seed: u64, is_hot: Bool) {
   var rng = random.new(seed)
   (width, height) = (rng.between(2, 8), rng.between(2, 6))
   puzzle = model.random_puzzle(edit rng, width, height)
   expect_plain_agrees(puzzle, rng, if is_hot { 4.0 } else { 0.5 }, 40)
 }
 
-test "it makes the same choices on long and tall maps" {
+test "a chain chooses as the plain chain does on long and tall maps" {
   (width, height) = each((5, 70), (70, 5), (131, 4))
   var rng = random.new(each(0..3))
   puzzle = model.random_puzzle(edit rng, width, height)
   expect_plain_agrees(puzzle, rng, 1.0, 60)
 }
 
-test "it makes the same choices with many waypoints, large shapes and long legs" {
+test "a chain chooses as the plain chain does with many waypoints, large shapes and long legs" {
   var rng = random.new(each(0..3))
   puzzle = if each(true, false) {
     model.crowded_puzzle(edit rng, 13, 11)
@@ -145,7 +145,7 @@ test "a chain that starts from a layout makes the same choices as the plain chai
   expect_plain_agrees(puzzle, rng, 1.0, 15, walls)
 }
 
-test "it does so with many waypoints, and on a map too large to pack" {
+test "from a layout, a chain chooses as the plain chain does on crowded and unpacked maps" {
   (width, height) = each((13, 11), (131, 6))
   var rng = random.new(each(0..3))
   puzzle = model.crowded_puzzle(edit rng, width, height)
@@ -154,7 +154,9 @@ test "it does so with many waypoints, and on a map too large to pack" {
   expect_plain_agrees(puzzle, rng, 2.0, 30, walls)
 }
 
-test "it does so under a cap, which the first walls count toward" (seed: u64) {
+test "a chain chooses as the plain chain does under a cap, which its first walls count toward" (
+  seed: u64,
+) {
   var rng = random.new(seed)
   puzzle = model.random_puzzle(edit rng, 7, 6)
   cap = rng.below(4)

@@ -25,7 +25,7 @@ fn expect_model_agrees<T: Count>(puzzle: Puzzle, edit rng: random.Rng, changes: 
   }
 }
 
-test "its distances agree with the model as the map changes" (seed: u64, is_narrow: Bool) {
+test "an atlas's distances agree with the model as the map changes" (seed: u64, is_narrow: Bool) {
   var rng = random.new(seed)
   puzzle = model.random_puzzle(edit rng, 6, 5)
   if is_narrow {
@@ -35,7 +35,7 @@ test "its distances agree with the model as the map changes" (seed: u64, is_narr
   }
 }
 
-test "they agree when a change overflows the queue" {
+test "an atlas's distances agree with the model when a change overflows the queue" {
   var rng = random.new(each(0..4))
   expect_model_agrees<u16>(model.random_puzzle(edit rng, 4, 150), edit rng, 15)
 }

@@ -4,10 +4,10 @@ import ./model { wall_at }
 import ./parse { parse }
 import ./referee { judge }
 
-const yard = "map\nS.L\n...\n\nroute S L\n\nwall dot 2\n#"
+const two_rows = "map\nS.L\n...\n\nroute S L\n\nwall dot 2\n#"
 
 test "only a higher score replaces the saved layout" {
-  puzzle = parse(yard)
+  puzzle = parse(two_rows)
   var best = Best(judge(puzzle, []))
   best.offer(puzzle, Proposal { walls: [wall_at(0, 0, 1, 1)], score: 2 })
   expect best.layout.walls.is_empty()
@@ -17,7 +17,7 @@ test "only a higher score replaces the saved layout" {
 }
 
 test "a wrong score or a blocked route is never saved" {
-  puzzle = parse(yard)
+  puzzle = parse(two_rows)
   bare = judge(puzzle, [])
   walls = [wall_at(0, 0, 1, 0), wall_at(0, 0, 1, 1)]
   proposal = Proposal { walls: walls[..each(1, 2)], score: 6 }

@@ -13,13 +13,13 @@ fn expect_model_agrees(puzzle: Puzzle) {
   }
 }
 
-test "it agrees with the model on small maps" (seed: u64) {
+test "the banded flood agrees with the model on small maps" (seed: u64) {
   var rng = random.new(seed)
   (width, height) = (rng.between(1, 9), rng.between(3, 9))
   expect_model_agrees(model.random_puzzle(edit rng, width, height))
 }
 
-test "it agrees with the model at the edges of words and bands" {
+test "the banded flood agrees with the model at the edges of words and bands" {
   (width, height) = each((130, 1), (1, 130), (5, 62), (5, 63), (5, 64), (6, 200), (66, 66))
   var rng = random.new(each(0..6))
   expect_model_agrees(model.random_puzzle(edit rng, width, height))

@@ -43,7 +43,7 @@ fn expect_best_gate(puzzle: Puzzle, cap: Cap) {
   expect found.score == model.score(puzzle, found.walls) and found.walls.size <= cap.walls
 }
 
-test "it finds the best gate that the stock and the cap can fill" (seed: u64, is_crowded: Bool) {
+test "the best gate that the stock and the cap can fill is found" (seed: u64, is_crowded: Bool) {
   var rng = random.new(seed)
   puzzle = if is_crowded {
     model.crowded_puzzle(edit rng, 7, 6)
@@ -54,7 +54,7 @@ test "it finds the best gate that the stock and the cap can fill" (seed: u64, is
   expect_best_gate(puzzle, Cap { walls: [0, 1, 2, 3, no_cap.walls][rng.below(5)] })
 }
 
-test "that holds on maps that are too large to pack" {
+test "the best gate is found on maps that are too large to pack" {
   rows = each(
     "S{".".repeat(129)}L\n{".".repeat(131)}\n.{"#".repeat(129)}.\n{".".repeat(131)}",
     "S...\n{"..#.\n".repeat(129)}L...",
@@ -67,7 +67,7 @@ test "that holds on maps that are too large to pack" {
 
 const ridge = "map\nS...L\n.....\n.....\n.....\n..#..\n.....\n\nroute S L\n"
 
-test "it takes the fewest walls, of whichever shape there's enough of" {
+test "a gate is filled with the fewest walls, of whichever shape there's enough of" {
   (stock, cap, shapes) = each(
     ("wall dot 4\n#\n\nwall bar 2\n#\n#", 9, "bar bar"),
     ("wall dot 4\n#\n\nwall bar 1\n##", 9, "dot dot dot dot"),

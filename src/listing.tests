@@ -2,12 +2,14 @@ import random
 import ./model { wall_at }
 import ./parse { parse }
 
-const yard = "map\nS...L\n.....\n\nroute S L\n\nwall dot 1\n#\n\nwall bar 2\n##\n\nwall Score: 1\n#"
+const strip =
+  "map\nS...L\n.....\n\nroute S L\n\nwall dot 1\n#\n\nwall bar 2\n##\n\nwall Score: 1\n#"
+
 const summary = "(S)───(L)\n\nScore: 9 (4 with no walls)\nLegs: S to L is 9\n"
 const heading = "Wall  Shape  Adds  Squares (column,row)\n"
 
 fn walls_in(text: Str) -> List<Wall> {
-  listing = read_listing(parse(yard), text)
+  listing = read_listing(parse(strip), text)
   expect listing.mistake is none
   listing.entries.map(entry => entry.wall)
 }
@@ -27,7 +29,7 @@ test "only the shapes and squares in a report's table count" {
 
 test "only a whole Score line makes a report" {
   expect walls_in("// Score: 9 (4 with no walls)\nScore: 2,1") == [wall_at(2, 0, 1, 0)]
-  expect read_listing(parse(yard), "Score: x (4 with no walls)").mistake?.line == 1
+  expect read_listing(parse(strip), "Score: x (4 with no walls)").mistake?.line == 1
 }
 
 test "reading stops at the first line that isn't a wall" {
@@ -44,7 +46,7 @@ test "reading stops at the first line that isn't a wall" {
     ("dot 99999999999999999999,1", "99999999999999999999,1 is off the map"),
   )
 
-  expect read_listing(parse(yard), "// mine\ndot 2,2\n\n{line}\ndot 3,2\n?") == Listing {
+  expect read_listing(parse(strip), "// mine\ndot 2,2\n\n{line}\ndot 3,2\n?") == Listing {
     entries: [Entry { line: 2, wall: wall_at(0, 0, 1, 1) }],
     mistake: Mistake { line: 4, message },
   }
@@ -52,7 +54,7 @@ test "reading stops at the first line that isn't a wall" {
 
 test "a bad row is known by its line in the whole report" {
   row = each("a", "a dot 2", "a dot 2 x", "a cat 2 2,1")
-  expect read_listing(parse(yard), "{summary}\n{heading}{row}").mistake?.line == 7
+  expect read_listing(parse(strip), "{summary}\n{heading}{row}").mistake?.line == 7
 }
 
 test "what counts as a square depends on where it is in a report" {
@@ -68,7 +70,7 @@ test "what counts as a square depends on where it is in a report" {
     ),
   )
 
-  expect (read_listing(parse(yard), summary + rest).mistake?.message else "") == message
+  expect (read_listing(parse(strip), summary + rest).mistake?.message else "") == message
 }
 
 // Lines of a report, as it was printed or as it might be edited.
@@ -92,7 +94,7 @@ table Fragment   | text: Str                                 | is_row: Bool {
 
 test "however a report is edited, each row is read or refused" (fragments: List<Fragment>) {
   lines = ["Score: 9 (4 with no walls)"] + fragments.map(fragment => fragment.text)
-  listing = read_listing(parse(yard), lines.join("\n"))
+  listing = read_listing(parse(strip), lines.join("\n"))
   for index, fragment in fragments {
     number = index + 2
     if listing.mistake?.line == number {

@@ -17,7 +17,7 @@ fn Maze.expect_model_agrees(edit self, puzzle: Puzzle) {
   expect score == model.score(puzzle, @walls())
 }
 
-test "it agrees with the model as walls come and go" (seed: u64) {
+test "a maze agrees with the model as walls come and go" (seed: u64) {
   var rng = random.new(seed)
   puzzle = model.random_puzzle(edit rng, 6, 5)
   var maze = Maze(puzzle)

@@ -20,13 +20,13 @@ fn open_grid(width: Size, height: Size) -> Grid {
   Grid { width, rows: List.filled(height, List.filled(width, true)) }
 }
 
-test "it agrees with the model on small maps" (seed: u64) {
+test "the packed flood agrees with the model on small maps" (seed: u64) {
   var rng = random.new(seed)
   (width, height) = (rng.between(1, 9), rng.between(3, 9))
   expect_model_agrees(edit rng, width, height)
 }
 
-test "it agrees with the model when every word is full" {
+test "the packed flood agrees with the model when every word is full" {
   frame = each(Frame.all)
   (width, height) = (frame.width - each(0, 1), frame.height())
   var rng = random.new(width * height)

@@ -5,7 +5,7 @@ fn mistake_in(text: Str) -> Text {
   "none"
 }
 
-test "it reads the map, the route and the stock" {
+test "a puzzle's map, route and stock are read" {
   puzzle = parse(sample)
   start = Waypoint { mark: 'S', cell: Cell { x: 0, y: 0 } }
   poses = poses_of([Cell { x: 0, y: 0 }, Cell { x: 1, y: 0 }])
@@ -23,7 +23,7 @@ test "a mark needn't be ASCII" {
   expect parse("map\nα.Ω\n...\n\nroute α Ω").route[1].cell == Cell { x: 2, y: 0 }
 }
 
-test "mistakes in a map" {
+test "each mistake in a map is named" {
   expect mistake_in("") == "0: there's no map"
   expect mistake_in("S.L") == "1: expected `map`, `route MARK MARK...` or `wall NAME COUNT`"
   expect mistake_in("map") == "1: the map has no rows"
@@ -34,7 +34,7 @@ test "mistakes in a map" {
   expect mistake_in("map\nS.S") == "2: S is on the map twice"
 }
 
-test "mistakes in a route" {
+test "each mistake in a route is named" {
   map = "map\nS.L\n\n"
   expect mistake_in(map) == "0: there's no route"
   expect mistake_in("{map}route S") == "4: a route needs at least two waypoints"
@@ -45,7 +45,7 @@ test "mistakes in a route" {
   expect mistake_in("{map}route S L\n\nroute L S") == "6: there's already a route"
 }
 
-test "mistakes in the stock" {
+test "each mistake in the stock is named" {
   expect mistake_in("wall a -1\n#") == "1: a count can't be negative"
   expect mistake_in("wall a 9223372036854775808\n#") == "1: 9223372036854775808 isn't a count"
   expect mistake_in("wall a 1\n..") == "1: the wall a has no squares"

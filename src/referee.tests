@@ -2,11 +2,11 @@ import random
 import ./model { wall_at }
 import ./parse { parse }
 
-const yard = "map\nS...L\n....#\n.....\n\nroute S L\n\nwall dot 1\n#\n\nwall bar 2\n##"
+const paddock = "map\nS...L\n....#\n.....\n\nroute S L\n\nwall dot 1\n#\n\nwall bar 2\n##"
 
 test "a wall in the way makes the route longer" {
-  expect judge(parse(yard), []).score == 4
-  expect judge(parse(yard), [wall_at(1, 1, 2, 0)]).score == 8
+  expect judge(parse(paddock), []).score == 4
+  expect judge(parse(paddock), [wall_at(1, 1, 2, 0)]).score == 8
 }
 
 test "a waypoint that's crossed early has to be visited again" {
@@ -14,7 +14,7 @@ test "a waypoint that's crossed early has to be visited again" {
 }
 
 test "each foul is refused" {
-  puzzle = parse(yard)
+  puzzle = parse(paddock)
   expect judge(puzzle, [wall_at(0, 0, 3, 0)]) fails :cut_off(1)
   expect judge(puzzle, [wall_at(0, 0, 1, 0), wall_at(0, 0, 2, 0)]) fails :out_of_stock
   expect judge(puzzle, [wall_at(2, 0, 1, 0)]) fails :out_of_stock
@@ -25,7 +25,7 @@ test "each foul is refused" {
   expect judge(puzzle, [wall_at(1, 0, 0, 2), wall_at(1, 0, 1, 2)]) fails :misplaced
 }
 
-test "it accepts and scores the same layouts as the model" (seed: u64) {
+test "the referee accepts and scores the same layouts as the model" (seed: u64) {
   var rng = random.new(seed), walls = List<Wall>()
   puzzle = model.random_puzzle(edit rng, 6, 5)
   for _ in 0..20 {

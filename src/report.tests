@@ -4,7 +4,7 @@ import ./model { wall_at }
 import ./parse { parse }
 import ./referee { judge }
 
-test "it draws the maze and lists each wall's contribution" {
+test "a report draws the maze and lists each wall's contribution" {
   puzzle = parse("map\nS...L\n....#\n#....\n\nroute S L\n\nwall dot 1\n#\n\nwall bar 2\n##")
   layout = judge(puzzle, [wall_at(1, 1, 2, 0), wall_at(0, 0, 4, 2)])
   expect report(puzzle, layout, contributions(puzzle, layout), 4, :given).lines() == [

@@ -73,7 +73,7 @@ test "the routes, and what cuts them, agree with the model as the map changes" (
   expect_model_agrees(model.random_puzzle(edit rng, 7, 7), edit rng, 12)
 }
 
-test "they agree across bands too" {
+test "the routes, and what cuts them, agree with the model across bands" {
   var rng = random.new(each(0..10))
   expect_model_agrees(model.random_puzzle(edit rng, 6, 140), edit rng, 8)
 }

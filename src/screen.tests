@@ -61,7 +61,7 @@ test "a score is exact unless it's below the floor, and a cut is never missed" (
   expect_model_agrees<u16>(model.random_puzzle(edit rng, width, height), edit rng)
 }
 
-test "that holds for wide numbers too" {
+test "a trial's score agrees with the model when distances take 32 bits" {
   var rng = random.new(each(0..20))
   expect_model_agrees<u32>(model.random_puzzle(edit rng, 7, 6), edit rng)
 }
@@ -140,7 +140,7 @@ test "scores and bounds are right with many waypoints and large shapes" (
   }
 }
 
-test "they're right with each kind of flood" {
+test "scores and bounds are right with each kind of flood" {
   (width, height) =
     each((30, 12), (64, 9), (9, 64), (7, 128), (128, 7), (65, 65), (130, 7), (7, 130))
   var rng = random.new(width + height)
@@ -149,7 +149,7 @@ test "they're right with each kind of flood" {
   expect_referee_agrees<u16>(puzzle, edit rng, 40)
 }
 
-test "they're right on a long leg" {
+test "scores and bounds are right on a long leg" {
   (width, bends) = each((40, 7), (16, 19), (132, 2))
   var rng = random.new(each(0..3))
   puzzle = model.winding_puzzle(edit rng, width, bends)

@@ -55,13 +55,13 @@ fn highest_score(puzzle: Puzzle, walls: [Wall], choices: [Wall], cap: Cap = no_c
   highest
 }
 
-test "it finds the highest score there is on small puzzles" {
+test "a search finds the highest score there is on small puzzles" {
   map = each("S....\n..1..\n.....\n....L", "S.#..\n....1\n.....\nL....", "..1..\n.S.L.\n.....")
   puzzle = parse("map\n{map}\n\nroute S 1 L\n\nwall dot 2\n#\n\nwall corner 1\n##\n#.")
   expect highest_score(puzzle, [], every_wall(puzzle)) == finished_search(puzzle, 20_000, 1).score
 }
 
-test "it finds the highest score there is within a cap, even from a maze that fills the cap" {
+test "a search finds the highest score there is within a cap, even from a maze that fills it" {
   map = each("S....\n..1..\n.....\n....L", "S.#..\n....1\n.....\nL....")
   puzzle = parse("map\n{map}\n\nroute S 1 L\n\nwall dot 2\n#\n\nwall bar 1\n###")
   cap = Cap { walls: each(0..3) }
@@ -87,13 +87,13 @@ test "a capped search keeps to its cap and its stock, and to the score it began 
   expect model.score(puzzle, layout.walls) == layout.score and layout.score >= start_score
 }
 
-test "the model agrees with what it saves, and every wall matters" (seed: Int, trials: u8) {
+test "the model agrees with what a search saves, and every wall matters" (seed: Int, trials: u8) {
   var rng = random.new(seed)
   puzzle = model.random_puzzle(edit rng, 6, 5)
   expect_every_wall_matters(puzzle, trials, seed)
 }
 
-test "that holds with many waypoints and large shapes, and on maps too large to pack" {
+test "every wall matters with many waypoints and large shapes, and on maps too large to pack" {
   (width, height) = each((13, 11), (130, 7), (7, 130))
   var rng = random.new(width + height)
   puzzle = model.crowded_puzzle(edit rng, width, height)
@@ -252,7 +252,7 @@ fn corridor(bays: Size, gap: Size) -> List<Text> {
   ["S{".".repeat((3 + gap) * bays)}L", "#{"...{"#".repeat(gap)}".repeat(bays)}#"]
 }
 
-test "it puts a stone in every bay of a long corridor" {
+test "a search puts a stone in every bay of a long corridor" {
   puzzle = parse("map\n{corridor(12, 6).join("\n")}\n\nroute S L\n\nwall stone 12\n#")
   expect finished_search(puzzle, 200_000, 1).score == judge(puzzle, []).score + 2 * 12
 }

@@ -1,4 +1,4 @@
-test "the check refuses distances that miss a shortcut or a square" {
+test "the referee's check refuses distances that miss a shortcut or a square" {
   grid = Grid { width: 2, rows: [[true, true], [true, true]] }
   from = Cell { x: 0, y: 0 }
   expect are_lower_bounds(grid, distances([0, 1], [1, 2]), from)

@@ -17,14 +17,14 @@ const solved_nook = """
 
   """
 
-test "it solves a puzzle from a file or from standard input" with scenarios {
+test "a puzzle is solved from a file or from standard input" with scenarios {
   with_tool(() => {
     expect run_command("nook -n 2000") == CommandResult { stdout: solved_nook }
     expect run_command("-n 2000 --seed -7", input: nook) == CommandResult { stdout: solved_nook }
   })
 }
 
-test "with nothing to place, it prints the bare route" with scenarios {
+test "with nothing to place, the bare route is printed" with scenarios {
   stock = each("", "wall dot 0\n#", "wall dot 9223372036854775807\n#", "wall long 1\n#####")
   with_tool(() => {
     result = run_command("-n 500", input: "map\nS.L\n\nroute S L\n\n{stock}")

@@ -123,7 +123,7 @@ test "--from trades the given walls for other shapes" with scenarios {
   })
 }
 
-test "it does so when they already fill the cap" with scenarios {
+test "--from trades shapes even when the given walls fill the cap" with scenarios {
   level = "map\n.S.....\n.......\n#1....L\n....#..\n\nroute S 1 L\n\n"
     + "wall stone 2\n#\n\nwall plank 1\n###\n"
   stdout = """
@@ -162,7 +162,7 @@ test "a given maze that's over the cap is kept, with a warning, if the search fa
   })
 }
 
-test "it gives way to a maze within the cap that scores at least as much" with scenarios {
+test "a given maze that's over the cap gives way to one within it that's as good" with scenarios {
   (maze, trials, start) = each(
     ("stone 2,1\nstone 7,4", 2000, "10 (beaten by 2)"),
     ("stone 2,1\nstone 2,3", 2000, "12 (not beaten)"),
