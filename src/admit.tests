@@ -9,6 +9,11 @@ fn admit_text(text: Str) -> Layout {
   admit(parse(courtyard), read_listing(parse(courtyard), text))
 }
 
+fn mistake_in(text: Str) -> Mistake? {
+  _ = admit_text(text) catch mistake { return mistake }
+  none
+}
+
 test "each broken rule is named, with its line and its square" {
   (wall, message) = each(
     ("dot 0,1", "0,1 is off the map"),
@@ -22,11 +27,6 @@ test "each broken rule is named, with its line and its square" {
   )
 
   expect mistake_in("dot 4,1\n\ndot 2,3\n{wall}") == Mistake { line: 4, message }
-}
-
-fn mistake_in(text: Str) -> Mistake? {
-  _ = admit_text(text) catch mistake { return mistake }
-  none
 }
 
 test "the first bad line is told, whatever is wrong with it, and before a blocked route" {

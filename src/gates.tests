@@ -3,6 +3,8 @@ import ./cap { no_cap }
 import ./model
 import ./parse { parse }
 
+const ridge = "map\nS...L\n.....\n.....\n.....\n..#..\n.....\n\nroute S L\n"
+
 // Lays each pose end to end from each square that follows a rock or an edge, until it meets
 // another.
 fn best_by_model(puzzle: Puzzle, cap: Cap) -> Int? {
@@ -64,8 +66,6 @@ test "the best gate is found on maps that are too large to pack" {
   expect best_by_model(puzzle, no_cap) == 136
   expect_best_gate(puzzle, no_cap)
 }
-
-const ridge = "map\nS...L\n.....\n.....\n.....\n..#..\n.....\n\nroute S L\n"
 
 test "a gate is filled with the fewest walls, of whichever shape there's enough of" {
   (stock, cap, shapes) = each(

@@ -8,10 +8,31 @@ const strip =
 const summary = "(S)───(L)\n\nScore: 9 (4 with no walls)\nLegs: S to L is 9\n"
 const heading = "Wall  Shape  Adds  Squares (column,row)\n"
 
+const name_parts: List<Text> = ["/", "//", "#", "a", "1,1", "Score:", "Used:", "Wall", "\u{a0}"]
+
 fn walls_in(text: Str) -> List<Wall> {
   listing = read_listing(parse(strip), text)
   expect listing.mistake is none
   listing.entries.map(entry => entry.wall)
+}
+
+// Lines of a report, as it was printed or as it might be edited.
+table Fragment   | text: Str                                 | is_row: Bool {
+  drawing        | "(S)─┐ ▒a▒(1)(,)(2)"                      | false
+  used           | "Used: 1 of 1 dot, 0 of 2 4,2"            | false
+  heading        | "Wall  Shape  Adds  Squares (column,row)" | false
+  edited_heading | "Wall  Shape  Squares (column,row)"       | false
+  joined_heading | "Wall Shape Adds Squares a dot 2 2,1"     | true
+  joined_used    | "Used: 1 of 1 dot a dot 2 2,1"            | true
+  row            | "a     bar       4  3,1 3,2"              | true
+  spaced_row     | "\tb dot 02,1 \r"                         | true
+  listed_wall    | "dot 2,1"                                 | true
+  used_as_name   | "Used: 2,1"                               | true
+  far_square     | "99999999999999999999,1"                  | true
+  comment        | "// it was at 2,1"                        | false
+  progress       | "4 after 100,000 trials"                  | false
+  prose          | "at 2,1, or 3,1,1 or 4,"                  | false
+  blank          | ""                                        | false
 }
 
 test "a list may have comments, blank lines, extra spaces and Windows line endings" {
@@ -73,25 +94,6 @@ test "what counts as a square depends on where it is in a report" {
   expect (read_listing(parse(strip), summary + rest).mistake?.message else "") == message
 }
 
-// Lines of a report, as it was printed or as it might be edited.
-table Fragment   | text: Str                                 | is_row: Bool {
-  drawing        | "(S)─┐ ▒a▒(1)(,)(2)"                      | false
-  used           | "Used: 1 of 1 dot, 0 of 2 4,2"            | false
-  heading        | "Wall  Shape  Adds  Squares (column,row)" | false
-  edited_heading | "Wall  Shape  Squares (column,row)"       | false
-  joined_heading | "Wall Shape Adds Squares a dot 2 2,1"     | true
-  joined_used    | "Used: 1 of 1 dot a dot 2 2,1"            | true
-  row            | "a     bar       4  3,1 3,2"              | true
-  spaced_row     | "\tb dot 02,1 \r"                         | true
-  listed_wall    | "dot 2,1"                                 | true
-  used_as_name   | "Used: 2,1"                               | true
-  far_square     | "99999999999999999999,1"                  | true
-  comment        | "// it was at 2,1"                        | false
-  progress       | "4 after 100,000 trials"                  | false
-  prose          | "at 2,1, or 3,1,1 or 4,"                  | false
-  blank          | ""                                        | false
-}
-
 test "however a report is edited, each row is read or refused" (fragments: List<Fragment>) {
   lines = ["Score: 9 (4 with no walls)"] + fragments.map(fragment => fragment.text)
   listing = read_listing(parse(strip), lines.join("\n"))
@@ -108,8 +110,6 @@ test "however a report is edited, each row is read or refused" (fragments: List<
 
   expect listing.mistake is none
 }
-
-const name_parts: List<Text> = ["/", "//", "#", "a", "1,1", "Score:", "Used:", "Wall", "\u{a0}"]
 
 test "a shape's name is either refused in the puzzle or can be listed" {
   name = "{each(name_parts)}{each(name_parts + [""])}{each("", "/", "b")}"
