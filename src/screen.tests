@@ -3,22 +3,41 @@ import ./model
 import ./puzzle { Puzzle, Wall }
 import ./referee { judge }
 
-// Lifts up to two walls, and tries to place up to two, half of them close to one that was lifted.
-fn make_trial(puzzle: Puzzle, edit maze: Maze, edit rng: random.Rng) {
-  for _ in 0..min(rng.below(5) % 3, maze.standing().size) {
+// Lifts up to two walls, and tries to place up to two from `draw_wall`.
+fn make_trial(
+  puzzle: Puzzle,
+  edit maze: Maze,
+  edit rng: random.Rng,
+  draw_wall: fn(Maze, edit random.Rng) -> Wall,
+) {
+  for _ in 0..min([0, 0, 1, 1, 2][rng.below(5)], maze.standing().size) {
     _ = maze.lift(rng.below(maze.standing().size))
   }
 
-  wanted = [0, 1, 1, 1, 2][rng.below(5)]
-  for _ in 0..12 {
+  wanted = [0, 1, 1, 1, 1, 2][rng.below(6)]
+  for _ in 0..20 {
     if maze.placed.size == wanted { return }
-    var wall = model.random_wall(edit rng, puzzle)
-    if maze.lifted().first() is some(piece) and rng.chance(0.5) {
-      (wall.corner.x, wall.corner.y) = (piece.x + rng.between(-1, 1), piece.y + rng.between(-1, 1))
-    }
-
+    wall = draw_wall(maze, edit rng)
     place_if_legal(puzzle, edit maze, wall)
   }
+}
+
+// Half of these are close to a wall that was lifted.
+fn scattered_wall(puzzle: Puzzle, maze: Maze, edit rng: random.Rng) -> Wall {
+  var wall = model.random_wall(edit rng, puzzle)
+  if maze.lifted().first() is some(piece) and rng.chance(0.5) {
+    (wall.corner.x, wall.corner.y) = (piece.x + rng.between(-1, 1), piece.y + rng.between(-1, 1))
+  }
+
+  wall
+}
+
+// On a larger map most squares don't matter, so this lays its wall over a route.
+fn aimed_wall<T: Count>(puzzle: Puzzle, survey: Survey<T>, edit rng: random.Rng) -> Wall {
+  wall = model.random_wall(edit rng, puzzle)
+  cells = puzzle.pose_of(wall)
+  leg = rng.below(survey.legs.size)
+  Wall { ..wall, corner: survey.legs[leg].aim(edit rng).cell.minus(cells[rng.below(cells.size)]) }
 }
 
 fn place_if_legal(puzzle: Puzzle, edit maze: Maze, wall: Wall) {
@@ -32,7 +51,12 @@ fn expect_model_agrees<T: Count>(puzzle: Puzzle, edit rng: random.Rng) {
   var maze = Maze(puzzle), survey = Survey<T>.new(puzzle)
   var screen = Screen(survey)
   for _ in 0..40 {
-    make_trial(puzzle, edit maze, edit rng)
+    make_trial(
+      puzzle,
+      edit maze,
+      edit rng,
+      (now, edit dice) => scattered_wall(puzzle, now, edit dice),
+    )
     floor = kept_score - rng.below(6)
     found = screen.score(edit maze, edit survey, floor)
     score = model.score(puzzle, maze.walls()) else {
@@ -55,39 +79,6 @@ fn keep<T: Count>(edit maze: Maze, edit survey: Survey<T>) {
   maze.keep()
 }
 
-test "a score is exact unless it's below the floor, and a cut is never missed" (seed: u64) {
-  var rng = random.new(seed)
-  (width, height) = (rng.between(2, 9), rng.between(2, 7))
-  expect_model_agrees<u16>(model.random_puzzle(edit rng, width, height), edit rng)
-}
-
-test "a trial's score agrees with the model when distances take 32 bits" {
-  var rng = random.new(each(0..20))
-  expect_model_agrees<u32>(model.random_puzzle(edit rng, 7, 6), edit rng)
-}
-
-// On a larger map most squares don't matter, so this lays its walls over the routes.
-fn make_aimed_trial<T: Count>(
-  puzzle: Puzzle,
-  edit maze: Maze,
-  survey: Survey<T>,
-  edit rng: random.Rng,
-) {
-  for _ in 0..min([0, 0, 1, 1, 2][rng.below(5)], maze.standing().size) {
-    _ = maze.lift(rng.below(maze.standing().size))
-  }
-
-  wanted = [0, 1, 1, 1, 1, 2][rng.below(6)]
-  for _ in 0..20 {
-    if maze.placed.size == wanted { return }
-    wall = model.random_wall(edit rng, puzzle)
-    cells = puzzle.pose_of(wall)
-    leg = rng.below(survey.legs.size)
-    corner = survey.legs[leg].aim(edit rng).cell.minus(cells[rng.below(cells.size)])
-    place_if_legal(puzzle, edit maze, Wall { ..wall, corner })
-  }
-}
-
 // A wrong bound seldom changes a score, so each is compared with its leg.
 fn expect_bounds_hold<T: Count>(edit maze: Maze, edit survey: Survey<T>, lengths: [Int]) {
   for leg, length in lengths {
@@ -106,7 +97,7 @@ fn expect_referee_agrees<T: Count>(puzzle: Puzzle, edit rng: random.Rng, trials:
   var maze = Maze(puzzle), survey = Survey<T>.new(puzzle)
   var screen = Screen(survey)
   for _ in 0..trials {
-    make_aimed_trial(puzzle, edit maze, survey, edit rng)
+    make_trial(puzzle, edit maze, edit rng, (_, edit dice) => aimed_wall(puzzle, survey, edit dice))
     floor = kept_score - rng.below(6)
     found = screen.score(edit maze, edit survey, floor)
     layout = judge(puzzle, maze.walls()) catch :cut_off(_) {
@@ -124,6 +115,17 @@ fn expect_referee_agrees<T: Count>(puzzle: Puzzle, edit rng: random.Rng, trials:
       kept_score = layout.score
     }
   }
+}
+
+test "a score is exact unless it's below the floor, and a cut is never missed" (seed: u64) {
+  var rng = random.new(seed)
+  (width, height) = (rng.between(2, 9), rng.between(2, 7))
+  expect_model_agrees<u16>(model.random_puzzle(edit rng, width, height), edit rng)
+}
+
+test "a trial's score agrees with the model when distances take 32 bits" {
+  var rng = random.new(each(0..20))
+  expect_model_agrees<u32>(model.random_puzzle(edit rng, 7, 6), edit rng)
 }
 
 test "scores and bounds are right with many waypoints and large shapes" (
