@@ -50,11 +50,6 @@ pub inline fn Bitboard.first_cell(self, squares: Squares) -> Cell {
   Cell { x: along % @stride - 1, y: along / @stride * band_height + row - 1 }
 }
 
-pub inline fn Bitboard.has(self, cell: Cell) -> Bool {
-  square = @locate(cell)
-  @words[square.word] & square.bits != 0
-}
-
 pub inline fn Bitboard.flip(edit self, cell: Cell) {
   square = @locate(cell)
   @words[square.word] ^= square.bits

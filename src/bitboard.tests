@@ -1,3 +1,8 @@
+fn Bitboard.has(self, cell: Cell) -> Bool {
+  square = @locate(cell)
+  @words[square.word] & square.bits != 0
+}
+
 test "each square has a bit of its own, which leads back to it" {
   width = each(1, 5, 62, 70)
   grid = Grid { width, rows: List.filled(130, List.filled(width, true)) }
