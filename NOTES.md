@@ -26,11 +26,9 @@ None.
 
 ## Other rules that a user would notice
 
-### The game and the report
-- Marchers step up, down, left or right, and each step scores 1.
-- Marchers may cross any waypoint at any time, but it only counts when its turn has come.
+### Shapes and the report
 - A shape's squares needn't touch. A shape that fits nowhere is left in stock, and isn't an error.
-- Walls are lettered in reading order, starting again after z. Columns and rows count from 1.
+- Walls are lettered in reading order, starting again after z.
 - A mark that's two columns wide, such as an emoji, is drawn without its brackets.
 
 ### A search
